@@ -1,0 +1,44 @@
+// The command: reads the editor's files, and prints the dummy.
+import cli
+import io
+import system
+import ./measures { inches }
+import ./reading
+import ./rows { BadInput }
+
+// Lays out a newspaper's ads and stories, and draws each page.
+data Options {
+  sections: cli.File,  // a CSV file of sections, pages and column grids
+}
+
+Options is cli.Cli { sections as "SECTIONS" }
+
+type Unreadable { message: Text }
+
+fn load<T: Owned>(file: cli.File, parse: fn(Str) -> T fails BadInput) -> T {
+  text = io.read_text(file.path()) catch e { fail Unreadable { message: "{e.unquoted()}" } }
+  parse(text) catch e {
+    fail Unreadable { message: "{file.text()}, line {e.line}: {e.message}" }
+  }
+}
+
+fn report_error(exit_code: u8, message: Str) -> u8 {
+  io.report(exit_code, "dummy: {system.unquoted_line(message)}")
+}
+
+fn main() -> u8 {
+  options = cli.read<Options>("dummy") catch e { return cli.report(e) }
+  pages = load(options.sections, reading.read_sections) catch e {
+    return report_error(2, e.message)
+  }
+
+  io.with_stdout(print => {
+    for page in pages {
+      print("{page.label()} {page.section.text}, {page.columns} × {inches(page.depth)} in\n")
+    }
+  }) catch e {
+    return report_error(3, "the output is incomplete: {e.text()}")
+  }
+
+  0
+}

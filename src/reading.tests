@@ -1,0 +1,54 @@
+const sections_header = "section,pages,columns,depth,flag,open\n"
+
+fn sections_problem(rows: Str) -> Text {
+  _ = read_sections(sections_header + rows) catch e { return "{e.line}: {e.message}" }
+  "accepted"
+}
+
+test "each row of the sections file gives a run of pages its grid" {
+  pages =
+    read_sections(sections_header + "News,A1,6,21,2.5,yes\nNews,a2-3,5,20,,\nArts,B1-B2,4,14,,no")
+  expect pages.map(page => page.label()) == ["A1", "A2", "A3", "B1", "B2"]
+  expect pages.map(page => page.columns) == [6, 5, 5, 4, 4]
+  expect pages[0].flag == 250 and pages[0].is_open and pages[0].depth == 2100
+  expect pages[1].flag == 0 and not pages[1].is_open and pages[4].section.text == "Arts"
+}
+
+test "a spreadsheet's export is read, whatever the order and case of its columns" {
+  pages =
+    read_sections("\u{feff}Depth, Pages ,Columns,Section\r\n14, 1-2 ,5,\"News, etc\"\r\n,,,\r\n")
+  expect pages.map(page => page.label()) == ["1", "2"] and pages[0].section.text == "News, etc"
+}
+
+test "pages can't be skipped, repeated or out of order" {
+  expect sections_problem("News,A2,6,21,,") == "2: page A2 has to come right after A1"
+  expect sections_problem("News,A1-2,6,21,,\nArts,A2-4,6,21,,") == "3: page A2 is listed twice"
+  expect sections_problem("News,A1,6,21,,\nArts,B1,6,21,,\nNews,A2,6,21,,")
+    == "4: page A2 has to come right after A1"
+  expect sections_problem("") == "1: there are no pages"
+  range = each("A3-A1", "A1-B4", "A", "A0", "A1-1000", "É1", "A1-")
+  expect sections_problem("News,{range},6,21,,").starts_with("2: pages should be a page or a range")
+}
+
+test "a bad cell is named" {
+  expect sections_problem(",A1,6,21,,") == "2: section is blank"
+  expect sections_problem("News,A1,0,21,,")
+    == `2: columns should be a whole number from 1 to 99, but is "0"`
+  expect sections_problem("News,A1,6,0,,")
+    == `2: depth should be from 0.01 to 9999.99 inches, with at most two decimals, but is "0"`
+  expect sections_problem("News,A1,6,21,21,")
+    == `2: flag should be less than the page's depth, but is "21"`
+  expect sections_problem("News,A1,6,21,,maybe") == `2: open should be yes or no, but is "maybe"`
+  expect sections_problem("\u{1b}[2J,A1,6,21,,")
+    == "2: section has a line break or another control character in it"
+  expect sections_problem("News,A1").starts_with("2: ")
+}
+
+test "a missing or unknown column is refused" {
+  expect read_sections("section,pages,columns\n") fails BadInput {
+    line: 1,
+    message: `the column "depth" is missing`,
+  }
+
+  expect read_sections("section,pages,columns,depth,flg\n") fails BadInput { line: 1, .. }
+}
