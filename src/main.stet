@@ -2,6 +2,7 @@
 import cli
 import io
 import system
+import ./edition { Edition }
 import ./measures { inches }
 import ./reading
 import ./rows { BadInput }
@@ -9,9 +10,11 @@ import ./rows { BadInput }
 // Lays out a newspaper's ads and stories, and draws each page.
 data Options {
   sections: cli.File,  // a CSV file of sections, pages and column grids
+  ads: cli.File,       // a CSV file of booked ads
+  stories: cli.File,   // a CSV file of stories, with their lengths and priorities
 }
 
-Options is cli.Cli { sections as "SECTIONS" }
+Options is cli.Cli { sections as "SECTIONS", ads as "ADS", stories as "STORIES" }
 
 type Unreadable { message: Text }
 
@@ -22,20 +25,27 @@ fn load<T: Owned>(file: cli.File, parse: fn(Str) -> T fails BadInput) -> T {
   }
 }
 
+fn load_edition(options: Options) -> Edition {
+  Edition {
+    pages: load(options.sections, reading.read_sections),
+    ads: load(options.ads, reading.read_ads),
+    stories: load(options.stories, reading.read_stories),
+  }
+}
+
 fn report_error(exit_code: u8, message: Str) -> u8 {
   io.report(exit_code, "dummy: {system.unquoted_line(message)}")
 }
 
 fn main() -> u8 {
   options = cli.read<Options>("dummy") catch e { return cli.report(e) }
-  pages = load(options.sections, reading.read_sections) catch e {
-    return report_error(2, e.message)
-  }
-
+  edition = load_edition(options) catch e { return report_error(2, e.message) }
   io.with_stdout(print => {
-    for page in pages {
-      print("{page.label()} {page.section.text}, {page.columns} × {inches(page.depth)} in\n")
+    for page in edition.pages {
+      print("{page.label} {page.section.text}, {page.columns} × {inches(page.depth)} in\n")
     }
+
+    print("{edition.ads.size} ads, {edition.stories.size} stories\n")
   }) catch e {
     return report_error(3, "the output is incomplete: {e.text()}")
   }

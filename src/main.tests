@@ -2,31 +2,39 @@
 import server/scenarios { CommandResult, run_command, start_command, write_file }
 
 const sections = "section,pages,columns,depth\nNews,A1-A2,3,6\n"
+const ads = "id,advertiser,category,width,depth,page,column,top\n1,Ace Ford,cars,2,2,A1,2,4\n"
+const stories = "slug,length,priority\nflood,8,1\n"
+const all_files = "sections.csv ads.csv stories.csv"
 
 fn with_tool(scene: fn()) {
-  scenarios.run(main, autostart: false, files: [("sections.csv", sections)], scene)
+  scenarios.run(
+    main,
+    autostart: false,
+    files: [("sections.csv", sections), ("ads.csv", ads), ("stories.csv", stories)],
+    scene,
+  )
 }
 
 test "lists the pages" with scenarios {
   with_tool(() => {
-    expect run_command("sections.csv")
-      == CommandResult { stdout: "A1 News, 3 × 6 in\nA2 News, 3 × 6 in\n" }
+    expect run_command(all_files)
+      == CommandResult { stdout: "A1 News, 3 × 6 in\nA2 News, 3 × 6 in\n1 ads, 1 stories\n" }
   })
 }
 
 test "a file that's missing or wrong ends the tool with 2" with scenarios {
   with_tool(() => {
-    expect run_command("x")
+    expect run_command("sections.csv x stories.csv")
       == CommandResult { exit_code: 2, stderr: "dummy: x: no such file or folder\n" }
     write_file("bad.csv", "section,pages,columns,depth\nNews,A1,6,\n")
-    expect run_command("bad.csv")
+    expect run_command("bad.csv ads.csv stories.csv")
       == CommandResult { exit_code: 2, stderr: "dummy: bad.csv, line 2: depth is blank\n" }
   })
 }
 
 test "a reader that goes away ends the tool with 141" with scenarios {
   with_tool(() => {
-    process = start_command("sections.csv")
+    process = start_command(all_files)
     process.close_output()
     expect process.wait_for_exit(1m) == 141
   })

@@ -1,8 +1,6 @@
 // The formats of the editor's files, which README.md describes.
-import ./edition { Page, PageNumber }
+import ./edition { Ad, Label, Name, Page, PageNumber, Position, Story, Target }
 import ./rows { BadInput, Row, read_rows }
-
-data Label { letter: Text, number: PageNumber }
 
 // Reads a page's label, such as "A3" or "12".
 fn parse_label(text: Str) -> Label? {
@@ -22,19 +20,12 @@ fn parse_page_range(text: Str) -> (Label, PageNumber)? {
 
 // Each letter's pages have to be listed together, from 1 up, so that none is missed or repeated.
 fn check_comes_next(row: Row, first: Label, pages: [Page]) {
-  label = "{first.letter}{first.number}"
-  if pages.any(page => page.letter == first.letter and page.number == first.number) {
-    fail row.problem("page {label} is listed twice")
-  }
-
+  if pages.any(page => page.label == first) { fail row.problem("page {first} is listed twice") }
   if first.number == 1 { return }
-  if pages.last() is some(last)
-      and last.letter == first.letter
-      and last.number + 1 == first.number {
-    return
+  previous = Label { letter: first.letter, number: first.number - 1 }
+  if pages.last()?.label != previous {
+    fail row.problem("page {first} has to come right after {previous}")
   }
-
-  fail row.problem("page {label} has to come right after {first.letter}{first.number - 1}")
 }
 
 // Returns the edition's pages, in reading order.
@@ -52,10 +43,76 @@ pub fn read_sections(text: Str) -> List<Page> {
     if flag >= depth { fail row.bad_cell("flag", "less than the page's depth") }
     is_open = row.is_yes("open")
     for number in first.number..=last {
-      pages.push(Page { letter: first.letter, number, section, columns, depth, flag, is_open })
+      label = Label { letter: first.letter, number }
+      pages.push(Page { label, section, columns, depth, flag, is_open })
     }
   }
 
   if pages.is_empty() { fail BadInput { line: 1, message: "there are no pages" } }
   pages
+}
+
+// The page or section needn't exist. An edition may have shrunk since the booking, and then the
+// editor should still get a dummy, with that in its report.
+fn read_target(row: Row) -> Target {
+  var target = Target {}
+  if row.has("section") { target.section = row.name("section") }
+  if row.has("page") {
+    target.page = parse_label(row.text("page")) else fail row.bad_cell("page", "a page such as A3")
+  }
+
+  target
+}
+
+fn read_position(row: Row) -> Position? {
+  if not row.has("column") and not row.has("top") { return none }
+  if not ["page", "column", "top"].all(column => row.has(column)) {
+    fail row.problem("a fixed position needs a page, a column and a top")
+  }
+
+  Position { column: row.columns("column"), top: row.length("top") }
+}
+
+// `lines` has the line on which each name in this column has been seen.
+fn read_unique_name(row: Row, column: Str, edit lines: Map<Text, Int>) -> Name {
+  name = row.name(column)
+  if lines.get(name.key) is some(line) {
+    fail row.problem("{column} \"{name.text}\" is already used on line {line}")
+  }
+
+  lines[name.key] = row.line
+  name
+}
+
+pub fn read_ads(text: Str) -> List<Ad> {
+  required = ["id", "advertiser", "category", "width", "depth"]
+  var ads = List<Ad>(), id_lines = Map<Text, Int>()
+  for row in read_rows(text, required, ["section", "page", "column", "top"]) {
+    ads.push(Ad {
+      id: read_unique_name(row, "id", edit id_lines),
+      advertiser: row.name("advertiser"),
+      category: if row.has("category") { row.name("category") } else { none },
+      width: row.columns("width"),
+      depth: row.depth("depth"),
+      target: read_target(row),
+      fixed: read_position(row),
+    })
+  }
+
+  ads
+}
+
+pub fn read_stories(text: Str) -> List<Story> {
+  var stories = List<Story>(), slug_lines = Map<Text, Int>()
+  for row in read_rows(text, ["slug", "length", "priority"], ["section", "page", "jump_after"]) {
+    stories.push(Story {
+      slug: read_unique_name(row, "slug", edit slug_lines),
+      length: row.depth("length"),
+      priority: row.text("priority").to_int() else fail row.bad_cell("priority", "a whole number"),
+      target: read_target(row),
+      jump_after: if row.has("jump_after") { row.depth("jump_after") } else { none },
+    })
+  }
+
+  stories
 }

@@ -8,7 +8,7 @@ fn sections_problem(rows: Str) -> Text {
 test "each row of the sections file gives a run of pages its grid" {
   pages =
     read_sections(sections_header + "News,A1,6,21,2.5,yes\nNews,a2-3,5,20,,\nArts,B1-B2,4,14,,no")
-  expect pages.map(page => page.label()) == ["A1", "A2", "A3", "B1", "B2"]
+  expect pages.map(page => "{page.label}") == ["A1", "A2", "A3", "B1", "B2"]
   expect pages.map(page => page.columns) == [6, 5, 5, 4, 4]
   expect pages[0].flag == 250 and pages[0].is_open and pages[0].depth == 2100
   expect pages[1].flag == 0 and not pages[1].is_open and pages[4].section.text == "Arts"
@@ -17,7 +17,7 @@ test "each row of the sections file gives a run of pages its grid" {
 test "a spreadsheet's export is read, whatever the order and case of its columns" {
   pages =
     read_sections("\u{feff}Depth, Pages ,Columns,Section\r\n14, 1-2 ,5,\"News, etc\"\r\n,,,\r\n")
-  expect pages.map(page => page.label()) == ["1", "2"] and pages[0].section.text == "News, etc"
+  expect pages.map(page => "{page.label}") == ["1", "2"] and pages[0].section.text == "News, etc"
 }
 
 test "pages can't be skipped, repeated or out of order" {
@@ -51,4 +51,45 @@ test "a missing or unknown column is refused" {
   }
 
   expect read_sections("section,pages,columns,depth,flg\n") fails BadInput { line: 1, .. }
+}
+
+const ads_header = "id,advertiser,category,width,depth,section,page,column,top\n"
+
+fn ads_problem(rows: Str) -> Text {
+  _ = read_ads(ads_header + rows) catch e { return "{e.line}: {e.message}" }
+  "accepted"
+}
+
+test "an ad may be booked anywhere, in a section, on a page or at a fixed position" {
+  ads = read_ads(
+    ads_header + """
+      1,Ace Ford,Cars,3,10.5,,,,
+      2,Bo's Diner,,2,4,Sports,,,
+      3,City Bank,banks,6,2,,a1,1,19
+      """
+  )
+  expect ads[0].target == Target {} and ads[0].fixed is none and ads[0].category?.key == "cars"
+  expect ads[0].width == 3 and ads[0].depth == 1050
+  expect ads[1].target.section?.text == "Sports" and ads[1].category is none
+  expect ads[2].target.page == Label { letter: "A", number: 1 }
+  expect ads[2].fixed == Position { column: 1, top: 1900 }
+}
+
+test "half a fixed position, a repeated id and a bad page are refused" {
+  position = each(",1,0", "A1,1,", "A1,,0")
+  expect ads_problem("1,Ace,,1,1,,{position}")
+    == "2: a fixed position needs a page, a column and a top"
+  expect ads_problem("x,Ace,,1,1,,,,\nX,Bo,,1,1,,,,") == `3: id "X" is already used on line 2`
+  expect ads_problem("1,Ace,,1,1,,back,,") == `2: page should be a page such as A3, but is "back"`
+}
+
+test "stories have a length and a priority" {
+  stories = read_stories("slug,length,priority,page,jump_after\nflood,32.5,1,A1,12\nfair,8,3,,")
+  expect stories[0].length == 3250 and stories[0].jump_after == 1200
+  expect stories[1].priority == 3 and stories[1].jump_after is none
+  expect read_stories("slug,length,priority\n").is_empty()
+  expect read_stories("slug,length,priority\nflood,3,top") fails BadInput {
+    line: 2,
+    message: `priority should be a whole number, but is "top"`,
+  }
 }

@@ -19,10 +19,12 @@ expect_text() {
 }
 
 printf 'section,pages,columns,depth\nNews,A1-A2,6,21\n' > sections.csv
-expect_exit 0 "$PROGRAM" sections.csv
+printf 'id,advertiser,category,width,depth\n1,Ace Ford,cars,3,10\n' > ads.csv
+printf 'slug,length,priority\nflood,20,1\n' > stories.csv
+expect_exit 0 "$PROGRAM" sections.csv ads.csv stories.csv
 expect_text out 'A2 News'
 
-expect_exit 2 "$PROGRAM" missing
+expect_exit 2 "$PROGRAM" sections.csv ads.csv missing
 expect_text err 'no such file or folder'
 
 expect_exit 0 "$PROGRAM" --help
