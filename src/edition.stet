@@ -1,5 +1,6 @@
 // What the editor's files describe.
 import unicode
+import ./geometry { Rect }
 import ./measures { Columns, Depth, Length }
 
 // A name as it was typed, and the key that it's compared by, which ignores case and spacing.
@@ -26,6 +27,11 @@ pub data Page {
   flag: Length = 0,       // The depth kept at the top for the paper's or the section's name.
   is_open: Bool = false,  // An open page takes no ads but those that are booked on that very page.
 } where flag < depth
+
+// The part of the page that ads and stories may use.
+pub fn Page.body(self) -> Rect {
+  Rect { left: 0, right: @columns, top: @flag, bottom: @depth }
+}
 
 // Where an ad or a story has to run. With neither field, it may run anywhere.
 pub data Target { section: Name? = none, page: Label? = none }

@@ -2,8 +2,8 @@
 import cli
 import io
 import system
+import ./drawing
 import ./edition { Edition }
-import ./measures { inches }
 import ./reading
 import ./rows { BadInput }
 
@@ -41,11 +41,7 @@ fn main() -> u8 {
   options = cli.read<Options>("dummy") catch e { return cli.report(e) }
   edition = load_edition(options) catch e { return report_error(2, e.message) }
   io.with_stdout(print => {
-    for page in edition.pages {
-      print("{page.label} {page.section.text}, {page.columns} × {inches(page.depth)} in\n")
-    }
-
-    print("{edition.ads.size} ads, {edition.stories.size} stories\n")
+    for page in edition.pages { print(drawing.draw_page(page)) }
   }) catch e {
     return report_error(3, "the output is incomplete: {e.text()}")
   }

@@ -15,10 +15,11 @@ fn with_tool(scene: fn()) {
   )
 }
 
-test "lists the pages" with scenarios {
+test "draws each page" with scenarios {
   with_tool(() => {
-    expect run_command(all_files)
-      == CommandResult { stdout: "A1 News, 3 × 6 in\nA2 News, 3 × 6 in\n1 ads, 1 stories\n" }
+    result = run_command(all_files)
+    expect result.exit_code == 0 and result.stdout.count("┌") == 2
+    expect result.stdout.starts_with("Page A1 · News · 3 columns × 6 in\n")
   })
 }
 

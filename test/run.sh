@@ -22,7 +22,7 @@ printf 'section,pages,columns,depth\nNews,A1-A2,6,21\n' > sections.csv
 printf 'id,advertiser,category,width,depth\n1,Ace Ford,cars,3,10\n' > ads.csv
 printf 'slug,length,priority\nflood,20,1\n' > stories.csv
 expect_exit 0 "$PROGRAM" sections.csv ads.csv stories.csv
-expect_text out 'A2 News'
+expect_text out 'Page A2'
 
 expect_exit 2 "$PROGRAM" sections.csv ads.csv missing
 expect_text err 'no such file or folder'
