@@ -1,0 +1,136 @@
+// Stacks one page's ads from the bottom, around the ads that are fixed there.
+//
+// The search sweeps up the page one level at a time, and along each level from the outside edge. It
+// tries the widest ads first, so its first attempt is the usual pyramid, and it backtracks if that
+// leaves an ad over. Any arrangement can be let fall until each ad rests on something, so trying
+// only those misses no way of fitting them.
+import ./geometry { Rect }
+
+pub data AdSize { width: Int, depth: Int }
+pub type Edge = left | right
+
+pub type Stacking =
+  | stacked(List<Rect>)  // in the order of the sizes
+  | impossible
+  | gave_up
+
+const max_retries = 3000
+
+// The ads of one size that are still to be stacked, by their indexes.
+data Pile { size: AdSize, ads: List<Int> }
+
+// A place in the sweep: the level that an ad's bottom would be on, its column, and its pile.
+data Cursor { level: Int, column: Int, pile: Int }
+data Move { cursor: Cursor, ad: Int, rect: Rect, skyline_before: List<Int> }
+
+// `skyline` has the top of the highest stacked ad in each column. It leaves out the fixed ads,
+// since there may be room below those.
+data Sweep { body: Rect, fixed: List<Rect>, piles: List<Pile>, skyline: List<Int> }
+
+fn piles_of(sizes: [AdSize]) -> List<Pile> {
+  var by_size = Map<AdSize, List<Int>>()
+  for ad, size in reverse sizes { by_size.get_or_insert(size, []).push(ad) }
+  by_size
+    .map((size, ads) => Pile { size, ads })
+    .sorted_by(pile => (-pile.size.width, -pile.size.depth))
+}
+
+fn Sweep.can_hold(self, rect: Rect) -> Bool {
+  if not @body.contains(rect) or @fixed.any(other => other.overlaps(rect)) { return false }
+  below = @skyline[rect.left..rect.right]
+  if below.any(top => top < rect.bottom) { return false }
+  below.has(rect.bottom)
+    or @fixed.any(
+      other => other.top == rect.bottom and other.left < rect.right and rect.left < other.right
+    )
+}
+
+fn Sweep.level_above(self, level: Int) -> Int? {
+  (@skyline + @fixed.map(rect => rect.top)).filter(top => top < level).max()
+}
+
+// Whether the ads that are left could still fit above this level, going by their depths and area.
+fn Sweep.has_room_above(self, level: Int) -> Bool {
+  free_area = @skyline.sum(top => min(top, level) - @body.top)
+    - @fixed.sum(rect => rect.width() * max(min(rect.bottom, level) - rect.top, 0))
+  @piles.sum(pile => pile.ads.size * pile.size.width * pile.size.depth) <= free_area
+    and @piles.all(pile => pile.ads.is_empty() or pile.size.depth <= level - @body.top)
+}
+
+// Returns the first place, at `start` or later in the sweep, where an ad can rest.
+fn Sweep.next_place(self, start: Cursor) -> (Cursor, Rect)? {
+  var cursor = start
+  while @has_room_above(cursor.level) {
+    while cursor.column < @body.right {
+      while cursor.pile < @piles.size and @skyline[cursor.column] >= cursor.level {
+        pile = @piles[cursor.pile]
+        rect =
+          Rect.at(cursor.column, cursor.level - pile.size.depth, pile.size.width, pile.size.depth)
+        if not pile.ads.is_empty() and @can_hold(rect) { return (cursor, rect) }
+        cursor.pile += 1
+      }
+
+      cursor = Cursor { ..cursor, column: cursor.column + 1, pile: 0 }
+    }
+
+    cursor = Cursor { level: try @level_above(cursor.level), column: 0, pile: 0 }
+  }
+
+  none
+}
+
+fn Sweep.put(edit self, cursor: Cursor, rect: Rect) -> Move {
+  ad = @piles[cursor.pile].ads.pop() else panic("next_place skips empty piles")
+  move = Move { cursor, ad, rect, skyline_before: @skyline }
+  for column in rect.left..rect.right { @skyline[column] = rect.top }
+  move
+}
+
+fn Sweep.undo(edit self, move: Move) {
+  @piles[move.cursor.pile].ads.push(move.ad)
+  @skyline = move.skyline_before
+}
+
+// The sweep always starts at the left, so a page that's stacked toward the right is mirrored.
+fn seen_from(edge: Edge, body: Rect, rect: Rect) -> Rect {
+  match edge {
+    :left => rect
+    :right => Rect { ..rect, left: body.right - rect.right, right: body.right - rect.left }
+  }
+}
+
+// Adds the moves that it made to `effort`. Whether it succeeds doesn't depend on the sizes' order.
+pub fn stack(
+  body: Rect,
+  fixed: [Rect],
+  sizes: [AdSize],
+  toward: Edge,
+  edit effort: Int,
+) -> Stacking {
+  require body.left == 0
+
+  var sweep = Sweep {
+    body,
+    fixed: fixed.map(rect => seen_from(toward, body, rect)),
+    piles: piles_of(sizes),
+    skyline: List.filled(body.right, body.bottom),
+  }
+
+  var moves = List<Move>(), cursor = Cursor { level: body.bottom, column: 0, pile: 0 }, retries = 0
+  while moves.size < sizes.size {
+    effort += 1
+    if sweep.next_place(cursor) is some((found, rect)) {
+      moves.push(sweep.put(found, rect))
+      cursor = Cursor { level: found.level, column: rect.right, pile: 0 }
+    } else {
+      last = moves.pop() else return :impossible
+      if retries == max_retries { return :gave_up }
+      retries += 1
+      sweep.undo(last)
+      cursor = Cursor { ..last.cursor, pile: last.cursor.pile + 1 }
+    }
+  }
+
+  moves.sort_by(move => move.ad)
+  :stacked(moves.map(move => seen_from(toward, body, move.rect)))
+}
