@@ -33,8 +33,25 @@ pub fn Page.body(self) -> Rect {
   Rect { left: 0, right: @columns, top: @flag, bottom: @depth }
 }
 
+// A spread is what a reader sees at once: an even page on the left and the next on the right.
+pub spec fn same_or_facing(a: Label, b: Label) -> Bool {
+  low = min(a.number, b.number)
+  high = max(a.number, b.number)
+  a.letter == b.letter and (low == high or (low % 2 == 0 and high == low + 1))
+}
+
+pub fn Label.shares_spread(self, other: Label) -> Bool {
+  claim result == same_or_facing(self, other)
+
+  @number / 2 == other.number / 2 and @letter == other.letter
+}
+
 // Where an ad or a story has to run. With neither field, it may run anywhere.
 pub data Target { section: Name? = none, page: Label? = none }
+
+pub fn Target.allows(self, page: Page) -> Bool {
+  (@section is none or @section?.key == page.section.key) and (@page is none or @page == page.label)
+}
 
 // An ad's top left corner. Columns count from 1, at the left.
 pub data Position { column: Columns, top: Length }
@@ -49,6 +66,24 @@ pub data Ad {
   fixed: Position?,
 } where fixed is none or target.page is not none
 
+pub fn Ad.area(self) -> Int { @width * @depth }
+
+pub fn Ad.fixed_rect(self) -> Rect? {
+  position = try @fixed
+  Rect.at(position.column - 1, position.top, @width, @depth)
+}
+
+pub fn Ad.may_run_on(self, page: Page) -> Bool {
+  @target.allows(page) and (not page.is_open or @target.page is not none)
+}
+
+pub fn Ad.competes_with(self, other: Ad) -> Bool {
+  @category is some(mine)
+    and other.category is some(theirs)
+    and mine.key == theirs.key
+    and @advertiser.key != other.advertiser.key
+}
+
 pub data Story {
   slug: Name,
   length: Depth,  // The depth that it would take in a single column, with its headline and art.
@@ -60,5 +95,14 @@ pub data Story {
 // The pages are in reading order. Other modules refer to a page, an ad or a story by its index
 // here.
 pub data Edition { pages: List<Page>, ads: List<Ad>, stories: List<Story> }
+
+pub fn Edition.pages_where(self, is_wanted: fn(Page) -> Bool) -> List<Int> {
+  var wanted = List<Int>()
+  for index, page in @pages {
+    if is_wanted(page) { wanted.push(index) }
+  }
+
+  wanted
+}
 
 expect Name.new(" Used  CARS").key == Name.new("used cars").key

@@ -1,0 +1,84 @@
+// The facts that the search for the ads' pages works from.
+import ./edition { Ad, Edition, Page }
+import ./geometry { Rect }
+import ./stacking { AdSize, Stacking, stack }
+
+// The ads on each page. Every page's ads are known to stack.
+pub type Plan = List<List<Int>>
+
+pub type Board {
+  pub readonly edition: read Edition,
+  // For each ad, the pages where it could run if it were alone.
+  pub readonly homes: List<List<Int>>,
+}
+
+fn fits_alone(ad: Ad, page: Page) -> Bool {
+  page.body().contains(ad.fixed_rect() else Rect.at(0, page.flag, ad.width, ad.depth))
+}
+
+pub fn Board.new(edition: Edition) -> Board {
+  homes =
+    edition.ads.map(ad => edition.pages_where(page => ad.may_run_on(page) and fits_alone(ad, page)))
+  Board { edition, homes }
+}
+
+// Returns this page, and the one that faces it if there is one, in order.
+pub fn Board.spread(self, page: Int) -> List<Int> {
+  label = @edition.pages[page].label
+  [page - 1, page, page + 1].filter(other => {
+    @edition.pages.get(other) is some(near) and near.label.shares_spread(label)
+  })
+}
+
+pub fn Board.competitors_among(self, ads: [Int], ad: Int) -> List<Int> {
+  ads.filter(other => @edition.ads[ad].competes_with(@edition.ads[other]))
+}
+
+pub fn Board.competitors_near(self, plan: Plan, ad: Int, page: Int) -> List<Int> {
+  @spread(page).flat_map(near => @competitors_among(plan[near], ad))
+}
+
+pub fn Board.area(self, ads: [Int]) -> Int { ads.sum(ad => @edition.ads[ad].area()) }
+
+// Finds a rectangle for each of these ads on the page, and adds the work that it took to `effort`.
+pub fn Board.arrange(self, page_index: Int, ads: [Int], edit effort: Int) -> Stacking {
+  page = @edition.pages[page_index]
+  if @area(ads) > page.body().area() { return :impossible }
+
+  var fixed = List<Rect>(), sizes = List<AdSize>()
+  for index in ads {
+    ad = @edition.ads[index]
+    if ad.fixed_rect() is some(rect) {
+      if fixed.any(other => other.overlaps(rect)) { return :impossible }
+      fixed.push(rect)
+    } else {
+      sizes.push(AdSize { width: ad.width, depth: ad.depth })
+    }
+  }
+
+  outside: stacking.Edge = if page.label.number % 2 == 0 { :left } else { :right }
+  match stack(page.body(), fixed, sizes, outside, edit effort) {
+    :stacked(stacked) => {
+      var rects = copy stacked
+      for at, ad in ads {
+        if @edition.ads[ad].fixed_rect() is some(rect) { rects.insert(at, rect) }
+      }
+
+      :stacked(rects)
+    }
+    :impossible => :impossible
+    :gave_up => :gave_up
+  }
+}
+
+fn Board.is_section_front(self, page: Int) -> Bool {
+  page == 0 or @edition.pages[page - 1].section.key != @edition.pages[page].section.key
+}
+
+// Returns the ad's homes, best first. That spreads the ads evenly, and spares the section fronts.
+pub fn Board.preferred_pages(self, plan: Plan, ad: Int) -> List<Int> {
+  @homes[ad].sorted_by(page => {
+    percent_full = 100 * @area(plan[page]) / @edition.pages[page].body().area()
+    (@is_section_front(page), percent_full)
+  })
+}

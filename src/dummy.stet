@@ -1,0 +1,19 @@
+// The finished plan of an edition.
+import ./geometry { Rect }
+
+pub data Spot { page: Int, rect: Rect }
+
+// Why an ad is left out. The lists hold other ads.
+pub type AdProblem =
+  | no_such_page
+  | only_open_pages
+  | too_large
+  | off_page
+  | overlaps(List<Int>)
+  | conflict(List<Int>)  // It can't be kept apart from these competitors.
+  | no_room
+
+pub type AdOutcome = placed(Spot) | left_out(AdProblem)
+
+// Has an outcome for each of the edition's ads, at the same index.
+pub data Dummy { ads: List<AdOutcome> }
