@@ -1,9 +1,11 @@
-// Draws a page of the dummy.
+// Draws a page of the dummy, and lists the exact measures of what's on it.
 import unicode
 import ./canvas { Figure }
-import ./edition { Page }
+import ./dummy { Dummy }
+import ./edition { Ad, Edition, Page }
 import ./geometry { Rect }
 import ./measures { inches }
+import ./report { ad_size }
 
 const min_label_width = 8
 
@@ -15,11 +17,37 @@ fn flag_figure(page: Page) -> Figure {
   }
 }
 
-pub fn draw_page(page: Page) -> Text {
-  var figures = List<Figure>()
+fn ad_figure(ad: Ad, rect: Rect) -> Figure {
+  var labels: List<Text> = [ad.advertiser.text, "ad {ad.id.text}", ad_size(ad)]
+  if ad.fixed is not none { labels.push("fixed") }
+  Figure { rects: [rect], labels, fill: '░' }
+}
+
+// Returns the cells of the key that say where something is.
+fn place_cells(rect: Rect) -> List<Text> {
+  columns = if rect.width() == 1 { "{rect.right}" } else { "{rect.left + 1}-{rect.right}" }
+  ["  col {columns}", "{inches(rect.top)}-{inches(rect.bottom)} in"]
+}
+
+fn ad_key(ad: Ad, rect: Rect) -> List<Text> {
+  var details = "{ad.advertiser.text}, {ad_size(ad)}"
+  if ad.category is some(category) { details.add(", {category.text}") }
+  if ad.fixed is not none { details.add(", fixed") }
+  place_cells(rect) + ["ad {ad.id.text}", details]
+}
+
+pub fn draw_page(edition: Edition, dummy: Dummy, page_index: Int) -> Text {
+  page = edition.pages[page_index]
+  var figures = List<Figure>(), key = List<List<Text>>()
   if page.flag > 0 { figures.push(flag_figure(page)) }
+  for index, ad in edition.ads {
+    if dummy.ads[index] is :placed(spot) and spot.page == page_index {
+      figures.push(ad_figure(ad, spot.rect))
+      key.push(ad_key(ad, spot.rect))
+    }
+  }
 
   grid = "{page.columns.with_noun("column", "columns")} × {inches(page.depth)} in"
   picture = canvas.draw(figures, page.columns, page.depth, min_label_width)
-  "Page {page.label} · {page.section.text} · {grid}\n{picture}\n"
+  "Page {page.label} · {page.section.text} · {grid}\n{picture}{unicode.format_table(key, [])}\n"
 }

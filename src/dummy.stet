@@ -17,3 +17,12 @@ pub type AdOutcome = placed(Spot) | left_out(AdProblem)
 
 // Has an outcome for each of the edition's ads, at the same index.
 pub data Dummy { ads: List<AdOutcome> }
+
+pub fn AdOutcome.spot(self) -> Spot? {
+  if self is :placed(spot) { spot } else { none }
+}
+
+pub fn Dummy.is_complete(self) -> Bool { @ads.all(outcome => outcome is :placed(_)) }
+
+// Everything that takes up room in the edition.
+pub fn Dummy.spots(self) -> List<Spot> { @ads.filter_map(outcome => outcome.spot()) }

@@ -4,10 +4,13 @@ import io
 import system
 import ./drawing
 import ./edition { Edition }
+import ./layout
 import ./reading
+import ./report
 import ./rows { BadInput }
 
 // Lays out a newspaper's ads and stories, and draws each page.
+// Exits with 1 if anything is left out, and with 2 if a file is missing or wrong.
 data Options {
   sections: cli.File,  // a CSV file of sections, pages and column grids
   ads: cli.File,       // a CSV file of booked ads
@@ -40,11 +43,13 @@ fn report_error(exit_code: u8, message: Str) -> u8 {
 fn main() -> u8 {
   options = cli.read<Options>("dummy") catch e { return cli.report(e) }
   edition = load_edition(options) catch e { return report_error(2, e.message) }
+  dummy = layout.lay_out(edition)
   io.with_stdout(print => {
-    for page in edition.pages { print(drawing.draw_page(page)) }
+    for page in 0..edition.pages.size { print(drawing.draw_page(edition, dummy, page)) }
+    print(report.report(edition, dummy))
   }) catch e {
     return report_error(3, "the output is incomplete: {e.text()}")
   }
 
-  0
+  if dummy.is_complete() { 0 } else { 1 }
 }

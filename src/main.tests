@@ -18,8 +18,20 @@ fn with_tool(scene: fn()) {
 test "draws each page" with scenarios {
   with_tool(() => {
     result = run_command(all_files)
-    expect result.exit_code == 0 and result.stdout.count("┌") == 2
-    expect result.stdout.starts_with("Page A1 · News · 3 columns × 6 in\n")
+    expect result.exit_code == 0
+    expect result.stdout.lines().filter(line => line.starts_with("Page "))
+      == ["Page A1 · News · 3 columns × 6 in", "Page A2 · News · 3 columns × 6 in"]
+    expect result.stdout.contains("░ Ace Ford ░")
+  })
+}
+
+test "an ad that's left out ends the tool with 1, after it draws the rest" with scenarios {
+  with_tool(() => {
+    write_file("ads.csv", ads + "2,Bo Motors,cars,1,1,A1,1,0\n")
+    result = run_command(all_files)
+    expect result.exit_code == 1 and result.stderr == ""
+    expect result.stdout.contains("  col 2-3  4-6 in  ad 1  Ace Ford, 2×2, cars, fixed\n")
+    expect result.stdout.ends_with("with a competitor: ad 1 (Ace Ford) on A1.\n")
   })
 }
 

@@ -1,0 +1,16 @@
+// Turns an edition into its dummy.
+import ./ad_placing { place_ads }
+import ./dummy { Dummy }
+import ./edition { Edition }
+import ./rules
+
+pub fn lay_out(edition: Edition) -> Dummy {
+  claim rules.nothing_overlaps(result.spots())
+  claim every spot in result.spots() { rules.is_on_a_page(edition, spot) }
+  claim rules.ads_run_as_booked(edition, result)
+  claim rules.competitors_are_apart(edition, result)
+
+  dummy = Dummy { ads: place_ads(edition) }
+  if not rules.keeps_the_rules(edition, dummy) { panic("the layout breaks one of its rules") }
+  dummy
+}

@@ -1,0 +1,68 @@
+// Says what was left out of the dummy, and why.
+import ./dummy { AdProblem, Dummy }
+import ./edition { Ad, Edition, Target }
+import ./measures { inches }
+
+fn ad_name(ad: Ad) -> Text { "ad {ad.id.text} ({ad.advertiser.text})" }
+
+pub fn ad_size(ad: Ad) -> Text { "{ad.width}×{inches(ad.depth)}" }
+
+fn target_text(target: Target) -> Text {
+  match (target.page, target.section) {
+    (some(page), some(section)) => "page {page} in {section.text}"
+    (some(page), none) => "page {page}"
+    (none, some(section)) => "section {section.text}"
+    (none, none) => "any page"
+  }
+}
+
+fn booking_text(ad: Ad) -> Text {
+  position = ad.fixed else return "booked for {target_text(ad.target)}"
+  "fixed on {target_text(ad.target)} at column {position.column}, {inches(position.top)} in down"
+}
+
+// Names other ads, each with the page that it ended up on.
+fn ad_list(edition: Edition, dummy: Dummy, ads: [Int]) -> Text {
+  names = ads.sorted().map(ad => {
+    name = ad_name(edition.ads[ad])
+    spot = dummy.ads[ad].spot() else return name
+    "{name} on {edition.pages[spot.page].label}"
+  })
+
+  names.join(", ")
+}
+
+fn ad_reason(edition: Edition, dummy: Dummy, ad: Ad, problem: AdProblem) -> Text {
+  match problem {
+    :no_such_page => "The edition has no {target_text(ad.target)}."
+    :only_open_pages => "All of those pages are open, so they only take ads that name them."
+    :too_large => "It's wider or deeper than any page that it may run on."
+    :off_page => "It would run off the page, or into the flag."
+    :overlaps(others) => "It would overlap {ad_list(edition, dummy, others)}."
+    :conflict(others) =>
+      "It would share or face a page with a competitor: {ad_list(edition, dummy, others)}."
+    :no_room => "The other ads leave no room for it."
+  }
+}
+
+fn is_conflict(problem: AdProblem) -> Bool { problem is :conflict(_) }
+
+fn listing(title: Str, entries: [Text]) -> Text {
+  if entries.is_empty() { "" } else { "\n{title}\n{entries.join("")}" }
+}
+
+pub fn report(edition: Edition, dummy: Dummy) -> Text {
+  var conflicts = List<Text>(), ads_left_out = List<Text>()
+  for index, ad in edition.ads {
+    :left_out(problem) = dummy.ads[index] else continue
+    category = if ad.category is some(name) { ", {name.text}" } else { "" }
+    entry = "- {ad_name(ad)}, {ad_size(ad)}{category}, {booking_text(ad)}\n"
+      + "  {ad_reason(edition, dummy, ad, problem)}\n"
+    if is_conflict(problem) { conflicts.push(entry) } else { ads_left_out.push(entry) }
+  }
+
+  ads_placed = dummy.ads.count(outcome => outcome is :placed(_))
+  "Report\nAds placed: {ads_placed} of {edition.ads.size}\n"
+    + listing("Conflicts between competitors, for which these ads are left out", conflicts)
+    + listing("Ads that don't fit", ads_left_out)
+}

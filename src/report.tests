@@ -1,0 +1,43 @@
+import ./layout { lay_out }
+import ./samples { edition_of }
+
+fn report_on(sections: Str, ads: [Str]) -> Text {
+  edition = edition_of(sections, ads)
+  report(edition, lay_out(edition))
+}
+
+test "the report lists conflicts apart from the ads that don't fit" {
+  ads = [
+    "1,Ace,cars,3,5,,A2,1,0",
+    "2,Bo,cars,2,5,,A3,1,0",
+    "3,Cy,,1,1,,A2,3,4.5",
+    "4,Di,,2,1,,A1,6,0",
+    "5,Ed,,7,1,,,,",
+    "6,Flo,,6,20,,A2,,",
+    "7,Gus,,1,1,Sport,,,",
+    "8,Hal,,1,1,Arts,,,",
+  ]
+  expect report_on("News,A1-A3,6,20,,\nArts,A4,6,20,,yes", ads) == """
+    Report
+    Ads placed: 1 of 8
+
+    Conflicts between competitors, for which these ads are left out
+    - ad 2 (Bo), 2×5, cars, fixed on page A3 at column 1, 0 in down
+      It would share or face a page with a competitor: ad 1 (Ace) on A2.
+
+    Ads that don't fit
+    - ad 3 (Cy), 1×1, fixed on page A2 at column 3, 4.5 in down
+      It would overlap ad 1 (Ace) on A2.
+    - ad 4 (Di), 2×1, fixed on page A1 at column 6, 0 in down
+      It would run off the page, or into the flag.
+    - ad 5 (Ed), 7×1, booked for any page
+      It's wider or deeper than any page that it may run on.
+    - ad 6 (Flo), 6×20, booked for page A2
+      The other ads leave no room for it.
+    - ad 7 (Gus), 1×1, booked for section Sport
+      The edition has no section Sport.
+    - ad 8 (Hal), 1×1, booked for section Arts
+      All of those pages are open, so they only take ads that name them.
+
+    """
+}

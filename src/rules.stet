@@ -1,0 +1,114 @@
+// The rules that every dummy keeps, and the check that a finished one has to pass. The searches
+// only propose, so they can change freely.
+import ./dummy { Dummy, Spot }
+import ./edition { Ad, Edition, same_or_facing }
+import ./geometry { share_a_point }
+
+pub spec fn nothing_overlaps(spots: [Spot]) -> Bool {
+  every i in 0..spots.size {
+    every j in 0..i {
+      not (spots[i].page == spots[j].page and share_a_point(spots[i].rect, spots[j].rect))
+    }
+  }
+}
+
+pub spec fn is_on_a_page(edition: Edition, spot: Spot) -> Bool {
+  edition.pages.get(spot.page) is some(page)
+    and 0 <= spot.rect.left
+    and spot.rect.right <= page.columns
+    and page.flag <= spot.rect.top
+    and spot.rect.bottom <= page.depth
+}
+
+pub spec fn runs_as_booked(edition: Edition, ad: Ad, spot: Spot) -> Bool {
+  edition.pages.get(spot.page) is some(page)
+    and spot.rect.right - spot.rect.left == ad.width
+    and spot.rect.bottom - spot.rect.top == ad.depth
+    and (if ad.target.section is some(section) { section.key == page.section.key })
+    and (if ad.target.page is some(label) { label == page.label } else { not page.is_open })
+    and (if ad.fixed is some(sold) {
+      spot.rect.left + 1 == sold.column and spot.rect.top == sold.top
+    })
+}
+
+pub spec fn ads_run_as_booked(edition: Edition, dummy: Dummy) -> Bool {
+  dummy.ads.size == edition.ads.size and every i in 0..dummy.ads.size {
+    if dummy.ads[i] is :placed(spot) { runs_as_booked(edition, edition.ads[i], spot) }
+  }
+}
+
+spec fn are_competitors(a: Ad, b: Ad) -> Bool {
+  a.category is not none
+    and a.category?.key == b.category?.key
+    and a.advertiser.key != b.advertiser.key
+}
+
+spec fn are_seen_together(edition: Edition, a: Spot, b: Spot) -> Bool {
+  edition.pages.get(a.page) is some(one)
+    and edition.pages.get(b.page) is some(other)
+    and same_or_facing(one.label, other.label)
+}
+
+pub spec fn competitors_are_apart(edition: Edition, dummy: Dummy) -> Bool {
+  dummy.ads.size == edition.ads.size and every i in 0..dummy.ads.size {
+    every j in 0..i {
+      if dummy.ads[i] is :placed(a) and dummy.ads[j] is :placed(b) {
+        not (are_competitors(edition.ads[i], edition.ads[j]) and are_seen_together(edition, a, b))
+      }
+    }
+  }
+}
+
+fn check_spots(edition: Edition, spots: [Spot]) -> Bool {
+  claim result == (nothing_overlaps(spots) and every spot in spots { is_on_a_page(edition, spot) })
+
+  for i, spot in spots {
+    page = edition.pages.get(spot.page) else return false
+    if not page.body().contains(spot.rect) { return false }
+    for j in 0..i {
+      if spots[j].page == spot.page and spot.rect.overlaps(spots[j].rect) { return false }
+    }
+  }
+
+  true
+}
+
+fn check_booking(edition: Edition, ad: Ad, spot: Spot) -> Bool {
+  claim result == runs_as_booked(edition, ad, spot)
+
+  page = edition.pages.get(spot.page) else return false
+  if ad.fixed_rect() is some(sold) and sold != spot.rect { return false }
+  ad.may_run_on(page) and spot.rect.width() == ad.width and spot.rect.depth() == ad.depth
+}
+
+fn check_ads(edition: Edition, dummy: Dummy) -> Bool {
+  claim if result {
+    ads_run_as_booked(edition, dummy) and competitors_are_apart(edition, dummy)
+  }
+
+  if dummy.ads.size != edition.ads.size { return false }
+  for i, ad in edition.ads {
+    :placed(spot) = dummy.ads[i] else continue
+    if not check_booking(edition, ad, spot) { return false }
+    for j in 0..i {
+      :placed(other) = dummy.ads[j] else continue
+      is_near = edition.pages[spot.page].label.shares_spread(edition.pages[other.page].label)
+      if is_near and ad.competes_with(edition.ads[j]) { return false }
+    }
+  }
+
+  true
+}
+
+pub fn keeps_the_rules(edition: Edition, dummy: Dummy) -> Bool {
+  claim if result { nothing_overlaps(dummy.spots()) }
+  claim if result {
+    every spot in dummy.spots() { is_on_a_page(edition, spot) }
+  }
+
+  claim if result {
+    ads_run_as_booked(edition, dummy) and competitors_are_apart(edition, dummy)
+  }
+
+  check_spots(edition, dummy.spots()) and check_ads(edition, dummy)
+}

@@ -1,0 +1,27 @@
+import ./dummy { AdOutcome }
+import ./geometry { Rect }
+import ./samples { edition_of }
+
+fn at(page: Int, left: Int, top: Int, depth: Int = 100) -> AdOutcome {
+  :placed(Spot { page, rect: Rect.at(left, top, 2, depth) })
+}
+
+fn accepts_ads(ads: [AdOutcome]) -> Bool {
+  bookings = ["1,Ace,cars,2,1,,A2,1,5", "2,Bo,cars,2,1,,,,", "3,Cy,,2,1,News,,,"]
+  edition = edition_of("News,A1,6,20,,yes\nNews,A2-A3,6,20,1,\nArts,A4,6,20,,", bookings)
+  keeps_the_rules(edition, Dummy { ads })
+}
+
+test "the check refuses each way of misplacing an ad" {
+  ace = at(1, 0, 500)
+  bo = at(3, 0, 500)
+  cy = at(1, 2, 500)
+  expect accepts_ads([ace, bo, cy])
+  expect not accepts_ads([ace, bo])  // lost
+  expect not accepts_ads([each(at(1, 0, 501), at(1, 4, 500), at(2, 0, 500)), bo, cy])  // moved
+  expect not accepts_ads([ace, each(at(1, 4, 500), at(2, 0, 500)), cy])  // by a competitor
+  expect not accepts_ads([ace, bo, at(1, 1, 599)])  // overlapping
+  expect not accepts_ads([ace, bo, each(at(1, 5, 500), at(1, 2, 99), at(4, 0, 0))])  // off the page
+  expect not accepts_ads([ace, bo, at(1, 2, 500, depth: 99)])  // shrunk
+  expect not accepts_ads([ace, bo, each(at(0, 0, 0), at(3, 2, 0))])  // not where it was booked
+}
