@@ -1,4 +1,6 @@
-// Places the ads one at a time. Once an ad is in, it's never left out for a later one.
+// Places the ads one at a time. Once an ad is in, it may change pages, but it's never left out for
+// a later one.
+import ./ad_search { make_room }
 import ./board { Board, Plan }
 import ./dummy { AdOutcome, AdProblem, Spot }
 import ./edition { Ad, Edition }
@@ -35,35 +37,27 @@ fn fixed_ads_in_the_way(board: Board, plan: Plan, ad: Int) -> List<Int> {
 fn with_ad(board: Board, plan: Plan, ad: Int) -> Plan {
   homes = board.homes[ad]
   if homes.is_empty() { fail why_homeless(board.edition, board.edition.ads[ad]) }
-  if homes.all(page => not board.competitors_near(plan, ad, page).is_empty()) {
-    fail AdProblem.conflict(
-      Set.of(homes.flat_map(page => board.competitors_near(plan, ad, page))).keys()
-    )
+  if homes is [page] {
+    stuck = board.competitors_near(plan, ad, page).filter(other => board.homes[other].size == 1)
+    if not stuck.is_empty() { fail AdProblem.conflict(stuck) }
   }
 
   in_the_way = fixed_ads_in_the_way(board, plan, ad)
   if not in_the_way.is_empty() { fail AdProblem.overlaps(in_the_way) }
 
-  var effort = 0
-  for page in board.preferred_pages(plan, ad) {
-    if not board.competitors_near(plan, ad, page).is_empty() { continue }
-    if board.arrange(page, plan[page] + [ad], edit effort) is :stacked(_) {
-      var next = copy plan
-      next[page].push(ad)
-      return next
-    }
+  match make_room(board, plan, ad, :kept_apart) {
+    :found(next) => next
+    :impossible => fail AdProblem.no_room(:certain)
+    :gave_up => fail AdProblem.no_room(:search_stopped)
   }
-
-  fail AdProblem.no_room
 }
 
 pub fn place_ads(edition: Edition) -> List<AdOutcome> {
   board = Board.new(edition)
   var plan: Plan = List.filled(edition.pages.size, List<Int>())
   var outcomes = List<AdOutcome?>.filled(edition.ads.size, none)
-  for ad in List
-      .filled_by(edition.ads.size, ad => ad)
-      .sorted_by(ad => precedence(edition.ads[ad])) {
+  order = List.filled_by(edition.ads.size, ad => ad).sorted_by(ad => precedence(edition.ads[ad]))
+  for ad in order {
     plan = with_ad(board, plan, ad) catch problem {
       outcomes[ad] = :left_out(problem)
       continue

@@ -1,3 +1,4 @@
+import random
 import ./geometry { Rect }
 import ./samples { edition_of }
 
@@ -63,5 +64,120 @@ test "each way of not fitting has its reason" {
     "6,Ace,,1,1,,,,",
   ]
   expect results("News,A1,6,20,,\nArts,A2,8,20,,yes", ads)
-    == "no_such_page no_such_page only_open_pages too_large A1 no_room"
+    == "no_such_page no_such_page only_open_pages too_large A1 no_room(certain)"
+}
+
+test "a competitor moves along to make room, and moves another in turn" {
+  sections = "News,A1,6,20,,\nNews,A2,5,20,,\nNews,A3,1,1,,yes\nArts,A4,4,20,,"
+  ads = ["1,Ace,cars,4,10,,,,", "2,Bo,cars,5,5,,,,", "3,Cy,cars,6,1,,,,"]
+  expect results(sections, ads) == "A4 A2 A1"
+}
+
+test "many small ads clear a page for a full-page ad" {
+  small = List.filled_by(36, at => "{at},Shop,,2,4,News,,,")
+  outcomes = place_ads(edition_of(four_pages, small.map(ad => ad[..]) + ["full,Ace,,6,20,,,,"]))
+  expect outcomes.all(outcome => outcome is :placed(_))
+}
+
+test "an advertiser's ads gather on one spread to free another for a competitor" {
+  ads = ["1,Ace,cars,3,5,,,,", "2,Ace,cars,3,5,,,,", "3,Bo,cars,1,1,,,,"]
+  expect results("News,A1,6,20,,yes\nNews,A2,6,20,,\nNews,A3,6,20,,yes\nNews,A4,6,20,,", ads)
+    == "A4 A4 A2"
+}
+
+// The model's edition has four pages of 3 × 4, in two sections. Its depths are in hundredths.
+data Booking {
+  advertiser: Int,
+  category: Int,
+  width: Int,
+  depth: Int,
+  pages: List<Int>,
+  corner: (Int, Int)?,
+  row: Text,
+}
+
+const model_sections = "News,A1-A2,3,0.04,,\nArts,A3-A4,3,0.04,,"
+const spread_of_page = [0, 1, 1, 2]
+
+fn random_booking(edit rng: random.Rng, id: Int) -> Booking {
+  advertiser = rng.below(4)
+  category = rng.below(3)
+  width = 1 + rng.below(3)
+  depth = 1 + rng.below(4)
+  page = rng.below(4)
+  var pages: List<Int> = [0, 1, 2, 3], corner: (Int, Int)? = none, terms = ",,,"
+  match rng.below(7) {
+    0 => {
+      (left, top) = (rng.below(4 - width), rng.below(5 - depth))
+      pages = [page]
+      corner = (left, top)
+      terms = ",A{page + 1},{left + 1},0.0{top}"
+    }
+    1 => {
+      pages = [page]
+      terms = ",A{page + 1},,"
+    }
+    2 | 3 => {
+      pages = if page < 2 { [0, 1] } else { [2, 3] }
+      terms = if page < 2 { "News,,," } else { "Arts,,," }
+    }
+    else => {}
+  }
+
+  category_name = if category == 0 { "" } else { "c{category}" }
+  row = "{id},a{advertiser},{category_name},{width},0.0{depth},{terms}"
+  Booking { advertiser, category, width, depth, pages, corner, row }
+}
+
+// Tries every corner for each booking. `used` has a bit for each of the page's twelve cells.
+fn model_packs(bookings: [Booking], used: u64 = 0) -> Bool {
+  first = bookings.first() else return true
+  for left in 0..=3 - first.width {
+    for top in 0..=4 - first.depth {
+      if first.corner is some(sold) and sold != (left, top) { continue }
+      var cells: u64 = 0
+      for y in top..top + first.depth {
+        for x in left..left + first.width { cells |= u64(1) << (y * 3 + x) }
+      }
+
+      if (cells & used) == 0 and model_packs(bookings[1..], used | cells) { return true }
+    }
+  }
+
+  false
+}
+
+// Tries every page for each booking. `pages` has the pages of the first few.
+fn model_can_run(bookings: [Booking], pages: [Int] = []) -> Bool {
+  next = bookings.get(pages.size) else return true
+  for page in next.pages {
+    var here: List<Booking> = [next], has_competitor = false
+    for at, other_page in pages {
+      other = bookings[at]
+      if other_page == page { here.push(other) }
+      competes = next.category != 0
+        and other.category == next.category
+        and other.advertiser != next.advertiser
+      if competes and spread_of_page[other_page] == spread_of_page[page] { has_competitor = true }
+    }
+
+    if not has_competitor and model_packs(here) and model_can_run(bookings, pages + [page]) {
+      return true
+    }
+  }
+
+  false
+}
+
+test "an ad is left out only if no arrangement has it and those that go before it" (seed: u32) {
+  var rng = random.new(seed), bookings = List<Booking>()
+  for id in 0..4 + rng.below(6) { bookings.push(random_booking(edit rng, id)) }
+  bookings.sort_by(each => (each.corner is none, each.pages.size, -each.width * each.depth))
+  outcomes = place_ads(edition_of(model_sections, bookings.map(each => each.row[..])))
+
+  var running = List<Booking>()
+  for at, booking in bookings {
+    expect (outcomes[at] is :placed(_)) == model_can_run(running + [booking])
+    if outcomes[at] is :placed(_) { running.push(booking) }
+  }
 }

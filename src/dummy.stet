@@ -3,6 +3,9 @@ import ./geometry { Rect }
 
 pub data Spot { page: Int, rect: Rect }
 
+// Whether every arrangement was ruled out, or the search stopped at its limit.
+pub type Certainty = certain | search_stopped
+
 // Why an ad is left out. The lists hold other ads.
 pub type AdProblem =
   | no_such_page
@@ -11,7 +14,7 @@ pub type AdProblem =
   | off_page
   | overlaps(List<Int>)
   | conflict(List<Int>)  // It can't be kept apart from these competitors.
-  | no_room
+  | no_room(Certainty)
 
 pub type AdOutcome = placed(Spot) | left_out(AdProblem)
 

@@ -1,5 +1,5 @@
 // Says what was left out of the dummy, and why.
-import ./dummy { AdProblem, Dummy }
+import ./dummy { AdProblem, Certainty, Dummy }
 import ./edition { Ad, Edition, Target }
 import ./measures { inches }
 
@@ -32,6 +32,11 @@ fn ad_list(edition: Edition, dummy: Dummy, ads: [Int]) -> Text {
   names.join(", ")
 }
 
+table caveat(certainty: Certainty) -> Str {
+  :certain        => ""
+  :search_stopped => " The search stopped before it had tried every arrangement."
+}
+
 fn ad_reason(edition: Edition, dummy: Dummy, ad: Ad, problem: AdProblem) -> Text {
   match problem {
     :no_such_page => "The edition has no {target_text(ad.target)}."
@@ -41,7 +46,7 @@ fn ad_reason(edition: Edition, dummy: Dummy, ad: Ad, problem: AdProblem) -> Text
     :overlaps(others) => "It would overlap {ad_list(edition, dummy, others)}."
     :conflict(others) =>
       "It would share or face a page with a competitor: {ad_list(edition, dummy, others)}."
-    :no_room => "The other ads leave no room for it."
+    :no_room(certainty) => "The other ads leave no room for it.{caveat(certainty)}"
   }
 }
 

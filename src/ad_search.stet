@@ -1,0 +1,167 @@
+// Makes room in a plan for one more ad, by moving others to other pages if it has to.
+//
+// An ad that finds no room bumps the ads that are in its way, and those look for room in turn. The
+// search allows longer and longer chains of bumps, so it disturbs the plan as little as it can. An
+// ad that it has settled isn't bumped again. Given time, that reaches every possible plan.
+import ./board { Board, Plan }
+
+pub type Competitors = kept_apart | ignored
+pub type Answer = found(Plan) | impossible | gave_up
+
+// Effort is counted in steps and not in seconds, so that the same files always give the same dummy.
+const max_effort = 300_000
+const effort_per_ad = 30
+
+// `reach` is the longest chain of bumps that the ad may start.
+data Waiting { ad: Int, bumped_from: Int?, reach: Int }
+
+type Search {
+  board: read Board,
+  competitors: Competitors,
+  plan: Plan,
+  settled: Set<Int> = Set(),
+  effort: Int = 0,
+  needs_more_reach: Bool = false,
+  is_exhaustive: Bool = true,  // False once a limit has stopped it from trying something.
+}
+
+fn Search.stacks(edit self, page: Int, ads: [Int]) -> Bool {
+  @effort += 1
+  stacking = @board.arrange(page, ads, edit @effort)
+  if stacking is :gave_up { @is_exhaustive = false }
+  stacking is :stacked(_)
+}
+
+fn Search.competitors_near(self, ad: Int, page: Int) -> List<Int> {
+  match @competitors {
+    :kept_apart => @board.competitors_near(@plan, ad, page)
+    :ignored => []
+  }
+}
+
+fn Search.has_room(edit self, ad: Int, page: Int) -> Bool {
+  @competitors_near(ad, page).is_empty() and @stacks(page, @plan[page] + [ad])
+}
+
+fn Search.can_move(self, ad: Int) -> Bool { @board.homes[ad].size > 1 and not @settled.has(ad) }
+
+// Returns the ads to bump so that this one can have the page, or none if no bumping would do. If
+// space is short, that's every ad that can move, and those that still fit will come straight back.
+fn Search.ads_to_bump(edit self, ad: Int, page: Int) -> List<Int>? {
+  competitors = @competitors_near(ad, page)
+  if not competitors.all(other => @can_move(other)) { return none }
+  for near in @board.spread(page) {
+    if near == page or not @plan[near].any(other => competitors.has(other)) { continue }
+    if not @stacks(near, @plan[near].filter(other => not competitors.has(other))) { return none }
+  }
+
+  others = @plan[page].filter(other => not competitors.has(other))
+  if not competitors.is_empty() and @stacks(page, others + [ad]) { return competitors }
+  if not @stacks(page, others.filter(other => not @can_move(other)) + [ad]) { return none }
+  competitors + others.filter(other => @can_move(other))
+}
+
+fn Search.try_bumping(edit self, next: Waiting, page: Int, rest: [Waiting]) -> Bool {
+  bumped = @ads_to_bump(next.ad, page) else return false
+  if next.reach == 0 {
+    @needs_more_reach = true
+    return false
+  }
+
+  before = @board.spread(page).map(near => (near, copy @plan[near]))
+  var waiting = List<Waiting>()
+  for (near, ads) in before {
+    for ad in ads {
+      if bumped.has(ad) {
+        waiting.push(Waiting { ad, bumped_from: near, reach: next.reach - 1 })
+      }
+    }
+
+    @plan[near].retain(ad => not bumped.has(ad))
+  }
+
+  @plan[page].push(next.ad)
+  waiting.sort_by(each => (@board.homes[each.ad].size, -@board.edition.ads[each.ad].area()))
+  if @place_all(waiting + rest) { return true }
+  for (near, ads) in before { @plan[near] = ads }
+  false
+}
+
+// Whether this ad may not bump, and has nowhere to go. Noticing that early saves trying every place
+// for the ads that are ahead of it.
+fn Search.is_stranded(edit self, waiting: Waiting) -> Bool {
+  if waiting.reach > 0 { return false }
+  for page in @board.homes[waiting.ad] {
+    if @has_room(waiting.ad, page) { return false }
+  }
+
+  @needs_more_reach = true
+  true
+}
+
+// Puts all of these ads in the plan, or returns false and leaves the plan as it was.
+fn Search.place_all(edit self, waiting: [Waiting]) -> Bool {
+  next = waiting.first() else return true
+  rest = waiting[1..]
+  if @effort > max_effort { return false }
+  for later in rest {
+    if @is_stranded(later) { return false }
+  }
+
+  var pages = @board.preferred_pages(@plan, next.ad), crowded = List<Int>()
+  pages.sort_by(page => page != next.bumped_from)
+  @effort += effort_per_ad + pages.size
+  _ = @settled.add(next.ad)
+  for page in pages {
+    if @has_room(next.ad, page) {
+      @plan[page].push(next.ad)
+      if @place_all(rest) { return true }
+      _ = @plan[page].pop()
+    } else {
+      crowded.push(page)
+    }
+  }
+
+  for page in crowded {
+    if @effort > max_effort or (next.reach == 0 and @needs_more_reach) { break }
+    if @try_bumping(next, page, rest) { return true }
+  }
+
+  _ = @settled.swap_remove(next.ad)
+  false
+}
+
+// Whether the pages that a chain of bumps could reach have enough free area between them.
+fn has_enough_area(board: Board, plan: Plan, ad: Int) -> Bool {
+  var reached = Set.of(board.homes[ad]), unvisited = copy board.homes[ad], free_area = 0
+  while unvisited.pop() is some(page) {
+    free_area += board.edition.pages[page].body().area() - board.area(plan[page])
+    if free_area >= board.edition.ads[ad].area() { return true }
+    if reached.size == plan.size { continue }
+    for other in plan[page] {
+      for home in board.homes[other] {
+        if reached.add(home) { unvisited.push(home) }
+      }
+    }
+  }
+
+  false
+}
+
+// Looks for a plan that has this ad as well as every ad in `plan`.
+pub fn make_room(board: Board, plan: Plan, ad: Int, competitors: Competitors) -> Answer {
+  if not has_enough_area(board, plan, ad) { return :impossible }
+
+  var search = Search { board, competitors, plan: copy plan }, reach = 0
+  while not search.place_all([Waiting { ad, bumped_from: none, reach }]) {
+    if search.effort > max_effort { return :gave_up }
+    if not search.needs_more_reach {
+      return if search.is_exhaustive { :impossible } else { :gave_up }
+    }
+
+    search.needs_more_reach = false
+    reach += 1
+  }
+
+  :found(search.plan)
+}
