@@ -2,7 +2,8 @@
 // a later one.
 import ./ad_search { make_room }
 import ./board { Board, Plan }
-import ./dummy { AdOutcome, AdProblem, Spot }
+import ./conflicts { competitors_crowding_out, competitors_together }
+import ./dummy { AdOutcome, AdProblem, Certainty, Spot }
 import ./edition { Ad, Edition }
 
 // The ads that were promised the most go first, and then the largest.
@@ -35,21 +36,22 @@ fn fixed_ads_in_the_way(board: Board, plan: Plan, ad: Int) -> List<Int> {
 
 // Returns the plan with this ad in it, or fails with the reason that it can't run.
 fn with_ad(board: Board, plan: Plan, ad: Int) -> Plan {
-  homes = board.homes[ad]
-  if homes.is_empty() { fail why_homeless(board.edition, board.edition.ads[ad]) }
-  if homes is [page] {
-    stuck = board.competitors_near(plan, ad, page).filter(other => board.homes[other].size == 1)
-    if not stuck.is_empty() { fail AdProblem.conflict(stuck) }
-  }
+  if board.homes[ad].is_empty() { fail why_homeless(board.edition, board.edition.ads[ad]) }
+  if competitors_crowding_out(board, plan, ad) is some(others) { fail AdProblem.conflict(others) }
 
   in_the_way = fixed_ads_in_the_way(board, plan, ad)
   if not in_the_way.is_empty() { fail AdProblem.overlaps(in_the_way) }
 
-  match make_room(board, plan, ad, :kept_apart) {
-    :found(next) => next
-    :impossible => fail AdProblem.no_room(:certain)
-    :gave_up => fail AdProblem.no_room(:search_stopped)
+  certainty: Certainty = match make_room(board, plan, ad, :kept_apart) {
+    :found(next) => return next
+    :impossible => :certain
+    :gave_up => :search_stopped
   }
+
+  // If it fits once competitors may meet, then keeping them apart is what leaves it out.
+  :found(relaxed) = make_room(board, plan, ad, :ignored) else fail AdProblem.no_room(certainty)
+  (one, other) = competitors_together(board, relaxed) else return relaxed
+  fail AdProblem.forces_together(one, other, certainty)
 }
 
 pub fn place_ads(edition: Edition) -> List<AdOutcome> {

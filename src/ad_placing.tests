@@ -85,6 +85,19 @@ test "an advertiser's ads gather on one spread to free another for a competitor"
     == "A4 A4 A2"
 }
 
+test "more competitors than spreads is a conflict that names them all" {
+  ads = List.filled_by(22, at => "{at},Dealer {at},cars,1,1,,,,")
+  outcomes = place_ads(edition_of("News,A1-A40,6,20,,", ads.map(ad => ad[..])))
+  expect outcomes[..21].all(outcome => outcome is :placed(_))
+  expect outcomes[21] is :left_out(:conflict(others))
+    and others.sorted() == List.filled_by(21, at => at)
+}
+
+test "a conflict in one section doesn't blame the competitors in another" {
+  ads = ["1,Ace,cars,1,1,,B1,,", "2,Bo,cars,1,1,News,,,", "3,Cy,cars,1,1,News,,,"]
+  expect results("News,A1,6,20,,\nArts,B1,6,20,,", ads) == "B1 A1 conflict([1])"
+}
+
 // The model's edition has four pages of 3 × 4, in two sections. Its depths are in hundredths.
 data Booking {
   advertiser: Int,
@@ -178,6 +191,16 @@ test "an ad is left out only if no arrangement has it and those that go before i
   var running = List<Booking>()
   for at, booking in bookings {
     expect (outcomes[at] is :placed(_)) == model_can_run(running + [booking])
-    if outcomes[at] is :placed(_) { running.push(booking) }
+    match outcomes[at] {
+      :placed(_) => running.push(booking)
+      :left_out(:conflict(others)) => {
+        expect not others.is_empty()
+        expect others.all(other => bookings[other].category == booking.category)
+      }
+      :left_out(problem) => {
+        without_categories = (running + [booking]).map(each => Booking { ..each, category: 0 })
+        expect (problem is :forces_together(_, _, :certain)) == model_can_run(without_categories)
+      }
+    }
   }
 }

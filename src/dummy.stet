@@ -6,14 +6,15 @@ pub data Spot { page: Int, rect: Rect }
 // Whether every arrangement was ruled out, or the search stopped at its limit.
 pub type Certainty = certain | search_stopped
 
-// Why an ad is left out. The lists hold other ads.
+// Why an ad is left out. The numbers are indexes of ads.
 pub type AdProblem =
   | no_such_page
   | only_open_pages
   | too_large
   | off_page
   | overlaps(List<Int>)
-  | conflict(List<Int>)  // It can't be kept apart from these competitors.
+  | conflict(List<Int>)                   // It can't be kept apart from these competitors.
+  | forces_together(Int, Int, Certainty)  // It only fits if competitors meet, as these two would.
   | no_room(Certainty)
 
 pub type AdOutcome = placed(Spot) | left_out(AdProblem)

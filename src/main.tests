@@ -31,7 +31,7 @@ test "an ad that's left out ends the tool with 1, after it draws the rest" with 
     result = run_command(all_files)
     expect result.exit_code == 1 and result.stderr == ""
     expect result.stdout.contains("  col 2-3  4-6 in  ad 1  Ace Ford, 2×2, cars, fixed\n")
-    expect result.stdout.ends_with("with a competitor: ad 1 (Ace Ford) on A1.\n")
+    expect result.stdout.ends_with("It can't be kept apart from ad 1 (Ace Ford) on A1.\n")
   })
 }
 

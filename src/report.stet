@@ -44,13 +44,16 @@ fn ad_reason(edition: Edition, dummy: Dummy, ad: Ad, problem: AdProblem) -> Text
     :too_large => "It's wider or deeper than any page that it may run on."
     :off_page => "It would run off the page, or into the flag."
     :overlaps(others) => "It would overlap {ad_list(edition, dummy, others)}."
-    :conflict(others) =>
-      "It would share or face a page with a competitor: {ad_list(edition, dummy, others)}."
+    :conflict(others) => "It can't be kept apart from {ad_list(edition, dummy, others)}."
+    :forces_together(one, other, certainty) => {
+      pair = "{ad_name(edition.ads[one])} and {ad_name(edition.ads[other])}"
+      "It only fits if competitors share or face a page, as {pair} would.{caveat(certainty)}"
+    }
     :no_room(certainty) => "The other ads leave no room for it.{caveat(certainty)}"
   }
 }
 
-fn is_conflict(problem: AdProblem) -> Bool { problem is :conflict(_) }
+fn is_conflict(problem: AdProblem) -> Bool { problem is :conflict(_) | :forces_together(_, _, _) }
 
 fn listing(title: Str, entries: [Text]) -> Text {
   if entries.is_empty() { "" } else { "\n{title}\n{entries.join("")}" }

@@ -23,7 +23,7 @@ test "the report lists conflicts apart from the ads that don't fit" {
 
     Conflicts between competitors, for which these ads are left out
     - ad 2 (Bo), 2×5, cars, fixed on page A3 at column 1, 0 in down
-      It would share or face a page with a competitor: ad 1 (Ace) on A2.
+      It can't be kept apart from ad 1 (Ace) on A2.
 
     Ads that don't fit
     - ad 3 (Cy), 1×1, fixed on page A2 at column 3, 4.5 in down
@@ -40,4 +40,14 @@ test "the report lists conflicts apart from the ads that don't fit" {
       All of those pages are open, so they only take ads that name them.
 
     """
+}
+
+test "a conflict that comes from a lack of room names the competitors that would meet" {
+  ads = ["1,Ace,cars,1,1,,A1,,", "2,Bo,,6,20,,A2,,", "3,Cy,cars,1,1,,,,"]
+  expect report_on("News,A1-A2,6,20,,", ads).ends_with("""
+    Conflicts between competitors, for which these ads are left out
+    - ad 3 (Cy), 1×1, cars, booked for any page
+      It only fits if competitors share or face a page, as ad 1 (Ace) and ad 3 (Cy) would.
+
+    """)
 }
