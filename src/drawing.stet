@@ -1,8 +1,8 @@
 // Draws a page of the dummy, and lists the exact measures of what's on it.
 import unicode
 import ./canvas { Figure }
-import ./dummy { Dummy }
-import ./edition { Ad, Edition, Page }
+import ./dummy { Dummy, Part }
+import ./edition { Ad, Edition, Page, Story }
 import ./geometry { Rect }
 import ./measures { inches }
 import ./report { ad_size }
@@ -36,10 +36,34 @@ fn ad_key(ad: Ad, rect: Rect) -> List<Text> {
   place_cells(rect) + ["ad {ad.id.text}", details]
 }
 
+fn part_length(story: Story, part: Part) -> Text {
+  share = if part.length < story.length { " of {inches(story.length)}" } else { "" }
+  "{inches(part.length)}{share} in"
+}
+
+fn part_figure(story: Story, part: Part) -> Figure {
+  Figure { rects: part.legs, labels: [story.slug.text, part_length(story, part)], fill: ' ' }
+}
+
+fn part_key(story: Story, part: Part) -> List<Text> {
+  rects = part.spots().map(spot => spot.rect)
+  var bounds = rects[0]
+  for rect in rects { bounds = bounds.around(rect) }
+  place_cells(bounds) + [story.slug.text, "{part_length(story, part)}, priority {story.priority}"]
+}
+
 pub fn draw_page(edition: Edition, dummy: Dummy, page_index: Int) -> Text {
   page = edition.pages[page_index]
   var figures = List<Figure>(), key = List<List<Text>>()
   if page.flag > 0 { figures.push(flag_figure(page)) }
+  for index, story in edition.stories {
+    for part in dummy.stories[index].parts() {
+      if part.page != page_index { continue }
+      figures.push(part_figure(story, part))
+      key.push(part_key(story, part))
+    }
+  }
+
   for index, ad in edition.ads {
     if dummy.ads[index] is :placed(spot) and spot.page == page_index {
       figures.push(ad_figure(ad, spot.rect))

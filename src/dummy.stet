@@ -19,14 +19,34 @@ pub type AdProblem =
 
 pub type AdOutcome = placed(Spot) | left_out(AdProblem)
 
-// Has an outcome for each of the edition's ads, at the same index.
-pub data Dummy { ads: List<AdOutcome> }
-
 pub fn AdOutcome.spot(self) -> Spot? {
   if self is :placed(spot) { spot } else { none }
 }
 
-pub fn Dummy.is_complete(self) -> Bool { @ads.all(outcome => outcome is :placed(_)) }
+// What runs of a story on one page. `length` is how much of the story that is.
+pub data Part { page: Int, legs: List<Rect>, length: Int }
+
+pub fn Part.spots(self) -> List<Spot> { @legs.map(rect => Spot { page: @page, rect }) }
+
+pub type StoryProblem =
+  | no_such_page
+  | no_room(Int)  // with the most of it that there was room for
+
+pub type StoryOutcome = placed(List<Part>) | left_out(StoryProblem)
+
+pub fn StoryOutcome.parts(self) -> [Part] {
+  if self is :placed(parts) { parts } else { [] }
+}
+
+// Has an outcome for each of the edition's ads and stories, at the same index.
+pub data Dummy { ads: List<AdOutcome>, stories: List<StoryOutcome> }
+
+pub fn Dummy.is_complete(self) -> Bool {
+  @ads.all(outcome => outcome is :placed(_)) and @stories.all(outcome => outcome is :placed(_))
+}
 
 // Everything that takes up room in the edition.
-pub fn Dummy.spots(self) -> List<Spot> { @ads.filter_map(outcome => outcome.spot()) }
+pub fn Dummy.spots(self) -> List<Spot> {
+  @ads.filter_map(outcome => outcome.spot())
+    + @stories.flat_map(outcome => outcome.parts().flat_map(part => part.spots()))
+}

@@ -35,6 +35,16 @@ pub fn Rect.contains(self, inner: Rect) -> Bool {
   @left <= inner.left and inner.right <= @right and @top <= inner.top and inner.bottom <= @bottom
 }
 
+// The smallest rectangle that contains both.
+pub fn Rect.around(self, other: Rect) -> Rect {
+  Rect {
+    left: min(@left, other.left),
+    right: max(@right, other.right),
+    top: min(@top, other.top),
+    bottom: max(@bottom, other.bottom),
+  }
+}
+
 expect Rect.at(0, 0, 2, 100).overlaps(Rect.at(1, 99, 2, 100))
 expect not Rect.at(0, 0, 2, 100).overlaps(Rect.at(2, 0, 2, 100))
 expect not Rect.at(0, 0, 2, 100).overlaps(Rect.at(0, 100, 2, 100))

@@ -3,14 +3,17 @@ import ./ad_placing { place_ads }
 import ./dummy { Dummy }
 import ./edition { Edition }
 import ./rules
+import ./story_flow { flow_stories }
 
 pub fn lay_out(edition: Edition) -> Dummy {
   claim rules.nothing_overlaps(result.spots())
   claim every spot in result.spots() { rules.is_on_a_page(edition, spot) }
   claim rules.ads_run_as_booked(edition, result)
   claim rules.competitors_are_apart(edition, result)
+  claim rules.stories_run_in_full(edition, result)
 
-  dummy = Dummy { ads: place_ads(edition) }
+  ads = place_ads(edition)
+  dummy = Dummy { ads, stories: flow_stories(edition, ads.filter_map(outcome => outcome.spot())) }
   if not rules.keeps_the_rules(edition, dummy) { panic("the layout breaks one of its rules") }
   dummy
 }

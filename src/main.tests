@@ -21,7 +21,7 @@ test "draws each page" with scenarios {
     expect result.exit_code == 0
     expect result.stdout.lines().filter(line => line.starts_with("Page "))
       == ["Page A1 · News · 3 columns × 6 in", "Page A2 · News · 3 columns × 6 in"]
-    expect result.stdout.contains("░ Ace Ford ░")
+    expect result.stdout.contains("░ Ace Ford ░") and result.stdout.contains("  flood  ")
   })
 }
 
@@ -30,7 +30,8 @@ test "an ad that's left out ends the tool with 1, after it draws the rest" with 
     write_file("ads.csv", ads + "2,Bo Motors,cars,1,1,A1,1,0\n")
     result = run_command(all_files)
     expect result.exit_code == 1 and result.stderr == ""
-    expect result.stdout.contains("  col 2-3  4-6 in  ad 1  Ace Ford, 2×2, cars, fixed\n")
+    expect result.stdout.contains("  col 2-3  0-4 in  flood  8 in, priority 1\n")
+    expect result.stdout.contains("  col 2-3  4-6 in  ad 1   Ace Ford, 2×2, cars, fixed\n")
     expect result.stdout.ends_with("It can't be kept apart from ad 1 (Ace Ford) on A1.\n")
   })
 }

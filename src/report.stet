@@ -1,6 +1,6 @@
 // Says what was left out of the dummy, and why.
-import ./dummy { AdProblem, Certainty, Dummy }
-import ./edition { Ad, Edition, Target }
+import ./dummy { AdProblem, Certainty, Dummy, StoryProblem }
+import ./edition { Ad, Edition, Story, Target }
 import ./measures { inches }
 
 fn ad_name(ad: Ad) -> Text { "ad {ad.id.text} ({ad.advertiser.text})" }
@@ -55,6 +55,17 @@ fn ad_reason(edition: Edition, dummy: Dummy, ad: Ad, problem: AdProblem) -> Text
 
 fn is_conflict(problem: AdProblem) -> Bool { problem is :conflict(_) | :forces_together(_, _, _) }
 
+fn story_entry(story: Story, problem: StoryProblem) -> Text {
+  target = target_text(story.target)
+  reason: Text = match problem {
+    :no_such_page => "The edition has no {target}."
+    :no_room(0) => "The ads and the stories ahead of it leave no room."
+    :no_room(most) => "The ads and the stories ahead of it leave room for only {inches(most)} in."
+  }
+
+  "- {story.slug.text}, {inches(story.length)} in, priority {story.priority}, for {target}\n  {reason}\n"
+}
+
 fn listing(title: Str, entries: [Text]) -> Text {
   if entries.is_empty() { "" } else { "\n{title}\n{entries.join("")}" }
 }
@@ -69,8 +80,18 @@ pub fn report(edition: Edition, dummy: Dummy) -> Text {
     if is_conflict(problem) { conflicts.push(entry) } else { ads_left_out.push(entry) }
   }
 
-  ads_placed = dummy.ads.count(outcome => outcome is :placed(_))
+  var stories_left_out = List<Text>()
+  for index, story in edition.stories {
+    if dummy.stories[index] is :left_out(problem) {
+      stories_left_out.push(story_entry(story, problem))
+    }
+  }
+
+  ads_placed = edition.ads.size - conflicts.size - ads_left_out.size
+  stories_placed = edition.stories.size - stories_left_out.size
   "Report\nAds placed: {ads_placed} of {edition.ads.size}\n"
+    + "Stories placed: {stories_placed} of {edition.stories.size}\n"
     + listing("Conflicts between competitors, for which these ads are left out", conflicts)
     + listing("Ads that don't fit", ads_left_out)
+    + listing("Stories that don't fit", stories_left_out)
 }

@@ -1,8 +1,8 @@
 import ./layout { lay_out }
 import ./samples { edition_of }
 
-fn report_on(sections: Str, ads: [Str]) -> Text {
-  edition = edition_of(sections, ads)
+fn report_on(sections: Str, ads: [Str], stories: [Str] = []) -> Text {
+  edition = edition_of(sections, ads, stories)
   report(edition, lay_out(edition))
 }
 
@@ -20,6 +20,7 @@ test "the report lists conflicts apart from the ads that don't fit" {
   expect report_on("News,A1-A3,6,20,,\nArts,A4,6,20,,yes", ads) == """
     Report
     Ads placed: 1 of 8
+    Stories placed: 0 of 0
 
     Conflicts between competitors, for which these ads are left out
     - ad 2 (Bo), 2×5, cars, fixed on page A3 at column 1, 0 in down
@@ -50,4 +51,22 @@ test "a conflict that comes from a lack of room names the competitors that would
       It only fits if competitors share or face a page, as ad 1 (Ace) and ad 3 (Cy) would.
 
     """)
+}
+
+test "the report says how much room there was for a story" {
+  stories = ["long,12,1,,,", "fits,10,2,,,", "late,2,3,News,,", "lost,2,1,,B1,"]
+  expect report_on("News,A1,1,10,,", [], stories) == """
+    Report
+    Ads placed: 0 of 0
+    Stories placed: 1 of 4
+
+    Stories that don't fit
+    - long, 12 in, priority 1, for any page
+      The ads and the stories ahead of it leave room for only 10 in.
+    - late, 2 in, priority 3, for section News
+      The ads and the stories ahead of it leave no room.
+    - lost, 2 in, priority 1, for page B1
+      The edition has no page B1.
+
+    """
 }

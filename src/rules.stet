@@ -1,7 +1,7 @@
 // The rules that every dummy keeps, and the check that a finished one has to pass. The searches
 // only propose, so they can change freely.
-import ./dummy { Dummy, Spot }
-import ./edition { Ad, Edition, same_or_facing }
+import ./dummy { Dummy, Part, Spot }
+import ./edition { Ad, Edition, Story, same_or_facing }
 import ./geometry { share_a_point }
 
 pub spec fn nothing_overlaps(spots: [Spot]) -> Bool {
@@ -59,6 +59,24 @@ pub spec fn competitors_are_apart(edition: Edition, dummy: Dummy) -> Bool {
   }
 }
 
+spec fn holds_its_text(part: Part) -> Bool {
+  0 < part.length <= part.legs.sum(leg => leg.bottom - leg.top)
+}
+
+pub spec fn runs_in_full(edition: Edition, story: Story, parts: [Part]) -> Bool {
+  parts.first() is some(first)
+    and edition.pages.get(first.page) is some(page)
+    and story.target.allows(page)
+    and parts.sum(part => part.length) == story.length
+    and every part in parts { holds_its_text(part) }
+}
+
+pub spec fn stories_run_in_full(edition: Edition, dummy: Dummy) -> Bool {
+  dummy.stories.size == edition.stories.size and every i in 0..dummy.stories.size {
+    if dummy.stories[i] is :placed(parts) { runs_in_full(edition, edition.stories[i], parts) }
+  }
+}
+
 fn check_spots(edition: Edition, spots: [Spot]) -> Bool {
   claim result == (nothing_overlaps(spots) and every spot in spots { is_on_a_page(edition, spot) })
 
@@ -100,6 +118,30 @@ fn check_ads(edition: Edition, dummy: Dummy) -> Bool {
   true
 }
 
+fn check_text(edition: Edition, story: Story, parts: [Part]) -> Bool {
+  claim if result { runs_in_full(edition, story, parts) }
+
+  first = parts.first() else return false
+  page = edition.pages.get(first.page) else return false
+  for part in parts {
+    if part.length <= 0 or part.legs.sum(leg => leg.bottom - leg.top) < part.length { return false }
+  }
+
+  story.target.allows(page) and parts.sum(part => part.length) == story.length
+}
+
+fn check_stories(edition: Edition, dummy: Dummy) -> Bool {
+  claim if result { stories_run_in_full(edition, dummy) }
+
+  if dummy.stories.size != edition.stories.size { return false }
+  for i, story in edition.stories {
+    :placed(parts) = dummy.stories[i] else continue
+    if not check_text(edition, story, parts) { return false }
+  }
+
+  true
+}
+
 pub fn keeps_the_rules(edition: Edition, dummy: Dummy) -> Bool {
   claim if result { nothing_overlaps(dummy.spots()) }
   claim if result {
@@ -110,5 +152,9 @@ pub fn keeps_the_rules(edition: Edition, dummy: Dummy) -> Bool {
     ads_run_as_booked(edition, dummy) and competitors_are_apart(edition, dummy)
   }
 
-  check_spots(edition, dummy.spots()) and check_ads(edition, dummy)
+  claim if result { stories_run_in_full(edition, dummy) }
+
+  check_spots(edition, dummy.spots())
+    and check_ads(edition, dummy)
+    and check_stories(edition, dummy)
 }

@@ -9,7 +9,7 @@ fn at(page: Int, left: Int, top: Int, depth: Int = 100) -> AdOutcome {
 fn accepts_ads(ads: [AdOutcome]) -> Bool {
   bookings = ["1,Ace,cars,2,1,,A2,1,5", "2,Bo,cars,2,1,,,,", "3,Cy,,2,1,News,,,"]
   edition = edition_of("News,A1,6,20,,yes\nNews,A2-A3,6,20,1,\nArts,A4,6,20,,", bookings)
-  keeps_the_rules(edition, Dummy { ads })
+  keeps_the_rules(edition, Dummy { ads, stories: [] })
 }
 
 test "the check refuses each way of misplacing an ad" {
@@ -24,4 +24,20 @@ test "the check refuses each way of misplacing an ad" {
   expect not accepts_ads([ace, bo, each(at(1, 5, 500), at(1, 2, 99), at(4, 0, 0))])  // off the page
   expect not accepts_ads([ace, bo, at(1, 2, 500, depth: 99)])  // shrunk
   expect not accepts_ads([ace, bo, each(at(0, 0, 0), at(3, 2, 0))])  // not where it was booked
+}
+
+fn accepts_story(parts: List<Part>) -> Bool {
+  edition = edition_of("News,A1-A3,2,20,,", ["1,Ace,,2,1,,,,"], ["flood,10,1,,A1,"])
+  keeps_the_rules(edition, Dummy { ads: [at(0, 0, 1900)], stories: [:placed(parts)] })
+}
+
+test "the check refuses each way of misplacing a story" {
+  whole = Part { page: 0, legs: [Rect.at(0, 0, 1, 500), Rect.at(1, 0, 1, 500)], length: 1000 }
+  expect accepts_story([whole])
+  expect not accepts_story([])  // lost
+  expect not accepts_story([Part { ..whole, length: 999 }])  // cut
+  expect not accepts_story([Part { ..whole, legs: [Rect.at(0, 0, 1, 999)] }])  // squeezed
+  expect not accepts_story([Part { ..whole, legs: [Rect.at(0, 901, 1, 1000)] }])  // over the ad
+  expect not accepts_story([Part { ..whole, legs: [whole.legs[0], whole.legs[0]] }])  // over itself
+  expect not accepts_story([Part { ..whole, page: 1 }])  // not on its page
 }
