@@ -1,5 +1,6 @@
 // The finished plan of an edition.
 import ./geometry { Rect }
+import ./measures { inch }
 
 pub data Spot { page: Int, rect: Rect }
 
@@ -23,10 +24,23 @@ pub fn AdOutcome.spot(self) -> Spot? {
   if self is :placed(spot) { spot } else { none }
 }
 
-// What runs of a story on one page. `length` is how much of the story that is.
-pub data Part { page: Int, legs: List<Rect>, length: Int }
+pub const jump_line_depth = inch / 4
 
-pub fn Part.spots(self) -> List<Spot> { @legs.map(rect => Spot { page: @page, rect }) }
+// `page` is the page that the line names, and not the one that it's on.
+pub data JumpLine { page: Int, rect: Rect }
+
+// What runs of a story on one page. `length` is how much of the story that is, and `legs` hold it.
+pub data Part {
+  page: Int,
+  legs: List<Rect>,
+  length: Int,
+  from: JumpLine? = none,
+  to: JumpLine? = none,
+}
+
+pub fn Part.rects(self) -> List<Rect> { @legs + [@from, @to].filter_map(line => line?.rect) }
+
+pub fn Part.spots(self) -> List<Spot> { @rects().map(rect => Spot { page: @page, rect }) }
 
 pub type StoryProblem =
   | no_such_page

@@ -11,6 +11,7 @@ pub fn lay_out(edition: Edition) -> Dummy {
   claim rules.ads_run_as_booked(edition, result)
   claim rules.competitors_are_apart(edition, result)
   claim rules.stories_run_in_full(edition, result)
+  claim rules.stories_jump_rightly(result)
 
   ads = place_ads(edition)
   dummy = Dummy { ads, stories: flow_stories(edition, ads.filter_map(outcome => outcome.spot())) }

@@ -1,6 +1,6 @@
 // The rules that every dummy keeps, and the check that a finished one has to pass. The searches
 // only propose, so they can change freely.
-import ./dummy { Dummy, Part, Spot }
+import ./dummy { Dummy, JumpLine, Part, Spot, jump_line_depth }
 import ./edition { Ad, Edition, Story, same_or_facing }
 import ./geometry { share_a_point }
 
@@ -71,6 +71,27 @@ pub spec fn runs_in_full(edition: Edition, story: Story, parts: [Part]) -> Bool 
     and every part in parts { holds_its_text(part) }
 }
 
+spec fn names(line: JumpLine?, other: Part) -> Bool {
+  line is some(jump)
+    and jump.page == other.page
+    and jump.rect.bottom - jump.rect.top == jump_line_depth
+}
+
+pub spec fn jump_lines_are_right(parts: [Part]) -> Bool {
+  every i in 0..parts.size {
+    (if i == 0 { parts[i].from is none } else { names(parts[i].from, parts[i - 1]) })
+      and (if i == parts.size - 1 { parts[i].to is none } else { names(parts[i].to, parts[i + 1]) })
+  }
+}
+
+pub spec fn stories_jump_rightly(dummy: Dummy) -> Bool {
+  every outcome in dummy.stories {
+    if outcome is :placed(parts) {
+      jump_lines_are_right(parts) and every i in 1..parts.size { parts[i - 1].page < parts[i].page }
+    }
+  }
+}
+
 pub spec fn stories_run_in_full(edition: Edition, dummy: Dummy) -> Bool {
   dummy.stories.size == edition.stories.size and every i in 0..dummy.stories.size {
     if dummy.stories[i] is :placed(parts) { runs_in_full(edition, edition.stories[i], parts) }
@@ -130,13 +151,38 @@ fn check_text(edition: Edition, story: Story, parts: [Part]) -> Bool {
   story.target.allows(page) and parts.sum(part => part.length) == story.length
 }
 
+fn check_jump_line(line: JumpLine?, other: Part) -> Bool {
+  line is some(jump) and jump.page == other.page and jump.rect.depth() == jump_line_depth
+}
+
+fn check_jumps(parts: [Part]) -> Bool {
+  claim if result { jump_lines_are_right(parts) }
+  claim if result {
+    every i in 1..parts.size { parts[i - 1].page < parts[i].page }
+  }
+
+  if parts.first()?.from is not none or parts.last()?.to is not none { return false }
+  for at in 1..parts.size {
+    earlier = parts[at - 1]
+    later = parts[at]
+    if earlier.page >= later.page { return false }
+    if not check_jump_line(earlier.to, later) or not check_jump_line(later.from, earlier) {
+      return false
+    }
+  }
+
+  true
+}
+
 fn check_stories(edition: Edition, dummy: Dummy) -> Bool {
-  claim if result { stories_run_in_full(edition, dummy) }
+  claim if result {
+    stories_run_in_full(edition, dummy) and stories_jump_rightly(dummy)
+  }
 
   if dummy.stories.size != edition.stories.size { return false }
   for i, story in edition.stories {
     :placed(parts) = dummy.stories[i] else continue
-    if not check_text(edition, story, parts) { return false }
+    if not check_text(edition, story, parts) or not check_jumps(parts) { return false }
   }
 
   true
@@ -152,7 +198,9 @@ pub fn keeps_the_rules(edition: Edition, dummy: Dummy) -> Bool {
     ads_run_as_booked(edition, dummy) and competitors_are_apart(edition, dummy)
   }
 
-  claim if result { stories_run_in_full(edition, dummy) }
+  claim if result {
+    stories_run_in_full(edition, dummy) and stories_jump_rightly(dummy)
+  }
 
   check_spots(edition, dummy.spots())
     and check_ads(edition, dummy)

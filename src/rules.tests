@@ -41,3 +41,19 @@ test "the check refuses each way of misplacing a story" {
   expect not accepts_story([Part { ..whole, legs: [whole.legs[0], whole.legs[0]] }])  // over itself
   expect not accepts_story([Part { ..whole, page: 1 }])  // not on its page
 }
+
+test "the check refuses a jump line that's missing, wrong or has no room of its own" {
+  to = JumpLine { page: 2, rect: Rect.at(0, 500, 1, 25) }
+  from = JumpLine { page: 0, rect: Rect.at(0, 500, 1, 25) }
+  start = Part { page: 0, legs: [Rect.at(0, 0, 1, 500)], length: 500, to }
+  end = Part { page: 2, legs: [Rect.at(0, 525, 1, 500)], length: 500, from }
+  expect accepts_story([start, end])
+  expect not accepts_story([Part { ..start, to: each(none, JumpLine { ..to, page: 1 }) }, end])
+  expect not accepts_story([start, Part { ..end, from: each(none, JumpLine { ..from, page: 1 }) }])
+  expect not accepts_story([
+    start,
+    Part { ..end, to: JumpLine { page: 1, rect: Rect.at(1, 0, 1, 25) } },
+  ])
+  rect = each(Rect.at(0, 499, 1, 25), Rect.at(0, 500, 1, 1))
+  expect not accepts_story([Part { ..start, to: JumpLine { ..to, rect } }, end])
+}
