@@ -1,13 +1,11 @@
 // Draws a page of the dummy, and lists the exact measures of what's on it.
 import unicode
 import ./canvas { Figure }
-import ./dummy { Dummy, Part }
+import ./dummy { Dummy, JumpLine, Part }
 import ./edition { Ad, Edition, Page, Story }
 import ./geometry { Rect }
 import ./measures { inches }
 import ./report { ad_size }
-
-const min_label_width = 8
 
 fn flag_figure(page: Page) -> Figure {
   Figure {
@@ -41,15 +39,30 @@ fn part_length(story: Story, part: Part) -> Text {
   "{inches(part.length)}{share} in"
 }
 
-fn part_figure(story: Story, part: Part) -> Figure {
-  Figure { rects: part.legs, labels: [story.slug.text, part_length(story, part)], fill: ' ' }
+// Returns each of the part's jump lines, with what it says.
+fn jump_lines(edition: Edition, part: Part) -> List<(JumpLine, Text)> {
+  var lines = List<(JumpLine, Text)>()
+  if part.from is some(line) { lines.push((line, "from {edition.pages[line.page].label}")) }
+  if part.to is some(line) { lines.push((line, "see {edition.pages[line.page].label}")) }
+  lines
 }
 
-fn part_key(story: Story, part: Part) -> List<Text> {
-  rects = part.spots().map(spot => spot.rect)
-  var bounds = rects[0]
-  for rect in rects { bounds = bounds.around(rect) }
-  place_cells(bounds) + [story.slug.text, "{part_length(story, part)}, priority {story.priority}"]
+// Columns are drawn wide enough that a jump line is never cut short.
+fn widest_jump_line(edition: Edition) -> Int {
+  edition.pages.map(page => "from {page.label}".size).max() else panic("an edition has pages")
+}
+
+fn part_figures(edition: Edition, story: Story, part: Part) -> List<Figure> {
+  text = Figure { rects: part.legs, labels: [story.slug.text, part_length(story, part)], fill: ' ' }
+  [text] + jump_lines(edition, part)
+    .map(((line, words)) => Figure { rects: [line.rect], labels: [words], fill: '»' })
+}
+
+fn part_key(edition: Edition, story: Story, part: Part) -> List<Text> {
+  var bounds = part.legs[0], details = "{part_length(story, part)}, priority {story.priority}"
+  for rect in part.rects() { bounds = bounds.around(rect) }
+  for (_, words) in jump_lines(edition, part) { details.add(", {words}") }
+  place_cells(bounds) + [story.slug.text, details]
 }
 
 pub fn draw_page(edition: Edition, dummy: Dummy, page_index: Int) -> Text {
@@ -59,8 +72,8 @@ pub fn draw_page(edition: Edition, dummy: Dummy, page_index: Int) -> Text {
   for index, story in edition.stories {
     for part in dummy.stories[index].parts() {
       if part.page != page_index { continue }
-      figures.push(part_figure(story, part))
-      key.push(part_key(story, part))
+      figures.append(part_figures(edition, story, part))
+      key.push(part_key(edition, story, part))
     }
   }
 
@@ -72,6 +85,6 @@ pub fn draw_page(edition: Edition, dummy: Dummy, page_index: Int) -> Text {
   }
 
   grid = "{page.columns.with_noun("column", "columns")} × {inches(page.depth)} in"
-  picture = canvas.draw(figures, page.columns, page.depth, min_label_width)
+  picture = canvas.draw(figures, page.columns, page.depth, widest_jump_line(edition))
   "Page {page.label} · {page.section.text} · {grid}\n{picture}{unicode.format_table(key, [])}\n"
 }

@@ -49,8 +49,12 @@ pub fn Label.shares_spread(self, other: Label) -> Bool {
 // Where an ad or a story has to run. With neither field, it may run anywhere.
 pub data Target { section: Name? = none, page: Label? = none }
 
+pub fn Target.allows_section(self, page: Page) -> Bool {
+  @section is none or @section?.key == page.section.key
+}
+
 pub fn Target.allows(self, page: Page) -> Bool {
-  (@section is none or @section?.key == page.section.key) and (@page is none or @page == page.label)
+  @allows_section(page) and (@page is none or @page == page.label)
 }
 
 // An ad's top left corner. Columns count from 1, at the left.

@@ -4,6 +4,7 @@ import server/scenarios { CommandResult, run_command, start_command, write_file 
 const sections = "section,pages,columns,depth\nNews,A1-A2,3,6\n"
 const ads = "id,advertiser,category,width,depth,page,column,top\n1,Ace Ford,cars,2,2,A1,2,4\n"
 const stories = "slug,length,priority\nflood,8,1\n"
+const two_pages: Str = embed "../test/two_pages.out"
 const all_files = "sections.csv ads.csv stories.csv"
 
 fn with_tool(scene: fn()) {
@@ -51,5 +52,13 @@ test "a reader that goes away ends the tool with 141" with scenarios {
     process = start_command(all_files)
     process.close_output()
     expect process.wait_for_exit(1m) == 141
+  })
+}
+
+test "each part of a story names the other's page" with scenarios {
+  with_tool(() => {
+    write_file("sections.csv", "section,pages,columns,depth\nNews,A1,3,6\nSports,B1,3,6\n")
+    write_file("stories.csv", "slug,length,priority,page\nflood,19,1,A1\n")
+    expect run_command(all_files) == CommandResult { stdout: two_pages }
   })
 }

@@ -32,3 +32,36 @@ test "ads and the flag take room from stories" {
   expect results("News,A1,2,10,2,", ["long,8.01,1,,,", "exact,8,2,,,"], ads)
     == ["no_room(800)", "A1:8"]
 }
+
+test "a story that no page holds jumps to the first later page that holds the rest" {
+  sections = "News,A1,1,10,,\nNews,A2,1,5,,\nNews,A3-A4,1,10,,"
+  expect results(sections, ["long,16,1,,,"]) == ["A1:9.75 A3:6.25"]
+}
+
+test "a story doesn't jump if a page that it may start on holds it whole" {
+  sections = "News,A1,1,10,,\nNews,A2,2,10,,"
+  expect results(sections, ["long,16,1,,,"]) == ["A2:16"]
+  expect results(sections, ["long,16,1,,A1,"]) == ["A1:9.75 A2:6.25"]
+}
+
+test "the jump lines count against the room" {
+  expect results("News,A1-A2,1,10,,", ["long,19.5,1,,,"]) == ["A1:9.75 A2:9.75"]
+  expect results("News,A1-A2,1,10,,", ["long,19.51,1,,,"]) == ["no_room(1950)"]
+}
+
+test "a story never jumps backward, or out of its section" {
+  sections = "News,A1-A2,1,10,,\nArts,B1,1,10,,"
+  expect results(sections, ["long,12,1,News,A2,"]) == ["no_room(1000)"]
+  expect results(sections, ["long,12,1,,A2,"]) == ["A2:9 B1:3"]
+}
+
+test "a story jumps where the editor asks, if it's longer than that" {
+  expect results("News,A1-A2,6,20,,", ["a,30,1,,,12", "b,12,1,,,12", "c,2,1,,,1.5"])
+    == ["A1:12 A2:18", "A1:12", "A1:1.5 A2:0.5"]
+}
+
+test "only a very long story jumps more than once, and a short one doesn't jump" {
+  expect results("News,A1-A4,2,13,,", ["epic,70,1,,,"]) == ["A1:25.75 A2:25.5 A3:18.75"]
+  expect results("News,A1-A4,2,13,,", ["long,59,1,,,"]) == ["no_room(5150)"]
+  expect results("News,A1-A4,1,5,,", ["short,5.99,1,,,"]) == ["no_room(500)"]
+}
