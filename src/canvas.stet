@@ -15,17 +15,19 @@ type Owner = outside | empty | figure(Int)
 // Lines of text run along the edges of the cells, so each has a row of cells above it and below it.
 data Canvas { figures: [Figure], cells: List<List<Owner>>, columns: Int, column_width: Int }
 
-// Gives each horizontal edge a line of its own. The scale bends where edges are close together, so
-// that no figure vanishes.
+// Gives each horizontal edge a line of its own. The scale stretches where edges are close together,
+// so that no figure vanishes.
 fn lines_of_edges(figures: [Figure], page_depth: Int) -> Map<Int, Int> {
   rects = figures.flat_map(figure => figure.rects)
   var edges = rects.flat_map(rect => [rect.top, rect.bottom]) + [0, page_depth]
   edges.sort()
   edges.dedup()
 
-  var lines = Map<Int, Int>(), line = -1
+  var lines = Map<Int, Int>(), line = -1, previous_row = 0
   for edge in edges {
-    line = max(line + 1, (edge * rows_per_inch + inch / 2) / inch)
+    row = (edge * rows_per_inch + inch / 2) / inch
+    line += max(row - previous_row, 1)
+    previous_row = row
     for rect in rects {
       if rect.bottom == edge { line = max(line, lines[rect.top] + 2) }
     }

@@ -15,6 +15,7 @@ test "figures share their borders, and a thin one still shows its label" {
      1.5 │                       ┌───────────────────────┴───────────────────────┤
          │                       │░░░░░░░░░░░░░░░░░░░░ thin ░░░░░░░░░░░░░░░░░░░░░│
     1.75 │                       ├───────────────────────────────────────────────┤
+         │                       │           ·                       ·           │
        3 ├───────────────────────┘           ·                       ·           │
          │           ·                       ·                       ·           │
        4 └───────────────────────────────────────────────────────────────────────┘

@@ -34,9 +34,11 @@ fn ad_key(ad: Ad, rect: Rect) -> List<Text> {
   place_cells(rect) + ["ad {ad.id.text}", details]
 }
 
-fn part_length(story: Story, part: Part) -> Text {
-  share = if part.length < story.length { " of {inches(story.length)}" } else { "" }
-  "{inches(part.length)}{share} in"
+// This comes in short pieces, so that a single column can show it.
+fn part_length(story: Story, part: Part) -> List<Text> {
+  var pieces: List<Text> = ["{inches(part.length)} in"]
+  if part.length < story.length { pieces.push("of {inches(story.length)}") }
+  pieces
 }
 
 // Returns each of the part's jump lines, with what it says.
@@ -53,13 +55,15 @@ fn widest_jump_line(edition: Edition) -> Int {
 }
 
 fn part_figures(edition: Edition, story: Story, part: Part) -> List<Figure> {
-  text = Figure { rects: part.legs, labels: [story.slug.text, part_length(story, part)], fill: ' ' }
+  labels = [story.slug.text] + part_length(story, part)
+  text = Figure { rects: part.legs, labels, fill: ' ' }
   [text] + jump_lines(edition, part)
     .map(((line, words)) => Figure { rects: [line.rect], labels: [words], fill: '»' })
 }
 
 fn part_key(edition: Edition, story: Story, part: Part) -> List<Text> {
-  var bounds = part.legs[0], details = "{part_length(story, part)}, priority {story.priority}"
+  var bounds = part.legs[0]
+  var details = "{part_length(story, part).join(" ")}, priority {story.priority}"
   for rect in part.rects() { bounds = bounds.around(rect) }
   for (_, words) in jump_lines(edition, part) { details.add(", {words}") }
   place_cells(bounds) + [story.slug.text, details]

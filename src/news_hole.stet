@@ -7,6 +7,10 @@ import ./measures { inch }
 
 pub const min_leg = inch
 
+// Stories end on marks this far apart, so that neighbors often line up and the ruler is easy to
+// read.
+const foot_step = inch / 4
+
 // A leftover that's shorter than this is unlikely to be used.
 const useful_gap = 3 * inch
 
@@ -78,7 +82,7 @@ fn Opening.legs(self, need: Int) -> List<Rect> {
     columns -= 1
   }
 
-  bottom = @top + max(left_over.ceil_div(columns), min_leg)
+  bottom = max((@top + left_over.ceil_div(columns)).round_up(foot_step), @top + min_leg)
   @gaps.map(gap => Rect { ..gap, top: @top, bottom: min(bottom, gap.bottom) })
 }
 

@@ -43,3 +43,8 @@ test "any need up to the capacity gets level, neighboring legs in free room" (se
     taken.extend(legs)
   }
 }
+
+test "a story ends on a quarter inch, unless something is in the way" {
+  expect NewsHole.new(Rect.at(0, 0, 1, 1000)).shape(301) == [Rect.at(0, 0, 1, 325)]
+  expect NewsHole.new(Rect.at(0, 0, 1, 310)).shape(301) == [Rect.at(0, 0, 1, 310)]
+}
