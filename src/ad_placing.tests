@@ -26,6 +26,11 @@ test "ads spread over the pages, and spare section fronts and open pages" {
   expect results("News,A1-A3,6,20,,\nNews,A4,6,20,,yes", ads) == "A2 A3 A2 A4"
 }
 
+test "an ad that could go elsewhere leaves a page to a story that names it" {
+  edition = edition_of("News,A1-A3,6,20,,", ["1,Ace,,6,10,,,,"], ["obituaries,100,1,,A2,"])
+  expect place_ads(edition)[0].spot()?.page == 2
+}
+
 test "a fixed ad that can't have its position is left out, and not moved" {
   expect results(four_pages, ["1,Ace,,2,4,,A2,1,0", "2,Bo,,3,4,,A2,2,3.99"]) == "overlaps([1]) A2"
   expect results(four_pages, ["1,Ace,,2,4,,A2,1,0", "2,Bo,,3,4,,A2,2,4"]) == "A2 A2"

@@ -10,6 +10,7 @@ pub type Board {
   pub readonly edition: read Edition,
   // For each ad, the pages where it could run if it were alone.
   pub readonly homes: List<List<Int>>,
+  wanted_by_stories: List<Int>,  // for each page
 }
 
 fn fits_alone(ad: Ad, page: Page) -> Bool {
@@ -19,7 +20,8 @@ fn fits_alone(ad: Ad, page: Page) -> Bool {
 pub fn Board.new(edition: Edition) -> Board {
   homes =
     edition.ads.map(ad => edition.pages_where(page => ad.may_run_on(page) and fits_alone(ad, page)))
-  Board { edition, homes }
+  wanted_by_stories = edition.pages.map(page => page.length_wanted_by(edition.stories))
+  Board { edition, homes, wanted_by_stories }
 }
 
 // Returns this page, and the one that faces it if there is one, in order.
@@ -78,7 +80,8 @@ fn Board.is_section_front(self, page: Int) -> Bool {
 // Returns the ad's homes, best first. That spreads the ads evenly, and spares the section fronts.
 pub fn Board.preferred_pages(self, plan: Plan, ad: Int) -> List<Int> {
   @homes[ad].sorted_by(page => {
-    percent_full = 100 * @area(plan[page]) / @edition.pages[page].body().area()
+    used = @area(plan[page]) + @wanted_by_stories[page]
+    percent_full = 100 * used / @edition.pages[page].body().area()
     (@is_section_front(page), percent_full)
   })
 }

@@ -96,6 +96,18 @@ pub data Story {
   jump_after: Depth?,  // The most of it that may run on its first page.
 }
 
+// The most of the story that may run on its first page.
+pub fn Story.longest_start(self) -> Int { min(@jump_after else @length, @length) }
+
+// How much of the story asks for this page by name.
+pub fn Story.length_wanted_on(self, page: Page) -> Int {
+  if @target.page is not none and @target.allows(page) { @longest_start() } else { 0 }
+}
+
+pub fn Page.length_wanted_by(self, stories: [Story]) -> Int {
+  stories.sum(story => story.length_wanted_on(self))
+}
+
 // The pages are in reading order. Other modules refer to a page, an ad or a story by its index
 // here.
 pub data Edition { pages: List<Page>, ads: List<Ad>, stories: List<Story> }

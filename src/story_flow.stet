@@ -1,122 +1,79 @@
 // Flows the stories into the room that the ads leave, in order of priority. A story is never moved
 // or cut for a later one.
-import ./dummy { Part, Spot, StoryOutcome, StoryProblem, jump_line_depth }
+import ./dummy { Part, Spot, StoryOutcome }
 import ./edition { Edition, Story }
-import ./jumps { depth_of_jump_lines, divide, link }
-import ./measures { inch }
+import ./jumps { depth_of_jump_lines, link }
 import ./news_hole { NewsHole }
+import ./routes { Route, Router }
 
-// These two keep a story from being scattered through the paper in crumbs.
-const shortest_part = 3 * inch
-const length_per_part = 20 * inch
+// `wanted` has the length that the stories still to come have asked for on each page, by naming it.
+type Flow { edition: read Edition, holes: List<NewsHole>, wanted: List<Int> }
 
-// The most of the story that may run on its first page.
-fn longest_start(story: Story) -> Int { min(story.jump_after else story.length, story.length) }
+// Leaves the wanted room alone if the story can run without it.
+fn Flow.route(self, story: Story) -> Route {
+  capacities = @holes.map(hole => hole.capacity)
+  spare = List.filled_by(capacities.size, page => {
+    is_own_page = story.target.page == @edition.pages[page].label
+    if is_own_page { capacities[page] } else { max(capacities[page] - @wanted[page], 0) }
+  })
 
-// The least of the story that may run in one part. The editor may ask for a jump that leaves less.
-fn least_per_part(story: Story) -> Int {
-  start = longest_start(story)
-  if start == story.length {
-    shortest_part
-  } else {
-    min(shortest_part, min(start, story.length - start))
+  Router { edition: @edition, capacities: spare }.best_route(story) catch _ {
+    Router { edition: @edition, capacities }.best_route(story)
   }
-}
-
-fn most_parts(story: Story) -> Int {
-  if story.length < 2 * least_per_part(story) { 1 } else { max(2, story.length / length_per_part) }
-}
-
-// The pages that a story would run on, in order, and how much of it each has room for.
-data Route { pages: List<Int>, rooms: List<Int> }
-
-fn Route.room(self) -> Int { @rooms.sum() }
-
-type Flow { edition: read Edition, holes: List<NewsHole> }
-
-fn Flow.new(edition: Edition, ads: [Spot]) -> Flow {
-  var holes = edition.pages.map(page => NewsHole.new(page.body()))
-  for ad in ads { holes[ad.page].fill([ad.rect]) }
-  Flow { edition, holes }
-}
-
-fn Flow.route(self, story: Story, pages: [Int]) -> Route {
-  var rooms = List.filled_by(
-    pages.size,
-    at => @holes[pages[at]].capacity - depth_of_jump_lines(at, pages.size),
-  )
-  rooms[0] = min(rooms[0], longest_start(story))
-  Route { pages, rooms }
-}
-
-// Returns a route from `start` with as few jumps as will hold the story. If no route holds it, this
-// returns the one that comes closest, or none if it can't jump from there at all.
-fn Flow.jumping_route(self, story: Story, start: Int) -> Route? {
-  least = least_per_part(story)
-  first_room = min(@holes[start].capacity - jump_line_depth, longest_start(story))
-  if most_parts(story) == 1 or first_room < least { return none }
-
-  var later = List<Int>()
-  for page in start + 1..@holes.size {
-    room = @holes[page].capacity - jump_line_depth
-    if room < least or not story.target.allows_section(@edition.pages[page]) { continue }
-    if first_room + room >= story.length { return @route(story, [start, page]) }
-    later.push(page)
-  }
-
-  later.sort_by(page => -@holes[page].capacity)
-  var pages: List<Int> = [start, try later.first()]
-  var total = @route(story, pages).room()
-  for page in later[1..] {
-    room = @holes[page].capacity - 2 * jump_line_depth
-    if total >= story.length or pages.size == most_parts(story) or room < least { break }
-    pages.push(page)
-    total += room
-  }
-
-  @route(story, pages.sorted())
-}
-
-// Returns the route with the fewest jumps, and of those the one that starts earliest.
-fn Flow.best_route(self, story: Story) -> Route {
-  starts = @edition.pages_where(page => story.target.allows(page))
-  if starts.is_empty() { fail StoryProblem.no_such_page }
-
-  var routes = starts.map(start => @route(story, [start]))
-  if routes.first_where(route => route.room() >= story.length) is some(whole) { return whole }
-  for start in starts {
-    route = @jumping_route(story, start) else continue
-    if route.pages.size == 2 and route.room() >= story.length { return route }
-    routes.push(route)
-  }
-
-  routes.filter(route => route.room() >= story.length).min_by(route => route.pages.size)
-    else fail StoryProblem.no_room(
-      routes.map(route => route.room()).max() else panic("there's a start")
-    )
 }
 
 fn Flow.place(edit self, story: Story) -> StoryOutcome {
-  route = @best_route(story) catch problem { return :left_out(problem) }
-  lengths = divide(story.length, route.rooms, min(least_per_part(story), story.length))
+  route = @route(story) catch problem { return :left_out(problem) }
   var parts = List<Part>()
-  for at, page in route.pages {
-    legs = @holes[page].shape(lengths[at] + depth_of_jump_lines(at, route.pages.size))
+  for at, length in route.lengths(story) {
+    page = route.pages[at]
+    legs = @holes[page].shape(length + depth_of_jump_lines(at, route.pages.size))
     @holes[page].fill(legs)
-    parts.push(Part { page, legs, length: lengths[at] })
+    parts.push(Part { page, legs, length })
   }
 
   :placed(link(parts))
 }
 
-// Stories of equal priority go in the file's order.
-pub fn flow_stories(edition: Edition, ads: [Spot]) -> List<StoryOutcome> {
-  var flow = Flow.new(edition, ads), outcomes = List<(Int, StoryOutcome)>()
-  indexes = List.filled_by(edition.stories.size, index => index)
-  for index in indexes.sorted_by(each => edition.stories[each].priority) {
-    outcomes.push((index, flow.place(edition.stories[index])))
+// Returns the outcomes in the same order as `queue`.
+fn flow_in_order(
+  edition: Edition,
+  ads: [Spot],
+  queue: [Story],
+  looks_ahead: Bool,
+) -> List<StoryOutcome> {
+  var holes = edition.pages.map(page => NewsHole.new(page.body()))
+  for ad in ads { holes[ad.page].fill([ad.rect]) }
+  wanted = edition.pages.map(page => if looks_ahead { page.length_wanted_by(queue) } else { 0 })
+
+  var flow = Flow { edition, holes, wanted }, outcomes = List<StoryOutcome>()
+  for story in queue {
+    if looks_ahead {
+      for index, page in edition.pages { flow.wanted[index] -= story.length_wanted_on(page) }
+    }
+
+    outcomes.push(flow.place(story))
   }
 
-  outcomes.sort_by(((index, _)) => index)
-  outcomes.map(((_, outcome)) => outcome)
+  outcomes
+}
+
+// Stories of equal priority go in the file's order.
+pub fn flow_stories(edition: Edition, ads: [Spot]) -> List<StoryOutcome> {
+  order = List
+    .filled_by(edition.stories.size, index => index)
+    .sorted_by(index => edition.stories[index].priority)
+  queue = order.map(index => edition.stories[index])
+
+  // Looking ahead usually gets more stories in, but it mustn't cost one of higher priority its
+  // place.
+  considerate = flow_in_order(edition, ads, queue, looks_ahead: true)
+  strict = flow_in_order(edition, ads, queue, looks_ahead: false)
+  is_strict_better =
+    strict.map(each => each is :placed(_)) > considerate.map(each => each is :placed(_))
+  best = if is_strict_better { strict } else { considerate }
+
+  var outcomes = copy best
+  for at, index in order { outcomes[index] = best[at] }
+  outcomes
 }

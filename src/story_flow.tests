@@ -65,3 +65,17 @@ test "only a very long story jumps more than once, and a short one doesn't jump"
   expect results("News,A1-A4,2,13,,", ["long,59,1,,,"]) == ["no_room(5150)"]
   expect results("News,A1-A4,1,5,,", ["short,5.99,1,,,"]) == ["no_room(500)"]
 }
+
+test "a story that could go elsewhere leaves a page to one that names it" {
+  expect results("News,A1-A2,1,10,,", ["free,8,1,,,", "paged,8,2,,A1,"]) == ["A2:8", "A1:8"]
+  expect results("News,A1-A3,1,10,,", ["long,16,1,,A1,", "paged,8,2,,A2,"])
+    == ["A1:9.75 A3:6.25", "A2:8"]
+}
+
+test "naming a page doesn't get a story ahead of one of higher priority" {
+  expect results("News,A1,1,10,,", ["free,8,1,,,", "paged,8,2,,A1,"]) == ["A1:8", "no_room(200)"]
+
+  // If the first story left A1 to the third, there'd be no room for the second.
+  stories = ["first,5,1,,,", "second,10,2,Arts,,", "third,5,3,,A1,"]
+  expect results("News,A1,1,5,,\nArts,A2,1,10,,", stories) == ["A1:5", "A2:10", "no_room(0)"]
+}

@@ -1,0 +1,90 @@
+// Chooses the pages that a story runs on.
+import ./dummy { StoryProblem, jump_line_depth }
+import ./edition { Edition, Story }
+import ./jumps { depth_of_jump_lines, divide }
+import ./measures { inch }
+
+// These two keep a story from being scattered through the paper in crumbs.
+const shortest_part = 3 * inch
+const length_per_part = 20 * inch
+
+// The least of the story that may run in one part. The editor may ask for a jump that leaves less.
+fn least_per_part(story: Story) -> Int {
+  start = story.longest_start()
+  if start == story.length {
+    shortest_part
+  } else {
+    min(shortest_part, min(start, story.length - start))
+  }
+}
+
+fn most_parts(story: Story) -> Int {
+  if story.length < 2 * least_per_part(story) { 1 } else { max(2, story.length / length_per_part) }
+}
+
+// The pages that a story would run on, in order, and how much of it each has room for.
+pub data Route { pages: List<Int>, rooms: List<Int> }
+
+fn Route.room(self) -> Int { @rooms.sum() }
+
+// How much of the story runs on each of the route's pages.
+pub fn Route.lengths(self, story: Story) -> List<Int> {
+  divide(story.length, @rooms, min(least_per_part(story), story.length))
+}
+
+// `capacities` has the most that one part, with its jump lines, may take on each page.
+pub data Router { edition: read Edition, capacities: List<Int> }
+
+fn Router.route(self, story: Story, pages: [Int]) -> Route {
+  var rooms =
+    List.filled_by(pages.size, at => @capacities[pages[at]] - depth_of_jump_lines(at, pages.size))
+  rooms[0] = min(rooms[0], story.longest_start())
+  Route { pages, rooms }
+}
+
+// Returns a route from `start` with as few jumps as will hold the story. If no route holds it, this
+// returns the one that comes closest, or none if it can't jump from there at all.
+fn Router.jumping_route(self, story: Story, start: Int) -> Route? {
+  least = least_per_part(story)
+  first_room = min(@capacities[start] - jump_line_depth, story.longest_start())
+  if most_parts(story) == 1 or first_room < least { return none }
+
+  var later = List<Int>()
+  for page in start + 1..@capacities.size {
+    room = @capacities[page] - jump_line_depth
+    if room < least or not story.target.allows_section(@edition.pages[page]) { continue }
+    if first_room + room >= story.length { return @route(story, [start, page]) }
+    later.push(page)
+  }
+
+  later.sort_by(page => -@capacities[page])
+  var pages: List<Int> = [start, try later.first()]
+  var total = @route(story, pages).room()
+  for page in later[1..] {
+    room = @capacities[page] - 2 * jump_line_depth
+    if total >= story.length or pages.size == most_parts(story) or room < least { break }
+    pages.push(page)
+    total += room
+  }
+
+  @route(story, pages.sorted())
+}
+
+// Returns the route with the fewest jumps, and of those the one that starts earliest.
+pub fn Router.best_route(self, story: Story) -> Route {
+  starts = @edition.pages_where(page => story.target.allows(page))
+  if starts.is_empty() { fail StoryProblem.no_such_page }
+
+  var routes = starts.map(start => @route(story, [start]))
+  if routes.first_where(route => route.room() >= story.length) is some(whole) { return whole }
+  for start in starts {
+    route = @jumping_route(story, start) else continue
+    if route.pages.size == 2 and route.room() >= story.length { return route }
+    routes.push(route)
+  }
+
+  routes.filter(route => route.room() >= story.length).min_by(route => route.pages.size)
+    else fail StoryProblem.no_room(
+      routes.map(route => route.room()).max() else panic("there's a start")
+    )
+}
