@@ -1,7 +1,7 @@
 // The rules that every dummy keeps, and the check that a finished one has to pass. The searches
 // only propose, so they can change freely.
 import ./dummy { Dummy, JumpLine, Part, Spot, jump_line_depth }
-import ./edition { Ad, Edition, Story, same_or_facing }
+import ./edition { Ad, Edition, Page, Story, Target, same_or_facing }
 import ./geometry { share_a_point }
 
 pub spec fn nothing_overlaps(spots: [Spot]) -> Bool {
@@ -20,12 +20,17 @@ pub spec fn is_on_a_page(edition: Edition, spot: Spot) -> Bool {
     and spot.rect.bottom <= page.depth
 }
 
+spec fn is_within(target: Target, page: Page) -> Bool {
+  (if target.section is some(section) { section.key == page.section.key })
+    and (if target.page is some(label) { label == page.label })
+}
+
 pub spec fn runs_as_booked(edition: Edition, ad: Ad, spot: Spot) -> Bool {
   edition.pages.get(spot.page) is some(page)
     and spot.rect.right - spot.rect.left == ad.width
     and spot.rect.bottom - spot.rect.top == ad.depth
-    and (if ad.target.section is some(section) { section.key == page.section.key })
-    and (if ad.target.page is some(label) { label == page.label } else { not page.is_open })
+    and is_within(ad.target, page)
+    and (if page.is_open { ad.target.page is not none })
     and (if ad.fixed is some(sold) {
       spot.rect.left + 1 == sold.column and spot.rect.top == sold.top
     })
@@ -66,7 +71,7 @@ spec fn holds_its_text(part: Part) -> Bool {
 pub spec fn runs_in_full(edition: Edition, story: Story, parts: [Part]) -> Bool {
   parts.first() is some(first)
     and edition.pages.get(first.page) is some(page)
-    and story.target.allows(page)
+    and is_within(story.target, page)
     and parts.sum(part => part.length) == story.length
     and every part in parts { holds_its_text(part) }
 }

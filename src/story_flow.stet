@@ -60,6 +60,8 @@ fn flow_in_order(
 
 // Stories of equal priority go in the file's order.
 pub fn flow_stories(edition: Edition, ads: [Spot]) -> List<StoryOutcome> {
+  require ads.all(ad => edition.pages.get(ad.page) is some(page) and page.body().contains(ad.rect))
+
   order = List
     .filled_by(edition.stories.size, index => index)
     .sorted_by(index => edition.stories[index].priority)

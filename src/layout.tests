@@ -1,0 +1,158 @@
+// Lays out random editions, and judges them without the help of rules.stet.
+import random
+import ./drawing { draw_page }
+import ./dummy { Part }
+import ./edition { Story }
+import ./geometry { Rect }
+import ./measures { inches }
+import ./samples { edition_of }
+
+const sections = """
+  News,A1,4,12,1.5,yes
+  News,A2-A3,4,12,,
+  Arts,A4,3,12,0.33,
+  Sports,B1-B3,5,9.99,,
+  """
+const targets: List<Text> = [",", ",", "News,", "Sports,", "Arts,", ",A1", ",A3", "Sports,B2"]
+
+fn random_edition(seed: u32) -> Edition {
+  var rng = random.new(seed), ads = List<Text>(), stories = List<Text>()
+  for id in 0..rng.below(14) {
+    size = "{1 + rng.below(4)},{inches(1 + rng.below(900))}"
+    place = if rng.chance(0.25) {
+      ",A{1 + rng.below(4)},{1 + rng.below(3)},{inches(rng.below(900))}"
+    } else {
+      "{targets[rng.below(targets.size)]},,"
+    }
+
+    ads.push("{id},firm {rng.below(5)},kind {rng.below(4)},{size},{place}")
+  }
+
+  for id in 0..rng.below(16) {
+    length = inches(1 + rng.below(if rng.chance(0.2) { 12_000 } else { 2500 }))
+    jump_after = if rng.chance(0.2) { inches(1 + rng.below(1500)) } else { "" }
+    stories.push(
+      "story {id},{length},{rng.below(4)},{targets[rng.below(targets.size)]},{jump_after}"
+    )
+  }
+
+  edition_of(sections, ads.map(ad => ad[..]), stories.map(story => story[..]))
+}
+
+// Gathers the page's flag and ads, and the legs and jump lines of the stories that count.
+fn rects_on(edition: Edition, dummy: Dummy, page: Int, counts: fn(Story) -> Bool) -> List<Rect> {
+  var rects = List<Rect>()
+  grid = edition.pages[page]
+  if grid.flag > 0 { rects.push(Rect.at(0, 0, grid.columns, grid.flag)) }
+  for outcome in dummy.ads {
+    if outcome is :placed(spot) and spot.page == page { rects.push(spot.rect) }
+  }
+
+  for index, story in edition.stories {
+    for part in dummy.stories[index].parts() {
+      if part.page != page or not counts(story) { continue }
+      rects.extend(part.legs)
+      if part.from is some(line) { rects.push(line.rect) }
+      if part.to is some(line) { rects.push(line.rect) }
+    }
+  }
+
+  rects
+}
+
+// Returns whether each hundredth of an inch in each column is used, and expects none to be used
+// twice.
+fn paint(edition: Edition, page: Int, rects: [Rect]) -> List<List<Bool>> {
+  var used = List.filled(edition.pages[page].columns, List.filled(edition.pages[page].depth, false))
+  for rect in rects {
+    for column in rect.left..rect.right {
+      expect not used[column][rect.top..rect.bottom].has(true)
+      for down in rect.top..rect.bottom { used[column][down] = true }
+    }
+  }
+
+  used
+}
+
+test "no point of a page is used twice, and the check sees all that's on it" (seed: u32) {
+  edition = random_edition(seed)
+  dummy = lay_out(edition)
+  for page, grid in edition.pages {
+    rects = rects_on(edition, dummy, page, _ => true)
+    _ = paint(edition, page, rects)
+    checked = dummy.spots().filter(spot => spot.page == page).map(spot => spot.rect)
+    expect checked == rects[if grid.flag > 0 { 1 } else { 0 }..]
+  }
+}
+
+// The most that neighboring columns hold below one level, in legs of at least an inch.
+fn most_room(used: [List<Bool>]) -> Int {
+  var best = 0, free_below = List.filled(used.size, 0)
+  for down in reverse 0..used[0].size {
+    var run = 0
+    for column, cells in used {
+      free_below[column] = if cells[down] { 0 } else { free_below[column] + 1 }
+      run = if free_below[column] >= 100 { run + free_below[column] } else { 0 }
+      best = max(best, run)
+    }
+  }
+
+  best
+}
+
+test "a story that's left out wouldn't fit even in the room of those of lower priority" (
+  seed: u32,
+) {
+  edition = random_edition(seed)
+  dummy = lay_out(edition)
+  for index, story in edition.stories {
+    if dummy.stories[index] is :placed(_) or story.jump_after is not none { continue }
+    rooms = List.filled_by(edition.pages.size, page => {
+      most_room(
+        paint(
+          edition,
+          page,
+          rects_on(edition, dummy, page, other => other.priority <= story.priority),
+        )
+      )
+    })
+
+    for start in edition.pages_where(page => story.target.allows(page)) {
+      expect rooms[start] < story.length
+      for end in start + 1..rooms.size {
+        may_jump = story.length >= 600
+          and min(rooms[start], rooms[end]) >= 325
+          and story.target.allows_section(edition.pages[end])
+        if may_jump { expect rooms[start] + rooms[end] - 50 < story.length }
+      }
+    }
+  }
+}
+
+fn expect_line_to(edition: Edition, drawn: Str, slug: Str, word: Str, other: Part) {
+  words = "{word} {edition.pages[other.page].label}"
+  (picture, key) = drawn.cut_text("\n  col ")
+  expect picture.contains(words)
+  expect key is some(rows)
+    and rows.lines().any(row => row.contains("  {slug}  ") and row.contains(words))
+}
+
+test "the drawn jump lines lead from each part of a story to the next, and back" (seed: u32) {
+  edition = random_edition(seed)
+  dummy = lay_out(edition)
+  drawn = List.filled_by(edition.pages.size, page => draw_page(edition, dummy, page))
+  for index, story in edition.stories {
+    parts = dummy.stories[index].parts()
+    if parts.first() is some(first) and story.jump_after is some(most) {
+      expect first.length <= most
+    }
+
+    for at in 1..parts.size {
+      expect_line_to(edition, drawn[parts[at - 1].page], story.slug.text, "see", parts[at])
+      expect_line_to(edition, drawn[parts[at].page], story.slug.text, "from", parts[at - 1])
+      if story.target.section is some(section) {
+        expect edition.pages[parts[at].page].section == section
+      }
+    }
+  }
+}
