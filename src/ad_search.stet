@@ -9,8 +9,8 @@ pub type Competitors = kept_apart | ignored
 pub type Answer = found(Plan) | impossible | gave_up
 
 // Effort is counted in steps and not in seconds, so that the same files always give the same dummy.
-const max_effort = 300_000
-const effort_per_ad = 30
+const max_effort = 3_000_000
+const effort_per_ad = 300
 
 // `reach` is the longest chain of bumps that the ad may start.
 data Waiting { ad: Int, bumped_from: Int?, reach: Int }
@@ -26,7 +26,7 @@ type Search {
 }
 
 fn Search.stacks(edit self, page: Int, ads: [Int]) -> Bool {
-  @effort += 1
+  @effort += 10 + ads.size
   stacking = @board.arrange(page, ads, edit @effort)
   if stacking is :gave_up { @is_exhaustive = false }
   stacking is :stacked(_)

@@ -14,7 +14,8 @@ pub type Stacking =
   | impossible
   | gave_up
 
-const max_retries = 3000
+// How much effort may go into backtracking. The first attempt is always finished.
+const max_retry_effort = 100_000
 
 // The ads of one size that are still to be stacked, by their indexes.
 data Pile { size: AdSize, ads: List<Int> }
@@ -58,8 +59,9 @@ fn Sweep.has_room_above(self, level: Int) -> Bool {
 }
 
 // Returns the first place, at `start` or later in the sweep, where an ad can rest.
-fn Sweep.next_place(self, start: Cursor) -> (Cursor, Rect)? {
+fn Sweep.next_place(self, start: Cursor, edit effort: Int) -> (Cursor, Rect)? {
   var cursor = start
+  effort += @piles.size + @skyline.size
   while @has_room_above(cursor.level) {
     while cursor.column < @body.right {
       while cursor.pile < @piles.size and @skyline[cursor.column] >= cursor.level {
@@ -68,12 +70,14 @@ fn Sweep.next_place(self, start: Cursor) -> (Cursor, Rect)? {
           Rect.at(cursor.column, cursor.level - pile.size.depth, pile.size.width, pile.size.depth)
         if not pile.ads.is_empty() and @can_hold(rect) { return (cursor, rect) }
         cursor.pile += 1
+        effort += 1
       }
 
       cursor = Cursor { ..cursor, column: cursor.column + 1, pile: 0 }
     }
 
     cursor = Cursor { level: try @level_above(cursor.level), column: 0, pile: 0 }
+    effort += @piles.size + @skyline.size
   }
 
   none
@@ -99,7 +103,7 @@ fn seen_from(edge: Edge, body: Rect, rect: Rect) -> Rect {
   }
 }
 
-// Adds the moves that it made to `effort`. Whether it succeeds doesn't depend on the sizes' order.
+// Adds the steps that it took to `effort`. Whether it succeeds doesn't depend on the sizes' order.
 pub fn stack(
   body: Rect,
   fixed: [Rect],
@@ -116,16 +120,17 @@ pub fn stack(
     skyline: List.filled(body.right, body.bottom),
   }
 
-  var moves = List<Move>(), cursor = Cursor { level: body.bottom, column: 0, pile: 0 }, retries = 0
+  var moves = List<Move>(), cursor = Cursor { level: body.bottom, column: 0, pile: 0 }
+  var give_up_at: Int? = none
   while moves.size < sizes.size {
-    effort += 1
-    if sweep.next_place(cursor) is some((found, rect)) {
+    if sweep.next_place(cursor, edit effort) is some((found, rect)) {
       moves.push(sweep.put(found, rect))
       cursor = Cursor { level: found.level, column: rect.right, pile: 0 }
     } else {
       last = moves.pop() else return :impossible
-      if retries == max_retries { return :gave_up }
-      retries += 1
+      limit = give_up_at else (effort + max_retry_effort)
+      if effort > limit { return :gave_up }
+      give_up_at = limit
       sweep.undo(last)
       cursor = Cursor { ..last.cursor, pile: last.cursor.pile + 1 }
     }

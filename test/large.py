@@ -1,0 +1,88 @@
+#!/usr/bin/env python3
+"""Runs the built program on large editions, and checks the rules from what it prints."""
+import csv
+import os
+import random
+import re
+import subprocess
+from collections import defaultdict
+
+STANDARD_SIZES = [(6, 21), (6, 10.5), (3, 21), (3, 10.5), (4, 10), (3, 7), (3, 5.25), (2, 7),
+                  (2, 5.25), (2, 3.5), (2, 2), (1, 3.5), (1, 2)]
+rng = random.Random(1)
+
+
+def write(name, header, rows):
+    with open(name, "w", newline="") as file:
+        csv.writer(file).writerows([header.split(","), *rows])
+
+
+def standard_ad(number, pages):
+    width, depth = rng.choice(STANDARD_SIZES)
+    category = rng.randrange(25)
+    place = ["", "", ""]
+    if rng.random() < 0.1:
+        place = [rng.randint(1, pages), rng.randint(1, 7 - width), 21 - depth]
+    return [number, f"firm{category}-{rng.randrange(9)}", f"kind{category}", width, depth, *place]
+
+
+def classified_ad(number):
+    return [number, "firm", "kind", rng.choice([1, 1, 2]), rng.randint(30, 150) / 100, "", "", ""]
+
+
+def check(pages, columns, depth, ads, lengths):
+    """Returns how many ads and stories were placed."""
+    write("sections.csv", "section,pages,columns,depth", [["News", f"1-{pages}", columns, depth]])
+    write("ads.csv", "id,advertiser,category,width,depth,page,column,top", ads)
+    write("stories.csv", "slug,length,priority",
+          [[f"s{at}", length, rng.randint(1, 9)] for at, length in enumerate(lengths)])
+    run = subprocess.run([os.environ["PROGRAM"], "sections.csv", "ads.csv", "stories.csv"],
+                         capture_output=True, encoding="utf-8", timeout=180)
+    drawing, report = run.stdout.split("\nReport\n")
+
+    placed, parts, firms = set(), defaultdict(list), defaultdict(set)
+    for line in drawing.splitlines():
+        if found := re.match(r"Page (\d+) ", line):
+            page = int(found[1])
+        elif found := re.match(r"  col (\d+)\S* +([\d.]+)-\S+ in +ad (\d+) ", line):
+            number, firm, category, _, _, *fixed = ads[int(found[3])]
+            assert number not in placed, line
+            assert fixed in (["", "", ""], [page, int(found[1]), float(found[2])]), line
+            placed.add(number)
+            firms[page // 2, category].add(firm)
+        elif found := re.match(r"  col .* in +s(\d+) +([\d.]+) in.*priority \d(.*)", line):
+            parts[int(found[1])].append((page, float(found[2]), found[3]))
+
+    assert all(len(together) == 1 for together in firms.values())
+    for story, run_of_parts in parts.items():
+        assert round(sum(length for _, length, _ in run_of_parts), 2) == lengths[story]
+        for at, (_, _, lines) in enumerate(run_of_parts):
+            back = f", from {run_of_parts[at - 1][0]}" if at > 0 else ""
+            on = f", see {run_of_parts[at + 1][0]}" if at + 1 < len(run_of_parts) else ""
+            assert lines == back + on, story
+
+    ads_reported = [int(number) for number in re.findall(r"^- ad (\d+) ", report, re.M)]
+    stories_reported = [int(number) for number in re.findall(r"^- s(\d+),", report, re.M)]
+    assert sorted([*placed, *ads_reported]) == list(range(len(ads)))
+    assert sorted([*parts, *stories_reported]) == list(range(len(lengths)))
+    assert run.returncode == (1 if ads_reported or stories_reported else 0), run.stderr
+    print(f"{pages} pages: {len(placed)} of {len(ads)} ads, {len(parts)} of {len(lengths)} stories")
+    return len(placed), len(parts)
+
+
+# The most pages that a letter can have.
+ads, stories = check(999, 6, 21, [standard_ad(at, 999) for at in range(2000)],
+                     [rng.randint(5, 150) for _ in range(1500)])
+assert ads > 1950 and stories > 700
+
+# Twice as many ads as there's room for, so the search often runs to its limit.
+ads, _ = check(24, 6, 21, [standard_ad(at, 24) for at in range(180)], [10] * 20)
+assert ads > 60
+
+# Overbooked pages of small ads in many sizes, which are the slowest to stack.
+ads, _ = check(4, 10, 21, [classified_ad(at) for at in range(800)], [])
+assert ads > 550
+
+# The largest page.
+ads, stories = check(1, 99, 9999.99, [[0, "firm", "kind", 99, 50, "", "", ""]], [9999.99] * 20)
+assert (ads, stories) == (1, 20)
