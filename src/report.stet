@@ -2,6 +2,7 @@
 import ./dummy { AdProblem, Certainty, Dummy, StoryProblem }
 import ./edition { Ad, Edition, Story, Target }
 import ./measures { inches }
+import ./routes { most_parts }
 
 fn ad_name(ad: Ad) -> Text { "ad {ad.id.text} ({ad.advertiser.text})" }
 
@@ -47,7 +48,8 @@ fn ad_reason(edition: Edition, dummy: Dummy, ad: Ad, problem: AdProblem) -> Text
     :conflict(others) => "It can't be kept apart from {ad_list(edition, dummy, others)}."
     :forces_together(one, other, certainty) => {
       pair = "{ad_name(edition.ads[one])} and {ad_name(edition.ads[other])}"
-      "It only fits if competitors share or face a page, as {pair} would.{caveat(certainty)}"
+      finding = if certainty is :certain { "It only fits if" } else { "Room was only found where" }
+      "{finding} competitors share or face a page, as {pair} would.{caveat(certainty)}"
     }
     :no_room(certainty) => "The other ads leave no room for it.{caveat(certainty)}"
   }
@@ -55,12 +57,19 @@ fn ad_reason(edition: Edition, dummy: Dummy, ad: Ad, problem: AdProblem) -> Text
 
 fn is_conflict(problem: AdProblem) -> Bool { problem is :conflict(_) | :forces_together(_, _, _) }
 
+fn jump_terms(story: Story) -> Text {
+  parts = most_parts(story)
+  if parts == 1 { return "and it's too short to jump" }
+  if story.longest_start() == story.length { return "in up to {parts} parts" }
+  "in up to {parts} parts with a jump after {inches(story.longest_start())} in"
+}
+
 fn story_entry(story: Story, problem: StoryProblem) -> Text {
   target = target_text(story.target)
   reason: Text = match problem {
     :no_such_page => "The edition has no {target}."
-    :no_room(0) => "The ads and the stories ahead of it leave no room."
-    :no_room(most) => "The ads and the stories ahead of it leave room for only {inches(most)} in."
+    :no_room(0) => "There's no room left for it."
+    :no_room(most) => "There's room left for only {inches(most)} in of it, {jump_terms(story)}."
   }
 
   "- {story.slug.text}, {inches(story.length)} in, priority {story.priority}, for {target}\n  {reason}\n"

@@ -62,11 +62,25 @@ test "the report says how much room there was for a story" {
 
     Stories that don't fit
     - long, 12 in, priority 1, for any page
-      The ads and the stories ahead of it leave room for only 10 in.
+      There's room left for only 10 in of it, in up to 2 parts.
     - late, 2 in, priority 3, for section News
-      The ads and the stories ahead of it leave no room.
+      There's no room left for it.
     - lost, 2 in, priority 1, for page B1
       The edition has no page B1.
 
     """
+}
+
+test "the report says when the rules for jumps are what keep a story out" {
+  expect report_on("News,A1,6,20,,", [], ["flood,30,1,,,12"]).ends_with(
+    "There's room left for only 12 in of it, in up to 2 parts with a jump after 12 in.\n"
+  )
+  expect report_on("News,A1-A2,1,4,,", [], ["brief,5,1,,,"])
+    .ends_with("There's room left for only 4 in of it, and it's too short to jump.\n")
+}
+
+test "the report says when the search stopped short" {
+  ads = List.filled_by(25, at => "{at},Shop,,4,11,,,,")
+  expect report_on("News,A1-A24,6,21,,", ads.map(ad => ad[..]))
+    .ends_with("no room for it. The search stopped before it had tried every arrangement.\n")
 }

@@ -18,7 +18,7 @@ fn least_per_part(story: Story) -> Int {
   }
 }
 
-fn most_parts(story: Story) -> Int {
+pub fn most_parts(story: Story) -> Int {
   if story.length < 2 * least_per_part(story) { 1 } else { max(2, story.length / length_per_part) }
 }
 
