@@ -44,6 +44,15 @@ test "a bad cell is named" {
   expect sections_problem("News,A1").starts_with("2: ")
 }
 
+test "a column with no name is allowed, but only if it's blank" {
+  header = "section,pages,columns,depth,,\n"
+  expect read_sections(header + "News,A1,6,21,,").size == 1
+  expect read_sections(header + "News,A1,6,21,,2") fails BadInput {
+    line: 2,
+    message: `"2" is in a column with no name`,
+  }
+}
+
 test "a missing or unknown column is refused" {
   expect read_sections("section,pages,columns\n") fails BadInput {
     line: 1,

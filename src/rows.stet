@@ -21,7 +21,7 @@ fn parse_rows(text: Str, required: [Str], optional: [Str]) -> List<Row> {
   var reader = csv.named_reader(text, ',')
   reader.rename_columns(name => name.trim().lower_ascii())
   for name in reader.names {
-    if not required.has(name) and not optional.has(name) {
+    if not name.is_empty() and not required.has(name) and not optional.has(name) {
       known = (required + optional).join(", ")
       fail BadInput { line: 1, message: "unknown column \"{name}\"; the columns are {known}" }
     }
@@ -38,7 +38,12 @@ fn parse_rows(text: Str, required: [Str], optional: [Str]) -> List<Row> {
     var cells = Map<Text, Text>()
     for at, name in reader.names {
       cell = unicode.trim(reader.row[at])
-      if not cell.is_empty() { cells[name] = cell }
+      if cell.is_empty() { continue }
+      if name.is_empty() {
+        fail BadInput { line: reader.line, message: "\"{cell}\" is in a column with no name" }
+      }
+
+      cells[name] = cell
     }
 
     if not cells.is_empty() { rows.push(Row { line: reader.line, cells }) }
