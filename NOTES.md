@@ -20,3 +20,21 @@
 5. Nothing is lost or cut. Each ad and story runs at its full size, where it was booked, or is in
    the report with a reason.
 6. A story never loses its room to one of lower priority.
+
+## Other rules that a user would notice
+- A booking or story for a page or section that the edition doesn't have is reported as left out. It
+  doesn't stop the run, as a malformed cell does.
+- A column with an unknown name is refused, since a misspelled one would drop a booking's terms.
+- Ads may fill a page completely, however high the priority of the stories that then don't fit. Ads
+  that have a choice do lean away from pages that stories name.
+- A fixed ad that both overlaps another ad and meets a competitor is reported as a conflict.
+- A column of text is at least an inch deep, so a smaller gap stays empty. Stories end on a quarter
+  inch where they can, which may leave a little white space in them.
+- Each part of a story that jumps has at least 3 inches of text, unless `jump_after` asks for less,
+  so a story under 6 inches doesn't jump by itself.
+- A story has at most two parts, or one for each full 20 inches of its length if that's more. It has
+  only one part on a page.
+- A story that names no section may continue in any later section.
+- A story that can run elsewhere leaves room on a page for later stories that name it, even if that
+  makes it jump. That's dropped for the whole edition if it would cost a story of higher priority
+  its place.

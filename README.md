@@ -1,3 +1,98 @@
 # dummy
 
-Lays out a newspaper's ads and stories on column grids. SPEC.md says what it's for.
+Lays out a newspaper's ads and stories on column grids. It draws each page in the terminal, and then
+reports whatever wouldn't fit, and why.
+
+    stet build
+    tmp/main example/sections.csv example/ads.csv example/stories.csv
+
+The sample has a conflict, an oversized ad and a story too many, to show the report. The command
+exits with 0 if everything was placed, 1 if anything was left out, 2 if a file is missing or wrong,
+and 3 if its output couldn't be written. The same files always give the same dummy.
+
+## The files
+
+All three are CSV in UTF-8, with a header row. Columns may come in any order, and those in italics
+may be blank or left out. Depths are in inches, with up to two decimals. Names are compared without
+regard to case or extra spaces.
+
+**Sections** has a row for each run of pages that share a grid, in reading order.
+
+| Column | Meaning |
+|-|-|
+| section | Its name. A section may have several rows. |
+| pages | `A1`, `A2-A6`, or with no letter `1-24`. Each letter's pages count from 1. |
+| columns, depth | The grid. |
+| *flag* | The depth to keep clear at the top, for the paper's or the section's name. |
+| *open* | `yes` if these pages take no ads except those that name the page. |
+
+Pages with one letter are folded together, so A2 faces A3 and A4 faces A5, even across sections.
+
+**Ads** has a row for each booking.
+
+| Column | Meaning |
+|-|-|
+| id, advertiser | The id has to be unique. |
+| category | Different advertisers in one category are competitors. A blank one competes with nobody. |
+| width, depth | In columns and inches. |
+| *section*, *page* | Where it has to run. With neither, it may run anywhere. |
+| *column*, *top* | With a page, these fix its top left corner: the column from 1 at the left, and inches down from the top of the page. |
+
+**Stories** has a row for each story.
+
+| Column | Meaning |
+|-|-|
+| slug | A unique name. |
+| length | In column inches, with its headline and any art. |
+| priority | A whole number. The lowest goes first, and the file's order breaks ties. |
+| *section* | All of it runs in this section. |
+| *page* | It starts on this page. |
+| *jump_after* | The most that may run on its first page, to leave room there for other stories. |
+
+Pages are numbered up to 999 and have up to 99 columns, and a depth or length is under 10,000 inches.
+
+## How it lays them out
+
+**Ads go first.** They stack from the bottom, against the page's outside edge. Those that have a
+choice are spread evenly, and go on a section's front last. If one doesn't fit, others move to other
+pages to make room. If they can't all run, fixed ads come first, then those booked for a page, then
+for a section, then the rest. Within each, the larger ad wins, and then the earlier row.
+
+The search for room has a limit, which a nearly full edition can reach. The report says so of each
+ad that it gave up on, since there might still be a way to fit it.
+
+**Stories fill the rest** by priority, in neighboring columns that start level and wrap around the
+ads. A story runs whole on the earliest page that can hold it. If none can, it jumps to a later one,
+and each part gives a quarter inch to a jump line: `see A4` and `from A1`. It's never cut. If it
+doesn't fit, the report says how much room there was.
+
+In the drawing, `░` is an ad, `═` the flag, `»` a jump line and `·` free space. The ruler gives each
+edge's exact depth, since the scale stretches to show thin things. The list under each page gives
+the outer bounds of each story and ad.
+
+## How sure it is
+
+**Checked on every run.** A finished layout has to pass a check before anything is printed, and the
+program would panic if it didn't. It's proved that a layout which passes keeps these rules:
+
+- No two ads, columns of text or jump lines overlap, or run off the page or into the flag. Gathering
+  them all into one list for that check is only tested.
+- Every ad is either marked as left out, or runs at its size where it was booked. A fixed one is
+  exactly at its position.
+- Competitors don't share a page or sit on facing pages.
+- Every story is either marked as left out, or starts where it was booked and has room for its whole
+  length.
+- A story's parts are on later and later pages. Each has a quarter-inch line that names the next
+  part's page and one that names the page before, except at the story's two ends.
+
+**Proved outright.** Dividing a story among pages loses none of its length, and linking the parts
+gives each jump line the right page.
+
+**Only tested.** Leaving everything out would pass that check, so these matter too:
+
+- On small editions, an ad is left out only if a brute-force search can't fit it either, and it's
+  called a conflict when keeping competitors apart is the cause.
+- A story that's left out wouldn't fit in the room that stories of lower priority took.
+- A continuation stays in its section, and `jump_after` is obeyed.
+- Reading the files, the drawing with its jump lines' words, and the report.
+- test/large.py runs 999 pages, and badly overbooked editions, through the built program.

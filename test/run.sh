@@ -24,6 +24,15 @@ printf 'slug,length,priority\nflood,20,1\n' > stories.csv
 expect_exit 0 "$PROGRAM" sections.csv ads.csv stories.csv
 expect_text out 'Page A2'
 
+example=$(dirname "$0")/../example
+expect_exit 1 "$PROGRAM" "$example/sections.csv" "$example/ads.csv" "$example/stories.csv"
+expect_text out "It can't be kept apart from ad 102 (Ace Ford) on A2."
+expect_text out 'Ads placed: 15 of 17'
+expect_text out 'Stories placed: 23 of 24'
+
+expect_exit 3 sh -c '"$PROGRAM" sections.csv ads.csv stories.csv > /dev/full'
+expect_text err 'the output is incomplete'
+
 expect_exit 2 "$PROGRAM" sections.csv ads.csv missing
 expect_text err 'no such file or folder'
 
