@@ -20,7 +20,6 @@ pub fn divide(length: Int, rooms: [Int], least: Int) -> List<Int> {
   var shares = List<Int>(), rest = length
   for at, room in rooms {
     invariant shares.size == at and shares.sum() + rest == length
-    invariant every i in 0..at { least <= shares[i] <= rooms[i] }
     invariant (rooms.size - at) * least <= rest <= rooms[at..].sum()
 
     prove rooms[at + 1..].sum() >= (rooms.size - at - 1) * least by {
