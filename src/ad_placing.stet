@@ -3,7 +3,7 @@
 import ./ad_search { make_room }
 import ./board { Board, Plan }
 import ./conflicts { competitors_crowding_out, competitors_together }
-import ./dummy { AdOutcome, AdProblem, Certainty, Spot }
+import ./dummy { AdOutcome, AdProblem, Spot }
 import ./edition { Ad, Edition }
 
 // The ads that were promised the most go first, and then the largest.
@@ -42,11 +42,13 @@ fn with_ad(board: Board, plan: Plan, ad: Int) -> Plan {
   in_the_way = fixed_ads_in_the_way(board, plan, ad)
   if not in_the_way.is_empty() { fail AdProblem.overlaps(in_the_way) }
 
-  certainty: Certainty = match make_room(board, plan, ad, :kept_apart) {
+  miss = match make_room(board, plan, ad, :kept_apart) {
     :found(next) => return next
-    :impossible => :certain
-    :gave_up => :search_stopped
+    :missed(miss) => miss
   }
+
+  certainty = miss.certainty
+  if not miss.met_competitors { fail AdProblem.no_room(certainty) }
 
   // If it fits once competitors may meet, then keeping them apart is what leaves it out.
   :found(relaxed) = make_room(board, plan, ad, :ignored) else fail AdProblem.no_room(certainty)

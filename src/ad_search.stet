@@ -4,9 +4,13 @@
 // search allows longer and longer chains of bumps, so it disturbs the plan as little as it can. An
 // ad that it has settled isn't bumped again. Given time, that reaches every possible plan.
 import ./board { Board, Plan }
+import ./dummy { Certainty }
 
 pub type Competitors = kept_apart | ignored
-pub type Answer = found(Plan) | impossible | gave_up
+
+// If the search never met a competitor, then ignoring competitors wouldn't change its answer.
+pub data Miss { certainty: Certainty, met_competitors: Bool }
+pub type Answer = found(Plan) | missed(Miss)
 
 // Effort is counted in steps and not in seconds, so that the same files always give the same dummy.
 const max_effort = 3_000_000
@@ -22,6 +26,7 @@ type Search {
   settled: Set<Int> = Set(),
   effort: Int = 0,
   needs_more_reach: Bool = false,
+  met_competitors: Bool = false,
   is_exhaustive: Bool = true,  // False once a limit has stopped it from trying something.
 }
 
@@ -32,11 +37,11 @@ fn Search.stacks(edit self, page: Int, ads: [Int]) -> Bool {
   stacking is :stacked(_)
 }
 
-fn Search.competitors_near(self, ad: Int, page: Int) -> List<Int> {
-  match @competitors {
-    :kept_apart => @board.competitors_near(@plan, ad, page)
-    :ignored => []
-  }
+fn Search.competitors_near(edit self, ad: Int, page: Int) -> List<Int> {
+  if @competitors is :ignored { return [] }
+  near = @board.competitors_near(@plan, ad, page)
+  if not near.is_empty() { @met_competitors = true }
+  near
 }
 
 fn Search.has_room(edit self, ad: Int, page: Int) -> Bool {
@@ -150,13 +155,21 @@ fn has_enough_area(board: Board, plan: Plan, ad: Int) -> Bool {
 
 // Looks for a plan that has this ad as well as every ad in `plan`.
 pub fn make_room(board: Board, plan: Plan, ad: Int, competitors: Competitors) -> Answer {
-  if not has_enough_area(board, plan, ad) { return :impossible }
+  if not has_enough_area(board, plan, ad) {
+    return :missed(Miss { certainty: :certain, met_competitors: false })
+  }
 
   var search = Search { board, competitors, plan: copy plan }, reach = 0
   while not search.place_all([Waiting { ad, bumped_from: none, reach }]) {
-    if search.effort > max_effort { return :gave_up }
-    if not search.needs_more_reach {
-      return if search.is_exhaustive { :impossible } else { :gave_up }
+    is_spent = search.effort > max_effort
+    if is_spent or not search.needs_more_reach {
+      certainty: Certainty = if search.is_exhaustive and not is_spent {
+        :certain
+      } else {
+        :search_stopped
+      }
+
+      return :missed(Miss { certainty, met_competitors: search.met_competitors })
     }
 
     search.needs_more_reach = false
