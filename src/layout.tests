@@ -156,3 +156,55 @@ test "the drawn jump lines lead from each part of a story to the next, and back"
     }
   }
 }
+
+// Gives the page of each ad, and then the pages of each story, or its problem.
+fn results(pages: Str, ads: [Str], stories: [Str]) -> Text {
+  edition = edition_of(pages, ads, stories)
+  dummy = lay_out(edition)
+  var entries = dummy.ads.map(outcome => match outcome {
+    :placed(spot) => "ad {edition.pages[spot.page].label}"
+    :left_out(problem) => "ad {problem}"
+  })
+
+  for index, story in edition.stories {
+    fate = match dummy.stories[index] {
+      :placed(parts) => parts.map(part => "{edition.pages[part.page].label}").join(" ")
+      :left_out(problem) => "{problem}"
+    }
+
+    entries.push("{story.slug.text} {fate}")
+  }
+
+  entries.join(", ")
+}
+
+const three_pages = "News,A1,6,21,2.5,yes\nNews,A2-A3,6,21,,"
+const four_pages = "News,A1,6,21,2.5,yes\nNews,A2-A4,6,21,,"
+const full_page_ad = "1,FreshWay,grocers,6,21,,,,"
+const election = "election,30,1,,A2,"
+
+test "a story of lower rank doesn't push an ad onto another's page" {
+  priority = each(9, 1)
+  expect results(three_pages, [full_page_ad], [election, "recipes,40,{priority},,A3,"])
+    == "ad A3, election A2, recipes no_room(0)"
+}
+
+test "a story that can't run anyway doesn't push an ad onto another's page" {
+  expect results(three_pages, [full_page_ad], ["tax roll,200,9,,A3,", election])
+    == "ad A3, tax roll no_room(0), election A2"
+}
+
+test "a story of lower rank doesn't push a long story onto another's page" {
+  expect results(
+    "News,A1-A2,1,20,,",
+    [],
+    ["flood,29.5,1,,,", "mayor,10,2,,A1,", "recipes,8,9,,A2,"],
+  ) == "flood A1 A2, mayor A1, recipes no_room(0)"
+}
+
+test "an ad or a story makes way for one of lower rank, if that costs nothing" {
+  expect results(four_pages, [full_page_ad], [election, "recipes,40,9,,A3,"])
+    == "ad A4, election A2, recipes A3"
+  expect results("News,A1-A2,1,20,,", [], ["flood,20,1,,,", "recipes,20,9,,A1,"])
+    == "flood A2, recipes A1"
+}
