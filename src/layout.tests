@@ -208,3 +208,47 @@ test "an ad or a story makes way for one of lower rank, if that costs nothing" {
   expect results("News,A1-A2,1,20,,", [], ["flood,20,1,,,", "recipes,20,9,,A1,"])
     == "flood A2, recipes A1"
 }
+
+// A few small pages, with ads that have a choice and many stories that name a page.
+fn contested_edition(seed: u32) -> Edition {
+  var rng = random.new(seed), ads = List<Text>(), stories = List<Text>()
+  places = [",", ",", "News,", "Arts,", ",A1", ",A2", ",A3", ",A4", ",A5"]
+  for id in 0..rng.below(5) {
+    size = "{1 + rng.below(2)},{4 * (1 + rng.below(3))}"
+    ads.push("{id},firm {id},kind {rng.below(4)},{size},{places[rng.below(5)]},,")
+  }
+
+  for id in 0..4 + rng.below(7) {
+    jump_after = if rng.chance(0.1) { "4" } else { "" }
+    place = places[rng.below(places.size)]
+    stories.push("story {id},{2 + rng.below(26)},{rng.below(4)},{place},{jump_after}")
+  }
+
+  pages = "News,A1-A3,2,12,,\nArts,A4-A5,2,12,,"
+  edition_of(pages, ads.map(ad => ad[..]), stories.map(story => story[..]))
+}
+
+// The edition with just its `count` highest-ranked stories, in the same order of rows.
+fn with_top_stories(edition: Edition, count: Int) -> Edition {
+  top = edition.stories.sorted_by(story => story.priority)
+  Edition { ..edition, stories: edition.stories.filter(story => top[..count].has(story)) }
+}
+
+test "adding stories below the others leaves out no story or ad that ran" (seed: u32) {
+  for whole in [contested_edition(seed), random_edition(seed)] {
+    ads_alone = lay_out(with_top_stories(whole, 0)).ads.map(outcome => outcome is :placed(_))
+    var ran = List<Text>()
+    for count in 1..=whole.stories.size {
+      edition = with_top_stories(whole, count)
+      dummy = lay_out(edition)
+      var running = List<Text>()
+      for index, story in edition.stories {
+        if dummy.stories[index] is :placed(_) { running.push(story.slug.text) }
+      }
+
+      expect ran.filter(slug => not running.has(slug)) == []
+      expect dummy.ads.map(outcome => outcome is :placed(_)) == ads_alone
+      ran = running
+    }
+  }
+}

@@ -30,14 +30,24 @@ def classified_ad(number):
     return [number, "firm", "kind", rng.choice([1, 1, 2]), rng.randint(30, 150) / 100, "", "", ""]
 
 
-def check(pages, columns, depth, ads, lengths):
-    """Returns how many ads and stories were placed."""
+def for_any_page(lengths):
+    return [[f"s{at}", length, rng.randint(1, 9), ""] for at, length in enumerate(lengths)]
+
+
+def ranked_stories(count, pages):
+    """A third of them name an inside page."""
+    return [[f"s{at}", rng.randint(4, 35), 1 + 9 * at // count,
+             rng.randint(2, pages) if rng.random() < 1 / 3 else ""] for at in range(count)]
+
+
+def check(pages, columns, depth, ads, stories, seconds=180):
+    """Returns the numbers of the ads and of the stories that were placed."""
+    lengths = [length for _, length, _, _ in stories]
     write("sections.csv", "section,pages,columns,depth", [["News", f"1-{pages}", columns, depth]])
     write("ads.csv", "id,advertiser,category,width,depth,page,column,top", ads)
-    write("stories.csv", "slug,length,priority",
-          [[f"s{at}", length, rng.randint(1, 9)] for at, length in enumerate(lengths)])
+    write("stories.csv", "slug,length,priority,page", stories)
     run = subprocess.run([os.environ["PROGRAM"], "sections.csv", "ads.csv", "stories.csv"],
-                         capture_output=True, encoding="utf-8", timeout=180)
+                         capture_output=True, encoding="utf-8", timeout=seconds)
     drawing, report = run.stdout.split("\nReport\n")
 
     placed, parts, firms = set(), defaultdict(list), defaultdict(set)
@@ -67,22 +77,45 @@ def check(pages, columns, depth, ads, lengths):
     assert sorted([*parts, *stories_reported]) == list(range(len(lengths)))
     assert run.returncode == (1 if ads_reported or stories_reported else 0), run.stderr
     print(f"{pages} pages: {len(placed)} of {len(ads)} ads, {len(parts)} of {len(lengths)} stories")
-    return len(placed), len(parts)
+    return placed, set(parts)
+
+
+def check_adding_stories(pages, ad_count, story_count):
+    """Adds the stories from the top down, a fifth at a time."""
+    booked = [standard_ad(at, pages) for at in range(ad_count)]
+    ranked = ranked_stories(story_count, pages)
+    ads_alone, ran = check(pages, 6, 21, booked, [])
+    for fifths in range(1, 6):
+        ads, running = check(pages, 6, 21, booked, ranked[:story_count * fifths // 5], seconds=20)
+        assert ads == ads_alone, f"stories decided whether ads {ads ^ ads_alone} run"
+        assert ran <= running, f"filler knocked out stories {ran - running}"
+        ran = running
 
 
 # The most pages that a letter can have.
 ads, stories = check(999, 6, 21, [standard_ad(at, 999) for at in range(2000)],
-                     [rng.randint(5, 150) for _ in range(1500)])
-assert ads > 1950 and stories > 700
+                     for_any_page([rng.randint(5, 150) for _ in range(1500)]))
+assert len(ads) > 1950 and len(stories) > 700
 
 # Twice as many ads as there's room for, so the search often runs to its limit.
-ads, _ = check(24, 6, 21, [standard_ad(at, 24) for at in range(180)], [10] * 20)
-assert ads > 60
+ads, _ = check(24, 6, 21, [standard_ad(at, 24) for at in range(180)], for_any_page([10] * 20))
+assert len(ads) > 60
 
 # Overbooked pages of small ads in many sizes, which are the slowest to stack.
 ads, _ = check(4, 10, 21, [classified_ad(at) for at in range(800)], [])
-assert ads > 550
+assert len(ads) > 550
 
 # The largest page.
-ads, stories = check(1, 99, 9999.99, [[0, "firm", "kind", 99, 50, "", "", ""]], [9999.99] * 20)
-assert (ads, stories) == (1, 20)
+ads, stories = check(1, 99, 9999.99, [[0, "firm", "kind", 99, 50, "", "", ""]],
+                     for_any_page([9999.99] * 20))
+assert (len(ads), len(stories)) == (1, 20)
+
+# So full of ads that the search reaches its limit, and then the order in which it tries the pages
+# decides which of them run.
+rng.seed(15)
+check_adding_stories(12, 48, 30)
+
+# Ordinary editions.
+for _ in range(10):
+    check_adding_stories(24, 60, 75)
+check_adding_stories(96, 240, 300)
