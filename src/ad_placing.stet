@@ -4,7 +4,7 @@ import ./ad_search { make_room }
 import ./board { Board, Plan }
 import ./conflicts { competitors_crowding_out, competitors_together }
 import ./dummy { AdOutcome, AdProblem, Spot }
-import ./edition { Ad, Edition }
+import ./edition { Ad, Edition, Story }
 
 // The ads that were promised the most go first, and then the largest.
 fn precedence(ad: Ad) -> (Int, Int) {
@@ -56,23 +56,55 @@ fn with_ad(board: Board, plan: Plan, ad: Int) -> Plan {
   fail AdProblem.forces_together(one, other, certainty)
 }
 
+fn in_order_of_precedence(edition: Edition) -> List<Int> {
+  List.filled_by(edition.ads.size, ad => ad).sorted_by(ad => precedence(edition.ads[ad]))
+}
+
+// Returns each ad in the plan, with its spot.
+fn spots_of(board: Board, plan: Plan) -> List<(Int, Spot)> {
+  var spots = List<(Int, Spot)>(), effort = 0
+  for page, ads in plan {
+    :stacked(rects) = board.arrange(page, ads, edit effort) else panic("a plan's pages stack")
+    for at, ad in ads { spots.push((ad, Spot { page, rect: rects[at] })) }
+  }
+
+  spots
+}
+
+// Decides which ads run. The stories have no say in it: the search has a limit, so even the order
+// in which it tries the pages can cost an ad its place.
 pub fn place_ads(edition: Edition) -> List<AdOutcome> {
-  board = Board.new(edition)
+  board = Board.new(edition, [])
   var plan: Plan = List.filled(edition.pages.size, List<Int>())
   var outcomes = List<AdOutcome?>.filled(edition.ads.size, none)
-  order = List.filled_by(edition.ads.size, ad => ad).sorted_by(ad => precedence(edition.ads[ad]))
-  for ad in order {
+  for ad in in_order_of_precedence(edition) {
     plan = with_ad(board, plan, ad) catch problem {
       outcomes[ad] = :left_out(problem)
       continue
     }
   }
 
-  var effort = 0
-  for page, ads in plan {
-    :stacked(rects) = board.arrange(page, ads, edit effort) else panic("a plan's pages stack")
-    for at, ad in ads { outcomes[ad] = :placed(Spot { page, rect: rects[at] }) }
+  for (ad, spot) in spots_of(board, plan) { outcomes[ad] = :placed(spot) }
+  outcomes.map(outcome => outcome else panic("an ad is in the plan unless it was left out"))
+}
+
+// Returns these outcomes with the plan's ads in their new spots.
+fn moved_to(board: Board, plan: Plan, ads: [AdOutcome]) -> List<AdOutcome> {
+  var moved = copy ads
+  for (ad, spot) in spots_of(board, plan) { moved[ad] = :placed(spot) }
+  moved
+}
+
+// Places the ads that run once more, leaning away from the pages that these stories name. Returns
+// none if one of them then finds no room.
+pub fn lean_ads(edition: Edition, ads: [AdOutcome], stories: [Story]) -> List<AdOutcome>? {
+  board = Board.new(edition, stories)
+  var plan: Plan = List.filled(edition.pages.size, List<Int>())
+  for ad in in_order_of_precedence(edition) {
+    if ads[ad] is :left_out(_) { continue }
+    :found(next) = make_room(board, plan, ad, :kept_apart) else return none
+    plan = next
   }
 
-  outcomes.map(outcome => outcome else panic("an ad is in the plan unless it was left out"))
+  moved_to(board, plan, ads)
 }

@@ -1,5 +1,5 @@
 // The facts that the search for the ads' pages works from.
-import ./edition { Ad, Edition, Page }
+import ./edition { Ad, Edition, Page, Story }
 import ./geometry { Rect }
 import ./stacking { AdSize, Stacking, stack }
 
@@ -17,10 +17,11 @@ fn fits_alone(ad: Ad, page: Page) -> Bool {
   page.body().contains(ad.fixed_rect() else Rect.at(0, page.flag, ad.width, ad.depth))
 }
 
-pub fn Board.new(edition: Edition) -> Board {
+// The ads lean away from the pages that `stories` name.
+pub fn Board.new(edition: Edition, stories: [Story]) -> Board {
   homes =
     edition.ads.map(ad => edition.pages_where(page => ad.may_run_on(page) and fits_alone(ad, page)))
-  wanted_by_stories = edition.pages.map(page => page.length_wanted_by(edition.stories))
+  wanted_by_stories = edition.pages.map(page => page.length_wanted_by(stories))
   Board { edition, homes, wanted_by_stories }
 }
 

@@ -1,5 +1,5 @@
 // Turns an edition into its dummy.
-import ./ad_placing { place_ads }
+import ./ad_placing { lean_ads, place_ads }
 import ./dummy { Dummy }
 import ./edition { Edition }
 import ./rules
@@ -13,7 +13,8 @@ pub fn lay_out(edition: Edition) -> Dummy {
   claim rules.stories_run_in_full(edition, result)
   claim rules.stories_jump_rightly(result)
 
-  ads = place_ads(edition)
+  placed = place_ads(edition)
+  ads = lean_ads(edition, placed, edition.stories) else placed
   dummy = Dummy { ads, stories: flow_stories(edition, ads.filter_map(outcome => outcome.spot())) }
   if not rules.keeps_the_rules(edition, dummy) { panic("the layout breaks one of its rules") }
   dummy
