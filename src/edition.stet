@@ -99,15 +99,6 @@ pub data Story {
 // The most of the story that may run on its first page.
 pub fn Story.longest_start(self) -> Int { min(@jump_after else @length, @length) }
 
-// How much of the story asks for this page by name.
-pub fn Story.length_wanted_on(self, page: Page) -> Int {
-  if @target.page is not none and @target.allows(page) { @longest_start() } else { 0 }
-}
-
-pub fn Page.length_wanted_by(self, stories: [Story]) -> Int {
-  stories.sum(story => story.length_wanted_on(self))
-}
-
 // The pages are in reading order. Other modules refer to a page, an ad or a story by its index
 // here.
 pub data Edition { pages: List<Page>, ads: List<Ad>, stories: List<Story> }
@@ -119,6 +110,12 @@ pub fn Edition.pages_where(self, is_wanted: fn(Page) -> Bool) -> List<Int> {
   }
 
   wanted
+}
+
+// Returns none if the story names no page, or one that the edition doesn't have.
+pub fn Edition.page_named_by(self, story: Story) -> Int? {
+  label = try story.target.page
+  @pages.find_where(page => page.label.number == label.number and story.target.allows(page))
 }
 
 expect Name.new(" Used  CARS").key == Name.new("used cars").key

@@ -1,9 +1,9 @@
 // Turns an edition into its dummy.
-import ./ad_placing { lean_ads, place_ads }
+import ./ad_placing { place_ads }
+import ./drafts { add_stories }
 import ./dummy { Dummy }
 import ./edition { Edition }
 import ./rules
-import ./story_flow { flow_stories }
 
 pub fn lay_out(edition: Edition) -> Dummy {
   claim rules.nothing_overlaps(result.spots())
@@ -13,9 +13,7 @@ pub fn lay_out(edition: Edition) -> Dummy {
   claim rules.stories_run_in_full(edition, result)
   claim rules.stories_jump_rightly(result)
 
-  placed = place_ads(edition)
-  ads = lean_ads(edition, placed, edition.stories) else placed
-  dummy = Dummy { ads, stories: flow_stories(edition, ads.filter_map(outcome => outcome.spot())) }
+  dummy = add_stories(edition, place_ads(edition))
   if not rules.keeps_the_rules(edition, dummy) { panic("the layout breaks one of its rules") }
   dummy
 }

@@ -1,29 +1,34 @@
-// Flows the stories into the room that the ads leave, in order of priority. A story is never moved
-// or cut for a later one.
-import ./dummy { Part, Spot, StoryOutcome }
+// Flows the stories into the room that the ads leave, in order of rank. Within a draft, a story is
+// never moved or cut for a later one.
+import ./dummy { AdOutcome, Part, StoryOutcome }
 import ./edition { Edition, Story }
 import ./jumps { depth_of_jump_lines, link }
 import ./news_hole { NewsHole }
 import ./routes { Route, Router }
 
-// `wanted` has the length that the stories still to come have asked for on each page, by naming it.
-type Flow { edition: read Edition, holes: List<NewsHole>, wanted: List<Int> }
+// One way to lay out the ads and the stories so far.
+pub type Draft {
+  pub readonly ads: List<AdOutcome>,
+  pub readonly stories: List<StoryOutcome> = [],  // in order of rank
+  holes: List<NewsHole>,
+  wanted: List<Int>,  // The length to leave on each page, for stories still to come that name it.
+}
 
 // Leaves the wanted room alone if the story can run without it.
-fn Flow.route(self, story: Story) -> Route {
+fn Draft.route(self, edition: Edition, story: Story) -> Route {
   capacities = @holes.map(hole => hole.capacity)
   spare = List.filled_by(capacities.size, page => {
-    is_own_page = story.target.page == @edition.pages[page].label
+    is_own_page = story.target.page == edition.pages[page].label
     if is_own_page { capacities[page] } else { max(capacities[page] - @wanted[page], 0) }
   })
 
-  Router { edition: @edition, capacities: spare }.best_route(story) catch _ {
-    Router { edition: @edition, capacities }.best_route(story)
+  Router { edition, capacities: spare }.best_route(story) catch _ {
+    Router { edition, capacities }.best_route(story)
   }
 }
 
-fn Flow.place(edit self, story: Story) -> StoryOutcome {
-  route = @route(story) catch problem { return :left_out(problem) }
+fn Draft.place(edit self, edition: Edition, story: Story) -> StoryOutcome {
+  route = @route(edition, story) catch problem { return :left_out(problem) }
   var parts = List<Part>()
   for at, length in route.lengths(story) {
     page = route.pages[at]
@@ -35,47 +40,40 @@ fn Flow.place(edit self, story: Story) -> StoryOutcome {
   :placed(link(parts))
 }
 
-// Returns the outcomes in the same order as `queue`.
-fn flow_in_order(
+// Puts one more story in the room that's left, or records why it doesn't fit.
+pub fn Draft.add(edit self, edition: Edition, story: Story) {
+  outcome = @place(edition, story)
+  @stories.push(outcome)
+}
+
+// `queue` is in order of rank, and `leaves_room_for` is asked of each rank.
+pub fn Draft.new(
   edition: Edition,
-  ads: [Spot],
+  ads: [AdOutcome],
   queue: [Story],
-  looks_ahead: Bool,
-) -> List<StoryOutcome> {
+  leaves_room_for: fn(Int) -> Bool,
+) -> Draft {
   var holes = edition.pages.map(page => NewsHole.new(page.body()))
-  for ad in ads { holes[ad.page].fill([ad.rect]) }
-  wanted = edition.pages.map(page => if looks_ahead { page.length_wanted_by(queue) } else { 0 })
-
-  var flow = Flow { edition, holes, wanted }, outcomes = List<StoryOutcome>()
-  for story in queue {
-    if looks_ahead {
-      for index, page in edition.pages { flow.wanted[index] -= story.length_wanted_on(page) }
-    }
-
-    outcomes.push(flow.place(story))
+  for ad in ads {
+    if ad is :placed(spot) { holes[spot.page].fill([spot.rect]) }
   }
 
-  outcomes
+  awaited_on = List.filled_by(queue.size, rank => {
+    if leaves_room_for(rank) { edition.page_named_by(queue[rank]) } else { none }
+  })
+
+  var draft = Draft { ads, holes, wanted: List.filled(edition.pages.size, 0) }
+  for rank, story in queue {
+    if awaited_on[rank] is some(page) { draft.wanted[page] += story.longest_start() }
+  }
+
+  for rank, story in queue {
+    if awaited_on[rank] is some(page) { draft.wanted[page] -= story.longest_start() }
+    draft.add(edition, story)
+  }
+
+  draft
 }
 
-// Stories of equal priority go in the file's order.
-pub fn flow_stories(edition: Edition, ads: [Spot]) -> List<StoryOutcome> {
-  require ads.all(ad => edition.pages.get(ad.page) is some(page) and page.body().contains(ad.rect))
-
-  order = List
-    .filled_by(edition.stories.size, index => index)
-    .sorted_by(index => edition.stories[index].priority)
-  queue = order.map(index => edition.stories[index])
-
-  // Looking ahead usually gets more stories in, but it mustn't cost one of higher priority its
-  // place.
-  considerate = flow_in_order(edition, ads, queue, looks_ahead: true)
-  strict = flow_in_order(edition, ads, queue, looks_ahead: false)
-  is_strict_better =
-    strict.map(each => each is :placed(_)) > considerate.map(each => each is :placed(_))
-  best = if is_strict_better { strict } else { considerate }
-
-  var outcomes = copy best
-  for at, index in order { outcomes[index] = best[at] }
-  outcomes
-}
+// Whether each story runs, in order of rank.
+pub fn Draft.runs(self) -> List<Bool> { @stories.map(outcome => outcome is :placed(_)) }

@@ -1,11 +1,11 @@
-import ./geometry { Rect }
+import ./layout { lay_out }
 import ./measures { inches }
 import ./samples { edition_of }
 
 // Gives the page and length of each story's parts, or its problem.
-fn results(sections: Str, stories: [Str], ads: [Spot] = []) -> List<Text> {
-  edition = edition_of(sections, stories: stories)
-  flow_stories(edition, ads).map(outcome => match outcome {
+fn results(sections: Str, stories: [Str], ads: [Str] = []) -> List<Text> {
+  edition = edition_of(sections, ads, stories)
+  lay_out(edition).stories.map(outcome => match outcome {
     :placed(parts) =>
       parts.map(part => "{edition.pages[part.page].label}:{inches(part.length)}").join(" ")
     :left_out(problem) => "{problem}"
@@ -28,7 +28,7 @@ test "a story runs on the earliest page that it's allowed on" {
 }
 
 test "ads and the flag take room from stories" {
-  ads = [Spot { page: 0, rect: Rect.at(0, 600, 2, 400) }]
+  ads = ["1,Ace,,2,4,,A1,1,6"]
   expect results("News,A1,2,10,2,", ["long,8.01,1,,,", "exact,8,2,,,"], ads)
     == ["no_room(800)", "A1:8"]
 }

@@ -1,0 +1,83 @@
+// Adds the stories to the edition one at a time, in order of rank.
+//
+// Making way for a story that names a page can cost any other story its place, and only trying it
+// shows whether it does. So there are several drafts, and one takes over only if it runs every
+// story that was running. No step may see the stories still to come. Then adding stories below the
+// others only adds steps, and no step loses a story.
+import ./ad_placing { lean_ads }
+import ./dummy { AdOutcome, Dummy }
+import ./edition { Edition, Story }
+import ./story_flow { Draft }
+
+type Desk {
+  edition: read Edition,
+  stories: List<Story> = [],  // Those that have been added, in order of rank.
+  drafts: List<Draft>,        // Of two that run the same stories, the earlier is preferred.
+  chosen: Int = 0,
+}
+
+// Each list says which stories a draft runs. Of the drafts that lose none of the current one's,
+// this returns the one that gains the stories of highest rank.
+fn choose(runs: [List<Bool>], current: Int) -> Int {
+  claim 0 <= result < runs.size
+  claim every rank, ran in runs[current] {
+    if ran { runs[result].get(rank) == true }
+  }
+
+  var best = current
+  for at, rival in reverse runs {
+    if rival >= runs[best] and loses_none(runs[current], rival) { best = at }
+  }
+
+  best
+}
+
+fn loses_none(before: [Bool], after: [Bool]) -> Bool {
+  for rank, ran in before {
+    if ran and not after[rank] { return false }
+  }
+
+  true
+}
+
+// Starts again from empty pages, so that the ads and the stories can leave room for the latest.
+fn Desk.fresh_drafts(self) -> List<Draft> {
+  current = @drafts[@chosen]
+  ads = lean_ads(@edition, current.ads, @stories) else current.ads
+  [
+    Draft.new(@edition, ads, @stories, leaves_room_for: _ => true),
+    Draft.new(@edition, ads, @stories, leaves_room_for: _ => false),
+  ]
+}
+
+fn Desk.add(edit self, story: Story) {
+  @stories.push(story)
+  if story.target.page is none {
+    for edit draft in @drafts { draft.add(@edition, story) }
+  } else {
+    var drafts = @fresh_drafts(), current = @drafts.remove(@chosen)
+    current.add(@edition, story)
+    drafts.push(current)
+    @chosen = drafts.size - 1
+    @drafts = drafts
+  }
+
+  @chosen = choose(@drafts.map(draft => draft.runs()), @chosen)
+}
+
+// Fits the stories around these ads, which may move. Stories rank by priority, and then by row.
+pub fn add_stories(edition: Edition, ads: [AdOutcome]) -> Dummy {
+  order = List
+    .filled_by(edition.stories.size, index => index)
+    .sorted_by(index => edition.stories[index].priority)
+
+  without_stories = Edition { ..edition, stories: [] }
+  blank = Draft.new(without_stories, ads, [], leaves_room_for: _ => false)
+  var desk = Desk { edition: without_stories, drafts: [blank] }
+  for index in order { desk.add(edition.stories[index]) }
+
+  draft = desk.drafts[desk.chosen]
+  var stories = copy draft.stories
+  for rank, index in order { stories[index] = draft.stories[rank] }
+  Dummy { ads: draft.ads, stories }
+}
