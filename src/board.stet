@@ -21,12 +21,7 @@ fn fits_alone(ad: Ad, page: Page) -> Bool {
 pub fn Board.new(edition: Edition, stories: [Story]) -> Board {
   homes =
     edition.ads.map(ad => edition.pages_where(page => ad.may_run_on(page) and fits_alone(ad, page)))
-  var wanted_by_stories = List.filled(edition.pages.size, 0)
-  for story in stories {
-    page = edition.page_named_by(story) else continue
-    wanted_by_stories[page] += story.longest_start()
-  }
-
+  wanted_by_stories = edition.lengths_wanted_by(stories)
   Board { edition, homes, wanted_by_stories }
 }
 

@@ -44,10 +44,25 @@ fn loses_none(before: [Bool], after: [Bool]) -> Bool {
 fn Desk.fresh_drafts(self) -> List<Draft> {
   current = @drafts[@chosen]
   ads = lean_ads(@edition, current.ads, @stories) else current.ads
-  [
-    Draft.new(@edition, ads, @stories, leaves_room_for: _ => true),
-    Draft.new(@edition, ads, @stories, leaves_room_for: _ => false),
-  ]
+  var considerate = Draft.new(@edition, ads), strict = copy considerate
+  considerate.add_looking_ahead(@edition, @stories)
+  for story in @stories { strict.add(@edition, story) }
+  [considerate, strict]
+}
+
+// Tries to fit the latest story by moving just the stories on its page. In a busy edition, starting
+// again nearly always loses some story, even when there's room for this one.
+fn Desk.clear_way(self, page: Int) -> Draft? {
+  current = @drafts[@chosen]
+  var lifted = List.filled_by(@stories.size, rank => rank).filter(rank => {
+    rank == @stories.size - 1 or current.stories[rank].parts().any(part => part.page == page)
+  })
+
+  // They all have to fit, so those with the least choice go first.
+  lifted.sort_by(
+    rank => (@stories[rank].target.page is none, @stories[rank].target.section is none)
+  )
+  current.rearranged(@edition, current.ads, @stories, lifted)
 }
 
 fn Desk.add(edit self, story: Story) {
@@ -63,6 +78,12 @@ fn Desk.add(edit self, story: Story) {
   }
 
   @chosen = choose(@drafts.map(draft => draft.runs()), @chosen)
+  if @drafts[@chosen].stories.last() is some(:left_out(_))
+      and @edition.page_named_by(story) is some(page)
+      and @clear_way(page) is some(draft) {
+    @drafts.push(draft)
+    @chosen = choose(@drafts.map(each => each.runs()), @chosen)
+  }
 }
 
 // Fits the stories around these ads, which may move. Stories rank by priority, and then by row.
@@ -72,8 +93,7 @@ pub fn add_stories(edition: Edition, ads: [AdOutcome]) -> Dummy {
     .sorted_by(index => edition.stories[index].priority)
 
   without_stories = Edition { ..edition, stories: [] }
-  blank = Draft.new(without_stories, ads, [], leaves_room_for: _ => false)
-  var desk = Desk { edition: without_stories, drafts: [blank] }
+  var desk = Desk { edition: without_stories, drafts: [Draft.new(without_stories, ads)] }
   for index in order { desk.add(edition.stories[index]) }
 
   draft = desk.drafts[desk.chosen]

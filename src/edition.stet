@@ -118,4 +118,14 @@ pub fn Edition.page_named_by(self, story: Story) -> Int? {
   @pages.find_where(page => page.label.number == label.number and story.target.allows(page))
 }
 
+// How much of these stories asks for each page by name.
+pub fn Edition.lengths_wanted_by(self, stories: [Story]) -> List<Int> {
+  var lengths = List.filled(@pages.size, 0)
+  for story in stories {
+    if @page_named_by(story) is some(page) { lengths[page] += story.longest_start() }
+  }
+
+  lengths
+}
+
 expect Name.new(" Used  CARS").key == Name.new("used cars").key

@@ -100,21 +100,14 @@ fn most_room(used: [List<Bool>]) -> Int {
   best
 }
 
-test "a story that's left out wouldn't fit even in the room of those of lower priority" (
-  seed: u32,
-) {
-  edition = random_edition(seed)
+fn expect_no_room_for_those_left_out(edition: Edition) {
   dummy = lay_out(edition)
+  ranked = edition.stories.sorted_by(story => story.priority)
   for index, story in edition.stories {
     if dummy.stories[index] is :placed(_) or story.jump_after is not none { continue }
+    below = ranked[(ranked.find(story) else panic("every story has a rank")) + 1..]
     rooms = List.filled_by(edition.pages.size, page => {
-      most_room(
-        paint(
-          edition,
-          page,
-          rects_on(edition, dummy, page, other => other.priority <= story.priority),
-        )
-      )
+      most_room(paint(edition, page, rects_on(edition, dummy, page, other => not below.has(other))))
     })
 
     for start in edition.pages_where(page => story.target.allows(page)) {
@@ -127,6 +120,11 @@ test "a story that's left out wouldn't fit even in the room of those of lower pr
       }
     }
   }
+}
+
+test "a story that's left out wouldn't fit even in the room of those of lower rank" (seed: u32) {
+  expect_no_room_for_those_left_out(random_edition(seed))
+  expect_no_room_for_those_left_out(contested_edition(seed))
 }
 
 fn expect_line_to(edition: Edition, drawn: Str, slug: Str, word: Str, other: Part) {
@@ -207,6 +205,17 @@ test "an ad or a story makes way for one of lower rank, if that costs nothing" {
     == "ad A4, election A2, recipes A3"
   expect results("News,A1-A2,1,20,,", [], ["flood,20,1,,,", "recipes,20,9,,A1,"])
     == "flood A2, recipes A1"
+}
+
+test "a story makes way even if its other choice is named by one that can't run" {
+  stories = ["flood,20,1,,,", "tax roll,25,2,,A2,", "recipes,15,9,,A1,"]
+  expect results("News,A1-A2,1,20,,", [], stories) == "flood A2, tax roll no_room(0), recipes A1"
+}
+
+test "a story doesn't make way for filler to take room that a higher one could have used" {
+  stories = ["flood,8,1,,,", "mayor,8,2,News,,", "tax roll,20,3,,A2,", "recipes,5,9,,A1,"]
+  expect results("News,A1,1,10,,\nArts,A2,1,10,,", [], stories)
+    == "flood A1, mayor no_room(200), tax roll no_room(1000), recipes no_room(200)"
 }
 
 // A few small pages, with ads that have a choice and many stories that name a page.

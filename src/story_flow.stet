@@ -46,30 +46,55 @@ pub fn Draft.add(edit self, edition: Edition, story: Story) {
   @stories.push(outcome)
 }
 
-// `queue` is in order of rank, and `leaves_room_for` is asked of each rank.
-pub fn Draft.new(
-  edition: Edition,
-  ads: [AdOutcome],
-  queue: [Story],
-  leaves_room_for: fn(Int) -> Bool,
-) -> Draft {
+pub fn Draft.new(edition: Edition, ads: [AdOutcome]) -> Draft {
   var holes = edition.pages.map(page => NewsHole.new(page.body()))
   for ad in ads {
     if ad is :placed(spot) { holes[spot.page].fill([spot.rect]) }
   }
 
-  awaited_on = List.filled_by(queue.size, rank => {
-    if leaves_room_for(rank) { edition.page_named_by(queue[rank]) } else { none }
-  })
+  Draft { ads, holes, wanted: List.filled(edition.pages.size, 0) }
+}
 
-  var draft = Draft { ads, holes, wanted: List.filled(edition.pages.size, 0) }
-  for rank, story in queue {
-    if awaited_on[rank] is some(page) { draft.wanted[page] += story.longest_start() }
+// Adds these stories in order, each leaving room for later ones on the pages that they name.
+pub fn Draft.add_looking_ahead(edit self, edition: Edition, queue: [Story]) {
+  @wanted = edition.lengths_wanted_by(queue)
+  for story in queue {
+    if edition.page_named_by(story) is some(page) { @wanted[page] -= story.longest_start() }
+    @add(edition, story)
+  }
+}
+
+fn Draft.fill(edit self, parts: [Part]) {
+  for part in parts { @holes[part.page].fill(part.rects()) }
+}
+
+// Returns a draft with these ads, in which the stories at the `lifted` ranks have found new room
+// and the rest haven't moved. Returns none if one finds no room, or if a story that's left out
+// would then fit in the room of those below it. `queue` has all of the draft's stories.
+pub fn Draft.rearranged(
+  self,
+  edition: Edition,
+  ads: [AdOutcome],
+  queue: [Story],
+  lifted: [Int],
+) -> Draft? {
+  var draft = Draft.new(edition, ads), trial = copy draft
+  for rank, outcome in @stories {
+    if not lifted.has(rank) { trial.fill(outcome.parts()) }
   }
 
+  trial.add_looking_ahead(edition, lifted.map(rank => queue[rank]))
+  if trial.runs().has(false) { return none }
+
   for rank, story in queue {
-    if awaited_on[rank] is some(page) { draft.wanted[page] -= story.longest_start() }
-    draft.add(edition, story)
+    outcome = if lifted.find(rank) is some(at) { trial.stories[at] } else { @stories[rank] }
+    if outcome is :placed(parts) {
+      draft.fill(parts)
+      draft.stories.push(outcome)
+    } else {
+      draft.add(edition, story)
+      if draft.stories[rank] is :placed(_) { return none }
+    }
   }
 
   draft
