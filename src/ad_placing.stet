@@ -4,7 +4,7 @@ import ./ad_search { make_room }
 import ./board { Board, Plan }
 import ./conflicts { competitors_crowding_out, competitors_together }
 import ./dummy { AdOutcome, AdProblem, Spot }
-import ./edition { Ad, Edition, Story }
+import ./edition { Ad, Edition }
 
 // The ads that were promised the most go first, and then the largest.
 fn precedence(ad: Ad) -> (Int, Int) {
@@ -74,7 +74,7 @@ fn spots_of(board: Board, plan: Plan) -> List<(Int, Spot)> {
 // Decides which ads run. The stories have no say in it: the search has a limit, so even the order
 // in which it tries the pages can cost an ad its place.
 pub fn place_ads(edition: Edition) -> List<AdOutcome> {
-  board = Board.new(edition, [])
+  board = Board.new(edition)
   var plan: Plan = List.filled(edition.pages.size, List<Int>())
   var outcomes = List<AdOutcome?>.filled(edition.ads.size, none)
   for ad in in_order_of_precedence(edition) {
@@ -95,16 +95,29 @@ fn moved_to(board: Board, plan: Plan, ads: [AdOutcome]) -> List<AdOutcome> {
   moved
 }
 
-// Places the ads that run once more, leaning away from the pages that these stories name. Returns
-// none if one of them then finds no room.
-pub fn lean_ads(edition: Edition, ads: [AdOutcome], stories: [Story]) -> List<AdOutcome>? {
-  board = Board.new(edition, stories)
-  var plan: Plan = List.filled(edition.pages.size, List<Int>())
-  for ad in in_order_of_precedence(edition) {
+// Places the ads that run once more, as this board prefers. Returns none if one finds no room.
+pub fn place_again(board: Board, ads: [AdOutcome]) -> List<AdOutcome>? {
+  var plan: Plan = List.filled(board.edition.pages.size, List<Int>())
+  for ad in in_order_of_precedence(board.edition) {
     if ads[ad] is :left_out(_) { continue }
     :found(next) = make_room(board, plan, ad, :kept_apart) else return none
     plan = next
   }
 
   moved_to(board, plan, ads)
+}
+
+// Lifts one ad that runs, and finds it room on this board, moving others only if it has to.
+pub fn move_ad(board: Board, ads: [AdOutcome], ad: Int) -> List<AdOutcome>? {
+  var plan: Plan = List.filled(board.edition.pages.size, List<Int>()), effort = 0
+  for other, outcome in ads {
+    if other != ad and outcome is :placed(spot) { plan[spot.page].push(other) }
+  }
+
+  // The stacker can give up on some of the ads that it stacked before.
+  page = (try ads[ad].spot()).page
+  if board.arrange(page, plan[page], edit effort) is not :stacked(_) { return none }
+
+  :found(next) = make_room(board, plan, ad, :kept_apart) else return none
+  moved_to(board, next, ads)
 }

@@ -1,5 +1,5 @@
 // The facts that the search for the ads' pages works from.
-import ./edition { Ad, Edition, Page, Story }
+import ./edition { Ad, Edition, Page }
 import ./geometry { Rect }
 import ./stacking { AdSize, Stacking, stack }
 
@@ -9,21 +9,27 @@ pub type Plan = List<List<Int>>
 pub type Board {
   pub readonly edition: read Edition,
   // For each ad, the pages where it could run if it were alone.
-  pub readonly homes: List<List<Int>>,
-  wanted_by_stories: List<Int>,  // for each page
+  pub readonly homes: Frozen<List<List<Int>>>,
+  wanted_by_stories: List<Int>,  // For each page, the area that ads lean away from,
+  kept_for_stories: List<Int>,   // and the area that they may not take.
 }
 
 fn fits_alone(ad: Ad, page: Page) -> Bool {
   page.body().contains(ad.fixed_rect() else Rect.at(0, page.flag, ad.width, ad.depth))
 }
 
-// The ads lean away from the pages that `stories` name.
-pub fn Board.new(edition: Edition, stories: [Story]) -> Board {
+pub fn Board.new(edition: Edition) -> Board {
   homes =
     edition.ads.map(ad => edition.pages_where(page => ad.may_run_on(page) and fits_alone(ad, page)))
-  wanted_by_stories = edition.lengths_wanted_by(stories)
-  Board { edition, homes, wanted_by_stories }
+  zeros = List.filled(edition.pages.size, 0)
+  Board { edition, homes: Frozen.of(homes), wanted_by_stories: zeros, kept_for_stories: zeros }
 }
+
+pub fn Board.leaning_from(self, wanted: [Int]) -> Board {
+  Board { ..self, wanted_by_stories: wanted }
+}
+
+pub fn Board.keeping(self, kept: [Int]) -> Board { Board { ..self, kept_for_stories: kept } }
 
 // Returns this page, and the one that faces it if there is one, in order.
 pub fn Board.spread(self, page: Int) -> List<Int> {
@@ -46,7 +52,7 @@ pub fn Board.area(self, ads: [Int]) -> Int { ads.sum(ad => @edition.ads[ad].area
 // Finds a rectangle for each of these ads on the page, and adds the work that it took to `effort`.
 pub fn Board.arrange(self, page_index: Int, ads: [Int], edit effort: Int) -> Stacking {
   page = @edition.pages[page_index]
-  if @area(ads) > page.body().area() { return :impossible }
+  if @area(ads) + @kept_for_stories[page_index] > page.body().area() { return :impossible }
 
   var fixed = List<Rect>(), sizes = List<AdSize>()
   for index in ads {

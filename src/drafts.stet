@@ -4,13 +4,16 @@
 // shows whether it does. So there are several drafts, and one takes over only if it runs every
 // story that was running. No step may see the stories still to come. Then adding stories below the
 // others only adds steps, and no step loses a story.
-import ./ad_placing { lean_ads }
+import ./ad_placing { place_again }
+import ./board { Board }
+import ./clearing { clear_way }
 import ./dummy { AdOutcome, Dummy }
 import ./edition { Edition, Story }
 import ./story_flow { Draft }
 
 type Desk {
   edition: read Edition,
+  board: Board,
   stories: List<Story> = [],  // Those that have been added, in order of rank.
   drafts: List<Draft>,        // Of two that run the same stories, the earlier is preferred.
   chosen: Int = 0,
@@ -43,26 +46,12 @@ fn loses_none(before: [Bool], after: [Bool]) -> Bool {
 // Starts again from empty pages, so that the ads and the stories can leave room for the latest.
 fn Desk.fresh_drafts(self) -> List<Draft> {
   current = @drafts[@chosen]
-  ads = lean_ads(@edition, current.ads, @stories) else current.ads
+  wanted = @edition.lengths_wanted_by(@stories)
+  ads = place_again(@board.leaning_from(wanted), current.ads) else current.ads
   var considerate = Draft.new(@edition, ads), strict = copy considerate
   considerate.add_looking_ahead(@edition, @stories)
   for story in @stories { strict.add(@edition, story) }
   [considerate, strict]
-}
-
-// Tries to fit the latest story by moving just the stories on its page. In a busy edition, starting
-// again nearly always loses some story, even when there's room for this one.
-fn Desk.clear_way(self, page: Int) -> Draft? {
-  current = @drafts[@chosen]
-  var lifted = List.filled_by(@stories.size, rank => rank).filter(rank => {
-    rank == @stories.size - 1 or current.stories[rank].parts().any(part => part.page == page)
-  })
-
-  // They all have to fit, so those with the least choice go first.
-  lifted.sort_by(
-    rank => (@stories[rank].target.page is none, @stories[rank].target.section is none)
-  )
-  current.rearranged(@edition, current.ads, @stories, lifted)
 }
 
 fn Desk.add(edit self, story: Story) {
@@ -80,7 +69,7 @@ fn Desk.add(edit self, story: Story) {
   @chosen = choose(@drafts.map(draft => draft.runs()), @chosen)
   if @drafts[@chosen].stories.last() is some(:left_out(_))
       and @edition.page_named_by(story) is some(page)
-      and @clear_way(page) is some(draft) {
+      and clear_way(@board, @drafts[@chosen], @stories, page) is some(draft) {
     @drafts.push(draft)
     @chosen = choose(@drafts.map(each => each.runs()), @chosen)
   }
@@ -93,7 +82,12 @@ pub fn add_stories(edition: Edition, ads: [AdOutcome]) -> Dummy {
     .sorted_by(index => edition.stories[index].priority)
 
   without_stories = Edition { ..edition, stories: [] }
-  var desk = Desk { edition: without_stories, drafts: [Draft.new(without_stories, ads)] }
+  var desk = Desk {
+    edition: without_stories,
+    board: Board.new(without_stories),
+    drafts: [Draft.new(without_stories, ads)],
+  }
+
   for index in order { desk.add(edition.stories[index]) }
 
   draft = desk.drafts[desk.chosen]

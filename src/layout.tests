@@ -218,6 +218,27 @@ test "a story doesn't make way for filler to take room that a higher one could h
     == "flood A1, mayor no_room(200), tax roll no_room(1000), recipes no_room(200)"
 }
 
+test "an ad makes way even if its other choice is named by a story that can't run" {
+  stories = [election, "tax roll,200,2,,A4,", "recipes,40,9,,A3,"]
+  expect results(four_pages, [full_page_ad], stories)
+    == "ad A4, election A2, tax roll no_room(0), recipes A3"
+}
+
+test "an ad makes way by going on a section's front, but only if a story needs it to" {
+  expect results("News,A1-A2,6,21,,", [full_page_ad], [election]) == "ad A1, election A2"
+  expect results("News,A1-A2,6,21,,", ["1,Ace,,6,10,,,,"], [election]) == "ad A2, election A2"
+}
+
+test "an ad makes way by trading places with a smaller competitor" {
+  ads = [full_page_ad, "2,Corner Market,grocers,6,5,,,,"]
+  expect results("News,A1-A2,6,21,,", ads, [election]) == "ad A1, ad A2, election A2"
+}
+
+test "an ad with nowhere else to go doesn't make way" {
+  expect results("News,A1,6,21,,yes\nNews,A2,6,21,,", [full_page_ad], [election])
+    == "ad A2, election no_room(0)"
+}
+
 // A few small pages, with ads that have a choice and many stories that name a page.
 fn contested_edition(seed: u32) -> Edition {
   var rng = random.new(seed), ads = List<Text>(), stories = List<Text>()

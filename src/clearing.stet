@@ -1,0 +1,65 @@
+// Makes way on a page for a story that names it, and leaves the rest of the draft alone. In a busy
+// edition, a fresh draft nearly always loses some story, even when there's room for this one.
+import ./ad_placing { move_ad }
+import ./board { Board }
+import ./dummy { AdOutcome }
+import ./edition { Edition, Story }
+import ./story_flow { Draft }
+
+// Finds room around these ads for the last story, the others on its page, and those on any page
+// whose ads aren't the draft's.
+fn refit(edition: Edition, draft: Draft, queue: [Story], page: Int, ads: [AdOutcome]) -> Draft? {
+  var disturbed = Set.of([page])
+  for ad, outcome in ads {
+    if outcome is :placed(to) and draft.ads[ad] is :placed(from) and to.page != from.page {
+      disturbed.extend([from.page, to.page])
+    }
+  }
+
+  var lifted = List.filled_by(queue.size, rank => rank).filter(rank => {
+    rank == queue.size - 1 or draft.stories[rank].parts().any(part => disturbed.has(part.page))
+  })
+
+  // They all have to fit, so those with the least choice go first.
+  lifted.sort_by(rank => (queue[rank].target.page is none, queue[rank].target.section is none))
+  draft.rearranged(edition, ads, queue, lifted)
+}
+
+// Returns how much text each page has, and how much of that has to be there.
+fn text_on_pages(edition: Edition, draft: Draft, queue: [Story]) -> (List<Int>, List<Int>) {
+  var all = List.filled(edition.pages.size, 0), bound = copy all
+  for rank, outcome in draft.stories {
+    for at, part in outcome.parts() {
+      all[part.page] += part.length
+      if at == 0 and queue[rank].target.page is not none { bound[part.page] += part.length }
+    }
+  }
+
+  (all, bound)
+}
+
+// Returns a draft that also runs the last story in `queue`, which names this page. If moving
+// stories isn't enough, the page's ads leave it one by one, from the largest.
+pub fn clear_way(board: Board, draft: Draft, queue: [Story], page: Int) -> Draft? {
+  edition = board.edition
+  if refit(edition, draft, queue, page, draft.ads) is some(cleared) { return cleared }
+
+  (text, bound_text) = text_on_pages(edition, draft, queue)
+  var ads = copy draft.ads, kept = bound_text
+  for ad in ads_on(draft.ads, page).sorted_by(ad => -edition.ads[ad].area()) {
+    here = ads_on(ads, page)
+    if board.homes[ad].size == 1 or not here.has(ad) { continue }
+
+    // The page has to end up with less of it in ads, so only smaller ones can take this one's
+    // place.
+    kept[page] = edition.pages[page].body().area() - board.area(here) + 1
+    ads = move_ad(board.leaning_from(text).keeping(kept), ads, ad) else continue
+    if refit(edition, draft, queue, page, ads) is some(cleared) { return cleared }
+  }
+
+  none
+}
+
+fn ads_on(ads: [AdOutcome], page: Int) -> List<Int> {
+  List.filled_by(ads.size, ad => ad).filter(ad => ads[ad].spot()?.page == page)
+}
