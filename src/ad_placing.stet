@@ -42,7 +42,7 @@ fn with_ad(board: Board, plan: Plan, ad: Int) -> Plan {
   in_the_way = fixed_ads_in_the_way(board, plan, ad)
   if not in_the_way.is_empty() { fail AdProblem.overlaps(in_the_way) }
 
-  miss = match make_room(board, plan, ad, :kept_apart) {
+  miss = match make_room(board, copy plan, ad, :kept_apart) {
     :found(next) => return next
     :missed(miss) => miss
   }
@@ -51,7 +51,7 @@ fn with_ad(board: Board, plan: Plan, ad: Int) -> Plan {
   if not miss.met_competitors { fail AdProblem.no_room(certainty) }
 
   // If it fits once competitors may meet, then keeping them apart is what leaves it out.
-  :found(relaxed) = make_room(board, plan, ad, :ignored) else fail AdProblem.no_room(certainty)
+  :found(relaxed) = make_room(board, copy plan, ad, :ignored) else fail AdProblem.no_room(certainty)
   (one, other) = competitors_together(board, relaxed) else return relaxed
   fail AdProblem.forces_together(one, other, certainty)
 }

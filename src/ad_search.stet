@@ -138,10 +138,13 @@ fn Search.place_all(edit self, waiting: [Waiting]) -> Bool {
 
 // Whether the pages that a chain of bumps could reach have enough free area between them.
 fn has_enough_area(board: Board, plan: Plan, ad: Int) -> Bool {
+  needed = board.edition.ads[ad].area()
+  if board.homes[ad].any(page => board.free_area(page, plan[page]) >= needed) { return true }
+
   var reached = Set.of(board.homes[ad]), unvisited = copy board.homes[ad], free_area = 0
   while unvisited.pop() is some(page) {
-    free_area += board.edition.pages[page].body().area() - board.area(plan[page])
-    if free_area >= board.edition.ads[ad].area() { return true }
+    free_area += board.free_area(page, plan[page])
+    if free_area >= needed { return true }
     if reached.size == plan.size { continue }
     for other in plan[page] {
       for home in board.homes[other] {
@@ -154,12 +157,12 @@ fn has_enough_area(board: Board, plan: Plan, ad: Int) -> Bool {
 }
 
 // Looks for a plan that has this ad as well as every ad in `plan`.
-pub fn make_room(board: Board, plan: Plan, ad: Int, competitors: Competitors) -> Answer {
+pub fn make_room(board: Board, take plan: Plan, ad: Int, competitors: Competitors) -> Answer {
   if not has_enough_area(board, plan, ad) {
     return :missed(Miss { certainty: :certain, met_competitors: false })
   }
 
-  var search = Search { board, competitors, plan: copy plan }, reach = 0
+  var search = Search { board, competitors, plan }, reach = 0
   while not search.place_all([Waiting { ad, bumped_from: none, reach }]) {
     is_spent = search.effort > max_effort
     if is_spent or not search.needs_more_reach {

@@ -49,10 +49,15 @@ pub fn Board.competitors_near(self, plan: Plan, ad: Int, page: Int) -> List<Int>
 
 pub fn Board.area(self, ads: [Int]) -> Int { ads.sum(ad => @edition.ads[ad].area()) }
 
+// The area that's left for more ads, if the page has these.
+pub fn Board.free_area(self, page: Int, ads: [Int]) -> Int {
+  @edition.pages[page].body().area() - @kept_for_stories[page] - @area(ads)
+}
+
 // Finds a rectangle for each of these ads on the page, and adds the work that it took to `effort`.
 pub fn Board.arrange(self, page_index: Int, ads: [Int], edit effort: Int) -> Stacking {
   page = @edition.pages[page_index]
-  if @area(ads) + @kept_for_stories[page_index] > page.body().area() { return :impossible }
+  if @free_area(page_index, ads) < 0 { return :impossible }
 
   var fixed = List<Rect>(), sizes = List<AdSize>()
   for index in ads {

@@ -70,9 +70,21 @@ fn Router.jumping_route(self, story: Story, start: Int) -> Route? {
   @route(story, pages.sorted())
 }
 
+// Returns the pages that the story may start on, but for those with no more room than an earlier
+// one. Any route from such a page would do as well from the earlier.
+fn Router.starts(self, story: Story) -> List<Int> {
+  var starts = List<Int>()
+  for page, capacity in @capacities {
+    if starts.last() is some(earlier) and capacity <= @capacities[earlier] { continue }
+    if story.target.allows(@edition.pages[page]) { starts.push(page) }
+  }
+
+  starts
+}
+
 // Returns the route with the fewest jumps, and of those the one that starts earliest.
 pub fn Router.best_route(self, story: Story) -> Route {
-  starts = @edition.pages_where(page => story.target.allows(page))
+  starts = @starts(story)
   if starts.is_empty() { fail StoryProblem.no_such_page }
 
   var routes = starts.map(start => @route(story, [start]))
