@@ -1,6 +1,6 @@
 // Places the ads one at a time. Once an ad is in, it may change pages, but it's never left out for
 // a later one.
-import ./ad_search { make_room }
+import ./ad_search { effort_to_move, make_room }
 import ./board { Board, Plan }
 import ./conflicts { competitors_crowding_out, competitors_together }
 import ./dummy { AdOutcome, AdProblem, Spot }
@@ -100,7 +100,7 @@ pub fn place_again(board: Board, ads: [AdOutcome]) -> List<AdOutcome>? {
   var plan: Plan = List.filled(board.edition.pages.size, List<Int>())
   for ad in in_order_of_precedence(board.edition) {
     if ads[ad] is :left_out(_) { continue }
-    :found(next) = make_room(board, plan, ad, :kept_apart) else return none
+    :found(next) = make_room(board, plan, ad, :kept_apart, effort_to_move) else return none
     plan = next
   }
 
@@ -118,6 +118,6 @@ pub fn move_ad(board: Board, ads: [AdOutcome], ad: Int) -> List<AdOutcome>? {
   page = (try ads[ad].spot()).page
   if board.arrange(page, plan[page], edit effort) is not :stacked(_) { return none }
 
-  :found(next) = make_room(board, plan, ad, :kept_apart) else return none
+  :found(next) = make_room(board, plan, ad, :kept_apart, effort_to_move) else return none
   moved_to(board, next, ads)
 }

@@ -13,8 +13,11 @@ pub data Miss { certainty: Certainty, met_competitors: Bool }
 pub type Answer = found(Plan) | missed(Miss)
 
 // Effort is counted in steps and not in seconds, so that the same files always give the same dummy.
-const max_effort = 3_000_000
+const effort_to_place = 3_000_000
 const effort_per_ad = 300
+
+// An ad that already runs is moved again for each story that names a page, so that gets less.
+pub const effort_to_move = 100_000
 
 // `reach` is the longest chain of bumps that the ad may start.
 data Waiting { ad: Int, bumped_from: Int?, reach: Int }
@@ -23,6 +26,7 @@ type Search {
   board: read Board,
   competitors: Competitors,
   plan: Plan,
+  max_effort: Int,
   settled: Set<Int> = Set(),
   effort: Int = 0,
   needs_more_reach: Bool = false,
@@ -108,7 +112,7 @@ fn Search.is_stranded(edit self, waiting: Waiting) -> Bool {
 fn Search.place_all(edit self, waiting: [Waiting]) -> Bool {
   next = waiting.first() else return true
   rest = waiting[1..]
-  if @effort > max_effort { return false }
+  if @effort > @max_effort { return false }
   for later in rest {
     if @is_stranded(later) { return false }
   }
@@ -128,7 +132,7 @@ fn Search.place_all(edit self, waiting: [Waiting]) -> Bool {
   }
 
   for page in crowded {
-    if @effort > max_effort or (next.reach == 0 and @needs_more_reach) { break }
+    if @effort > @max_effort or (next.reach == 0 and @needs_more_reach) { break }
     if @try_bumping(next, page, rest) { return true }
   }
 
@@ -157,12 +161,18 @@ fn has_enough_area(board: Board, plan: Plan, ad: Int) -> Bool {
 }
 
 // Looks for a plan that has this ad as well as every ad in `plan`.
-pub fn make_room(board: Board, take plan: Plan, ad: Int, competitors: Competitors) -> Answer {
+pub fn make_room(
+  board: Board,
+  take plan: Plan,
+  ad: Int,
+  competitors: Competitors,
+  max_effort: Int = effort_to_place,
+) -> Answer {
   if not has_enough_area(board, plan, ad) {
     return :missed(Miss { certainty: :certain, met_competitors: false })
   }
 
-  var search = Search { board, competitors, plan }, reach = 0
+  var search = Search { board, competitors, plan, max_effort }, reach = 0
   while not search.place_all([Waiting { ad, bumped_from: none, reach }]) {
     is_spent = search.effort > max_effort
     if is_spent or not search.needs_more_reach {

@@ -47,7 +47,16 @@ fn Sweep.can_hold(self, rect: Rect) -> Bool {
 }
 
 fn Sweep.level_above(self, level: Int) -> Int? {
-  (@skyline + @fixed.map(rect => rect.top)).filter(top => top < level).max()
+  var next: Int? = none
+  for top in @skyline {
+    if top < level { next = max(next else top, top) }
+  }
+
+  for rect in @fixed {
+    if rect.top < level { next = max(next else rect.top, rect.top) }
+  }
+
+  next
 }
 
 // Whether the ads that are left could still fit above this level, going by their depths and area.

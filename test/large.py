@@ -119,3 +119,6 @@ check_adding_stories(12, 48, 30)
 for _ in range(10):
     check_adding_stories(24, 60, 75)
 check_adding_stories(96, 240, 300)
+
+# Nearly full of ads, so that moving one for a story is a hard search.
+check(96, 6, 21, [standard_ad(at, 96) for at in range(350)], ranked_stories(300, 96), seconds=60)
