@@ -7,7 +7,7 @@
 import ./ad_placing { place_again }
 import ./board { Board }
 import ./clearing { clear_way }
-import ./dummy { AdOutcome, Dummy }
+import ./dummy { AdOutcome, Dummy, StoryOutcome }
 import ./edition { Edition, Story }
 import ./story_flow { Draft }
 
@@ -19,28 +19,35 @@ type Desk {
   chosen: Int = 0,
 }
 
-// Each list says which stories a draft runs. Of the drafts that lose none of the current one's,
-// this returns the one that gains the stories of highest rank.
-fn choose(runs: [List<Bool>], current: Int) -> Int {
-  claim 0 <= result < runs.size
-  claim every rank, ran in runs[current] {
-    if ran { runs[result].get(rank) == true }
+spec fn still_run(before: [StoryOutcome], after: [StoryOutcome]) -> Bool {
+  every rank in 0..before.size {
+    if before[rank] is :placed(_) { rank < after.size and after[rank] is :placed(_) }
   }
-
-  var best = current
-  for at, rival in reverse runs {
-    if rival >= runs[best] and loses_none(runs[current], rival) { best = at }
-  }
-
-  best
 }
 
-fn loses_none(before: [Bool], after: [Bool]) -> Bool {
-  for rank, ran in before {
-    if ran and not after[rank] { return false }
+fn loses_none(before: [StoryOutcome], after: [StoryOutcome]) -> Bool {
+  claim result == still_run(before, after)
+
+  for rank, outcome in before {
+    if outcome is :placed(_) and after[rank] is :left_out(_) { return false }
   }
 
   true
+}
+
+// Of the drafts that lose none of the current one's stories, returns the one that gains those of
+// highest rank.
+fn choose(drafts: [Draft], current: Int) -> Int {
+  require 0 <= current < drafts.size
+  claim 0 <= result < drafts.size and still_run(drafts[current].stories, drafts[result].stories)
+
+  runs = drafts.map(draft => draft.runs())
+  var best = current
+  for at, rival in reverse drafts {
+    if runs[at] >= runs[best] and loses_none(drafts[current].stories, rival.stories) { best = at }
+  }
+
+  best
 }
 
 // Starts again from empty pages, so that the ads and the stories can leave room for the latest.
@@ -55,6 +62,10 @@ fn Desk.fresh_drafts(self) -> List<Draft> {
 }
 
 fn Desk.add(edit self, story: Story) {
+  require 0 <= @chosen < @drafts.size
+  claim 0 <= @chosen < @drafts.size
+    and still_run((old self).drafts[old @chosen].stories, @drafts[@chosen].stories)
+
   @stories.push(story)
   if story.target.page is none {
     for edit draft in @drafts { draft.add(@edition, story) }
@@ -66,12 +77,12 @@ fn Desk.add(edit self, story: Story) {
     @drafts = drafts
   }
 
-  @chosen = choose(@drafts.map(draft => draft.runs()), @chosen)
+  @chosen = choose(@drafts, @chosen)
   if @drafts[@chosen].stories.last() is some(:left_out(_))
       and @edition.page_named_by(story) is some(page)
       and clear_way(@board, @drafts[@chosen], @stories, page) is some(draft) {
     @drafts.push(draft)
-    @chosen = choose(@drafts.map(each => each.runs()), @chosen)
+    @chosen = choose(@drafts, @chosen)
   }
 }
 

@@ -42,6 +42,9 @@ fn Draft.place(edit self, edition: Edition, story: Story) -> StoryOutcome {
 
 // Puts one more story in the room that's left, or records why it doesn't fit.
 pub fn Draft.add(edit self, edition: Edition, story: Story) {
+  claim @stories.size == old @stories.size + 1
+    and every rank in 0..old @stories.size { @stories[rank] == (old @stories)[rank] }
+
   outcome = @place(edition, story)
   @stories.push(outcome)
 }
