@@ -1,14 +1,9 @@
 # Notes
 
 ## Open questions about the spec
-- **Which booking gives way?** Two fixed ads may be sold on one spot, or to competitors on facing
-  pages. Neither may move and both can't run, so one is left out and reported, by the order in
-  README.md. The owner may prefer that both are held until someone decides.
-- **Does one section's back page face the next one's front?** Here it doesn't if their letters
-  differ (A8 and B1), since those are folded separately. Sections that share a fold share a letter.
-- **Is an advertiser its own competitor?** Here it isn't, so two of its ads may share a page.
-- **May a story jump twice?** The spec speaks of two parts. Here a story that two pages can't hold
-  goes on to a third, and its middle part has both jump lines.
+- **May filler bring a higher story in?** Here it may, since making way for the filler can free room
+  that the higher story then takes. Deleting that filler, or adding a story that ranks between the
+  two, can leave the higher story out again. One that runs with nothing below it is never at risk.
 
 ## Rules that must always hold
 1. Nothing overlaps anything else, and nothing runs off its page.
@@ -19,14 +14,21 @@
    really came from.
 5. Nothing is lost or cut. Each ad and story runs at its full size, where it was booked, or is in
    the report with a reason.
-6. A story never loses its room to one of lower priority.
+6. A story never loses its room to one of lower rank. Stories rank by priority, and then by row.
+7. A story that runs still runs when stories are added below all the others in rank, whether or not
+   those fit. It may move or jump.
+8. No ad is left out to make room for a story. Which ads run doesn't depend on the stories.
 
 ## Other rules that a user would notice
+- Of two fixed ads that clash, on one spot or as competitors, one runs and the other is reported, by
+  the order in README.md.
+- Pages with different letters never face each other, so A8 doesn't face B1.
+- An advertiser isn't its own competitor, so two of its ads may share a page.
+- A very long story may jump more than once, and a middle part has both jump lines.
 - A booking or story for a page or section that the edition doesn't have is reported as left out. It
   doesn't stop the run, as a malformed cell does.
 - A column with an unknown name is refused, since a misspelled one would drop a booking's terms.
-- Ads may fill a page completely, however high the priority of the stories that then don't fit. Ads
-  that have a choice do lean away from pages that stories name.
+- Ads may fill a page completely, however high the priority of the stories that then don't fit.
 - A fixed ad that both overlaps another ad and meets a competitor is reported as a conflict.
 - A column of text is at least an inch deep, so a smaller gap stays empty. Stories end on a quarter
   inch where they can, which may leave a little white space in them.
@@ -35,6 +37,7 @@
 - A story has at most two parts, or one for each full 20 inches of its length if that's more. It has
   only one part on a page.
 - A story that names no section may continue in any later section.
-- A story that can run elsewhere leaves room on a page for later stories that name it, even if that
-  makes it jump. That's dropped for the whole edition if it would cost a story of higher priority
-  its place.
+- Ads and stories that have a choice make way for a story that names a page, where that costs no
+  higher-ranked story its place. That can make a story jump, or put an ad on a section's front.
+- They don't make way if that would give the story room that a higher-ranked one, which is left out,
+  could have used (rule 6).

@@ -66,6 +66,15 @@ ads. A story runs whole on the earliest page that can hold it. If none can, it j
 and each part gives a quarter inch to a jump line: `see A4` and `from A1`. It's never cut. If it
 doesn't fit, the report says how much room there was.
 
+**Filler is safe to add.** Stories rank by priority, and then by row. Adding stories below all the
+others never leaves out a story or an ad that ran without them, though those may move, and a story
+may jump. Ads and stories that have a choice make way for a story that names a page, if every story
+above it that was running still runs. Only a few arrangements are tried for each such story, so one
+can be reported that a person could have fitted.
+
+A 96-page edition takes a second or so, or several if it's nearly full of ads. Each story that names
+a page adds to that, and 999 pages with 300 of them take about a minute.
+
 In the drawing, `░` is an ad, `═` the flag, `»` a jump line and `·` free space. The ruler gives each
 edge's exact depth, since the scale stretches to show thin things. The list under each page gives
 the outer bounds of each story and ad.
@@ -86,13 +95,17 @@ program would panic if it didn't. It's proved that a layout which passes keeps t
   part's page and one that names the page before, except at the story's two ends.
 
 **Proved outright.** Dividing a story among pages loses none of its length, and linking the parts
-gives each jump line the right page.
+gives each jump line the right page. The step that adds one story to the dummy keeps every story that
+was running, and the two ways of moving ads for a story keep every ad that was.
 
 **Only tested.** Leaving everything out would pass that check, so these matter too:
 
 - On small editions, an ad is left out only if a brute-force search can't fit it either, and it's
   called a conflict when keeping competitors apart is the cause.
-- A story that's left out wouldn't fit in the room that stories of lower priority took.
+- A story that's left out wouldn't fit in the room that stories of lower rank took.
+- From one run to the next, adding stories below the others loses no story and doesn't change which
+  ads run. That needs the steps above to go in order of rank and not look ahead, which isn't proved.
+- Ads and stories make way for a story that names a page.
 - A continuation stays in its section, and `jump_after` is obeyed.
 - Reading the files, the drawing with its jump lines' words, and the report.
 - test/large.py runs 999 pages, and badly overbooked editions, through the built program.
