@@ -20,9 +20,12 @@ pub spec fn is_on_a_page(edition: Edition, spot: Spot) -> Bool {
     and spot.rect.bottom <= page.depth
 }
 
+spec fn is_in_section(target: Target, page: Page) -> Bool {
+  if target.section is some(section) { section.key == page.section.key }
+}
+
 spec fn is_within(target: Target, page: Page) -> Bool {
-  (if target.section is some(section) { section.key == page.section.key })
-    and (if target.page is some(label) { label == page.label })
+  is_in_section(target, page) and (if target.page is some(label) { label == page.label })
 }
 
 pub spec fn runs_as_booked(edition: Edition, ad: Ad, spot: Spot) -> Bool {
@@ -72,8 +75,13 @@ pub spec fn runs_in_full(edition: Edition, story: Story, parts: [Part]) -> Bool 
   parts.first() is some(first)
     and edition.pages.get(first.page) is some(page)
     and is_within(story.target, page)
+    and (if story.jump_after is some(most) { first.length <= most })
     and parts.sum(part => part.length) == story.length
-    and every part in parts { holds_its_text(part) }
+    and every part in parts {
+      holds_its_text(part)
+        and edition.pages.get(part.page) is some(its_page)
+        and is_in_section(story.target, its_page)
+    }
 }
 
 spec fn names(line: JumpLine?, other: Part) -> Bool {
@@ -148,12 +156,15 @@ fn check_text(edition: Edition, story: Story, parts: [Part]) -> Bool {
   claim if result { runs_in_full(edition, story, parts) }
 
   first = parts.first() else return false
-  page = edition.pages.get(first.page) else return false
   for part in parts {
+    page = edition.pages.get(part.page) else return false
+    if not story.target.allows_section(page) { return false }
     if part.length <= 0 or part.legs.sum(leg => leg.bottom - leg.top) < part.length { return false }
   }
 
-  story.target.allows(page) and parts.sum(part => part.length) == story.length
+  story.target.allows(edition.pages[first.page])
+    and first.length <= story.longest_start()
+    and parts.sum(part => part.length) == story.length
 }
 
 fn check_jump_line(line: JumpLine?, other: Part) -> Bool {

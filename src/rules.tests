@@ -26,8 +26,10 @@ test "the check refuses each way of misplacing an ad" {
   expect not accepts_ads([ace, bo, each(at(0, 0, 0), at(3, 2, 0))])  // not where it was booked
 }
 
-fn accepts_story(parts: List<Part>) -> Bool {
-  edition = edition_of("News,A1-A3,2,20,,", ["1,Ace,,2,1,,,,"], ["flood,10,1,,A1,"])
+// `terms` has the story's section, page and jump_after.
+fn accepts_story(parts: List<Part>, terms: Str = ",A1,") -> Bool {
+  sections = "News,A1-A3,2,20,,\nArts,A4,2,20,,"
+  edition = edition_of(sections, ["1,Ace,,2,1,,,,"], ["flood,10,1,{terms}"])
   keeps_the_rules(edition, Dummy { ads: [at(0, 0, 1900)], stories: [:placed(parts)] })
 }
 
@@ -56,4 +58,28 @@ test "the check refuses a jump line that's missing, wrong or has no room of its 
   ])
   rect = each(Rect.at(0, 499, 1, 25), Rect.at(0, 500, 1, 1))
   expect not accepts_story([Part { ..start, to: JumpLine { ..to, rect } }, end])
+}
+
+// A story of 10 inches, with half of it on each of these pages.
+fn halves(first_page: Int, second_page: Int) -> List<Part> {
+  to = JumpLine { page: second_page, rect: Rect.at(0, 500, 1, 25) }
+  from = JumpLine { page: first_page, rect: Rect.at(0, 0, 1, 25) }
+  [
+    Part { page: first_page, legs: [Rect.at(0, 0, 1, 500)], length: 500, to },
+    Part { page: second_page, legs: [Rect.at(0, 25, 1, 500)], length: 500, from },
+  ]
+}
+
+test "the check refuses a jump that goes backward, or out of the story's section or the paper" {
+  expect accepts_story(halves(1, 2), "News,,") and accepts_story(halves(1, 3), ",,")
+  expect not accepts_story(halves(2, 1), "News,,")
+  expect not accepts_story(halves(1, 3), "News,,")
+  expect not accepts_story(halves(1, 4), ",,")
+}
+
+test "the check refuses a first part that runs past jump_after" {
+  whole = Part { page: 0, legs: [Rect.at(0, 0, 1, 1000)], length: 1000 }
+  expect accepts_story(halves(0, 1), ",,5") and accepts_story([whole], ",,10")
+  expect not accepts_story(halves(0, 1), ",,4.99")
+  expect not accepts_story([whole], ",,9.99")
 }
