@@ -35,6 +35,11 @@ pub fn Rect.contains(self, inner: Rect) -> Bool {
   @left <= inner.left and inner.right <= @right and @top <= inner.top and inner.bottom <= @bottom
 }
 
+// Whether this one's bottom edge is exactly the other's top edge.
+pub fn Rect.rests_on(self, lower: Rect) -> Bool {
+  @left == lower.left and @right == lower.right and @bottom == lower.top
+}
+
 // The smallest rectangle that contains both.
 pub fn Rect.around(self, other: Rect) -> Rect {
   Rect {

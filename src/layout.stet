@@ -12,6 +12,7 @@ pub fn lay_out(edition: Edition) -> Dummy {
   claim rules.competitors_are_apart(edition, result)
   claim rules.stories_run_in_full(edition, result)
   claim rules.stories_jump_rightly(result)
+  claim rules.parts_are_blocks(result)
 
   dummy = add_stories(edition, place_ads(edition))
   if not rules.keeps_the_rules(edition, dummy) { panic("the layout breaks one of its rules") }

@@ -2,7 +2,7 @@
 // only propose, so they can change freely.
 import ./dummy { Dummy, JumpLine, Part, Spot, jump_line_depth }
 import ./edition { Ad, Edition, Page, Story, Target, same_or_facing }
-import ./geometry { share_a_point }
+import ./geometry { Rect, share_a_point }
 
 pub spec fn nothing_overlaps(spots: [Spot]) -> Bool {
   every i in 0..spots.size {
@@ -82,6 +82,32 @@ pub spec fn runs_in_full(edition: Edition, story: Story, parts: [Part]) -> Bool 
         and edition.pages.get(part.page) is some(its_page)
         and is_in_section(story.target, its_page)
     }
+}
+
+spec fn is_right_above(upper: Rect, lower: Rect) -> Bool {
+  upper.left == lower.left and upper.right == lower.right and upper.bottom == lower.top
+}
+
+// The legs are one column wide, side by side, and start level. A jump line heads the first leg or
+// ends the last one, and counts as part of its column.
+spec fn is_one_block(part: Part) -> Bool {
+  part.legs.first() is some(first)
+    and part.legs.last() is some(last)
+    and (if part.from is some(line) { is_right_above(line.rect, first) })
+    and (if part.to is some(line) { is_right_above(last, line.rect) })
+    and every i in 0..part.legs.size {
+      part.legs[i].left == first.left + i
+        and part.legs[i].right == first.left + i + 1
+        and (i == 0 or part.legs[i].top == (part.from?.rect.top else first.top))
+    }
+}
+
+pub spec fn parts_are_blocks(dummy: Dummy) -> Bool {
+  every outcome in dummy.stories {
+    if outcome is :placed(parts) {
+      every part in parts { is_one_block(part) }
+    }
+  }
 }
 
 spec fn names(line: JumpLine?, other: Part) -> Bool {
@@ -167,6 +193,23 @@ fn check_text(edition: Edition, story: Story, parts: [Part]) -> Bool {
     and parts.sum(part => part.length) == story.length
 }
 
+fn check_block(part: Part) -> Bool {
+  claim result == is_one_block(part)
+
+  first = part.legs.first() else return false
+  last = part.legs[part.legs.size - 1]
+  if part.from is some(line) and not line.rect.rests_on(first) { return false }
+  if part.to is some(line) and not last.rests_on(line.rect) { return false }
+
+  head = part.from?.rect else first
+  for at, leg in part.legs {
+    if leg.left != first.left + at or leg.width() != 1 { return false }
+    if at > 0 and leg.top != head.top { return false }
+  }
+
+  true
+}
+
 fn check_jump_line(line: JumpLine?, other: Part) -> Bool {
   line is some(jump) and jump.page == other.page and jump.rect.depth() == jump_line_depth
 }
@@ -192,13 +235,14 @@ fn check_jumps(parts: [Part]) -> Bool {
 
 fn check_stories(edition: Edition, dummy: Dummy) -> Bool {
   claim if result {
-    stories_run_in_full(edition, dummy) and stories_jump_rightly(dummy)
+    stories_run_in_full(edition, dummy) and stories_jump_rightly(dummy) and parts_are_blocks(dummy)
   }
 
   if dummy.stories.size != edition.stories.size { return false }
   for i, story in edition.stories {
     :placed(parts) = dummy.stories[i] else continue
     if not check_text(edition, story, parts) or not check_jumps(parts) { return false }
+    if not parts.all(part => check_block(part)) { return false }
   }
 
   true
@@ -215,7 +259,7 @@ pub fn keeps_the_rules(edition: Edition, dummy: Dummy) -> Bool {
   }
 
   claim if result {
-    stories_run_in_full(edition, dummy) and stories_jump_rightly(dummy)
+    stories_run_in_full(edition, dummy) and stories_jump_rightly(dummy) and parts_are_blocks(dummy)
   }
 
   check_spots(edition, dummy.spots())

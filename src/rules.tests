@@ -28,7 +28,7 @@ test "the check refuses each way of misplacing an ad" {
 
 // `terms` has the story's section, page and jump_after.
 fn accepts_story(parts: List<Part>, terms: Str = ",A1,") -> Bool {
-  sections = "News,A1-A3,2,20,,\nArts,A4,2,20,,"
+  sections = "News,A1-A3,3,20,,\nArts,A4,3,20,,"
   edition = edition_of(sections, ["1,Ace,,2,1,,,,"], ["flood,10,1,{terms}"])
   keeps_the_rules(edition, Dummy { ads: [at(0, 0, 1900)], stories: [:placed(parts)] })
 }
@@ -82,4 +82,34 @@ test "the check refuses a first part that runs past jump_after" {
   expect accepts_story(halves(0, 1), ",,5") and accepts_story([whole], ",,10")
   expect not accepts_story(halves(0, 1), ",,4.99")
   expect not accepts_story([whole], ",,9.99")
+}
+
+test "the check refuses legs that aren't one column wide, side by side and level" {
+  left = Rect.at(0, 0, 1, 500)
+  legs: List<Rect> = each(
+    [Rect.at(0, 0, 2, 1000)],
+    [left, Rect.at(2, 0, 1, 500)],
+    [Rect.at(1, 0, 1, 500), left],
+    [left, Rect.at(0, 500, 1, 500)],
+    [left, Rect.at(1, 1, 1, 500)],
+  )
+  expect accepts_story([Part { page: 2, legs: [left, Rect.at(1, 0, 1, 600)], length: 1000 }], ",,")
+  expect not accepts_story([Part { page: 2, legs, length: 1000 }], ",,")
+}
+
+test "the check refuses a jump line that doesn't head the first leg or end the last" {
+  to = JumpLine { page: 2, rect: Rect.at(1, 250, 1, 25) }
+  from = JumpLine { page: 0, rect: Rect.at(0, 100, 1, 25) }
+  start = Part { page: 0, legs: [Rect.at(0, 0, 1, 250), Rect.at(1, 0, 1, 250)], length: 500, to }
+  legs: List<Rect> = [Rect.at(0, 125, 1, 250), Rect.at(1, 100, 1, 250)]
+  end = Part { page: 2, legs, length: 500, from }
+  expect accepts_story([start, end])
+
+  foot = each(Rect.at(1, 251, 1, 25), Rect.at(0, 250, 1, 25), Rect.at(0, 250, 2, 25))
+  expect not accepts_story([Part { ..start, to: JumpLine { ..to, rect: foot } }, end])
+  head = each(Rect.at(0, 99, 1, 25), Rect.at(1, 75, 1, 25), Rect.at(0, 375, 1, 25))
+  expect not accepts_story([start, Part { ..end, from: JumpLine { ..from, rect: head } }])
+
+  // The other legs are level with the jump line, and not with the text below it.
+  expect not accepts_story([start, Part { ..end, legs: [legs[0], Rect.at(1, 125, 1, 250)] }])
 }
