@@ -4,6 +4,17 @@ import ./measures { inch }
 
 pub data Spot { page: Int, rect: Rect }
 
+// A hundredth of an inch in one column of one page.
+pub data Point { page: Int, column: Int, down: Int }
+
+pub spec fn Point.is_in(self, page: Int, rect: Rect) -> Bool {
+  @page == page and rect.covers(@column, @down)
+}
+
+pub spec fn spots_at(spots: [Spot], point: Point) -> Int {
+  spots.count(spot => point.is_in(spot.page, spot.rect))
+}
+
 // Whether every arrangement was ruled out, or the search stopped at its limit.
 pub type Certainty = certain | search_stopped
 
@@ -24,6 +35,10 @@ pub fn AdOutcome.spot(self) -> Spot? {
   if self is :placed(spot) { spot } else { none }
 }
 
+spec fn AdOutcome.uses(self, point: Point) -> Int {
+  if self is :placed(spot) and point.is_in(spot.page, spot.rect) { 1 } else { 0 }
+}
+
 pub const jump_line_depth = inch / 4
 
 // `page` is the page that the line names, and not the one that it's on.
@@ -40,7 +55,18 @@ pub data Part {
 
 pub fn Part.rects(self) -> List<Rect> { @legs + [@from, @to].filter_map(line => line?.rect) }
 
-pub fn Part.spots(self) -> List<Spot> { @rects().map(rect => Spot { page: @page, rect }) }
+// How many of the part's legs and jump lines take up this point.
+spec fn Part.uses(self, point: Point) -> Int {
+  @legs.count(leg => point.is_in(@page, leg))
+    + (if @from is some(line) and point.is_in(@page, line.rect) { 1 } else { 0 })
+    + (if @to is some(line) and point.is_in(@page, line.rect) { 1 } else { 0 })
+}
+
+fn Part.spots(self) -> List<Spot> {
+  claim every point: Point { spots_at(result, point) == @uses(point) }
+
+  @rects().map(rect => Spot { page: @page, rect })
+}
 
 pub type StoryProblem =
   | no_such_page
@@ -52,6 +78,25 @@ pub fn StoryOutcome.parts(self) -> [Part] {
   if self is :placed(parts) { parts } else { [] }
 }
 
+spec fn StoryOutcome.uses(self, point: Point) -> Int {
+  if self is :placed(parts) { parts.sum(part => part.uses(point)) } else { 0 }
+}
+
+fn StoryOutcome.spots(self) -> List<Spot> {
+  claim every point: Point { spots_at(result, point) == @uses(point) }
+
+  var spots = List<Spot>()
+  for at, part in @parts() {
+    invariant every point: Point {
+      spots_at(spots, point) == @parts()[..at].sum(done => done.uses(point))
+    }
+
+    spots.append(part.spots())
+  }
+
+  spots
+}
+
 // Has an outcome for each of the edition's ads and stories, at the same index.
 pub data Dummy { ads: List<AdOutcome>, stories: List<StoryOutcome> }
 
@@ -59,8 +104,32 @@ pub fn Dummy.is_complete(self) -> Bool {
   @ads.all(outcome => outcome is :placed(_)) and @stories.all(outcome => outcome is :placed(_))
 }
 
+// How many ads, legs and jump lines take up this point.
+pub spec fn Dummy.uses(self, point: Point) -> Int {
+  @ads.sum(ad => ad.uses(point)) + @stories.sum(story => story.uses(point))
+}
+
 // Everything that takes up room in the edition.
 pub fn Dummy.spots(self) -> List<Spot> {
-  @ads.filter_map(outcome => outcome.spot())
-    + @stories.flat_map(outcome => outcome.parts().flat_map(part => part.spots()))
+  claim every point: Point { spots_at(result, point) == @uses(point) }
+
+  var spots = List<Spot>()
+  for at, outcome in @ads {
+    invariant every point: Point {
+      spots_at(spots, point) == @ads[..at].sum(ad => ad.uses(point))
+    }
+
+    if outcome is :placed(spot) { spots.push(spot) }
+  }
+
+  for at, outcome in @stories {
+    invariant every point: Point {
+      spots_at(spots, point)
+        == @ads.sum(ad => ad.uses(point)) + @stories[..at].sum(story => story.uses(point))
+    }
+
+    spots.append(outcome.spots())
+  }
+
+  spots
 }

@@ -6,8 +6,8 @@ import ./edition { Edition }
 import ./rules
 
 pub fn lay_out(edition: Edition) -> Dummy {
-  claim rules.nothing_overlaps(result.spots())
-  claim every spot in result.spots() { rules.is_on_a_page(edition, spot) }
+  claim rules.nothing_overlaps(result)
+  claim rules.stays_on_the_pages(edition, result)
   claim rules.ads_run_as_booked(edition, result)
   claim rules.competitors_are_apart(edition, result)
   claim rules.stories_run_in_full(edition, result)

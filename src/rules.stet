@@ -1,10 +1,24 @@
 // The rules that every dummy keeps, and the check that a finished one has to pass. The searches
 // only propose, so they can change freely.
-import ./dummy { Dummy, JumpLine, Part, Spot, jump_line_depth }
+import ./dummy { Dummy, JumpLine, Part, Point, Spot, jump_line_depth, spots_at }
 import ./edition { Ad, Edition, Page, Story, Target, same_or_facing }
 import ./geometry { Rect, share_a_point }
 
-pub spec fn nothing_overlaps(spots: [Spot]) -> Bool {
+pub spec fn nothing_overlaps(dummy: Dummy) -> Bool {
+  every point: Point { dummy.uses(point) <= 1 }
+}
+
+pub spec fn stays_on_the_pages(edition: Edition, dummy: Dummy) -> Bool {
+  every point: Point {
+    if dummy.uses(point) > 0 {
+      edition.pages.get(point.page) is some(page)
+        and 0 <= point.column < page.columns
+        and page.flag <= point.down < page.depth
+    }
+  }
+}
+
+spec fn are_disjoint(spots: [Spot]) -> Bool {
   every i in 0..spots.size {
     every j in 0..i {
       not (spots[i].page == spots[j].page and share_a_point(spots[i].rect, spots[j].rect))
@@ -12,7 +26,7 @@ pub spec fn nothing_overlaps(spots: [Spot]) -> Bool {
   }
 }
 
-pub spec fn is_on_a_page(edition: Edition, spot: Spot) -> Bool {
+spec fn is_on_a_page(edition: Edition, spot: Spot) -> Bool {
   edition.pages.get(spot.page) is some(page)
     and 0 <= spot.rect.left
     and spot.rect.right <= page.columns
@@ -137,8 +151,13 @@ pub spec fn stories_run_in_full(edition: Edition, dummy: Dummy) -> Bool {
   }
 }
 
+proof fn disjoint_spots_share_no_point(spots: [Spot], point: Point) {
+  require are_disjoint(spots)
+  claim spots_at(spots, point) <= 1
+}
+
 fn check_spots(edition: Edition, spots: [Spot]) -> Bool {
-  claim result == (nothing_overlaps(spots) and every spot in spots { is_on_a_page(edition, spot) })
+  claim result == (are_disjoint(spots) and every spot in spots { is_on_a_page(edition, spot) })
 
   for i, spot in spots {
     page = edition.pages.get(spot.page) else return false
@@ -249,9 +268,8 @@ fn check_stories(edition: Edition, dummy: Dummy) -> Bool {
 }
 
 pub fn keeps_the_rules(edition: Edition, dummy: Dummy) -> Bool {
-  claim if result { nothing_overlaps(dummy.spots()) }
   claim if result {
-    every spot in dummy.spots() { is_on_a_page(edition, spot) }
+    nothing_overlaps(dummy) and stays_on_the_pages(edition, dummy)
   }
 
   claim if result {
@@ -262,7 +280,11 @@ pub fn keeps_the_rules(edition: Edition, dummy: Dummy) -> Bool {
     stories_run_in_full(edition, dummy) and stories_jump_rightly(dummy) and parts_are_blocks(dummy)
   }
 
-  check_spots(edition, dummy.spots())
-    and check_ads(edition, dummy)
-    and check_stories(edition, dummy)
+  spots = dummy.spots()
+  if not check_spots(edition, spots) { return false }
+  prove every point: Point { spots_at(spots, point) <= 1 } by {
+    disjoint_spots_share_no_point(spots, point)
+  }
+
+  check_ads(edition, dummy) and check_stories(edition, dummy)
 }
