@@ -3,7 +3,7 @@
 import ./ad_search { effort_to_move, make_room }
 import ./board { Board, Plan }
 import ./conflicts { competitors_crowding_out, competitors_together }
-import ./dummy { AdOutcome, AdProblem, Spot }
+import ./dummy { AdOutcome, AdProblem, Spot, same_ads_run }
 import ./edition { Ad, Edition }
 
 // The ads that were promised the most go first, and then the largest.
@@ -88,24 +88,24 @@ pub fn place_ads(edition: Edition) -> List<AdOutcome> {
   outcomes.map(outcome => outcome else panic("an ad is in the plan unless it was left out"))
 }
 
-spec fn still_run(before: [AdOutcome], after: [AdOutcome]) -> Bool {
-  after.size == before.size and every ad in 0..before.size {
-    if before[ad] is :placed(_) { after[ad] is :placed(_) }
-  }
-}
-
 // Returns these outcomes with the plan's ads in their new spots.
 fn moved_to(board: Board, plan: Plan, ads: [AdOutcome]) -> List<AdOutcome> {
-  claim still_run(ads, result)
+  claim same_ads_run(ads, result)
 
   var moved = copy ads
-  for (ad, spot) in spots_of(board, plan) { moved[ad] = :placed(spot) }
+  for (ad, spot) in spots_of(board, plan) {
+    invariant same_ads_run(ads, moved)
+
+    if ads[ad] is :left_out(_) { panic("an ad that's left out isn't in a plan") }
+    moved[ad] = :placed(spot)
+  }
+
   moved
 }
 
 // Places the ads that run once more, as this board prefers. Returns none if one finds no room.
 pub fn place_again(board: Board, ads: [AdOutcome]) -> List<AdOutcome>? {
-  claim if result is some(moved) { still_run(ads, moved) }
+  claim if result is some(moved) { same_ads_run(ads, moved) }
 
   var plan: Plan = List.filled(board.edition.pages.size, List<Int>())
   for ad in in_order_of_precedence(board.edition) {
@@ -119,7 +119,7 @@ pub fn place_again(board: Board, ads: [AdOutcome]) -> List<AdOutcome>? {
 
 // Lifts one ad that runs, and finds it room on this board, moving others only if it has to.
 pub fn move_ad(board: Board, ads: [AdOutcome], ad: Int) -> List<AdOutcome>? {
-  claim if result is some(moved) { still_run(ads, moved) }
+  claim if result is some(moved) { same_ads_run(ads, moved) }
 
   var plan: Plan = List.filled(board.edition.pages.size, List<Int>()), effort = 0
   for other, outcome in ads {

@@ -2,13 +2,15 @@
 // edition, a fresh draft nearly always loses some story, even when there's room for this one.
 import ./ad_placing { move_ad }
 import ./board { Board }
-import ./dummy { AdOutcome }
+import ./dummy { AdOutcome, same_ads_run }
 import ./edition { Edition, Story }
 import ./story_flow { Draft }
 
 // Finds room around these ads for the last story, the others on its page, and those on any page
 // whose ads aren't the draft's.
 fn refit(edition: Edition, draft: Draft, queue: [Story], page: Int, ads: [AdOutcome]) -> Draft? {
+  claim if result is some(refitted) { refitted.ads == ads }
+
   var disturbed = Set.of([page])
   for ad, outcome in ads {
     if outcome is :placed(to) and draft.ads[ad] is :placed(from) and to.page != from.page {
@@ -41,12 +43,16 @@ fn text_on_pages(edition: Edition, draft: Draft, queue: [Story]) -> (List<Int>, 
 // Returns a draft that also runs the last story in `queue`, which names this page. If moving
 // stories isn't enough, the page's ads leave it one by one, from the largest.
 pub fn clear_way(board: Board, draft: Draft, queue: [Story], page: Int) -> Draft? {
+  claim if result is some(cleared) { same_ads_run(draft.ads, cleared.ads) }
+
   edition = board.edition
   if refit(edition, draft, queue, page, draft.ads) is some(cleared) { return cleared }
 
   (text, bound_text) = text_on_pages(edition, draft, queue)
   var ads = copy draft.ads, kept = bound_text
   for ad in ads_on(draft.ads, page).sorted_by(ad => -edition.ads[ad].area()) {
+    invariant same_ads_run(draft.ads, ads)
+
     here = ads_on(ads, page)
     if board.homes[ad].size == 1 or not here.has(ad) { continue }
 

@@ -7,7 +7,7 @@
 import ./ad_placing { place_again }
 import ./board { Board }
 import ./clearing { clear_way }
-import ./dummy { AdOutcome, Dummy, StoryOutcome }
+import ./dummy { AdOutcome, Dummy, StoryOutcome, same_ads_run }
 import ./edition { Edition, Story }
 import ./story_flow { Draft }
 
@@ -17,6 +17,10 @@ type Desk {
   stories: List<Story> = [],  // Those that have been added, in order of rank.
   drafts: List<Draft>,        // Of two that run the same stories, the earlier is preferred.
   chosen: Int = 0,
+}
+
+spec fn all_run(drafts: [Draft], ads: [AdOutcome]) -> Bool {
+  every draft in drafts { same_ads_run(ads, draft.ads) }
 }
 
 spec fn still_run(before: [StoryOutcome], after: [StoryOutcome]) -> Bool {
@@ -52,6 +56,9 @@ fn choose(drafts: [Draft], current: Int) -> Int {
 
 // Starts again from empty pages, so that the ads and the stories can leave room for the latest.
 fn Desk.fresh_drafts(self) -> List<Draft> {
+  require 0 <= @chosen < @drafts.size
+  claim all_run(result, @drafts[@chosen].ads)
+
   current = @drafts[@chosen]
   wanted = @edition.lengths_wanted_by(@stories)
   ads = place_again(@board.leaning_from(wanted), current.ads) else current.ads
@@ -65,6 +72,9 @@ fn Desk.add(edit self, story: Story) {
   require 0 <= @chosen < @drafts.size
   claim 0 <= @chosen < @drafts.size
     and still_run((old self).drafts[old @chosen].stories, @drafts[@chosen].stories)
+  claim every ads: List<AdOutcome> {
+    if all_run(old @drafts, ads) { all_run(@drafts, ads) }
+  }
 
   @stories.push(story)
   if story.target.page is none {
@@ -88,18 +98,24 @@ fn Desk.add(edit self, story: Story) {
 
 // Fits the stories around these ads, which may move. Stories rank by priority, and then by row.
 pub fn add_stories(edition: Edition, ads: [AdOutcome]) -> Dummy {
+  claim same_ads_run(ads, result.ads)
+
   order = List
     .filled_by(edition.stories.size, index => index)
     .sorted_by(index => edition.stories[index].priority)
 
-  without_stories = Edition { ..edition, stories: [] }
+  without_stories = edition.without_stories()
   var desk = Desk {
     edition: without_stories,
     board: Board.new(without_stories),
     drafts: [Draft.new(without_stories, ads)],
   }
 
-  for index in order { desk.add(edition.stories[index]) }
+  for index in order {
+    invariant 0 <= desk.chosen < desk.drafts.size and all_run(desk.drafts, ads)
+
+    desk.add(edition.stories[index])
+  }
 
   draft = desk.drafts[desk.chosen]
   var stories = copy draft.stories

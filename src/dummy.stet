@@ -39,6 +39,13 @@ spec fn AdOutcome.uses(self, point: Point) -> Int {
   if self is :placed(spot) and point.is_in(spot.page, spot.rect) { 1 } else { 0 }
 }
 
+// The ads that run may have moved, and the others are left out for the same reasons.
+pub spec fn same_ads_run(before: [AdOutcome], after: [AdOutcome]) -> Bool {
+  after.size == before.size and every ad in 0..before.size {
+    if before[ad] is :placed(_) { after[ad] is :placed(_) } else { after[ad] == before[ad] }
+  }
+}
+
 pub const jump_line_depth = inch / 4
 
 // `page` is the page that the line names, and not the one that it's on.

@@ -103,6 +103,8 @@ pub fn Story.longest_start(self) -> Int { min(@jump_after else @length, @length)
 // here.
 pub data Edition { pages: List<Page>, ads: List<Ad>, stories: List<Story> }
 
+pub fn Edition.without_stories(self) -> Edition { Edition { ..self, stories: [] } }
+
 pub fn Edition.pages_where(self, is_wanted: fn(Page) -> Bool) -> List<Int> {
   var wanted = List<Int>()
   for index, page in @pages {

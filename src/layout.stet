@@ -1,7 +1,7 @@
 // Turns an edition into its dummy.
 import ./ad_placing { place_ads }
 import ./drafts { add_stories }
-import ./dummy { Dummy }
+import ./dummy { Dummy, same_ads_run }
 import ./edition { Edition }
 import ./rules
 
@@ -13,8 +13,17 @@ pub fn lay_out(edition: Edition) -> Dummy {
   claim rules.stories_run_in_full(edition, result)
   claim rules.stories_jump_rightly(result)
   claim rules.parts_are_blocks(result)
+  claim same_ads_run(place_ads(edition.without_stories()), result.ads)
 
-  dummy = add_stories(edition, place_ads(edition))
+  dummy = add_stories(edition, place_ads(edition.without_stories()))
   if not rules.keeps_the_rules(edition, dummy) { panic("the layout breaks one of its rules") }
   dummy
+}
+
+// Two editions that differ only in their stories run the same ads.
+pub proof fn stories_have_no_say_in_the_ads(one: Edition, other: Edition) {
+  require identical(one.without_stories(), other.without_stories())
+  claim if lay_out(one) returns first and lay_out(other) returns second {
+    same_ads_run(first.ads, second.ads)
+  }
 }

@@ -50,6 +50,8 @@ pub fn Draft.add(edit self, edition: Edition, story: Story) {
 }
 
 pub fn Draft.new(edition: Edition, ads: [AdOutcome]) -> Draft {
+  claim result.ads == ads and result.stories.is_empty()
+
   var holes = edition.pages.map(page => NewsHole.new(page.body()))
   for ad in ads {
     if ad is :placed(spot) { holes[spot.page].fill([spot.rect]) }
@@ -81,6 +83,8 @@ pub fn Draft.rearranged(
   queue: [Story],
   lifted: [Int],
 ) -> Draft? {
+  claim if result is some(rearranged) { rearranged.ads == ads }
+
   var draft = Draft.new(edition, ads), trial = copy draft
   for rank, outcome in @stories {
     if not lifted.has(rank) { trial.fill(outcome.parts()) }
