@@ -3,12 +3,15 @@
 // Making way for a story that names a page can cost any other story its place, and only trying it
 // shows whether it does. So there are several drafts, and one takes over only if it runs every
 // story that was running. No step may see the stories still to come. Then adding stories below the
-// others only adds steps, and no step loses a story.
+// others only adds steps, and no step loses a story. proofs/drafts.stet proves that.
+part proofs/drafts
+
 import ./ad_placing { place_again }
 import ./board { Board }
 import ./clearing { clear_way }
 import ./dummy { AdOutcome, Dummy, StoryOutcome, same_ads_run }
 import ./edition { Edition, Story }
+import ./ranking { in_order, only_adds_below, ranking, ranks_are_kept }
 import ./story_flow { Draft }
 
 type Desk {
@@ -96,29 +99,44 @@ fn Desk.add(edit self, story: Story) {
   }
 }
 
-// Fits the stories around these ads, which may move. Stories rank by priority, and then by row.
+// Adds the queue's stories from first to last, and returns the draft that's chosen at the end.
+fn draft_of(edition: Edition, ads: [AdOutcome], queue: [Story]) -> Draft {
+  claim same_ads_run(ads, result.ads)
+
+  var desk = Desk { edition, board: Board.new(edition), drafts: [Draft.new(edition, ads)] }
+  for story in queue {
+    invariant 0 <= desk.chosen < desk.drafts.size and all_run(desk.drafts, ads)
+
+    desk.add(story)
+  }
+
+  desk.drafts[desk.chosen]
+}
+
+// Puts outcomes that are in order of rank back in the stories' own order.
+fn by_row(ranked: [StoryOutcome], order: [Int]) -> List<StoryOutcome> {
+  require ranked.size == order.size
+  proved require every j in 0..order.size {
+    every i in 0..j { order[i] != order[j] }
+  }
+
+  claim every rank in 0..order.size { result.get(order[rank]) == ranked[rank] }
+
+  var outcomes = copy ranked
+  for rank, row in order {
+    invariant every done in 0..rank { outcomes.get(order[done]) == ranked[done] }
+
+    outcomes[row] = ranked[rank]
+  }
+
+  outcomes
+}
+
+// Fits the stories around these ads, which may move.
 pub fn add_stories(edition: Edition, ads: [AdOutcome]) -> Dummy {
   claim same_ads_run(ads, result.ads)
 
-  order = List
-    .filled_by(edition.stories.size, index => index)
-    .sorted_by(index => edition.stories[index].priority)
-
-  without_stories = edition.without_stories()
-  var desk = Desk {
-    edition: without_stories,
-    board: Board.new(without_stories),
-    drafts: [Draft.new(without_stories, ads)],
-  }
-
-  for index in order {
-    invariant 0 <= desk.chosen < desk.drafts.size and all_run(desk.drafts, ads)
-
-    desk.add(edition.stories[index])
-  }
-
-  draft = desk.drafts[desk.chosen]
-  var stories = copy draft.stories
-  for rank, index in order { stories[index] = draft.stories[rank] }
-  Dummy { ads: draft.ads, stories }
+  order = ranking(edition.stories)
+  draft = draft_of(edition.without_stories(), ads, in_order(edition.stories, order))
+  Dummy { ads: draft.ads, stories: by_row(draft.stories, order) }
 }

@@ -107,6 +107,8 @@ fn StoryOutcome.spots(self) -> List<Spot> {
 // Has an outcome for each of the edition's ads and stories, at the same index.
 pub data Dummy { ads: List<AdOutcome>, stories: List<StoryOutcome> }
 
+pub spec fn Dummy.runs_story(self, row: Int) -> Bool { @stories.get(row) is some(:placed(_)) }
+
 pub fn Dummy.is_complete(self) -> Bool {
   @ads.all(outcome => outcome is :placed(_)) and @stories.all(outcome => outcome is :placed(_))
 }
