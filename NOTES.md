@@ -30,8 +30,8 @@
 - A column with an unknown name is refused, since a misspelled one would drop a booking's terms.
 - Ads may fill a page completely, however high the priority of the stories that then don't fit.
 - A fixed ad that both overlaps another ad and meets a competitor is reported as a conflict.
-- A column of text is at least an inch deep, so a smaller gap stays empty. Stories end on a quarter
-  inch where they can, which may leave a little white space in them.
+- A column of a story is at least an inch deep, with any jump line in it, so a smaller gap stays
+  empty. Stories end on a quarter inch where they can, which may leave a little white space in them.
 - Each part of a story that jumps has at least 3 inches of text, unless `jump_after` asks for less,
   so a story under 6 inches doesn't jump by itself.
 - A story has at most two parts, or one for each full 20 inches of its length if that's more. It has

@@ -100,31 +100,100 @@ fn most_room(used: [List<Bool>]) -> Int {
   best
 }
 
+// The limits on a story's parts, as NOTES.md gives them.
+fn shortest_part(story: Story) -> Int {
+  most = story.jump_after else return 300
+  if most >= story.length { 300 } else { min(300, min(most, story.length - most)) }
+}
+
+fn part_limit(story: Story) -> Int { max(2, story.length / 2000) }
+
+// Whether the story could run in one part for each of these rooms.
+fn fits_in(story: Story, rooms: [Int]) -> Bool {
+  var texts = copy rooms
+  for at in 1..rooms.size {
+    texts[at - 1] -= 25
+    texts[at] -= 25
+  }
+
+  if story.jump_after is some(most) { texts[0] = min(texts[0], most) }
+  if texts.sum() < story.length { return false }
+  least = shortest_part(story)
+  rooms.size == 1 or (texts.all(text => text >= least) and rooms.size * least <= story.length)
+}
+
+// Tries every way of going on from these pages. Returns the pages of one that holds the story.
+fn find_route(edition: Edition, story: Story, rooms: [Int], pages: [Int]) -> List<Int>? {
+  if fits_in(story, pages.map(page => rooms[page])) { return pages }
+  if pages.size == part_limit(story) { return none }
+  for next in pages[pages.size - 1] + 1..rooms.size {
+    if not story.target.allows_section(edition.pages[next]) { continue }
+    if find_route(edition, story, rooms, pages + [next]) is some(found) { return found }
+  }
+
+  none
+}
+
 fn expect_no_room_for_those_left_out(edition: Edition) {
   dummy = lay_out(edition)
   ranked = edition.stories.sorted_by(story => story.priority)
   for index, story in edition.stories {
-    if dummy.stories[index] is :placed(_) or story.jump_after is not none { continue }
+    if dummy.stories[index] is :placed(_) { continue }
     below = ranked[(ranked.find(story) else panic("every story has a rank")) + 1..]
     rooms = List.filled_by(edition.pages.size, page => {
       most_room(paint(edition, page, rects_on(edition, dummy, page, other => not below.has(other))))
     })
 
     for start in edition.pages_where(page => story.target.allows(page)) {
-      expect rooms[start] < story.length
-      for end in start + 1..rooms.size {
-        may_jump = story.length >= 600
-          and min(rooms[start], rooms[end]) >= 325
-          and story.target.allows_section(edition.pages[end])
-        if may_jump { expect rooms[start] + rooms[end] - 50 < story.length }
-      }
+      expect find_route(edition, story, rooms, [start]) is none
     }
   }
+}
+
+// Narrow pages, some with barely room for a part, and stories that need many of them. The longest
+// is within an inch or two of all that some of the pages hold.
+fn jumping_edition(seed: u32) -> Edition {
+  var rng = random.new(seed), pages = List<Text>(), stories = List<Text>(), total = 0
+  for number in 1..=3 + rng.below(4) {
+    depth = if rng.chance(0.4) { 300 + 5 * rng.below(13) } else { 25 * (80 + rng.below(80)) }
+    pages.push("{if number == 4 { "Arts" } else { "News" }},A{number},1,{inches(depth)},,")
+    if total == 0 or rng.chance(0.8) { total += depth - 50 }
+  }
+
+  places = [",", ",", "News,", ",A1", ",A2"]
+  for id in 0..2 + rng.below(4) {
+    length = if id == 0 { total + 100 - rng.below(200) } else { 1 + rng.below(2500) }
+    jump_after = if rng.chance(0.3) { inches(1 + rng.below(length + 100)) } else { "" }
+    place = places[rng.below(places.size)]
+    stories.push("story {id},{inches(length)},{rng.below(3)},{place},{jump_after}")
+  }
+
+  edition_of(pages.join("\n"), [], stories.map(story => story[..]))
 }
 
 test "a story that's left out wouldn't fit even in the room of those of lower rank" (seed: u32) {
   expect_no_room_for_those_left_out(random_edition(seed))
   expect_no_room_for_those_left_out(contested_edition(seed))
+}
+
+test "nor would one that needs many parts, or has to jump early" (seed: u32) {
+  expect_no_room_for_those_left_out(jumping_edition(seed))
+}
+
+test "a story's parts aren't too many or too short, and no column is under an inch" (seed: u32) {
+  for edition in [random_edition(seed), jumping_edition(seed)] {
+    for index, outcome in lay_out(edition).stories {
+      story = edition.stories[index]
+      parts = outcome.parts()
+      expect parts.size <= part_limit(story)
+      expect parts.size == 1 or parts.all(part => part.length >= shortest_part(story))
+      for part in parts {
+        for leg in part.legs {
+          expect part.rects().filter(rect => rect.left == leg.left).sum(rect => rect.depth()) >= 100
+        }
+      }
+    }
+  }
 }
 
 fn expect_line_to(edition: Edition, drawn: Str, slug: Str, word: Str, other: Part) {

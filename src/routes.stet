@@ -42,6 +42,10 @@ fn Router.route(self, story: Story, pages: [Int]) -> Route {
   Route { pages, rooms }
 }
 
+fn Router.holds_a_middle_part(self, page: Int, least: Int) -> Bool {
+  @capacities[page] - 2 * jump_line_depth >= least
+}
+
 // Returns a route from `start` with as few jumps as will hold the story. If no route holds it, this
 // returns the one that comes closest, or none if it can't jump from there at all.
 fn Router.jumping_route(self, story: Story, start: Int) -> Route? {
@@ -61,10 +65,14 @@ fn Router.jumping_route(self, story: Story, start: Int) -> Route? {
   var pages: List<Int> = [start, try later.first()]
   var total = @route(story, pages).room()
   for page in later[1..] {
-    room = @capacities[page] - 2 * jump_line_depth
-    if total >= story.length or pages.size == most_parts(story) or room < least { break }
-    pages.push(page)
-    total += room
+    if total >= story.length or pages.size == most_parts(story) { break }
+    if not @holds_a_middle_part(pages[pages.size - 1], least) { break }
+
+    // A page with room for only one jump line can still end the story.
+    if @holds_a_middle_part(page, least) or pages.all(earlier => earlier < page) {
+      pages.push(page)
+      total += @capacities[page] - 2 * jump_line_depth
+    }
   }
 
   @route(story, pages.sorted())

@@ -66,6 +66,14 @@ test "only a very long story jumps more than once, and a short one doesn't jump"
   expect results("News,A1-A4,1,5,,", ["short,5.99,1,,,"]) == ["no_room(500)"]
 }
 
+test "a page with room for a part and only one jump line can end a story, but not carry it on" {
+  stories = ["epic,60,1,,,", "filler,20,9,,,"]
+  expect results("News,A1,2,15,,\nNews,A2,2,14,,\nNews,A3,1,3.25,,", stories)
+    == ["A1:29.75 A2:27.25 A3:3", "no_room(0)"]
+  expect results("News,A1,2,15,,\nNews,A2,1,3.25,,\nNews,A3,2,14,,", stories)
+    == ["no_room(5750)", "A1:20"]
+}
+
 test "a story that could go elsewhere leaves a page to one that names it" {
   expect results("News,A1-A2,1,10,,", ["free,8,1,,,", "paged,8,2,,A1,"]) == ["A2:8", "A1:8"]
   expect results("News,A1-A3,1,10,,", ["long,16,1,,A1,", "paged,8,2,,A2,"])
