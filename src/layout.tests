@@ -1,43 +1,9 @@
 // Lays out random editions, and judges them without the help of rules.stet.
-import random
 import ./drawing { draw_page }
 import ./dummy { Part }
 import ./edition { Story }
 import ./geometry { Rect }
-import ./measures { inches }
-import ./samples { edition_of }
-
-const sections = """
-  News,A1,4,12,1.5,yes
-  News,A2-A3,4,12,,
-  Arts,A4,3,12,0.33,
-  Sports,B1-B3,5,9.99,,
-  """
-const targets: List<Text> = [",", ",", "News,", "Sports,", "Arts,", ",A1", ",A3", "Sports,B2"]
-
-fn random_edition(seed: u32) -> Edition {
-  var rng = random.new(seed), ads = List<Text>(), stories = List<Text>()
-  for id in 0..rng.below(14) {
-    size = "{1 + rng.below(4)},{inches(1 + rng.below(900))}"
-    place = if rng.chance(0.25) {
-      ",A{1 + rng.below(4)},{1 + rng.below(3)},{inches(rng.below(900))}"
-    } else {
-      "{targets[rng.below(targets.size)]},,"
-    }
-
-    ads.push("{id},firm {rng.below(5)},kind {rng.below(4)},{size},{place}")
-  }
-
-  for id in 0..rng.below(16) {
-    length = inches(1 + rng.below(if rng.chance(0.2) { 12_000 } else { 2500 }))
-    jump_after = if rng.chance(0.2) { inches(1 + rng.below(1500)) } else { "" }
-    stories.push(
-      "story {id},{length},{rng.below(4)},{targets[rng.below(targets.size)]},{jump_after}"
-    )
-  }
-
-  edition_of(sections, ads.map(ad => ad[..]), stories.map(story => story[..]))
-}
+import ./samples { contested_edition, edition_of, jumping_edition, random_edition }
 
 // Gathers the page's flag and ads, and the legs and jump lines of the stories that count.
 fn rects_on(edition: Edition, dummy: Dummy, page: Int, counts: fn(Story) -> Bool) -> List<Rect> {
@@ -148,27 +114,6 @@ fn expect_no_room_for_those_left_out(edition: Edition) {
       expect find_route(edition, story, rooms, [start]) is none
     }
   }
-}
-
-// Narrow pages, some with barely room for a part, and stories that need many of them. The longest
-// is within an inch or two of all that some of the pages hold.
-fn jumping_edition(seed: u32) -> Edition {
-  var rng = random.new(seed), pages = List<Text>(), stories = List<Text>(), total = 0
-  for number in 1..=3 + rng.below(4) {
-    depth = if rng.chance(0.4) { 300 + 5 * rng.below(13) } else { 25 * (80 + rng.below(80)) }
-    pages.push("{if number == 4 { "Arts" } else { "News" }},A{number},1,{inches(depth)},,")
-    if total == 0 or rng.chance(0.8) { total += depth - 50 }
-  }
-
-  places = [",", ",", "News,", ",A1", ",A2"]
-  for id in 0..2 + rng.below(4) {
-    length = if id == 0 { total + 100 - rng.below(200) } else { 1 + rng.below(2500) }
-    jump_after = if rng.chance(0.3) { inches(1 + rng.below(length + 100)) } else { "" }
-    place = places[rng.below(places.size)]
-    stories.push("story {id},{inches(length)},{rng.below(3)},{place},{jump_after}")
-  }
-
-  edition_of(pages.join("\n"), [], stories.map(story => story[..]))
 }
 
 test "a story that's left out wouldn't fit even in the room of those of lower rank" (seed: u32) {
@@ -306,25 +251,6 @@ test "an ad makes way by trading places with a smaller competitor" {
 test "an ad with nowhere else to go doesn't make way" {
   expect results("News,A1,6,21,,yes\nNews,A2,6,21,,", [full_page_ad], [election])
     == "ad A2, election no_room(0)"
-}
-
-// A few small pages, with ads that have a choice and many stories that name a page.
-fn contested_edition(seed: u32) -> Edition {
-  var rng = random.new(seed), ads = List<Text>(), stories = List<Text>()
-  places = [",", ",", "News,", "Arts,", ",A1", ",A2", ",A3", ",A4", ",A5"]
-  for id in 0..rng.below(5) {
-    size = "{1 + rng.below(2)},{4 * (1 + rng.below(3))}"
-    ads.push("{id},firm {id},kind {rng.below(4)},{size},{places[rng.below(5)]},,")
-  }
-
-  for id in 0..4 + rng.below(7) {
-    jump_after = if rng.chance(0.1) { "4" } else { "" }
-    place = places[rng.below(places.size)]
-    stories.push("story {id},{2 + rng.below(26)},{rng.below(4)},{place},{jump_after}")
-  }
-
-  pages = "News,A1-A3,2,12,,\nArts,A4-A5,2,12,,"
-  edition_of(pages, ads.map(ad => ad[..]), stories.map(story => story[..]))
 }
 
 // The edition with just its `count` highest-ranked stories, in the same order of rows.
