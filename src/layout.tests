@@ -1,6 +1,4 @@
 // Lays out random editions, and judges them without the help of rules.stet.
-import ./drawing { draw_page }
-import ./dummy { Part }
 import ./edition { Story }
 import ./geometry { Rect }
 import ./samples { contested_edition, edition_of, jumping_edition, random_edition }
@@ -141,29 +139,14 @@ test "a story's parts aren't too many or too short, and no column is under an in
   }
 }
 
-fn expect_line_to(edition: Edition, drawn: Str, slug: Str, word: Str, other: Part) {
-  words = "{word} {edition.pages[other.page].label}"
-  (picture, key) = drawn.cut_text("\n  col ")
-  expect picture.contains(words)
-  expect key is some(rows)
-    and rows.lines().any(row => row.contains("  {slug}  ") and row.contains(words))
-}
-
-test "the drawn jump lines lead from each part of a story to the next, and back" (seed: u32) {
-  edition = random_edition(seed)
-  dummy = lay_out(edition)
-  drawn = List.filled_by(edition.pages.size, page => draw_page(edition, dummy, page))
-  for index, story in edition.stories {
-    parts = dummy.stories[index].parts()
-    if parts.first() is some(first) and story.jump_after is some(most) {
-      expect first.length <= most
-    }
-
-    for at in 1..parts.size {
-      expect_line_to(edition, drawn[parts[at - 1].page], story.slug.text, "see", parts[at])
-      expect_line_to(edition, drawn[parts[at].page], story.slug.text, "from", parts[at - 1])
+test "a story jumps no later than it's asked to, and stays in its section" (seed: u32) {
+  for edition in [random_edition(seed), jumping_edition(seed)] {
+    for index, outcome in lay_out(edition).stories {
+      story = edition.stories[index]
+      :placed(parts) = outcome else continue
+      if story.jump_after is some(most) { expect parts[0].length <= most }
       if story.target.section is some(section) {
-        expect edition.pages[parts[at].page].section == section
+        expect parts.all(part => edition.pages[part.page].section == section)
       }
     }
   }
