@@ -37,6 +37,15 @@ test "an ad that's left out ends the tool with 1, after it draws the rest" with 
   })
 }
 
+test "so does a story that's left out" with scenarios {
+  with_tool(() => {
+    write_file("stories.csv", stories + "tax roll,100,2\n")
+    result = run_command(all_files)
+    expect result.exit_code == 1 and result.stderr == ""
+    expect result.stdout.contains("Stories that don't fit\n- tax roll, 100 in")
+  })
+}
+
 test "a file that's missing or wrong ends the tool with 2" with scenarios {
   with_tool(() => {
     expect run_command("sections.csv x stories.csv")

@@ -1,5 +1,5 @@
 import ./layout { lay_out }
-import ./samples { edition_of }
+import ./samples { edition_of, random_edition }
 
 fn report_on(sections: Str, ads: [Str], stories: [Str] = []) -> Text {
   edition = edition_of(sections, ads, stories)
@@ -83,4 +83,30 @@ test "the report says when the search stopped short" {
   ads = List.filled_by(25, at => "{at},Shop,,4,11,,,,")
   expect report_on("News,A1-A24,6,21,,", ads.map(ad => ad[..]))
     .ends_with("no room for it. The search stopped before it had tried every arrangement.\n")
+}
+
+test "the report gives a reason for each ad and story that's left out, and no other" (seed: u32) {
+  edition = random_edition(seed)
+  dummy = lay_out(edition)
+  lines = report(edition, dummy).lines()
+  var entries = List<(Text, Bool)>()
+  for index, ad in edition.ads {
+    entries.push(("- ad {ad.id.text} (", dummy.ads[index] is :left_out(_)))
+  }
+
+  for index, story in edition.stories {
+    entries.push(("- {story.slug.text}, ", dummy.stories[index] is :left_out(_)))
+  }
+
+  for (start, is_left_out) in entries {
+    expect lines.count(line => line.starts_with(start)) == if is_left_out { 1 } else { 0 }
+    if lines.find_where(line => line.starts_with(start)) is some(at) {
+      expect lines[at + 1].starts_with("  ") and lines[at + 1].ends_with(".")
+    }
+  }
+
+  ads = dummy.ads.count(outcome => outcome is :placed(_))
+  stories = dummy.stories.count(outcome => outcome is :placed(_))
+  expect lines[1] == "Ads placed: {ads} of {edition.ads.size}"
+  expect lines[2] == "Stories placed: {stories} of {edition.stories.size}"
 }
