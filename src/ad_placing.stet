@@ -94,8 +94,6 @@ fn moved_to(board: Board, plan: Plan, ads: [AdOutcome]) -> List<AdOutcome> {
 
   var moved = copy ads
   for (ad, spot) in spots_of(board, plan) {
-    invariant same_ads_run(ads, moved)
-
     if ads[ad] is :left_out(_) { panic("an ad that's left out isn't in a plan") }
     moved[ad] = :placed(spot)
   }

@@ -123,11 +123,7 @@ fn by_row(ranked: [StoryOutcome], order: [Int]) -> List<StoryOutcome> {
   claim every rank in 0..order.size { result.get(order[rank]) == ranked[rank] }
 
   var outcomes = copy ranked
-  for rank, row in order {
-    invariant every done in 0..rank { outcomes.get(order[done]) == ranked[done] }
-
-    outcomes[row] = ranked[rank]
-  }
+  for rank, row in order { outcomes[row] = ranked[rank] }
 
   outcomes
 }

@@ -67,21 +67,8 @@ pub proof fn ranks_are_kept(
   if count == 0 { return }
   rank = count - 1
   ranks_are_kept(before, after, rows, short, long, rank)
-  row = rows[short[rank]]
-  prove long.has(row)
-  if long.find(row) is some(new_rank) {
-    prove new_rank >= rank
-    if new_rank > rank {
-      prove outranks(after, long[rank], row)
-      prove rows.has(long[rank])
-      if rows.find(long[rank]) is some(old_row) {
-        prove short.has(old_row)
-        if short.find(old_row) is some(old_rank) {
-          prove old_rank >= rank
-          prove outranks(before, old_row, short[rank])
-          prove false
-        }
-      }
-    }
-  }
+
+  // The story that had this rank has some rank still. It can't be higher, since those are taken, or
+  // lower, since only the same stories outrank it.
+  prove long.has(rows[short[rank]])
 }

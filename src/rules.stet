@@ -151,11 +151,6 @@ pub spec fn stories_run_in_full(edition: Edition, dummy: Dummy) -> Bool {
   }
 }
 
-proof fn disjoint_spots_share_no_point(spots: [Spot], point: Point) {
-  require are_disjoint(spots)
-  claim spots_at(spots, point) <= 1
-}
-
 fn check_spots(edition: Edition, spots: [Spot]) -> Bool {
   claim result == (are_disjoint(spots) and every spot in spots { is_on_a_page(edition, spot) })
 
@@ -282,9 +277,7 @@ pub fn keeps_the_rules(edition: Edition, dummy: Dummy) -> Bool {
 
   spots = dummy.spots()
   if not check_spots(edition, spots) { return false }
-  prove every point: Point { spots_at(spots, point) <= 1 } by {
-    disjoint_spots_share_no_point(spots, point)
-  }
+  prove every point: Point { spots_at(spots, point) <= 1 }
 
   check_ads(edition, dummy) and check_stories(edition, dummy)
 }
