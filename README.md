@@ -84,28 +84,40 @@ the outer bounds of each story and ad.
 **Checked on every run.** A finished layout has to pass a check before anything is printed, and the
 program would panic if it didn't. It's proved that a layout which passes keeps these rules:
 
-- No two ads, columns of text or jump lines overlap, or run off the page or into the flag. Gathering
-  them all into one list for that check is only tested.
+- No two ads, columns of text or jump lines overlap, or run off the page or into the flag.
 - Every ad is either marked as left out, or runs at its size where it was booked. A fixed one is
   exactly at its position.
 - Competitors don't share a page or sit on facing pages.
 - Every story is either marked as left out, or starts where it was booked and has room for its whole
-  length.
+  length. All of it is in its section, and no more than `jump_after` is on its first page.
 - A story's parts are on later and later pages. Each has a quarter-inch line that names the next
   part's page and one that names the page before, except at the story's two ends.
+- A part's columns are single columns, side by side, and start level. Its `from` line heads the
+  first of them, and its `see` line ends the last.
 
-**Proved outright.** Dividing a story among pages loses none of its length, and linking the parts
-gives each jump line the right page. The step that adds one story to the dummy keeps every story that
-was running, and the two ways of moving ads for a story keep every ad that was.
+**Proved outright,** of any two runs that finish:
 
-**Only tested.** Leaving everything out would pass that check, so these matter too:
+- A story that runs still runs when stories are added below all the others in rank, in any rows.
+- Editions that differ only in their stories run the same ads, and leave the others out for the same
+  reasons. So no ad is left out for a story. That moving ads never brings in one that was left out
+  is checked on every move.
+
+It's also proved that ranking orders the stories by priority and then by row, that dividing one
+among pages loses none of its length, and that linking the parts gives each jump line the right page.
+
+**Only tested.** The proofs start from the edition as it was read, and stop at the layout, before
+it's drawn. They don't show that a run finishes, and leaving everything out would satisfy them. So
+these matter too:
 
 - On small editions, an ad is left out only if a brute-force search can't fit it either, and it's
   called a conflict when keeping competitors apart is the cause.
-- A story that's left out wouldn't fit in the room that stories of lower rank took.
-- From one run to the next, adding stories below the others loses no story and doesn't change which
-  ads run. That needs the steps above to go in order of rank and not look ahead, which isn't proved.
+- A story that's left out wouldn't fit in the room that stories of lower rank took. On small
+  editions, a brute-force search tries every choice of pages for it.
 - Ads and stories make way for a story that names a page.
-- A continuation stays in its section, and `jump_after` is obeyed.
-- Reading the files, the drawing with its jump lines' words, and the report.
+- A story doesn't have too many parts, and no part or column is too short.
+- The drawing. Random editions' pages are read back from their borders and rulers. Each ad, story
+  and jump line has to be just where the layout has it, with the right words, and the list under the
+  page has to agree.
+- The report gives a reason for everything that's left out.
+- Reading the files, and which names count as the same.
 - test/large.py runs 999 pages, and badly overbooked editions, through the built program.
