@@ -236,6 +236,18 @@ test "an ad with nowhere else to go doesn't make way" {
     == "ad A2, election no_room(0)"
 }
 
+test "a top story doesn't give up the front page for one that's left out" {
+  stories = ["flood,100,1,,,", "tax roll,900,8,,A1,", "recipes,100,9,,,"]
+  expect results("News,A1-A3,6,21,,", [], stories)
+    == "flood A1, tax roll no_room(27650), recipes A2"
+}
+
+test "nor does it jump for one that's left out, when a later story names a page" {
+  stories = ["flood,100,1,,,", "tax roll,900,8,,A1,", "weather,5,9,,A3,"]
+  expect results("News,A1,6,21,,\nNews,A2-A3,3,21,,", [], stories)
+    == "flood A1, tax roll no_room(15050), weather A3"
+}
+
 // The edition with just its `count` highest-ranked stories, in the same order of rows.
 fn with_top_stories(edition: Edition, count: Int) -> Edition {
   top = edition.stories.sorted_by(story => story.priority)
