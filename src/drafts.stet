@@ -32,6 +32,17 @@ spec fn still_run(before: [StoryOutcome], after: [StoryOutcome]) -> Bool {
   }
 }
 
+// Whether a story runs that didn't before, or that's been added since.
+spec fn one_comes_in(before: [StoryOutcome], after: [StoryOutcome]) -> Bool {
+  any rank in 0..after.size {
+    after[rank] is :placed(_) and (rank >= before.size or before[rank] is :left_out(_))
+  }
+}
+
+spec fn nothing_moves(before: Draft, after: Draft) -> Bool {
+  after.ads == before.ads and before.stories.is_prefix_of(after.stories)
+}
+
 fn loses_none(before: [StoryOutcome], after: [StoryOutcome]) -> Bool {
   claim result == still_run(before, after)
 
@@ -75,6 +86,8 @@ fn Desk.add(edit self, story: Story) {
   require 0 <= @chosen < @drafts.size
   claim 0 <= @chosen < @drafts.size
     and still_run((old self).drafts[old @chosen].stories, @drafts[@chosen].stories)
+  claim one_comes_in((old self).drafts[old @chosen].stories, @drafts[@chosen].stories)
+    or nothing_moves((old self).drafts[old @chosen], @drafts[@chosen])
   claim every ads: List<AdOutcome> {
     if all_run(old @drafts, ads) { all_run(@drafts, ads) }
   }

@@ -1,5 +1,7 @@
 // Lays out random editions, and judges them without the help of rules.stet.
-import ./edition { Story }
+import random
+import ./dummy { Part }
+import ./edition { Name, Story, Target }
 import ./geometry { Rect }
 import ./samples { contested_edition, edition_of, jumping_edition, random_edition }
 
@@ -269,6 +271,53 @@ test "adding stories below the others leaves out no story or ad that ran" (seed:
       expect ran.filter(slug => not running.has(slug)) == []
       expect dummy.ads.map(outcome => outcome is :placed(_)) == ads_alone
       ran = running
+    }
+  }
+}
+
+// Gives the parts of each story that runs, by its slug.
+fn running_stories(edition: Edition, dummy: Dummy) -> Map<Text, List<Part>> {
+  var running = Map<Text, List<Part>>()
+  for index, story in edition.stories {
+    if dummy.stories[index] is :placed(parts) { running[story.slug.text] = parts }
+  }
+
+  running
+}
+
+fn same_stories_run(one: Edition, other: Edition) -> Bool {
+  running_stories(one, lay_out(one)).keys() == running_stories(other, lay_out(other)).keys()
+}
+
+fn expect_same_pages(one: Edition, other: Edition) {
+  (first, second) = (lay_out(one), lay_out(other))
+  expect first.ads == second.ads
+  expect running_stories(one, first) == running_stories(other, second)
+}
+
+test "adding a story below the others moves nothing, unless it brings one in" (seed: u32) {
+  whole = contested_edition(seed)
+  for count in 0..whole.stories.size {
+    (before, after) = (with_top_stories(whole, count), with_top_stories(whole, count + 1))
+    if same_stories_run(before, after) { expect_same_pages(before, after) }
+  }
+}
+
+test "a story that can't run has no say in where those below it go, either" (seed: u32) {
+  var rng = random.new(seed)
+  for edition in [contested_edition(seed), random_edition(seed)] {
+    hopeless = Story {
+      slug: Name.new("tax roll"),
+      length: 900_000,
+      priority: rng.below(4),
+      target: Target { page: edition.pages[rng.below(edition.pages.size)].label },
+      jump_after: if rng.chance(0.5) { 100 + rng.below(2000) } else { none },
+    }
+
+    longer = Edition { ..edition, stories: edition.stories + [hopeless] }
+    above = edition.stories.count(story => story.priority <= hopeless.priority)
+    if same_stories_run(with_top_stories(edition, above), with_top_stories(longer, above + 1)) {
+      expect_same_pages(edition, longer)
     }
   }
 }
