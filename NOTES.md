@@ -18,6 +18,7 @@
 7. A story that runs still runs when stories are added below all the others in rank, whether or not
    those fit. It may move or jump.
 8. No ad is left out to make room for a story. Which ads run doesn't depend on the stories.
+9. Adding a story below all the others moves nothing, unless it or another story then comes in.
 
 ## Other rules that a user would notice
 - Of two fixed ads that clash, on one spot or as competitors, one runs and the other is reported, by

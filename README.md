@@ -69,8 +69,9 @@ doesn't fit, the report says how much room there was.
 **Filler is safe to add.** Stories rank by priority, and then by row. Adding stories below all the
 others never leaves out a story or an ad that ran without them, though those may move, and a story
 may jump. Ads and stories that have a choice make way for a story that names a page, if every story
-above it that was running still runs. Only a few arrangements are tried for each such story, so one
-can be reported that a person could have fitted.
+above it that was running still runs. If that doesn't get it in, or a story above it, nothing moves.
+Only a few arrangements are tried for each such story, so one can be reported that a person could
+have fitted.
 
 A 96-page edition takes a second or so, or several if it's nearly full of ads. Each story that names
 a page adds to that, and 999 pages with 300 of them take about a minute.
@@ -102,8 +103,9 @@ program would panic if it didn't. It's proved that a layout which passes keeps t
   reasons. So no ad is left out for a story. That moving ads never brings in one that was left out
   is checked on every move.
 
-It's also proved that ranking orders the stories by priority and then by row, that dividing one
-among pages loses none of its length, and that linking the parts gives each jump line the right page.
+It's also proved that ranking orders the stories by priority and then by row, that each one that's
+added in turn moves nothing unless it brings a story in, that dividing one among pages loses none of
+its length, and that linking the parts gives each jump line the right page.
 
 **Only tested.** The proofs start from the edition as it was read, and stop at the layout, before
 it's drawn. They don't show that a run finishes, and leaving everything out would satisfy them. So
@@ -113,7 +115,8 @@ these matter too:
   called a conflict when keeping competitors apart is the cause.
 - A story that's left out wouldn't fit in the room that stories of lower rank took. On small
   editions, a brute-force search tries every choice of pages for it.
-- Ads and stories make way for a story that names a page.
+- Ads and stories make way for a story that names a page, and no room is kept for one that can't
+  run.
 - A story doesn't have too many parts, and no part or column is too short.
 - The drawing. Random editions' pages are read back from their borders and rulers. Each ad, story
   and jump line has to be just where the layout has it, with the right words, and the list under the

@@ -2,8 +2,9 @@
 //
 // Making way for a story that names a page can cost any other story its place, and only trying it
 // shows whether it does. So there are several drafts, and one takes over only if it runs every
-// story that was running. No step may see the stories still to come. Then adding stories below the
-// others only adds steps, and no step loses a story. proofs/drafts.stet proves that.
+// story that was running, and at least one more. No step may see the stories still to come. Then
+// adding stories below the others only adds steps, and no step loses a story. proofs/drafts.stet
+// proves that.
 part proofs/drafts
 
 import ./ad_placing { place_again }
@@ -53,19 +54,48 @@ fn loses_none(before: [StoryOutcome], after: [StoryOutcome]) -> Bool {
   true
 }
 
-// Of the drafts that lose none of the current one's stories, returns the one that gains those of
+fn brings_one_in(before: [StoryOutcome], after: [StoryOutcome]) -> Bool {
+  claim result == one_comes_in(before, after)
+
+  for rank, outcome in after {
+    if outcome is :placed(_) and before.get(rank) is not some(:placed(_)) { return true }
+  }
+
+  false
+}
+
+// `before` has the outcomes from before the latest story was added.
+fn may_take_over(rival: Draft, current: Draft, before: [StoryOutcome]) -> Bool {
+  loses_none(current.stories, rival.stories) and brings_one_in(before, rival.stories)
+}
+
+// Of the current draft and those that may take over, returns the one that runs the stories of
 // highest rank.
-fn choose(drafts: [Draft], current: Int) -> Int {
+fn choose(drafts: [Draft], current: Int, before: [StoryOutcome]) -> Int {
   require 0 <= current < drafts.size
   claim 0 <= result < drafts.size and still_run(drafts[current].stories, drafts[result].stories)
+  claim result == current or one_comes_in(before, drafts[result].stories)
 
   runs = drafts.map(draft => draft.runs())
   var best = current
   for at, rival in reverse drafts {
-    if runs[at] >= runs[best] and loses_none(drafts[current].stories, rival.stories) { best = at }
+    if runs[at] >= runs[best] and may_take_over(rival, drafts[current], before) { best = at }
   }
 
   best
+}
+
+// The stories to leave room for: the latest, and those that run on a page that they name.
+fn Desk.expected(self) -> List<Story> {
+  var expected = List<Story>()
+  for rank, story in @stories {
+    is_running = @drafts[@chosen].stories[rank] is :placed(_)
+    if rank == @stories.size - 1 or (is_running and story.target.page is not none) {
+      expected.push(story)
+    }
+  }
+
+  expected
 }
 
 // Starts again from empty pages, so that the ads and the stories can leave room for the latest.
@@ -74,10 +104,11 @@ fn Desk.fresh_drafts(self) -> List<Draft> {
   claim all_run(result, @drafts[@chosen].ads)
 
   current = @drafts[@chosen]
-  wanted = @edition.lengths_wanted_by(@stories)
+  expected = @expected()
+  wanted = @edition.lengths_wanted_by(expected)
   ads = place_again(@board.leaning_from(wanted), current.ads) else current.ads
   var considerate = Draft.new(@edition, ads), strict = copy considerate
-  considerate.add_looking_ahead(@edition, @stories)
+  considerate.add_looking_ahead(@edition, @stories, expected)
   for story in @stories { strict.add(@edition, story) }
   [considerate, strict]
 }
@@ -92,23 +123,28 @@ fn Desk.add(edit self, story: Story) {
     if all_run(old @drafts, ads) { all_run(@drafts, ads) }
   }
 
+  before = @drafts[@chosen].stories
+  named_page = @edition.page_named_by(story)
   @stories.push(story)
-  if story.target.page is none {
-    for edit draft in @drafts { draft.add(@edition, story) }
-  } else {
-    var drafts = @fresh_drafts(), current = @drafts.remove(@chosen)
-    current.add(@edition, story)
-    drafts.push(current)
-    @chosen = drafts.size - 1
-    @drafts = drafts
+  for edit draft in @drafts { draft.add(@edition, story) }
+
+  if named_page is not none {
+    // A draft that made way in vain is dropped, or a later story could still have it chosen.
+    var fresh = @fresh_drafts()
+    fresh.retain(draft => may_take_over(draft, @drafts[@chosen], before))
+    if not fresh.is_empty() {
+      fresh.push(@drafts.remove(@chosen))
+      @chosen = fresh.size - 1
+      @drafts = fresh
+    }
   }
 
-  @chosen = choose(@drafts, @chosen)
+  @chosen = choose(@drafts, @chosen, before)
   if @drafts[@chosen].stories.last() is some(:left_out(_))
-      and @edition.page_named_by(story) is some(page)
+      and named_page is some(page)
       and clear_way(@board, @drafts[@chosen], @stories, page) is some(draft) {
     @drafts.push(draft)
-    @chosen = choose(@drafts, @chosen)
+    @chosen = choose(@drafts, @chosen, before)
   }
 }
 

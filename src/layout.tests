@@ -212,9 +212,15 @@ test "a story makes way even if its other choice is named by one that can't run"
 }
 
 test "a story doesn't make way for filler to take room that a higher one could have used" {
+  stories = ["flood,5,1,,,", "mayor,6,2,News,,", "weather,5,3,,A1,", "recipes,3,9,,A1,"]
+  expect results("News,A1,1,10,,\nArts,A2-A3,1,10,,", [], stories)
+    == "flood A1, mayor no_room(500), weather A1, recipes no_room(0)"
+}
+
+test "the room that's made for filler goes to a higher story that can use it" {
   stories = ["flood,8,1,,,", "mayor,8,2,News,,", "tax roll,20,3,,A2,", "recipes,5,9,,A1,"]
   expect results("News,A1,1,10,,\nArts,A2,1,10,,", [], stories)
-    == "flood A1, mayor no_room(200), tax roll no_room(1000), recipes no_room(200)"
+    == "flood A2, mayor A1, tax roll no_room(200), recipes no_room(200)"
 }
 
 test "an ad makes way even if its other choice is named by a story that can't run" {

@@ -60,11 +60,15 @@ pub fn Draft.new(edition: Edition, ads: [AdOutcome]) -> Draft {
   Draft { ads, holes, wanted: List.filled(edition.pages.size, 0) }
 }
 
-// Adds these stories in order, each leaving room for later ones on the pages that they name.
-pub fn Draft.add_looking_ahead(edit self, edition: Edition, queue: [Story]) {
-  @wanted = edition.lengths_wanted_by(queue)
+// Adds the queue's stories in order. Each leaves room for the later ones that are `expected`, on
+// the pages that they name.
+pub fn Draft.add_looking_ahead(edit self, edition: Edition, queue: [Story], expected: [Story]) {
+  @wanted = edition.lengths_wanted_by(expected)
   for story in queue {
-    if edition.page_named_by(story) is some(page) { @wanted[page] -= story.longest_start() }
+    if edition.page_named_by(story) is some(page) and expected.has(story) {
+      @wanted[page] -= story.longest_start()
+    }
+
     @add(edition, story)
   }
 }
@@ -90,7 +94,8 @@ pub fn Draft.rearranged(
     if not lifted.has(rank) { trial.fill(outcome.parts()) }
   }
 
-  trial.add_looking_ahead(edition, lifted.map(rank => queue[rank]))
+  to_fit = lifted.map(rank => queue[rank])
+  trial.add_looking_ahead(edition, to_fit, expected: to_fit)
   if trial.runs().has(false) { return none }
 
   for rank, story in queue {
