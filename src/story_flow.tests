@@ -60,6 +60,16 @@ test "a story jumps where the editor asks, if it's longer than that" {
     == ["A1:12 A2:18", "A1:12", "A1:1.5 A2:0.5"]
 }
 
+test "asking for a jump near a story's end doesn't let it run in crumbs" {
+  expect results("News,A1,1,1,,\nNews,A2,6,20,,", ["flood,30,1,,A1,29.5"]) == ["no_room(100)"]
+  expect results("News,A1-A2,6,20,,", ["flood,12.1,1,,A1,12"]) == ["A1:9.1 A2:3"]
+}
+
+test "asking for a short start doesn't let a later part be short" {
+  sections = "News,A1,1,10,,\nNews,A2,3,20,,\nNews,A3,1,20,,"
+  expect results(sections, ["epic,61.5,1,,A1,1"]) == ["A1:1 A2:57.5 A3:3"]
+}
+
 test "only a very long story jumps more than once, and a short one doesn't jump" {
   expect results("News,A1-A4,2,13,,", ["epic,70,1,,,"]) == ["A1:25.75 A2:25.5 A3:18.75"]
   expect results("News,A1-A4,2,13,,", ["long,59,1,,,"]) == ["no_room(5150)"]
