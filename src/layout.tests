@@ -67,9 +67,15 @@ fn most_room(used: [List<Bool>]) -> Int {
 }
 
 // The limits on a story's parts, as NOTES.md gives them.
-fn shortest_part(story: Story) -> Int {
-  most = story.jump_after else return 300
-  if most >= story.length { 300 } else { min(300, min(most, story.length - most)) }
+fn are_long_enough(story: Story, lengths: [Int]) -> Bool {
+  most = story.jump_after else story.length
+  if lengths.size == 1 or lengths.all(length => length >= 300) { return true }
+  if most >= story.length { return false }
+
+  // The start is short only if it was asked to be, and the rest only if there's no more to give it.
+  start = min(most, 300)
+  lengths[0] >= start
+    and (lengths[1..].all(length => length >= 300) or (lengths.size == 2 and lengths[0] == start))
 }
 
 fn part_limit(story: Story) -> Int { max(2, story.length / 2000) }
@@ -84,8 +90,22 @@ fn fits_in(story: Story, rooms: [Int]) -> Bool {
 
   if story.jump_after is some(most) { texts[0] = min(texts[0], most) }
   if texts.sum() < story.length { return false }
-  least = shortest_part(story)
-  rooms.size == 1 or (texts.all(text => text >= least) and rooms.size * least <= story.length)
+  if rooms.size == 1 { return true }
+
+  // Gives each part 3 inches if it can. Whatever is left over could go to any that has room.
+  var lengths = List<Int>()
+  for text in texts {
+    lengths.push(min(min(text, 300), story.length - lengths.sum()))
+  }
+
+  var rest = story.length - lengths.sum()
+  for at, text in texts {
+    extra = min(text - lengths[at], rest)
+    lengths[at] += extra
+    rest -= extra
+  }
+
+  lengths.all(length => length > 0) and are_long_enough(story, lengths)
 }
 
 // Tries every way of going on from these pages. Returns the pages of one that holds the story.
@@ -131,7 +151,7 @@ test "a story's parts aren't too many or too short, and no column is under an in
       story = edition.stories[index]
       parts = outcome.parts()
       expect parts.size <= part_limit(story)
-      expect parts.size == 1 or parts.all(part => part.length >= shortest_part(story))
+      expect are_long_enough(story, parts.map(part => part.length))
       for part in parts {
         for leg in part.legs {
           expect part.rects().filter(rect => rect.left == leg.left).sum(rect => rect.depth()) >= 100
