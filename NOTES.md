@@ -33,8 +33,9 @@
 - A fixed ad that both overlaps another ad and meets a competitor is reported as a conflict.
 - A column of a story is at least an inch deep, with any jump line in it, so a smaller gap stays
   empty. Stories end on a quarter inch where they can, which may leave a little white space in them.
-- Each part of a story that jumps has at least 3 inches of text, unless `jump_after` asks for less,
-  so a story under 6 inches doesn't jump by itself.
+- Each part of a story that jumps has at least 3 inches of text, so a story under 6 inches doesn't
+  jump by itself. A `jump_after` under 3 shortens only the first part. If `jump_after` makes a story
+  under 6 inches jump, the second part has what's left after the shortest start.
 - A story has at most two parts, or one for each full 20 inches of its length if that's more. It has
   only one part on a page.
 - A story that names no section may continue in any later section.

@@ -3,30 +3,29 @@ import ./dummy { JumpLine, Part, jump_line_depth }
 import ./geometry { Rect }
 import ./rules { jump_lines_are_right }
 
-proof fn sum_is_at_least(rooms: [Int], least: Int) {
-  require every room in rooms { room >= least }
-  claim rooms.sum() >= rooms.size * least
+proof fn sum_is_at_least(rooms: [Int], least: [Int]) {
+  require least.size == rooms.size and every i in 0..rooms.size { least[i] <= rooms[i] }
+  claim least.sum() <= rooms.sum()
 
-  if rooms.size > 0 { sum_is_at_least(rooms[..rooms.size - 1], least) }
+  if rooms.size > 0 {
+    sum_is_at_least(rooms[..rooms.size - 1], least[..least.size - 1])
+  }
 }
 
-// Gives each part as much as its room holds, but keeps back `least` for each part after it.
-pub fn divide(length: Int, rooms: [Int], least: Int) -> List<Int> {
-  require 0 < least and rooms.all(room => room >= least)
-  require rooms.size * least <= length <= rooms.sum()
+// Gives each part as much as its room holds, but keeps back the least for each part after it.
+pub fn divide(length: Int, rooms: [Int], least: [Int]) -> List<Int> {
+  require least.size == rooms.size and every i in 0..rooms.size { 0 < least[i] <= rooms[i] }
+  require least.sum() <= length <= rooms.sum()
   claim result.sum() == length
-  claim result.size == rooms.size and every i in 0..rooms.size { least <= result[i] <= rooms[i] }
+  claim result.size == rooms.size and every i in 0..rooms.size { least[i] <= result[i] <= rooms[i] }
 
   var shares = List<Int>(), rest = length
   for at, room in rooms {
     invariant shares.size == at and shares.sum() + rest == length
-    invariant (rooms.size - at) * least <= rest <= rooms[at..].sum()
+    invariant least[at..].sum() <= rest <= rooms[at..].sum()
 
-    prove rooms[at + 1..].sum() >= (rooms.size - at - 1) * least by {
-      sum_is_at_least(rooms[at + 1..], least)
-    }
-
-    share = min(room, rest - (rooms.size - at - 1) * least)
+    proof sum_is_at_least(rooms[at + 1..], least[at + 1..])
+    share = min(room, rest - least[at + 1..].sum())
     shares.push(share)
     rest -= share
   }
@@ -71,8 +70,9 @@ pub fn link(parts: [Part]) -> List<Part> {
   linked
 }
 
-expect divide(20, [12, 30], 3) == [12, 8]
-expect divide(13, [12, 30], 3) == [10, 3]
+expect divide(20, [12, 30], [3, 3]) == [12, 8]
+expect divide(13, [12, 30], [3, 3]) == [10, 3]
+expect divide(13, [1, 30, 9], [1, 3, 3]) == [1, 9, 3]
 
 test "a middle part gives up room for both jump lines" {
   parts = link([0, 3, 4].map(page => Part { page, legs: [Rect.at(0, 0, 1, 400)], length: 350 }))

@@ -8,18 +8,18 @@ import ./measures { inch }
 const shortest_part = 3 * inch
 const length_per_part = 20 * inch
 
-// The least of the story that may run in one part. The editor may ask for a jump that leaves less.
-fn least_per_part(story: Story) -> Int {
-  start = story.longest_start()
-  if start == story.length {
-    shortest_part
-  } else {
-    min(shortest_part, min(start, story.length - start))
-  }
+// The least of the story that may run on its first page. The editor may ask for a shorter start.
+fn least_to_start(story: Story) -> Int { min(shortest_part, story.longest_start()) }
+
+// The least that may run on each later page. A short story that has to jump may have little left.
+fn least_to_continue(story: Story) -> Int {
+  min(shortest_part, story.length - least_to_start(story))
 }
 
 pub fn most_parts(story: Story) -> Int {
-  if story.length < 2 * least_per_part(story) { 1 } else { max(2, story.length / length_per_part) }
+  has_to_jump = story.longest_start() < story.length
+  if story.length < 2 * shortest_part and not has_to_jump { return 1 }
+  max(2, story.length / length_per_part)
 }
 
 // The pages that a story would run on, in order, and how much of it each has room for.
@@ -29,7 +29,9 @@ fn Route.room(self) -> Int { @rooms.sum() }
 
 // How much of the story runs on each of the route's pages.
 pub fn Route.lengths(self, story: Story) -> List<Int> {
-  divide(story.length, @rooms, min(least_per_part(story), story.length))
+  var least = List.filled(@rooms.size, least_to_continue(story))
+  least[0] = least_to_start(story)
+  divide(story.length, @rooms, least)
 }
 
 // `capacities` has the most that one part, with its jump lines, may take on each page.
@@ -49,9 +51,9 @@ fn Router.holds_a_middle_part(self, page: Int, least: Int) -> Bool {
 // Returns a route from `start` with as few jumps as will hold the story. If no route holds it, this
 // returns the one that comes closest, or none if it can't jump from there at all.
 fn Router.jumping_route(self, story: Story, start: Int) -> Route? {
-  least = least_per_part(story)
+  least = least_to_continue(story)
   first_room = min(@capacities[start] - jump_line_depth, story.longest_start())
-  if most_parts(story) == 1 or first_room < least { return none }
+  if most_parts(story) == 1 or first_room < least_to_start(story) { return none }
 
   var later = List<Int>()
   for page in start + 1..@capacities.size {
