@@ -46,6 +46,12 @@ test "fixed competitors on one page or on facing pages are a conflict" {
     == "A2 conflict([0])"
 }
 
+test "a character that can't be seen doesn't hide a competitor" {
+  category = each("cars\u{200b}", "\u{feff}cars", "ca\u{ad}rs")
+  expect results(four_pages, ["1,Ace,cars,1,1,,A2,,", "2,Bo,{category},1,1,,A2,,"])
+    == "A2 conflict([0])"
+}
+
 test "pages that are back to back, or in different folds, don't face each other" {
   ads = ["1,Ace,cars,1,1,,A1,,", "2,Bo,cars,1,1,,A2,,", "3,Cy,cars,1,1,,B1,,"]
   expect results("News,A1-A2,6,20,,\nArts,B1-B2,6,20,,", ads) == "A1 A2 B1"
