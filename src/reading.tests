@@ -1,3 +1,6 @@
+import random
+import unicode
+
 const sections_header = "section,pages,columns,depth,flag,open\n"
 
 fn sections_problem(rows: Str) -> Text {
@@ -90,6 +93,31 @@ test "half a fixed position, a repeated id and a bad page are refused" {
     == "2: a fixed position needs a page, a column and a top"
   expect ads_problem("x,Ace,,1,1,,,,\nX,Bo,,1,1,,,,") == `3: id "X" is already used on line 2`
   expect ads_problem("1,Ace,,1,1,,back,,") == `2: page should be a page such as A3, but is "back"`
+}
+
+// Gives the keys of an ad's names, as they're compared.
+fn keys_of(cells: [Text]) -> List<Text?> {
+  ad = read_ads("id,advertiser,category,section,width,depth\n{cells.join(",")},1,1")[0]
+  [ad.id.key, ad.advertiser.key, ad.category?.key, ad.target.section?.key]
+}
+
+test "names that look the same are the same, and a cell that looks blank is" (seed: u32) {
+  var rng = random.new(seed)
+  invisible = List
+    .filled_by(0x10000, code => code)
+    .filter_map(code => Char.of(u32(code)))
+    .filter(c => unicode.is_default_ignorable(c) and not c.is_unsafe_to_print())
+  plain: List<Text> = ["7", "Ace Ford", if rng.chance(0.5) { "Cafe\u{301}s" } else { "" }, " "]
+  pasted = plain.map(cell => {
+    var chars = cell.char_list()
+    for _ in 0..rng.below(3) {
+      chars.insert(rng.below(chars.size + 1), invisible[rng.below(invisible.size)])
+    }
+
+    chars.map(c => "{c}").join("")
+  })
+
+  expect keys_of(pasted) == keys_of(plain)
 }
 
 test "stories have a length and a priority" {
