@@ -14,7 +14,7 @@ and 3 if its output couldn't be written. The same files always give the same dum
 
 All three are CSV in UTF-8, with a header row. Columns may come in any order, and those in italics
 may be blank or left out. Depths are in inches, with up to two decimals. Names are compared without
-regard to case or extra spaces.
+regard to case, extra spaces or invisible characters.
 
 **Sections** has a row for each run of pages that share a grid, in reading order.
 

@@ -3,11 +3,17 @@ import unicode
 import ./geometry { Rect }
 import ./measures { Columns, Depth, Length }
 
-// A name as it was typed, and the key that it's compared by, which ignores case and spacing.
+// A name as it was typed, and the key that it's compared by, which ignores case, spacing and
+// characters that can't be seen.
 pub data Name { text: Text, key: Text }
 
 pub fn Name.new(text: Str) -> Name {
-  Name { text, key: unicode.name_key(unicode.words(text).join(" ")) }
+  var visible = ""
+  for c in text.chars {
+    if not unicode.is_default_ignorable(c) { visible.push_char(c) }
+  }
+
+  Name { text, key: unicode.name_key(unicode.words(visible).join(" ")) }
 }
 
 pub type PageNumber = Int where 1 <= it <= 999

@@ -38,7 +38,7 @@ fn parse_rows(text: Str, required: [Str], optional: [Str]) -> List<Row> {
     var cells = Map<Text, Text>()
     for at, name in reader.names {
       cell = unicode.trim(reader.row[at])
-      if cell.is_empty() { continue }
+      if cell.chars.all(c => c.is_space() or unicode.is_default_ignorable(c)) { continue }
       if name.is_empty() {
         fail BadInput { line: reader.line, message: "\"{cell}\" is in a column with no name" }
       }
