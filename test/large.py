@@ -40,14 +40,18 @@ def ranked_stories(count, pages):
              rng.randint(2, pages) if rng.random() < 1 / 3 else ""] for at in range(count)]
 
 
+def run_program(seconds):
+    return subprocess.run([os.environ["PROGRAM"], "sections.csv", "ads.csv", "stories.csv"],
+                          capture_output=True, encoding="utf-8", timeout=seconds)
+
+
 def check(pages, columns, depth, ads, stories, seconds=180):
     """Returns the numbers of the ads and of the stories that were placed."""
     lengths = [length for _, length, _, _ in stories]
     write("sections.csv", "section,pages,columns,depth", [["News", f"1-{pages}", columns, depth]])
     write("ads.csv", "id,advertiser,category,width,depth,page,column,top", ads)
     write("stories.csv", "slug,length,priority,page", stories)
-    run = subprocess.run([os.environ["PROGRAM"], "sections.csv", "ads.csv", "stories.csv"],
-                         capture_output=True, encoding="utf-8", timeout=seconds)
+    run = run_program(seconds)
     drawing, report = run.stdout.split("\nReport\n")
 
     placed, parts, firms = set(), defaultdict(list), defaultdict(set)
@@ -92,6 +96,21 @@ def check_adding_stories(pages, ad_count, story_count):
         ran = running
 
 
+def check_with_classifieds(news_pages, classified_pages, story_count):
+    """The classified section is nearly full, and every story names a page in the news."""
+    write("sections.csv", "section,pages,columns,depth",
+          [["News", f"A1-{news_pages}", 6, 21], ["Classified", f"C1-{classified_pages}", 10, 21]])
+    ads = [[*standard_ad(at, news_pages)[:5], "News"] for at in range(2 * news_pages)]
+    ads += [[*classified_ad(f"c{at}")[:5], "Classified"] for at in range(155 * classified_pages)]
+    write("ads.csv", "id,advertiser,category,width,depth,section", ads)
+    write("stories.csv", "slug,length,priority,page",
+          [[f"s{at}", rng.randint(4, 35), rng.randint(1, 9), f"A{rng.randint(1, news_pages)}"]
+           for at in range(story_count)])
+    report = run_program(seconds=20).stdout.split("\nReport\n")[1]
+    assert f"Ads placed: {len(ads)} of {len(ads)}\n" in report, report
+    assert int(re.search(r"Stories placed: (\d+)", report)[1]) > story_count / 2, report
+
+
 # The most pages that a letter can have.
 ads, stories = check(999, 6, 21, [standard_ad(at, 999) for at in range(2000)],
                      for_any_page([rng.randint(5, 150) for _ in range(1500)]))
@@ -122,3 +141,6 @@ check_adding_stories(96, 240, 300)
 
 # Nearly full of ads, so that moving one for a story is a hard search.
 check(96, 6, 21, [standard_ad(at, 96) for at in range(350)], ranked_stories(300, 96), seconds=60)
+
+# Many small ads, none of which could be in a story's way.
+check_with_classifieds(84, 12, 400)
