@@ -96,16 +96,19 @@ def check_adding_stories(pages, ad_count, story_count):
         ran = running
 
 
-def check_with_classifieds(news_pages, classified_pages, story_count):
-    """The classified section is nearly full, and every story names a page in the news."""
+def check_with_classifieds(news_pages, classified_pages, story_count, share_by_page):
+    """The classified section is nearly full, and a share of its ads are booked for a page. Every
+    story names a page, which for a few is in that section."""
     write("sections.csv", "section,pages,columns,depth",
           [["News", f"A1-{news_pages}", 6, 21], ["Classified", f"C1-{classified_pages}", 10, 21]])
-    ads = [[*standard_ad(at, news_pages)[:5], "News"] for at in range(2 * news_pages)]
-    ads += [[*classified_ad(f"c{at}")[:5], "Classified"] for at in range(155 * classified_pages)]
-    write("ads.csv", "id,advertiser,category,width,depth,section", ads)
+    ads = [[*standard_ad(at, news_pages)[:5], "News", ""] for at in range(2 * news_pages)]
+    for at in range(155 * classified_pages):
+        page = f"C{1 + at % classified_pages}" if rng.random() < share_by_page else ""
+        ads.append([*classified_ad(f"c{at}")[:5], "Classified", page])
+    write("ads.csv", "id,advertiser,category,width,depth,section,page", ads)
+    pages = [f"A{rng.randint(1, news_pages)}" for _ in range(story_count - 2)] + ["C1", "C2"]
     write("stories.csv", "slug,length,priority,page",
-          [[f"s{at}", rng.randint(4, 35), rng.randint(1, 9), f"A{rng.randint(1, news_pages)}"]
-           for at in range(story_count)])
+          [[f"s{at}", rng.randint(4, 35), rng.randint(1, 9), page] for at, page in enumerate(pages)])
     report = run_program(seconds=20).stdout.split("\nReport\n")[1]
     assert f"Ads placed: {len(ads)} of {len(ads)}\n" in report, report
     assert int(re.search(r"Stories placed: (\d+)", report)[1]) > story_count / 2, report
@@ -142,5 +145,6 @@ check_adding_stories(96, 240, 300)
 # Nearly full of ads, so that moving one for a story is a hard search.
 check(96, 6, 21, [standard_ad(at, 96) for at in range(350)], ranked_stories(300, 96), seconds=60)
 
-# Many small ads, none of which could be in a story's way.
-check_with_classifieds(84, 12, 400)
+# Many small ads, which few stories could find in their way.
+for share_by_page in [0, 0.5, 1]:
+    check_with_classifieds(84, 12, 400, share_by_page)
