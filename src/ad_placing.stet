@@ -101,13 +101,25 @@ fn moved_to(board: Board, plan: Plan, ads: [AdOutcome]) -> List<AdOutcome> {
   moved
 }
 
-// Places the ads that run once more, as this board prefers. Returns none if one finds no room.
-pub fn place_again(board: Board, ads: [AdOutcome]) -> List<AdOutcome>? {
+// Lifts these ads, which run, and finds them room as this board prefers. Others move only if they
+// have to. Returns none if one finds no room.
+pub fn place_again(board: Board, ads: [AdOutcome], lifted: [Int]) -> List<AdOutcome>? {
   claim if result is some(moved) { same_ads_run(ads, moved) }
 
-  var plan: Plan = List.filled(board.edition.pages.size, List<Int>())
-  for ad in in_order_of_precedence(board.edition) {
-    if ads[ad] is :left_out(_) { continue }
+  var plan: Plan = List.filled(board.edition.pages.size, List<Int>()), thinned = Set<Int>()
+  in_hand = Set.of(lifted)
+  for ad, outcome in ads {
+    :placed(spot) = outcome else continue
+    if in_hand.has(ad) { _ = thinned.add(spot.page) } else { plan[spot.page].push(ad) }
+  }
+
+  // The stacker can give up on some of the ads that it stacked before.
+  var effort = 0
+  for page in thinned {
+    if board.arrange(page, plan[page], edit effort) is not :stacked(_) { return none }
+  }
+
+  for ad in lifted {
     :found(next) = make_room(board, plan, ad, :kept_apart, effort_to_move) else return none
     plan = next
   }
@@ -115,19 +127,9 @@ pub fn place_again(board: Board, ads: [AdOutcome]) -> List<AdOutcome>? {
   moved_to(board, plan, ads)
 }
 
-// Lifts one ad that runs, and finds it room on this board, moving others only if it has to.
-pub fn move_ad(board: Board, ads: [AdOutcome], ad: Int) -> List<AdOutcome>? {
-  claim if result is some(moved) { same_ads_run(ads, moved) }
-
-  var plan: Plan = List.filled(board.edition.pages.size, List<Int>()), effort = 0
-  for other, outcome in ads {
-    if other != ad and outcome is :placed(spot) { plan[spot.page].push(other) }
-  }
-
-  // The stacker can give up on some of the ads that it stacked before.
-  page = (try ads[ad].spot()).page
-  if board.arrange(page, plan[page], edit effort) is not :stacked(_) { return none }
-
-  :found(next) = make_room(board, plan, ad, :kept_apart, effort_to_move) else return none
-  moved_to(board, next, ads)
+// Returns the ads that run, and could be on this page or another, in order of precedence.
+pub fn ads_with_a_choice_of(board: Board, ads: [AdOutcome], page: Int) -> List<Int> {
+  in_order_of_precedence(board.edition).filter(ad => {
+    ads[ad] is :placed(_) and board.homes[ad].size > 1 and board.homes[ad].has(page)
+  })
 }

@@ -30,7 +30,7 @@ test "an ad that could go elsewhere leaves a page to a story that names it" {
   edition = edition_of("News,A1-A3,6,20,,", ["1,Ace,,6,10,,,,"], ["obituaries,100,1,,A2,"])
   board = Board.new(edition)
   leaning = board.leaning_from(edition.lengths_wanted_by(edition.stories))
-  expect place_again(leaning, place_ads(edition)) is some(ads) and ads[0].spot()?.page == 2
+  expect place_again(leaning, place_ads(edition), [0]) is some(ads) and ads[0].spot()?.page == 2
 }
 
 test "a fixed ad that can't have its position is left out, and not moved" {

@@ -1,6 +1,6 @@
 // Makes way on a page for a story that names it, and leaves the rest of the draft alone. In a busy
 // edition, a fresh draft nearly always loses some story, even when there's room for this one.
-import ./ad_placing { move_ad }
+import ./ad_placing { place_again }
 import ./board { Board }
 import ./dummy { AdOutcome, same_ads_run }
 import ./edition { Edition, Story }
@@ -59,7 +59,7 @@ pub fn clear_way(board: Board, draft: Draft, queue: [Story], page: Int) -> Draft
     // The page has to end up with less of it in ads, so only smaller ones can take this one's
     // place.
     kept[page] = edition.pages[page].body().area() - board.area(here) + 1
-    ads = move_ad(board.leaning_from(text).keeping(kept), ads, ad) else continue
+    ads = place_again(board.leaning_from(text).keeping(kept), ads, [ad]) else continue
     if refit(edition, draft, queue, page, ads) is some(cleared) { return cleared }
   }
 

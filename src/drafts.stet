@@ -7,7 +7,7 @@
 // proves that.
 part proofs/drafts
 
-import ./ad_placing { place_again }
+import ./ad_placing { ads_with_a_choice_of, place_again }
 import ./board { Board }
 import ./clearing { clear_way }
 import ./dummy { AdOutcome, Dummy, StoryOutcome, same_ads_run }
@@ -98,15 +98,17 @@ fn Desk.expected(self) -> List<Story> {
   expected
 }
 
-// Starts again from empty pages, so that the ads and the stories can leave room for the latest.
-fn Desk.fresh_drafts(self) -> List<Draft> {
+// Starts the stories again, so that they and the ads can leave room for the latest, which names
+// this page. Placing an ad can be slow, so only those that could be in its way are lifted.
+fn Desk.fresh_drafts(self, page: Int) -> List<Draft> {
   require 0 <= @chosen < @drafts.size
   claim all_run(result, @drafts[@chosen].ads)
 
   current = @drafts[@chosen]
   expected = @expected()
   wanted = @edition.lengths_wanted_by(expected)
-  ads = place_again(@board.leaning_from(wanted), current.ads) else current.ads
+  lifted = ads_with_a_choice_of(@board, current.ads, page)
+  ads = place_again(@board.leaning_from(wanted), current.ads, lifted) else current.ads
   var considerate = Draft.new(@edition, ads), strict = copy considerate
   considerate.add_looking_ahead(@edition, @stories, expected)
   for story in @stories { strict.add(@edition, story) }
@@ -128,9 +130,9 @@ fn Desk.add(edit self, story: Story) {
   @stories.push(story)
   for edit draft in @drafts { draft.add(@edition, story) }
 
-  if named_page is not none {
+  if named_page is some(page) {
     // A draft that made way in vain is dropped, or a later story could still have it chosen.
-    var fresh = @fresh_drafts()
+    var fresh = @fresh_drafts(page)
     fresh.retain(draft => may_take_over(draft, @drafts[@chosen], before))
     if not fresh.is_empty() {
       fresh.push(@drafts.remove(@chosen))

@@ -2,6 +2,7 @@
 // never moved or cut for a later one.
 import ./dummy { AdOutcome, Part, StoryOutcome }
 import ./edition { Edition, Story }
+import ./geometry { Rect }
 import ./jumps { depth_of_jump_lines, link }
 import ./news_hole { NewsHole }
 import ./routes { Route, Router }
@@ -52,10 +53,14 @@ pub fn Draft.add(edit self, edition: Edition, story: Story) {
 pub fn Draft.new(edition: Edition, ads: [AdOutcome]) -> Draft {
   claim result.ads == ads and result.stories.is_empty()
 
-  var holes = edition.pages.map(page => NewsHole.new(page.body()))
+  var taken = List.filled(edition.pages.size, List<Rect>())
   for ad in ads {
-    if ad is :placed(spot) { holes[spot.page].fill([spot.rect]) }
+    if ad is :placed(spot) { taken[spot.page].push(spot.rect) }
   }
+
+  // A hole measures itself each time that it's filled, so it gets all of its ads at once.
+  var holes = edition.pages.map(page => NewsHole.new(page.body()))
+  for page, rects in taken { holes[page].fill(rects) }
 
   Draft { ads, holes, wanted: List.filled(edition.pages.size, 0) }
 }
