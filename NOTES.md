@@ -2,8 +2,18 @@
 
 ## Open questions about the spec
 - **May filler bring a higher story in?** Here it may, since making way for the filler can free room
-  that the higher story then takes. Deleting that filler, or adding a story that ranks between the
-  two, can leave the higher story out again. One that runs with nothing below it is never at risk.
+  that the higher story then takes, even if the filler itself is left out. Deleting that filler, or
+  adding a story that ranks between the two, can leave the higher story out again. One that runs
+  with nothing below it is never at risk.
+- **Should ads and stories make way for a story's section, or for its jump?** Here they only leave
+  the page that a story names. So a full-page ad that could run anywhere can take A2, and leave out
+  a 150-inch top story for a two-page News section, while Sports is blank. Making way there too
+  would run more stories, and take longer.
+- **Should a story jump early to share its page?** Here it only does if it has a `jump_after`. So a
+  126-inch story fills A1, and the next one for A1 is left out, though both could have jumped.
+- **Should categories that are spelled nearly alike compete?** Here `car` and `cars` don't, nor
+  `men's wear` with a straight and a curly apostrophe, so such ads can share a page with no warning.
+  The edition could list its categories, and refuse any other.
 
 ## Rules that must always hold
 1. Nothing overlaps anything else, and nothing runs off its page.

@@ -69,12 +69,13 @@ doesn't fit, the report says how much room there was.
 **Filler is safe to add.** Stories rank by priority, and then by row. Adding stories below all the
 others never leaves out a story or an ad that ran without them, though those may move, and a story
 may jump. Ads and stories that have a choice make way for a story that names a page, if every story
-above it that was running still runs. If that doesn't get it in, or a story above it, nothing moves.
-Only a few arrangements are tried for each such story, so one can be reported that a person could
-have fitted.
+above it that was running still runs. Nothing moves unless that brings a story in. Only a few
+arrangements are tried for each such story, and nothing makes way for one that names only a section,
+so a story can be reported that a person could have fitted.
 
-A 96-page edition takes a second or so, or several if it's nearly full of ads. Each story that names
-a page adds to that, and 999 pages with 300 of them take about a minute.
+A 96-page edition takes a second or so, or about ten if it's nearly full of ads or has thousands that
+could go on any page. Each story that names a page adds to that, and 999 pages with 300 of them take
+up to a minute.
 
 In the drawing, `░` is an ad, `═` the flag, `»` a jump line and `·` free space. The ruler gives each
 edge's exact depth, since the scale stretches to show thin things. The list under each page gives
@@ -115,8 +116,8 @@ these matter too:
   called a conflict when keeping competitors apart is the cause.
 - A story that's left out wouldn't fit in the room that stories of lower rank took. On small
   editions, a brute-force search tries every choice of pages for it.
-- Ads and stories make way for a story that names a page, and no room is kept for one that can't
-  run.
+- Ads and stories make way for a story that names a page, and later stories leave no room for one
+  that's left out.
 - A story doesn't have too many parts, and no part or column is too short.
 - The drawing. Random editions' pages are read back from their borders and rulers. Each ad, story
   and jump line has to be just where the layout has it, with the right words, and the list under the
