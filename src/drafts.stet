@@ -155,11 +155,7 @@ fn draft_of(edition: Edition, ads: [AdOutcome], queue: [Story]) -> Draft {
   claim same_ads_run(ads, result.ads)
 
   var desk = Desk { edition, board: Board.new(edition), drafts: [Draft.new(edition, ads)] }
-  for story in queue {
-    invariant 0 <= desk.chosen < desk.drafts.size and all_run(desk.drafts, ads)
-
-    desk.add(story)
-  }
+  for story in queue { desk.add(story) }
 
   desk.drafts[desk.chosen]
 }

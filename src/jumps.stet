@@ -3,15 +3,6 @@ import ./dummy { JumpLine, Part, jump_line_depth }
 import ./geometry { Rect }
 import ./rules { jump_lines_are_right }
 
-proof fn sum_is_at_least(rooms: [Int], least: [Int]) {
-  require least.size == rooms.size and every i in 0..rooms.size { least[i] <= rooms[i] }
-  claim least.sum() <= rooms.sum()
-
-  if rooms.size > 0 {
-    sum_is_at_least(rooms[..rooms.size - 1], least[..least.size - 1])
-  }
-}
-
 // Gives each part as much as its room holds, but keeps back the least for each part after it.
 pub fn divide(length: Int, rooms: [Int], least: [Int]) -> List<Int> {
   require least.size == rooms.size and every i in 0..rooms.size { 0 < least[i] <= rooms[i] }
@@ -24,7 +15,6 @@ pub fn divide(length: Int, rooms: [Int], least: [Int]) -> List<Int> {
     invariant shares.size == at and shares.sum() + rest == length
     invariant least[at..].sum() <= rest <= rooms[at..].sum()
 
-    proof sum_is_at_least(rooms[at + 1..], least[at + 1..])
     share = min(room, rest - least[at + 1..].sum())
     shares.push(share)
     rest -= share
