@@ -52,6 +52,16 @@ test "a character that can't be seen doesn't hide a competitor" {
     == "A2 conflict([0])"
 }
 
+test "nor does a curly apostrophe, or a dash in place of a hyphen" {
+  ads = [
+    "1,Hart's,men's wear,1,4,,,,",
+    "2,Cole,men’s wear,1,3,,,,",
+    "3,Volt,e-bikes,1,2,,,,",
+    "4,Spark,e–bikes,1,1,,,,",
+  ]
+  expect results("News,A1,4,4,,", ads) == "A1 conflict([0]) A1 conflict([2])"
+}
+
 test "pages that are back to back, or in different folds, don't face each other" {
   ads = ["1,Ace,cars,1,1,,A1,,", "2,Bo,cars,1,1,,A2,,", "3,Cy,cars,1,1,,B1,,"]
   expect results("News,A1-A2,6,20,,\nArts,B1-B2,6,20,,", ads) == "A1 A2 B1"
