@@ -120,6 +120,46 @@ test "names that look the same are the same, and a cell that looks blank is" (se
   expect keys_of(pasted) == keys_of(plain)
 }
 
+// Each of these is one mark, in all the ways that it may be typed.
+const marks: List<Text> = [
+  "'\u{2018}\u{2019}\u{2bc}",
+  "\"\u{201c}\u{201d}",
+  "-\u{2010}\u{2011}\u{2012}\u{2013}\u{2014}\u{2015}",
+]
+
+fn quoted(cell: Str) -> Text { "\"{cell.replace("\"", "\"\"")}\"" }
+
+test "names are the same however their quotes and hyphens are typed" (seed: u32) {
+  var rng = random.new(seed), one = "a", other = "a"
+  for _ in 0..1 + rng.below(4) {
+    forms = marks[rng.below(marks.size)].char_list()
+    after = ["", "s", " wear"][rng.below(3)]
+    one.add("{forms[rng.below(forms.size)]}{after}")
+    other.add("{forms[rng.below(forms.size)]}{after}")
+  }
+
+  (first, second) = (quoted(one), quoted(other))
+  expect keys_of(List.filled(4, first)) == keys_of(List.filled(4, second))
+
+  // A repeat is refused, and named as it was typed.
+  expect ads_problem("{first},Ace,,1,1,,,,\n{second},Bo,,1,1,,,,")
+    == "3: id \"{other}\" is already used on line 2"
+  expect read_stories("slug,length,priority\n{first},1,1\n{second},1,1") fails BadInput {
+    line: 3,
+    ..,
+  }
+}
+
+test "no other character passes for a quote or a hyphen, and nothing else is guessed" {
+  keys = marks.map(forms => Name.new("a{forms.char_list()[0]}b").key)
+  for code in 0..0x10000 {
+    c = Char.of(u32(code)) else continue
+    expect keys.find(Name.new("a{c}b").key) == marks.find_where(forms => forms.chars.has(c))
+  }
+
+  expect Name.new("car").key != Name.new("cars").key
+}
+
 test "stories have a length and a priority" {
   stories = read_stories("slug,length,priority,page,jump_after\nflood,32.5,1,A1,12\nfair,8,3,,")
   expect stories[0].length == 3250 and stories[0].jump_after == 1200
