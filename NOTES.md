@@ -11,15 +11,12 @@
   would run more stories, and take longer.
 - **Should a story jump early to share its page?** Here it only does if it has a `jump_after`. So a
   126-inch story fills A1, and the next one for A1 is left out, though both could have jumped.
-- **Should categories that are spelled nearly alike compete?** Here `car` and `cars` don't, nor
-  `men's wear` with a straight and a curly apostrophe, so such ads can share a page with no warning.
-  The edition could list its categories, and refuse any other.
 
 ## Rules that must always hold
 1. Nothing overlaps anything else, and nothing runs off its page.
 2. A fixed ad is exactly where it was sold, or it's left out and reported. It never moves.
 3. Competing advertisers never share a page or sit on facing pages, and bookings that would force
-   it are reported as conflicts.
+   it are reported as conflicts. That holds however their category's quotes and hyphens were typed.
 4. Every jump line has room of its own, and names the page where the story really goes on, or
    really came from.
 5. Nothing is lost or cut. Each ad and story runs at its full size, where it was booked, or is in
@@ -34,6 +31,7 @@
 - Of two fixed ads that clash, on one spot or as competitors, one runs and the other is reported, by
   the order in README.md.
 - Pages with different letters never face each other, so A8 doesn't face B1.
+- Two ids or slugs that compare as the same name are repeats, and are refused.
 - An advertiser isn't its own competitor, so two of its ads may share a page.
 - A very long story may jump more than once, and a middle part has both jump lines.
 - A booking or story for a page or section that the edition doesn't have is reported as left out. It

@@ -14,7 +14,11 @@ and 3 if its output couldn't be written. The same files always give the same dum
 
 All three are CSV in UTF-8, with a header row. Columns may come in any order, and those in italics
 may be blank or left out. Depths are in inches, with up to two decimals. Names are compared without
-regard to case, extra spaces or invisible characters.
+regard to case, extra spaces or invisible characters. Curly quotes count as straight ones, U+02BC as
+an apostrophe, and the dashes from U+2010 to U+2015 as a hyphen. Names print as they were typed.
+
+**Nothing else is guessed.** `car` and `cars` are different categories, so their ads can share a page
+with no warning. Spell each category one way.
 
 **Sections** has a row for each run of pages that share a grid, in reading order.
 

@@ -3,9 +3,19 @@ import unicode
 import ./geometry { Rect }
 import ./measures { Columns, Depth, Length }
 
-// A name as it was typed, and the key that it's compared by, which ignores case, spacing and
-// characters that can't be seen.
+// A name as it was typed, and the key that it's compared by, which ignores case, spacing, the
+// style of quotes and hyphens, and characters that can't be seen.
 pub data Name { text: Text, key: Text }
+
+// Spreadsheets put in curly quotes and dashes by themselves.
+fn plain_form(c: Char) -> Char {
+  match c {
+    '\u{2018}' | '\u{2019}' | '\u{2bc}' => '\''
+    '\u{201c}' | '\u{201d}' => '"'
+    '\u{2010}'..='\u{2015}' => '-'
+    else => c
+  }
+}
 
 pub fn Name.new(text: Str) -> Name {
   var visible = ""
@@ -13,7 +23,11 @@ pub fn Name.new(text: Str) -> Name {
     if not unicode.is_default_ignorable(c) { visible.push_char(c) }
   }
 
-  Name { text, key: unicode.name_key(unicode.words(visible).join(" ")) }
+  // Folding the case can make an apostrophe, so that comes first.
+  var key = ""
+  for c in unicode.name_key(unicode.words(visible).join(" ")).chars { key.push_char(plain_form(c)) }
+
+  Name { text, key }
 }
 
 pub type PageNumber = Int where 1 <= it <= 999
@@ -137,3 +151,4 @@ pub fn Edition.lengths_wanted_by(self, stories: [Story]) -> List<Int> {
 }
 
 expect Name.new(" Used  CARS").key == Name.new("used cars").key
+expect Name.new("\u{149}").key == Name.new("\u{2bc}n").key
