@@ -276,6 +276,47 @@ test "nor does it jump for one that's left out, when a later story names a page"
     == "flood A1, tax roll no_room(15050), weather A3"
 }
 
+const anywhere_ad = "1,FreshWay,grocers,1,10,,,,"
+const news_and_sports = "News,A1-A2,1,10,,\nSports,B1,1,10,,"
+
+test "an ad leaves a section to a story that needs it, and goes on an inside page" {
+  expect results("News,A1-A2,6,21,,\nSports,B1-B2,6,21,,", [full_page_ad], ["flood,150,1,News,,"])
+    == "ad B2, flood A1 A2"
+}
+
+test "an ad leaves the page that a story has to jump to" {
+  expect results("News,A1-A3,1,20,,", ["1,FreshWay,grocers,1,20,,,,"], ["flood,39.5,1,,A2,"])
+    == "ad A1, flood A2 A3"
+}
+
+test "several ads make way for one story" {
+  pages = "News,A1-A2,2,10,,\nSports,B1,2,5,,\nLife,C1,1,8,,"
+  ads = ["1,FreshWay,grocers,2,5,,,,", "2,Ace Ford,cars,1,8,,,,"]
+  expect results(pages, ads, ["flood,39.5,1,News,,"]) == "ad B1, ad C1, flood A1 A2"
+}
+
+test "an ad that makes way may take a lower story's room, but not a higher one's" {
+  expect results(news_and_sports, [anywhere_ad], ["scores,10,2,Sports,,", "flood,19.5,1,News,,"])
+    == "ad B1, scores no_room(0), flood A1 A2"
+  expect results(news_and_sports, [anywhere_ad], ["scores,10,1,Sports,,", "flood,19.5,2,News,,"])
+    == "ad A2, scores B1, flood no_room(1000)"
+}
+
+test "an ad doesn't make way by joining a competitor" {
+  ads = ["1,Ace Ford,cars,1,5,,,,", "2,Bayside Toyota,cars,1,5,Sports,,,"]
+  expect results(news_and_sports, ads, ["flood,19.5,1,News,,"])
+    == "ad A2, ad B1, flood no_room(1450)"
+}
+
+test "filler for News doesn't send the lead to Sports" {
+  stories = ["flood,10,1,,,", "recipes,10,9,News,,"]
+  expect results("News,A1,1,10,,\nSports,B1,1,10,,", [], stories) == "flood A1, recipes no_room(0)"
+
+  // Nor does it by way of an ad that takes the lead's place.
+  expect results(news_and_sports, ["1,FreshWay,grocers,1,10,News,,,"], stories)
+    == "ad A2, flood A1, recipes no_room(0)"
+}
+
 // The edition with just its `count` highest-ranked stories, in the same order of rows.
 fn with_top_stories(edition: Edition, count: Int) -> Edition {
   top = edition.stories.sorted_by(story => story.priority)
