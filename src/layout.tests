@@ -3,7 +3,7 @@ import random
 import ./dummy { Part }
 import ./edition { Name, Story, Target }
 import ./geometry { Rect }
-import ./samples { contested_edition, edition_of, jumping_edition, random_edition }
+import ./samples { contested_edition, edition_of, jumping_edition, narrow_edition, random_edition }
 
 // Gathers the page's flag and ads, and the legs and jump lines of the stories that count.
 fn rects_on(edition: Edition, dummy: Dummy, page: Int, counts: fn(Story) -> Bool) -> List<Rect> {
@@ -386,5 +386,73 @@ test "a story that can't run has no say in where those below it go, either" (see
     if same_stories_run(with_top_stories(edition, above), with_top_stories(longer, above + 1)) {
       expect_same_pages(edition, longer)
     }
+  }
+}
+
+// Every way to give the ads that run a page each, within their bookings and apart from competitors.
+// An ad that's left out has none.
+fn ad_arrangements(edition: Edition, dummy: Dummy) -> List<List<Int?>> {
+  var arrangements: List<List<Int?>> = [[]]
+  for index, ad in edition.ads {
+    var longer = List<List<Int?>>()
+    for pages in arrangements {
+      if dummy.ads[index] is :left_out(_) {
+        longer.push(pages + [none])
+        continue
+      }
+
+      for page in edition.pages_where(each => ad.may_run_on(each)) {
+        var is_apart = true
+        for other, other_page in pages {
+          if other_page is some(near)
+              and ad.competes_with(edition.ads[other])
+              and edition.pages[near].label.shares_spread(edition.pages[page].label) {
+            is_apart = false
+          }
+        }
+
+        if is_apart { longer.push(pages + [page]) }
+      }
+    }
+
+    arrangements = longer
+  }
+
+  arrangements
+}
+
+fn has_a_route(edition: Edition, story: Story, rooms: [Int]) -> Bool {
+  edition
+    .pages_where(page => story.target.allows(page))
+    .any(start => find_route(edition, story, rooms, [start]) is not none)
+}
+
+// Whether a narrow edition would have room for `added`, with its ads on these pages and its stories
+// on the pages that they have. It mustn't be room that a higher story, which is left out, could
+// use.
+fn would_fit(edition: Edition, dummy: Dummy, ad_pages: [Int?], added: Story) -> Bool {
+  var rooms = edition.pages.map(page => Int(page.depth))
+  for ad, ad_page in ad_pages {
+    if ad_page is some(page) { rooms[page] -= edition.ads[ad].depth }
+  }
+
+  rows = List.filled_by(edition.stories.size, row => row)
+  for row in rows.sorted_by(row => edition.stories[row].priority) {
+    parts = dummy.stories[row].parts()
+    if parts.is_empty() and has_a_route(edition, edition.stories[row], rooms) { return false }
+    for part in parts { rooms[part.page] -= part.rects().sum(rect => rect.depth()) }
+  }
+
+  rooms.all(room => room >= 0) and has_a_route(edition, added, rooms)
+}
+
+test "a story comes in if any arrangement of the ads has room for it" (seed: u32) {
+  whole = narrow_edition(seed)
+  for count, added in whole.stories.sorted_by(story => story.priority) {
+    (before, after) = (with_top_stories(whole, count), with_top_stories(whole, count + 1))
+    if not same_stories_run(before, after) { continue }
+    dummy = lay_out(before)
+    expect ad_arrangements(before, dummy).filter(pages => would_fit(before, dummy, pages, added))
+      == []
   }
 }

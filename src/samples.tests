@@ -88,3 +88,21 @@ pub fn jumping_edition(seed: u32) -> Edition {
 
   edition_of(pages.join("\n"), [], stories.map(story => story[..]))
 }
+
+// Pages of one column, where only depths decide what fits, with ads that could be in a story's way.
+pub fn narrow_edition(seed: u32) -> Edition {
+  var rng = random.new(seed), ads = List<Text>(), stories = List<Text>()
+  places = [",", ",", ",", "News,", "Sports,", ",A2", "News,", "News,", ",A1", "Sports,B1"]
+  for id in 0..2 + rng.below(3) {
+    ads.push("{id},firm {id},kind {rng.below(5)},1,{2 + rng.below(11)},{places[rng.below(6)]},,")
+  }
+
+  for id in 0..1 + rng.below(6) {
+    jump_after = if rng.chance(0.1) { "4" } else { "" }
+    place = places[rng.below(places.size)]
+    stories.push("story {id},{2 + rng.below(22)},{rng.below(4)},{place},{jump_after}")
+  }
+
+  pages = "News,A1-A3,1,12,,\nSports,B1,1,{6 + rng.below(7)},,\nSports,B2,1,12,,"
+  edition_of(pages, ads.map(ad => ad[..]), stories.map(story => story[..]))
+}
