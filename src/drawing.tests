@@ -70,19 +70,26 @@ fn Picture.shape_of(self, cells: Set<(Int, Int)>) -> Shape {
   }
 
   for row, line in @lines {
-    var label = ""
+    // Legs on either side of an ad each have a label of their own.
+    var labels: List<Text> = [""]
     for column in 0..@columns {
-      if not cells.has((row, column)) or @has_border_above(row, column) { continue }
+      if not cells.has((row, column)) or @has_border_above(row, column) {
+        labels.push("")
+        continue
+      }
+
       for char in line[column * @column_width..(column + 1) * @column_width] {
         match char {
           '░' | '═' | '»' | '·' => _ = shape.shading.add(char)
           '─'..='┼' => {}
-          else => label.push_char(char)
+          else => labels[labels.size - 1].push_char(char)
         }
       }
     }
 
-    if not label.is_blank() { shape.labels.push(label.trim()) }
+    for label in labels {
+      if not label.is_blank() { shape.labels.push(label.trim()) }
+    }
   }
 
   shape
@@ -185,6 +192,12 @@ test "each ad, story and jump line is drawn just where it's laid out, and nothin
   for edition in [random_edition(seed), contested_edition(seed), jumping_edition(seed)] {
     expect_pictures_to_match(edition)
   }
+}
+
+test "so is a story that has a label on each side of an ad" {
+  expect_pictures_to_match(
+    edition_of("News,A1-A2,3,6,,", ["1,Ace,,1,5,,A1,2,1"], ["flood,20,1,,A1,"])
+  )
 }
 
 test "so they are in narrow columns, among slivers, and in a story with both jump lines" {
