@@ -5,10 +5,6 @@
   that the higher story then takes, even if the filler itself is left out. Deleting that filler, or
   adding a story that ranks between the two, can leave the higher story out again. One that runs
   with nothing below it is never at risk.
-- **Should ads and stories make way for a story's section, or for its jump?** Here they only leave
-  the page that a story names. So a full-page ad that could run anywhere can take A2, and leave out
-  a 150-inch top story for a two-page News section, while Sports is blank. Making way there too
-  would run more stories, and take longer.
 - **Should a story jump early to share its page?** Here it only does if it has a `jump_after`. So a
   126-inch story fills A1, and the next one for A1 is left out, though both could have jumped.
 
@@ -24,7 +20,8 @@
 6. A story never loses its room to one of lower rank. Stories rank by priority, and then by row.
 7. A story that runs still runs when stories are added below all the others in rank, whether or not
    those fit. It may move or jump.
-8. No ad is left out to make room for a story. Which ads run doesn't depend on the stories.
+8. No ad is left out to make room for a story. Which ads run doesn't depend on the stories, and
+   an ad that moves for one keeps every term of its booking.
 9. Adding a story below all the others moves nothing, unless it or another story then comes in.
 
 ## Other rules that a user would notice
@@ -49,5 +46,8 @@
 - A story that names no section may continue in any later section.
 - Ads and stories that have a choice make way for a story that names a page, where that costs no
   higher-ranked story its place. That can make a story jump, or put an ad on a section's front.
-- They don't make way if that would give the story room that a higher-ranked one, which is left out,
+- Nothing makes way if that would give the story room that a higher-ranked one, which is left out,
   could have used (rule 6).
+- A story that names no section may use any page, so ads gather on fewer pages to make way for it.
+- An ad that makes way may trade places with other ads. It goes on a section's front only if no way
+  is found without that, even one that moves a higher story.

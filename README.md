@@ -70,16 +70,28 @@ ads. A story runs whole on the earliest page that can hold it. If none can, it j
 and each part gives a quarter inch to a jump line: `see A4` and `from A1`. It's never cut. If it
 doesn't fit, the report says how much room there was.
 
+**Ads make way.** When a story would be left out, ads that have a choice leave the pages that it may
+use: those of its section, and those that it could jump to. Each keeps its booking, stays apart from
+its competitors, and goes on a section's front last. Every story above it that was running still
+runs, though it may move or jump. One below it may lose its room to a moved ad. Nothing moves unless
+that brings a story in.
+
+Other stories make way too, but only on the page that a story names. A higher story isn't moved only
+to free a section for a lower one, so filler for News doesn't send the lead to Sports.
+
+This search has a limit, so a story can be reported that a person could have fitted. For each story
+it clears up to 12 sets of pages, tries each ad on the 6 inside pages with the most room, and lets
+ads bump others twice. It stops after 1,000 tries, or fewer once the pages and the stories that run
+number over 120: 120,000 divided by that number, and at least 80. A try on a crowded page counts as
+several. If that fails, it searches once more with 6 section fronts as well.
+
 **Filler is safe to add.** Stories rank by priority, and then by row. Adding stories below all the
 others never leaves out a story or an ad that ran without them, though those may move, and a story
-may jump. Ads and stories that have a choice make way for a story that names a page, if every story
-above it that was running still runs. Nothing moves unless that brings a story in. Only a few
-arrangements are tried for each such story, and nothing makes way for one that names only a section,
-so a story can be reported that a person could have fitted.
+may jump.
 
-A 96-page edition takes a second or so, or about ten if it's nearly full of ads or has thousands that
-could go on any page. Each story that names a page adds to that, and 999 pages with 300 of them take
-up to a minute.
+A 96-page edition takes a second or so, and up to about three with a quarter of its stories left
+out. It takes about ten if it's nearly full of ads or has thousands that could go on any page. Each
+story that names a page adds to that, and 999 pages with 300 of them take up to a minute.
 
 In the drawing, `░` is an ad, `═` the flag, `»` a jump line and `·` free space. The ruler gives each
 edge's exact depth, since the scale stretches to show thin things. The list under each page gives
@@ -120,6 +132,9 @@ these matter too:
   called a conflict when keeping competitors apart is the cause.
 - A story that's left out wouldn't fit in the room that stories of lower rank took. On small
   editions, a brute-force search tries every choice of pages for it.
+- Ads make way. On small editions of one-column pages, a story is left out only if a brute-force
+  search finds no pages for the ads that leave it room, with the other stories where they are. An ad
+  moves to a front only if every such arrangement needs that.
 - Ads and stories make way for a story that names a page, and later stories leave no room for one
   that's left out.
 - A story doesn't have too many parts, and no part or column is too short.

@@ -89,7 +89,7 @@ pub fn place_ads(edition: Edition) -> List<AdOutcome> {
 }
 
 // Returns these outcomes with the plan's ads in their new spots.
-fn moved_to(board: Board, plan: Plan, ads: [AdOutcome]) -> List<AdOutcome> {
+pub fn moved_to(board: Board, plan: Plan, ads: [AdOutcome]) -> List<AdOutcome> {
   claim same_ads_run(ads, result)
 
   var moved = copy ads

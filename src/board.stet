@@ -31,6 +31,8 @@ pub fn Board.leaning_from(self, wanted: [Int]) -> Board {
 
 pub fn Board.keeping(self, kept: [Int]) -> Board { Board { ..self, kept_for_stories: kept } }
 
+pub fn Board.has_a_choice(self, ad: Int) -> Bool { @homes[ad].size > 1 }
+
 // Returns this page, and the one that faces it if there is one, in order.
 pub fn Board.spread(self, page: Int) -> List<Int> {
   label = @edition.pages[page].label
@@ -85,7 +87,7 @@ pub fn Board.arrange(self, page_index: Int, ads: [Int], edit effort: Int) -> Sta
   }
 }
 
-fn Board.is_section_front(self, page: Int) -> Bool {
+pub fn Board.is_section_front(self, page: Int) -> Bool {
   page == 0 or @edition.pages[page - 1].section.key != @edition.pages[page].section.key
 }
 

@@ -23,7 +23,7 @@ fn refit(edition: Edition, draft: Draft, queue: [Story], page: Int, ads: [AdOutc
   })
 
   // They all have to fit, so those with the least choice go first.
-  lifted.sort_by(rank => (queue[rank].target.page is none, queue[rank].target.section is none))
+  lifted.sort_by(rank => queue[rank].target.choice())
   draft.rearranged(edition, ads, queue, lifted)
 }
 

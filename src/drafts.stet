@@ -1,6 +1,6 @@
 // Adds the stories to the edition one at a time, in order of rank.
 //
-// Making way for a story that names a page can cost any other story its place, and only trying it
+// Making way for a story can cost any other story its place, and only trying it
 // shows whether it does. So there are several drafts, and one takes over only if it runs every
 // story that was running, and at least one more. No step may see the stories still to come. Then
 // adding stories below the others only adds steps, and no step loses a story. proofs/drafts.stet
@@ -14,6 +14,7 @@ import ./dummy { AdOutcome, Dummy, StoryOutcome, same_ads_run }
 import ./edition { Edition, Story }
 import ./ranking { in_order, only_adds_below, ranking, ranks_are_kept }
 import ./story_flow { Draft }
+import ./vacating { vacate }
 
 type Desk {
   edition: read Edition,
@@ -147,6 +148,14 @@ fn Desk.add(edit self, story: Story) {
       and clear_way(@board, @drafts[@chosen], @stories, page) is some(draft) {
     @drafts.push(draft)
     @chosen = choose(@drafts, @chosen, before)
+  }
+
+  // No other draft could take over from this one, since each lacks a story that it runs.
+  if @drafts[@chosen].stories.last() is some(:left_out(:no_room(_)))
+      and vacate(@board, @drafts[@chosen], @stories) is some(draft)
+      and may_take_over(draft, @drafts[@chosen], before) {
+    @drafts = [draft]
+    @chosen = 0
   }
 }
 

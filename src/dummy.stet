@@ -62,6 +62,11 @@ pub data Part {
 
 pub fn Part.rects(self) -> List<Rect> { @legs + [@from, @to].filter_map(line => line?.rect) }
 
+// The column depth that the part needs, for its text and its jump lines.
+pub fn Part.need(self) -> Int {
+  @length + [@from, @to].count(line => line is not none) * jump_line_depth
+}
+
 // How many of the part's legs and jump lines take up this point.
 spec fn Part.uses(self, point: Point) -> Int {
   @legs.count(leg => point.is_in(@page, leg))

@@ -77,6 +77,9 @@ pub fn Target.allows(self, page: Page) -> Bool {
   @allows_section(page) and (@page is none or @page == page.label)
 }
 
+// Sorts those with the least choice of pages first.
+pub fn Target.choice(self) -> (Bool, Bool) { (@page is none, @section is none) }
+
 // An ad's top left corner. Columns count from 1, at the left.
 pub data Position { column: Columns, top: Length }
 

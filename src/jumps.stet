@@ -60,6 +60,14 @@ pub fn link(parts: [Part]) -> List<Part> {
   linked
 }
 
+// Returns the part in other legs on its page, which include the room for its jump lines.
+pub fn moved_into(part: Part, legs: [Rect]) -> Part {
+  var moved = Part { page: part.page, legs, length: part.length }
+  if part.from is some(line) { continue_from(edit moved, line.page) }
+  if part.to is some(line) { continue_on(edit moved, line.page) }
+  moved
+}
+
 expect divide(20, [12, 30], [3, 3]) == [12, 8]
 expect divide(13, [12, 30], [3, 3]) == [10, 3]
 expect divide(13, [1, 30, 9], [1, 3, 3]) == [1, 9, 3]

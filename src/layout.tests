@@ -308,6 +308,49 @@ test "an ad doesn't make way by joining a competitor" {
     == "ad A2, ad B1, flood no_room(1450)"
 }
 
+test "a higher story moves or jumps to let an ad in" {
+  pages = "News,A1-A2,1,10,,\nSports,B1,1,10,,\nSports,B2,1,6,,yes"
+  expect results(pages, [anywhere_ad], ["scores,6,1,Sports,,", "flood,19.5,3,News,,"])
+    == "ad B1, scores B2, flood A1 A2"
+  expect results(pages, ["1,Ace,,1,6,,,,"], ["scores,9,1,Sports,,", "flood,19.5,3,News,,"])
+    == "ad B1, scores B1 B2, flood A1 A2"
+}
+
+test "an ad goes on an inside page even if a higher story has to leave that for the front" {
+  pages = "News,A1-A2,1,10,,\nSports,B1,1,12,,\nSports,B2,1,10,,\nLife,C1,1,10,,"
+  stories = ["coach,5,1,,B1,", "scores,8,2,Sports,,", "flood,19.5,3,News,,"]
+  expect results(pages, ["1,Ace,,1,6,,,,"], stories) == "ad B2, coach B1, scores B1 B2, flood A1 A2"
+}
+
+test "an ad leaves a section by trading places with a smaller competitor" {
+  ads = ["1,Ace Ford,cars,1,8,,,,", "2,Bayside Toyota,cars,1,2,,,,"]
+  pages = "News,A1,1,10,,yes\nNews,A2,1,10,,\nSports,B1,1,8,,"
+  expect results(pages, ads, []) == "ad A2, ad B1"
+  expect results(pages, ads, ["flood,17.5,1,News,,"]) == "ad B1, ad A2, flood A1 A2"
+}
+
+test "ads gather on one page for a story that may run anywhere" {
+  ads = ["1,Ace,,1,5,,,,", "2,Bo,,1,5,,,,"]
+  expect results("News,A1-A3,1,10,,", ads, ["flood,19.5,1,,,"]) == "ad A3, ad A3, flood A1 A2"
+}
+
+test "a story leaves the page that another names, while an ad leaves the page for its jump" {
+  pages = "News,A1-A2,1,10,,\nSports,B1,1,10,,\nLife,C1,1,8,,yes"
+  expect results(pages, [anywhere_ad], ["mayor,8,1,,,", "flood,19.5,2,News,A1,"])
+    == "ad B1, mayor C1, flood A1 A2"
+}
+
+test "only as many ads leave as the story needs" {
+  leaving = each(1, 7, 18)
+  ads = List.filled_by(36, at => "{at},Shop,,2,3.5,,,,")
+  pages = "News,A1-A2,6,21,,\nSports,B1-B2,6,21,,"
+
+  // The ads fill A2 and B2, and each has 7 column inches.
+  dummy = lay_out(edition_of(pages, ads.map(ad => ad[..]), ["flood,{125 + 7 * leaving},1,News,,"]))
+  expect dummy.is_complete()
+  expect dummy.ads.count(outcome => outcome.spot()?.page == 1) == 18 - leaving
+}
+
 test "filler for News doesn't send the lead to Sports" {
   stories = ["flood,10,1,,,", "recipes,10,9,News,,"]
   expect results("News,A1,1,10,,\nSports,B1,1,10,,", [], stories) == "flood A1, recipes no_room(0)"
@@ -454,5 +497,29 @@ test "a story comes in if any arrangement of the ads has room for it" (seed: u32
     dummy = lay_out(before)
     expect ad_arrangements(before, dummy).filter(pages => would_fit(before, dummy, pages, added))
       == []
+  }
+}
+
+// Whether an ad is on a section's front that it wasn't on in `dummy`.
+fn moves_to_a_front(edition: Edition, dummy: Dummy, ad_pages: [Int?]) -> Bool {
+  for ad, ad_page in ad_pages {
+    page = ad_page else continue
+    if edition.pages[page].label.number == 1 and dummy.ads[ad].spot()?.page != page { return true }
+  }
+
+  false
+}
+
+test "an ad makes way by going on a front only if every arrangement needs that" (seed: u32) {
+  drawn = narrow_edition(seed)
+  whole = Edition { ..drawn, stories: drawn.stories.filter(story => story.target.page is none) }
+  for count, added in whole.stories.sorted_by(story => story.priority) {
+    (before, after) = (with_top_stories(whole, count), with_top_stories(whole, count + 1))
+    dummy = lay_out(before)
+    ad_pages = lay_out(after).ads.map(outcome => outcome.spot()?.page)
+    if not moves_to_a_front(before, dummy, ad_pages) { continue }
+    expect ad_arrangements(before, dummy).all(pages => {
+      moves_to_a_front(before, dummy, pages) or not would_fit(before, dummy, pages, added)
+    })
   }
 }

@@ -1,23 +1,48 @@
 // Flows the stories into the room that the ads leave, in order of rank. Within a draft, a story is
 // never moved or cut for a later one.
 import ./dummy { AdOutcome, Part, StoryOutcome }
-import ./edition { Edition, Story }
+import ./edition { Edition, Name, Story }
 import ./geometry { Rect }
 import ./jumps { depth_of_jump_lines, link }
 import ./news_hole { NewsHole }
 import ./routes { Route, Router }
 
+// The room that's left on each page. A copy shares the pages that it doesn't change.
+pub type Holes = List<Frozen<NewsHole>>
+
+pub fn capacities_of(holes: Holes) -> List<Int> { holes.map(hole => hole.capacity) }
+
+// Gives the story its room on each of the route's pages, and returns its parts.
+pub fn run_along(edit holes: Holes, story: Story, route: Route) -> List<Part> {
+  var parts = List<Part>()
+  for at, length in route.lengths(story) {
+    page = route.pages[at]
+    legs = holes[page].shape(length + depth_of_jump_lines(at, route.pages.size))
+    holes[page].edit_value(hole => hole.fill(legs))
+    parts.push(Part { page, legs, length })
+  }
+
+  link(parts)
+}
+
+// How much text these parts have in the section, if there is one.
+pub fn length_within(section: Name?, edition: Edition, parts: [Part]) -> Int {
+  parts
+    .filter(part => section?.key == edition.pages[part.page].section.key)
+    .sum(part => part.length)
+}
+
 // One way to lay out the ads and the stories so far.
 pub type Draft {
   pub readonly ads: List<AdOutcome>,
   pub readonly stories: List<StoryOutcome> = [],  // in order of rank
-  holes: List<NewsHole>,
+  pub readonly holes: Holes,
   wanted: List<Int>,  // The length to leave on each page, for stories still to come that name it.
 }
 
 // Leaves the wanted room alone if the story can run without it.
 fn Draft.route(self, edition: Edition, story: Story) -> Route {
-  capacities = @holes.map(hole => hole.capacity)
+  capacities = capacities_of(@holes)
   spare = List.filled_by(capacities.size, page => {
     is_own_page = story.target.page == edition.pages[page].label
     if is_own_page { capacities[page] } else { max(capacities[page] - @wanted[page], 0) }
@@ -30,15 +55,7 @@ fn Draft.route(self, edition: Edition, story: Story) -> Route {
 
 fn Draft.place(edit self, edition: Edition, story: Story) -> StoryOutcome {
   route = @route(edition, story) catch problem { return :left_out(problem) }
-  var parts = List<Part>()
-  for at, length in route.lengths(story) {
-    page = route.pages[at]
-    legs = @holes[page].shape(length + depth_of_jump_lines(at, route.pages.size))
-    @holes[page].fill(legs)
-    parts.push(Part { page, legs, length })
-  }
-
-  :placed(link(parts))
+  :placed(run_along(edit @holes, story, route))
 }
 
 // Puts one more story in the room that's left, or records why it doesn't fit.
@@ -62,7 +79,11 @@ pub fn Draft.new(edition: Edition, ads: [AdOutcome]) -> Draft {
   var holes = edition.pages.map(page => NewsHole.new(page.body()))
   for page, rects in taken { holes[page].fill(rects) }
 
-  Draft { ads, holes, wanted: List.filled(edition.pages.size, 0) }
+  Draft {
+    ads,
+    holes: holes.map(hole => Frozen.of(hole)),
+    wanted: List.filled(edition.pages.size, 0),
+  }
 }
 
 // Adds the queue's stories in order. Each leaves room for the later ones that are `expected`, on
@@ -79,7 +100,9 @@ pub fn Draft.add_looking_ahead(edit self, edition: Edition, queue: [Story], expe
 }
 
 fn Draft.fill(edit self, parts: [Part]) {
-  for part in parts { @holes[part.page].fill(part.rects()) }
+  for part in parts {
+    @holes[part.page].edit_value(hole => hole.fill(part.rects()))
+  }
 }
 
 // Returns a draft with these ads, in which the stories at the `lifted` ranks have found new room
@@ -94,7 +117,7 @@ pub fn Draft.rearranged(
 ) -> Draft? {
   claim if result is some(rearranged) { rearranged.ads == ads }
 
-  var draft = Draft.new(edition, ads), trial = copy draft
+  var trial = Draft.new(edition, ads)
   for rank, outcome in @stories {
     if not lifted.has(rank) { trial.fill(outcome.parts()) }
   }
@@ -103,8 +126,31 @@ pub fn Draft.rearranged(
   trial.add_looking_ahead(edition, to_fit, expected: to_fit)
   if trial.runs().has(false) { return none }
 
+  var moved = Map<Int, List<Part>>()
+  for at, rank in lifted { moved[rank] = trial.stories[at].parts() }
+  @with_moves(edition, ads, queue, moved)
+}
+
+// Returns a draft with these ads, in which the stories at the `moved` ranks have these parts and
+// the rest haven't moved. Returns none if a story that's left out would then fit in the room of
+// those below it.
+pub fn Draft.with_moves(
+  self,
+  edition: Edition,
+  ads: [AdOutcome],
+  queue: [Story],
+  moved: Map<Int, List<Part>>,
+) -> Draft? {
+  claim if result is some(with_moves) { with_moves.ads == ads }
+
+  var draft = Draft.new(edition, ads)
   for rank, story in queue {
-    outcome = if lifted.find(rank) is some(at) { trial.stories[at] } else { @stories[rank] }
+    outcome: StoryOutcome = if moved.get(rank) is some(parts) {
+      :placed(parts)
+    } else {
+      @stories[rank]
+    }
+
     if outcome is :placed(parts) {
       draft.fill(parts)
       draft.stories.push(outcome)

@@ -1,0 +1,150 @@
+// Tries other pages for some of a draft's ads, to see whether its last story, which is left out,
+// would then run along with the rest. The others keep their pages if they can, so only a few pages
+// have to be laid out again.
+import ./board { Board, Plan }
+import ./dummy { Part }
+import ./edition { Story, Target }
+import ./jumps { moved_into }
+import ./news_hole { NewsHole }
+import ./routes { Router }
+import ./story_flow { Draft, Holes, capacities_of, length_within, run_along }
+
+// A page that's laid out again. Stories go by their ranks, and the `displaced` no longer fit on it.
+data Flow { hole: Frozen<NewsHole>, parts: Map<Int, Part>, displaced: List<Int> }
+
+// The new parts of the stories that may have moved, by rank, and the room that's then left.
+pub data Fit { stories: Map<Int, List<Part>>, holes: Holes }
+
+pub type Reflow {
+  board: read Board,
+  draft: read Draft,
+  queue: [Story],
+  ranks_on: List<List<Int>>,  // The stories that have a part on each of the draft's pages.
+  flows: Map<(Int, List<Int>, List<Int>), Frozen<Flow>?> = Map(),  // by page, ads and ranks
+  pub readonly plan: Plan,  // The draft's, with each page's ads in order.
+  // The work that laying out pages has taken, in the stacker's steps.
+  pub readonly effort: Int = 0,
+}
+
+const effort_per_part = 500
+
+pub fn Reflow.new(board: Board, draft: Draft, queue: [Story]) -> Reflow {
+  var plan: Plan = List.filled(board.edition.pages.size, List<Int>()), ranks_on = copy plan
+  for ad, outcome in draft.ads {
+    if outcome is :placed(spot) { plan[spot.page].push(ad) }
+  }
+
+  for rank, outcome in draft.stories {
+    for part in outcome.parts() { ranks_on[part.page].push(rank) }
+  }
+
+  Reflow { board, draft, queue, ranks_on, plan }
+}
+
+fn Reflow.parts_of(self, rank: Int) -> [Part] { @draft.stories[rank].parts() }
+
+fn Reflow.flow_into(edit self, take hole: NewsHole, page: Int, ranks: [Int]) -> Flow {
+  @effort += effort_per_part * ranks.size
+  var rest = hole, parts = Map<Int, Part>(), displaced = List<Int>()
+  for rank in ranks {
+    part = @parts_of(rank).first_where(each => each.page == page) else panic("it's on this page")
+    if part.need() <= rest.capacity {
+      legs = rest.shape(part.need())
+      rest.fill(legs)
+      parts[rank] = moved_into(part, legs)
+    } else {
+      displaced.push(rank)
+    }
+  }
+
+  Flow { hole: Frozen.of(rest), parts, displaced }
+}
+
+// Returns none if the ads don't stack.
+fn Reflow.flow(edit self, page: Int, ads: [Int], ranks: [Int]) -> Frozen<Flow>? {
+  :stacked(rects) = @board.arrange(page, ads, edit @effort) else return none
+  var hole = NewsHole.new(@board.edition.pages[page].body())
+  hole.fill(rects)
+  flow = @flow_into(hole, page, ranks)
+
+  // If some have to leave, it should be those with the most choice.
+  by_choice = ranks.sorted_by(rank => @queue[rank].target.choice())
+  is_best = flow.displaced.is_empty() or by_choice == ranks
+  Frozen.of(if is_best { flow } else { @flow_into(hole, page, by_choice) })
+}
+
+fn Reflow.cached_flow(edit self, page: Int, ads: [Int], ranks: [Int]) -> Frozen<Flow>? {
+  key = (page, copy ads, copy ranks)
+  if @flows.get(key) is some(known) { return known }
+  flow = @flow(page, ads, ranks)
+  @flows[key] = flow
+  flow
+}
+
+pub fn Reflow.changed_pages(self, plan: Plan) -> List<Int> {
+  List.filled_by(plan.size, page => page).filter(page => plan[page] != @plan[page])
+}
+
+// Fits the stories that aren't `lifted` on the pages that they had, and lifts any that don't fit.
+fn Reflow.fit_in_place(edit self, plan: Plan, edit lifted: List<Int>) -> Fit? {
+  var pages = Set.of(@changed_pages(plan)), flows = Map<Int, Frozen<Flow>>()
+  for rank in lifted { pages.extend(@parts_of(rank).map(part => part.page)) }
+  for page in pages {
+    staying = @ranks_on[page].filter(rank => not lifted.has(rank))
+    flow = try @cached_flow(page, plan[page], staying)
+    if not flow.displaced.is_empty() {
+      lifted.extend(flow.displaced)
+      return @fit_in_place(plan, edit lifted)
+    }
+
+    flows[page] = flow
+  }
+
+  var fit = Fit { stories: Map(), holes: @draft.holes }
+  for page, flow in flows {
+    fit.holes[page] = flow.hole
+    for rank, part in flow.parts {
+      for edit each in fit.stories.get_or_insert_by(rank, () => copy @parts_of(rank)) {
+        if each.page == page { each = copy part }
+      }
+    }
+  }
+
+  fit
+}
+
+// Finds new room for the last story, for those that are `leaving` the page that it names, and for
+// any that an ad displaces.
+fn Reflow.fit_without(edit self, plan: Plan, leaving: [Int]) -> Fit? {
+  last = @queue.size - 1
+  var lifted: List<Int> = leaving + [last]
+  var fit = try @fit_in_place(plan, edit lifted)
+
+  edition = @board.edition
+  lifted.sort_by(rank => (@queue[rank].target.choice(), -@queue[rank].length))
+  for rank in lifted {
+    // It's the ads that make room in the last story's section, so no text is sent out of it.
+    section = if leaving.has(rank) { none } else { @queue[last].target.section }
+    had = length_within(section, edition, @parts_of(rank))
+    var story = copy @queue[rank]
+    if had == story.length { story.target = Target { ..story.target, section } }
+
+    router = Router { edition, capacities: capacities_of(fit.holes) }
+    route = router.best_route(story) catch _ { return none }
+    parts = run_along(edit fit.holes, story, route)
+    if length_within(section, edition, parts) < had { return none }
+    fit.stories[rank] = parts
+  }
+
+  fit
+}
+
+// Returns none if a story would find no room, or a page's ads don't stack. The plan needn't have
+// all of the ads.
+pub fn Reflow.fit(edit self, plan: Plan) -> Fit? {
+  if @fit_without(plan, []) is some(fit) { return fit }
+  target = @queue[@queue.size - 1].target
+  page = try @board.edition.page_named_by(@queue[@queue.size - 1])
+  leaving = @ranks_on[page].filter(rank => @queue[rank].target.page != target.page)
+  if leaving.is_empty() { none } else { @fit_without(plan, leaving) }
+}

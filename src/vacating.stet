@@ -1,0 +1,234 @@
+// Moves ads off the pages that a story may use, when it would otherwise be left out.
+//
+// The search lifts the ads from a few of those pages, so that the story fits, and puts them down
+// again one at a time. Each goes back where it was if the stories still fit then, and otherwise
+// to another page, where it may bump other ads.
+import ./ad_placing { moved_to }
+import ./board { Board, Plan }
+import ./dummy { same_ads_run }
+import ./edition { Story }
+import ./reflow { Fit, Reflow }
+import ./routes { Router }
+import ./story_flow { Draft, capacities_of }
+
+// README.md gives these limits. They're for each story, so that one can't use up another's.
+const max_choices = 6
+const max_bumps = 2
+const effort_per_try = 2000
+
+// A larger edition has more stories to make way for, and each try takes longer.
+fn max_tries(draft: Draft) -> Int {
+  size = draft.holes.size + draft.runs().count(runs => runs)
+  (120_000 / size).clamp(80, 1000)
+}
+
+// A page for an ad, and the ads that would have to be lifted for it.
+data Choice { page: Int, bumped: List<Int> }
+
+type Search {
+  board: read Board,
+  draft: read Draft,
+  queue: [Story],
+  may_use_fronts: Bool,
+  reflow: Reflow,
+  plan: Plan,
+  settled: Set<Int> = Set(),  // The ads that have been put down, and can't be bumped again.
+  tries: Int = 0,
+  stop_at: Int = 0,
+}
+
+fn Search.spent(self) -> Int { @tries + @reflow.effort / effort_per_try }
+
+fn Search.can_move(self, ad: Int) -> Bool { @board.has_a_choice(ad) and not @settled.has(ad) }
+
+fn Search.origin(self, ad: Int) -> Int {
+  (@draft.ads[ad].spot() else panic("only ads that run are in a plan")).page
+}
+
+// Returns the ads in the order to put them down, with the hardest to place first.
+fn Search.lift(edit self, ads: [Int]) -> List<Int> {
+  for ad in ads { @plan[@origin(ad)].retain(other => other != ad) }
+  ads.sorted_by(ad => (@board.homes[ad].size, -@board.edition.ads[ad].area()))
+}
+
+fn Search.put(edit self, ad: Int, page: Int) {
+  @plan[page].push(ad)
+  @plan[page].sort()
+}
+
+// To bump, it lifts the ad's competitors and all that can move on the page. Those that still fit
+// will come straight back.
+fn Search.choice(self, ad: Int, page: Int, is_bumping: Bool) -> Choice? {
+  staying = @plan[page].filter(other => not (is_bumping and @can_move(other)))
+  if @board.free_area(page, staying + [ad]) < 0 { return none }
+  competitors = @board.competitors_near(@plan, ad, page)
+  if not competitors.all(other => is_bumping and @can_move(other)) { return none }
+
+  bumped =
+    competitors + @plan[page].filter(other => not staying.has(other) and not competitors.has(other))
+  if is_bumping and bumped.is_empty() { none } else { Choice { page, bumped } }
+}
+
+// Returns the other pages to try the ad on: the inside pages with the most room, and then the
+// fronts.
+fn Search.other_choices(self, ad: Int, fit: Fit, is_bumping: Bool) -> List<Choice> {
+  var inside = List<Choice>(), fronts = List<Choice>()
+  for page in @board.homes[ad].sorted_by(page => -fit.holes[page].capacity) {
+    is_front = @board.is_section_front(page)
+    if page == @origin(ad) or (is_front and not @may_use_fronts) { continue }
+    edit choices = if is_front { fronts } else { inside }
+    if choices.size < max_choices and @choice(ad, page, is_bumping) is some(choice) {
+      choices.push(choice)
+    }
+  }
+
+  inside + fronts
+}
+
+fn Search.finish(edit self, fit: Fit) -> Draft? {
+  claim if result is some(draft) { same_ads_run(@draft.ads, draft.ads) }
+
+  // This goes over the whole edition, so it counts as many tries.
+  @tries += 25
+  var changes: Plan = List.filled(@plan.size, List<Int>())
+  for page in @reflow.changed_pages(@plan) { changes[page] = @plan[page] }
+  @draft.with_moves(@board.edition, moved_to(@board, changes, @draft.ads), @queue, fit.stories)
+}
+
+// Puts the first waiting ad down on each of these choices in turn, until the rest find room too.
+fn Search.try_each(edit self, choices: [Choice], waiting: [Int], bumps: Int) -> Draft? {
+  claim identical(@draft, old @draft)
+  claim if result is some(draft) { same_ads_run(@draft.ads, draft.ads) }
+
+  ad = waiting[0]
+  for choice in choices {
+    bumped = @lift(choice.bumped)
+    @put(ad, choice.page)
+    _ = @settled.add(ad)
+    if @put_down(bumped + waiting[1..], bumps) is some(draft) { return draft }
+
+    _ = @settled.swap_remove(ad)
+    @plan[choice.page].retain(other => other != ad)
+    for other in bumped { @put(other, @origin(other)) }
+  }
+
+  none
+}
+
+// Returns a draft with the waiting ads in it, or none with the plan as it was. `bumps` is how many
+// times an ad may still bump others.
+fn Search.put_down(edit self, waiting: [Int], bumps: Int) -> Draft? {
+  claim identical(@draft, old @draft)
+  claim if result is some(draft) { same_ads_run(@draft.ads, draft.ads) }
+
+  if @spent() >= @stop_at { return none }
+  @tries += 1
+  fit = try @reflow.fit(@plan)
+  ad = waiting.first() else return @finish(fit)
+
+  if @choice(ad, @origin(ad), is_bumping: false) is some(back)
+      and @try_each([back], waiting, bumps) is some(draft) {
+    return draft
+  }
+
+  if @try_each(@other_choices(ad, fit, is_bumping: false), waiting, bumps) is some(draft) {
+    return draft
+  }
+
+  if bumps == 0 { return none }
+  @try_each(@other_choices(ad, fit, is_bumping: true), waiting, bumps - 1)
+}
+
+// Returns the sets of pages that are worth lifting the ads from, going by area: single pages with
+// the most room first, and then more and more of those that could have the most. Each set also has
+// the page that the story names.
+fn pages_to_clear(board: Board, draft: Draft, story: Story, plan: Plan) -> List<List<Int>> {
+  edition = board.edition
+  var free = List.filled_by(plan.size, page => board.free_area(page, plan[page]))
+  for outcome in draft.stories {
+    for part in outcome.parts() { free[part.page] -= part.need() }
+  }
+
+  if free.sum() < story.length { return [] }
+
+  var most = List.filled_by(plan.size, page => {
+    free[page] + board.area(plan[page].filter(ad => board.has_a_choice(ad)))
+  })
+
+  // Other stories may leave the page that it names, too.
+  named = [edition.page_named_by(story)].filter_map(page => page)
+  for page in named { most[page] = edition.pages[page].body().area() }
+
+  usable = List.filled_by(plan.size, page => page).filter(page => {
+    most[page] > free[page]
+      and named.all(start => start < page)
+      and story.target.allows_section(edition.pages[page])
+  })
+
+  var sets = List<List<Int>>()
+  for page in usable.sorted_by(page => -free[page]) {
+    if sets.size == max_choices { break }
+    pages = [page] + named
+    if could_hold(board, draft, story, pages, most) { sets.push(pages) }
+  }
+
+  singles = sets.size
+  by_most = usable.sorted_by(page => -most[page])
+  for count in 0..=by_most.size {
+    if sets.size == singles + max_choices { break }
+    pages = by_most[..count] + named
+    if not sets.has(pages) and could_hold(board, draft, story, pages, most) { sets.push(pages) }
+  }
+
+  sets
+}
+
+// Whether the story would fit if these pages had the `most` room.
+fn could_hold(board: Board, draft: Draft, story: Story, pages: [Int], most: [Int]) -> Bool {
+  var capacities = capacities_of(draft.holes)
+  for page in pages { capacities[page] = most[page] }
+  _ = Router { edition: board.edition, capacities }.best_route(story) catch _ { return false }
+  true
+}
+
+// Tries each set of pages with no bumping, and then with more and more.
+fn Search.run(edit self, sets: [List<Int>]) -> Draft? {
+  claim if result is some(draft) { same_ads_run((old @draft).ads, draft.ads) }
+
+  // Each round and each set has a share of the tries, or a hopeless one could use them all.
+  limit = max_tries(@draft)
+  for bumps in 0..=max_bumps {
+    end_of_round = limit * (bumps + 1) / (max_bumps + 1)
+    for pages in sets {
+      lifted = @lift(pages.flat_map(page => @plan[page]).filter(ad => @can_move(ad)))
+      @stop_at = min(@spent() + limit / 10 + 5 * lifted.size, end_of_round)
+      if @put_down(lifted, bumps) is some(draft) { return draft }
+      for ad in lifted { @put(ad, @origin(ad)) }
+    }
+  }
+
+  none
+}
+
+// Returns a draft that also runs the last story in `queue`. An ad moves to a section's front only
+// if no way is found without that.
+pub fn vacate(board: Board, draft: Draft, queue: [Story]) -> Draft? {
+  claim if result is some(vacated) { same_ads_run(draft.ads, vacated.ads) }
+
+  reflow = Reflow.new(board, draft, queue)
+  sets = pages_to_clear(board, draft, queue[queue.size - 1], reflow.plan)
+  for may_use_fronts in [false, true] {
+    var search = Search {
+      board,
+      draft,
+      queue,
+      may_use_fronts,
+      plan: reflow.plan,
+      reflow: copy reflow,
+    }
+
+    if search.run(sets) is some(vacated) { return vacated }
+  }
+
+  none
+}
