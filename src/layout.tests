@@ -360,6 +360,12 @@ test "filler for News doesn't send the lead to Sports" {
     == "ad A2, flood A1, recipes no_room(0)"
 }
 
+test "nor does filler move the lead out of a section that it went to for another story" {
+  stories = ["flood,6,1,,,", "mayor,6,2,,A1,", "weather,6,3,,A2,", "bowling,6,9,Sports,,"]
+  expect results(news_and_sports, [], stories)
+    == "flood B1, mayor A1, weather A2, bowling no_room(400)"
+}
+
 // The edition with just its `count` highest-ranked stories, in the same order of rows.
 fn with_top_stories(edition: Edition, count: Int) -> Edition {
   top = edition.stories.sorted_by(story => story.priority)
@@ -521,5 +527,23 @@ test "an ad makes way by going on a front only if every arrangement needs that" 
     expect ad_arrangements(before, dummy).all(pages => {
       moves_to_a_front(before, dummy, pages) or not would_fit(before, dummy, pages, added)
     })
+  }
+}
+
+fn length_in(section: Name, edition: Edition, parts: [Part]) -> Int {
+  parts.filter(part => edition.pages[part.page].section == section).sum(part => part.length)
+}
+
+test "a story that names only a section sends no higher story's text out of it" (seed: u32) {
+  for whole in [narrow_edition(seed), contested_edition(seed)] {
+    for count, added in whole.stories.sorted_by(story => story.priority) {
+      Target { section: some(section), page: none } = added.target else continue
+      (before, after) = (with_top_stories(whole, count), with_top_stories(whole, count + 1))
+      running = running_stories(after, lay_out(after))
+      for slug, parts in running_stories(before, lay_out(before)) {
+        now = running.get(slug) else panic("a story that ran still runs")
+        expect length_in(section, after, now) >= length_in(section, before, parts)
+      }
+    }
   }
 }
