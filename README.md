@@ -135,6 +135,7 @@ these matter too:
 - Ads make way. On small editions of one-column pages, a story is left out only if a brute-force
   search finds no pages for the ads that leave it room, with the other stories where they are. An ad
   moves to a front only if every such arrangement needs that.
+- Adding a story that names only a section sends no higher story's text out of that section.
 - Ads and stories make way for a story that names a page, and later stories leave no room for one
   that's left out.
 - A story doesn't have too many parts, and no part or column is too short.

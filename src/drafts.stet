@@ -11,9 +11,9 @@ import ./ad_placing { ads_with_a_choice_of, place_again }
 import ./board { Board }
 import ./clearing { clear_way }
 import ./dummy { AdOutcome, Dummy, StoryOutcome, same_ads_run }
-import ./edition { Edition, Story }
+import ./edition { Edition, Name, Story }
 import ./ranking { in_order, only_adds_below, ranking, ranks_are_kept }
-import ./story_flow { Draft }
+import ./story_flow { Draft, length_within }
 import ./vacating { vacate }
 
 type Desk {
@@ -116,6 +116,17 @@ fn Desk.fresh_drafts(self, page: Int) -> List<Draft> {
   [considerate, strict]
 }
 
+// Whether the rival runs the latest story, and has less of some higher story in its section.
+fn frees_section(rival: Draft, current: Draft, edition: Edition, section: Name) -> Bool {
+  if rival.stories.last() is some(:left_out(_)) { return false }
+  for rank, outcome in current.stories {
+    had = length_within(section, edition, outcome.parts())
+    if length_within(section, edition, rival.stories[rank].parts()) < had { return true }
+  }
+
+  false
+}
+
 fn Desk.add(edit self, story: Story) {
   require 0 <= @chosen < @drafts.size
   claim 0 <= @chosen < @drafts.size
@@ -140,6 +151,13 @@ fn Desk.add(edit self, story: Story) {
       @chosen = fresh.size - 1
       @drafts = fresh
     }
+  } else if story.target.section is some(section)
+      and @drafts[@chosen].stories.last() is some(:left_out(_)) {
+    // Stories don't make way for one that names only a section, now or when a later one is added.
+    current = @drafts.remove(@chosen)
+    @drafts.retain(rival => not frees_section(rival, current, @edition, section))
+    @drafts.insert(0, current)
+    @chosen = 0
   }
 
   @chosen = choose(@drafts, @chosen, before)
