@@ -27,6 +27,7 @@ pub type Reflow {
 }
 
 const effort_per_part = 500
+const effort_per_ad = 50
 
 pub fn Reflow.new(board: Board, draft: Draft, queue: [Story]) -> Reflow {
   var plan: Plan = List.filled(board.edition.pages.size, List<Int>()), ranks_on = copy plan
@@ -63,6 +64,7 @@ fn Reflow.flow_into(edit self, take hole: NewsHole, page: Int, ranks: [Int]) -> 
 // Returns none if the ads don't stack.
 fn Reflow.flow(edit self, page: Int, ads: [Int], ranks: [Int]) -> Frozen<Flow>? {
   :stacked(rects) = @board.arrange(page, ads, edit @effort) else return none
+  @effort += effort_per_ad * ads.size
   var hole = NewsHole.new(@board.edition.pages[page].body())
   hole.fill(rects)
   flow = @flow_into(hole, page, ranks)

@@ -39,6 +39,8 @@ type Search {
 
 fn Search.spent(self) -> Int { @tries + @reflow.effort / effort_per_try }
 
+fn Search.is_spent(self) -> Bool { @spent() >= @stop_at }
+
 fn Search.can_move(self, ad: Int) -> Bool { @board.has_a_choice(ad) and not @settled.has(ad) }
 
 fn Search.origin(self, ad: Int) -> Int {
@@ -59,13 +61,14 @@ fn Search.put(edit self, ad: Int, page: Int) {
 // To bump, it lifts the ad's competitors and all that can move on the page. Those that still fit
 // will come straight back.
 fn Search.choice(self, ad: Int, page: Int, is_bumping: Bool) -> Choice? {
-  staying = @plan[page].filter(other => not (is_bumping and @can_move(other)))
-  if @board.free_area(page, staying + [ad]) < 0 { return none }
-  competitors = @board.competitors_near(@plan, ad, page)
-  if not competitors.all(other => is_bumping and @can_move(other)) { return none }
+  var bumped = @plan[page].filter(other => is_bumping and @can_move(other))
+  room = @board.free_area(page, @plan[page]) + @board.area(bumped)
+  if room < @board.edition.ads[ad].area() { return none }
+  for competitor in @board.competitors_near(@plan, ad, page) {
+    if not is_bumping or not @can_move(competitor) { return none }
+    bumped.push_unique(competitor)
+  }
 
-  bumped =
-    competitors + @plan[page].filter(other => not staying.has(other) and not competitors.has(other))
   if is_bumping and bumped.is_empty() { none } else { Choice { page, bumped } }
 }
 
@@ -102,6 +105,7 @@ fn Search.try_each(edit self, choices: [Choice], waiting: [Int], bumps: Int) -> 
 
   ad = waiting[0]
   for choice in choices {
+    if @is_spent() { break }
     bumped = @lift(choice.bumped)
     @put(ad, choice.page)
     _ = @settled.add(ad)
@@ -121,7 +125,6 @@ fn Search.put_down(edit self, waiting: [Int], bumps: Int) -> Draft? {
   claim identical(@draft, old @draft)
   claim if result is some(draft) { same_ads_run(@draft.ads, draft.ads) }
 
-  if @spent() >= @stop_at { return none }
   @tries += 1
   fit = try @reflow.fit(@plan)
   ad = waiting.first() else return @finish(fit)
@@ -131,11 +134,12 @@ fn Search.put_down(edit self, waiting: [Int], bumps: Int) -> Draft? {
     return draft
   }
 
+  if @is_spent() { return none }
   if @try_each(@other_choices(ad, fit, is_bumping: false), waiting, bumps) is some(draft) {
     return draft
   }
 
-  if bumps == 0 { return none }
+  if bumps == 0 or @is_spent() { return none }
   @try_each(@other_choices(ad, fit, is_bumping: true), waiting, bumps - 1)
 }
 
@@ -200,6 +204,7 @@ fn Search.run(edit self, sets: [List<Int>]) -> Draft? {
   for bumps in 0..=max_bumps {
     end_of_round = limit * (bumps + 1) / (max_bumps + 1)
     for pages in sets {
+      if @spent() >= end_of_round { break }
       lifted = @lift(pages.flat_map(page => @plan[page]).filter(ad => @can_move(ad)))
       @stop_at = min(@spent() + limit / 10 + 5 * lifted.size, end_of_round)
       if @put_down(lifted, bumps) is some(draft) { return draft }
