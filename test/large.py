@@ -114,6 +114,24 @@ def check_with_classifieds(news_pages, classified_pages, story_count, share_by_p
     assert int(re.search(r"Stories placed: (\d+)", report)[1]) > story_count / 2, report
 
 
+def left_out_of_four_sections(pages, fullness, share_for_news, longest):
+    """Returns the share of the stories that are left out, of an edition with three ads to a page
+    that could run anywhere. The stories would take `fullness` of the room that the ads leave."""
+    sections = ["News", "Sports", "Life", "Money"]
+    write("sections.csv", "section,pages,columns,depth",
+          [[name, f"{letter}1-{pages // 4}", 6, 21] for name, letter in zip(sections, "ABCD")])
+    ads = [standard_ad(at, pages)[:5] for at in range(3 * pages)]
+    write("ads.csv", "id,advertiser,category,width,depth", ads)
+    room = pages * 6 * 21 - sum(width * depth for *_, width, depth in ads)
+    stories = [[f"s{at}", rng.randint(4, longest), rng.randint(1, 9),
+                "News" if rng.random() < share_for_news else rng.choice(sections[1:])]
+               for at in range(int(fullness * room / ((4 + longest) / 2)))]
+    write("stories.csv", "slug,length,priority,section", stories)
+    placed = int(re.search(r"Stories placed: (\d+)", run_program(seconds=15).stdout)[1])
+    print(f"{pages} pages in four sections: {placed} of {len(stories)} stories")
+    return 1 - placed / len(stories)
+
+
 # The most pages that a letter can have.
 ads, stories = check(999, 6, 21, [standard_ad(at, 999) for at in range(2000)],
                      for_any_page([rng.randint(5, 150) for _ in range(1500)]))
@@ -148,3 +166,12 @@ check(96, 6, 21, [standard_ad(at, 96) for at in range(350)], ranked_stories(300,
 # Many small ads, which few stories could find in their way.
 for share_by_page in [0, 0.5, 1]:
     check_with_classifieds(84, 12, 400, share_by_page)
+
+# A heavy news day, on which the ads have to leave News. With none moving, a third is left out.
+shares = [left_out_of_four_sections(24, 0.75, 0.55, 35) for _ in range(30)]
+assert sum(shares) / len(shares) < 0.02, shares
+assert left_out_of_four_sections(96, 0.75, 0.55, 35) < 0.05
+
+# Too many stories everywhere, so that the search for each one that's left out runs to its limit.
+for fullness, longest in [(1.4, 8), (1.5, 35), (2, 150)]:
+    assert left_out_of_four_sections(96, fullness, 0.35, longest) > 0.2
