@@ -1,12 +1,7 @@
 # Notes
 
 ## Open questions about the spec
-- **May filler bring a higher story in?** Here it may, since making way for the filler can free room
-  that the higher story then takes, even if the filler itself is left out. Deleting that filler, or
-  adding a story that ranks between the two, can leave the higher story out again. One that runs
-  with nothing below it is never at risk.
-- **Should a story jump early to share its page?** Here it only does if it has a `jump_after`. So a
-  126-inch story fills A1, and the next one for A1 is left out, though both could have jumped.
+None.
 
 ## Rules that must always hold
 1. Nothing overlaps anything else, and nothing runs off its page.
@@ -27,6 +22,8 @@
 ## Other rules that a user would notice
 - Of two fixed ads that clash, on one spot or as competitors, one runs and the other is reported, by
   the order in README.md.
+- The search for an ad's room has a fixed limit, so a nearly full edition can leave out an ad that
+  could have fitted. The report says when it stopped.
 - Pages with different letters never face each other, so A8 doesn't face B1.
 - Two ids or slugs that compare as the same name are repeats, and are refused.
 - An advertiser isn't its own competitor, so two of its ads may share a page.
@@ -43,9 +40,15 @@
   under 6 inches jump, the second part has what's left after the shortest start.
 - A story has at most two parts, or one for each full 20 inches of its length if that's more. It has
   only one part on a page.
+- A story jumps early to share its page only if it has a `jump_after`. So a 126-inch story fills A1,
+  and the next one for A1 is left out, though both could have jumped.
 - A story that names no section may continue in any later section.
 - Ads and stories that have a choice make way for a story that names a page, where that costs no
   higher-ranked story its place. That can make a story jump, or put an ad on a section's front.
+- For a story that names only a section, no higher story's text leaves that section, even to let an
+  ad take its place.
+- Filler may bring a higher story in, even if the filler itself is left out. Deleting that filler, or
+  adding a story that ranks between the two, can leave the higher story out again.
 - Nothing makes way if that would give the story room that a higher-ranked one, which is left out,
   could have used (rule 6).
 - A story that names no section may use any page, so ads gather on fewer pages to make way for it.

@@ -91,7 +91,8 @@ may jump.
 
 A 96-page edition takes a second or so, and up to about three with a quarter of its stories left
 out. It takes about ten if it's nearly full of ads or has thousands that could go on any page. Each
-story that names a page adds to that, and 999 pages with 300 of them take up to a minute.
+story that names a page adds to that, and 999 pages with 300 of them take up to a minute. So does
+each that's left out, by about a second for every hundred.
 
 In the drawing, `░` is an ad, `═` the flag, `»` a jump line and `·` free space. The ruler gives each
 edge's exact depth, since the scale stretches to show thin things. The list under each page gives
@@ -144,4 +145,4 @@ these matter too:
   page has to agree.
 - The report gives a reason for everything that's left out.
 - Reading the files, and which names count as the same.
-- test/large.py runs 999 pages, and badly overbooked editions, through the built program.
+- test/large.py runs 999 pages, heavy news days and badly overbooked editions through the built program.

@@ -1,10 +1,9 @@
 // Adds the stories to the edition one at a time, in order of rank.
 //
-// Making way for a story can cost any other story its place, and only trying it
-// shows whether it does. So there are several drafts, and one takes over only if it runs every
-// story that was running, and at least one more. No step may see the stories still to come. Then
-// adding stories below the others only adds steps, and no step loses a story. proofs/drafts.stet
-// proves that.
+// Making way for a story can cost any other story its place, and only trying it shows whether it
+// does. So there are several drafts, and one takes over only if it runs every story that was
+// running, and at least one more. No step may see the stories still to come. Then adding stories
+// below the others only adds steps, and no step loses a story. proofs/drafts.stet proves that.
 part proofs/drafts
 
 import ./ad_placing { ads_with_a_choice_of, place_again }

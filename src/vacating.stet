@@ -15,6 +15,7 @@ import ./story_flow { Draft, capacities_of }
 const max_choices = 6
 const max_bumps = 2
 const effort_per_try = 2000
+const tries_to_finish = 25  // Making a whole draft takes far longer than a try.
 
 // A larger edition has more stories to make way for, and each try takes longer.
 fn max_tries(draft: Draft) -> Int {
@@ -53,6 +54,7 @@ fn Search.lift(edit self, ads: [Int]) -> List<Int> {
   ads.sorted_by(ad => (@board.homes[ad].size, -@board.edition.ads[ad].area()))
 }
 
+// Keeps each page's ads in order, so that a page whose ads all come back counts as unchanged.
 fn Search.put(edit self, ad: Int, page: Int) {
   @plan[page].push(ad)
   @plan[page].sort()
@@ -88,11 +90,11 @@ fn Search.other_choices(self, ad: Int, fit: Fit, is_bumping: Bool) -> List<Choic
   inside + fronts
 }
 
+// Returns none if the plan has room for a higher story that's left out.
 fn Search.finish(edit self, fit: Fit) -> Draft? {
   claim if result is some(draft) { same_ads_run(@draft.ads, draft.ads) }
 
-  // This goes over the whole edition, so it counts as many tries.
-  @tries += 25
+  @tries += tries_to_finish
   var changes: Plan = List.filled(@plan.size, List<Int>())
   for page in @reflow.changed_pages(@plan) { changes[page] = @plan[page] }
   @draft.with_moves(@board.edition, moved_to(@board, changes, @draft.ads), @queue, fit.stories)
