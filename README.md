@@ -17,8 +17,8 @@ may be blank or left out. Depths are in inches, with up to two decimals. Names a
 regard to case, extra spaces or invisible characters. Curly quotes count as straight ones, U+02BC as
 an apostrophe, and the dashes from U+2010 to U+2015 as a hyphen. Names print as they were typed.
 
-**Nothing else is guessed.** `car` and `cars` are different categories, so their ads can share a page
-with no warning. Spell each category one way.
+**Nothing else is guessed.** `car` and `cars` are different categories, so their ads can share a
+page with no warning. Spell each category one way.
 
 **Sections** has a row for each run of pages that share a grid, in reading order.
 
@@ -76,10 +76,11 @@ its competitors, and goes on a section's front last. Every story above it that w
 runs, though it may move or jump. One below it may lose its room to a moved ad. Nothing moves unless
 that brings a story in.
 
-Other stories make way too, but only on the page that a story names. A higher story isn't moved only
-to free a section for a lower one, so filler for News doesn't send the lead to Sports.
+Other stories make way too, but only on the page that a story names, and only a few arrangements of
+them are tried. A higher story isn't moved only to free a section for a lower one, so filler for
+News doesn't send the lead to Sports.
 
-This search has a limit, so a story can be reported that a person could have fitted. For each story
+The ads' search has a limit, so a story can be reported that a person could have fitted. For each,
 it clears up to 12 sets of pages, tries each ad on the 6 inside pages with the most room, and lets
 ads bump others twice. It stops after 1,000 tries, or fewer once the pages and the stories that run
 number over 120: 120,000 divided by that number, and at least 80. A try on a crowded page counts as
@@ -91,8 +92,8 @@ may jump.
 
 A 96-page edition takes a second or so, and up to about three with a quarter of its stories left
 out. It takes about ten if it's nearly full of ads or has thousands that could go on any page. Each
-story that names a page adds to that, and 999 pages with 300 of them take up to a minute. So does
-each that's left out, by about a second for every hundred.
+story that names a page adds to that, and 999 pages with 300 of them take up to a minute. Stories
+that are left out add about a second for every hundred.
 
 In the drawing, `░` is an ad, `═` the flag, `»` a jump line and `·` free space. The ruler gives each
 edge's exact depth, since the scale stretches to show thin things. The list under each page gives
@@ -134,8 +135,9 @@ these matter too:
 - A story that's left out wouldn't fit in the room that stories of lower rank took. On small
   editions, a brute-force search tries every choice of pages for it.
 - Ads make way. On small editions of one-column pages, a story is left out only if a brute-force
-  search finds no pages for the ads that leave it room, with the other stories where they are. An ad
-  moves to a front only if every such arrangement needs that.
+  search finds no pages for the ads that leave it room, with the other stories on their pages and
+  no room for a higher one that's left out. An ad moves to a front only if every such arrangement
+  needs that.
 - Adding a story that names only a section sends no higher story's text out of that section.
 - Ads and stories make way for a story that names a page, and later stories leave no room for one
   that's left out.
@@ -145,4 +147,5 @@ these matter too:
   page has to agree.
 - The report gives a reason for everything that's left out.
 - Reading the files, and which names count as the same.
-- test/large.py runs 999 pages, heavy news days and badly overbooked editions through the built program.
+- test/large.py runs 999 pages, heavy news days and badly overbooked editions through the built
+  program.
