@@ -1,7 +1,9 @@
 # Notes
 
 ## Open questions about the spec
-None.
+- Should cutting a tied story let in an ad that its old length shut out? Rule 8 says that which ads
+  run doesn't depend on the stories, so for now it doesn't: the ads are chosen around the tied parts
+  as PLAN has them. Saving that layout, and running again from it, gives the ad the room.
 
 ## Rules that must always hold
 1. Nothing overlaps anything else, and nothing runs off its page.
@@ -18,6 +20,15 @@ None.
 8. No ad is left out to make room for a story. Which ads run doesn't depend on the stories, and
    an ad that moves for one keeps every term of its booking.
 9. Adding a story below all the others moves nothing, unless it or another story then comes in.
+10. Every ad, column of text and jump line on a locked page is exactly as PLAN has it, and nothing
+    else is there.
+11. A story with a part on a locked page is tied, and keeps all of its pages. Its unlocked parts keep
+    their places, except on a page where a tied part takes a new length.
+12. A failed save or a refused run leaves an earlier PLAN whole.
+
+Rules 1 to 9 hold across locked and unlocked pages, except that locked pages and tied stories come
+first. Those that compare two runs hold for the same PLAN and PAGES. So no ad is left out for a tied
+story's extra length.
 
 ## Other rules that a user would notice
 - Of two fixed ads that clash, on one spot or as competitors, one runs and the other is reported, by
@@ -54,3 +65,18 @@ None.
 - A story that names no section may use any page, so ads gather on fewer pages to make way for it.
 - An ad that makes way may trade places with other ads. It goes on a section's front only if no way
   is found without that, even one that moves a higher story.
+- If the plan can't be saved, the dummy is still printed. If the dummy can't be printed, the plan is
+  still saved.
+- `--save` doesn't overwrite one of the three input files. That counts as a failed save.
+- A PLAN that was edited by hand counts as damaged.
+- A page that PAGES lists twice is locked once.
+- An ad that couldn't run with no locks either, as when it's too large, is reported for that reason,
+  even if it's booked for a locked page.
+- A fixed ad that overlaps both a tied part and another ad is reported for the tied part. If it also
+  meets a competitor, it's a conflict.
+- An unlocked page with a tied part may change its section, grid or flag, so long as the story may
+  still run there and the part, as PLAN has it, is still on the page and clear of the flag.
+- Only the part of a tied story that takes a new length can be too short. The story keeps its parts
+  even if it's now too short for that many.
+- When several tied stories change length, the cuts are made first, and then the smallest gains. So
+  if two can't both grow, the one that grows more is refused.
