@@ -1,4 +1,5 @@
 // What the editor's files describe.
+import json { Json }
 import unicode
 import ./geometry { Rect }
 import ./measures { Columns, Depth, Length }
@@ -34,6 +35,8 @@ pub type PageNumber = Int where 1 <= it <= 999
 
 // Pages with the same letter are folded together. The letter may be empty, as in a tabloid.
 pub data Label { letter: Text, number: PageNumber }
+
+pub Label is Json
 
 pub Label is Shown {
   fn text(self) -> Text { "{@letter}{@number}" }

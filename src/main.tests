@@ -1,5 +1,7 @@
 // These tests run the real main on a simulated machine.
-import server/scenarios { CommandResult, run_command, start_command, write_file }
+import server/scenarios {
+  CommandResult, check_all_or_nothing, read_file, run_command, start_command, write_file,
+}
 
 const sections = "section,pages,columns,depth\nNews,A1-A2,3,6\n"
 const ads = "id,advertiser,category,width,depth,page,column,top\n1,Ace Ford,cars,2,2,A1,2,4\n"
@@ -69,5 +71,42 @@ test "each part of a story names the other's page" with scenarios {
     write_file("sections.csv", "section,pages,columns,depth\nNews,A1,3,6\nSports,B1,3,6\n")
     write_file("stories.csv", "slug,length,priority,page\nflood,19,1,A1\n")
     expect run_command(all_files) == CommandResult { stdout: two_pages }
+  })
+}
+
+test "saving prints the same dummy, and writes a plan even if things are left out" with scenarios {
+  with_tool(() => {
+    write_file("stories.csv", stories + "tax roll,100,2\n")
+    expect run_command("--save plan {all_files}") == run_command(all_files)
+    expect read_file("plan") is some(saved)
+      and saved_plan.decode(saved) is some(plan)
+      and plan.stories.map(story => story.slug) == ["flood"]
+  })
+}
+
+test "a plan that can't be saved ends the tool with 3, after it draws the dummy" with scenarios {
+  with_tool(() => {
+    stdout = run_command(all_files).stdout
+    expect run_command("--save nowhere/plan {all_files}") == CommandResult {
+      exit_code: 3,
+      stdout,
+      stderr: "dummy: the plan wasn't saved: nowhere/plan: no such file or folder\n",
+    }
+
+    expect run_command("--save ads.csv {all_files}") == CommandResult {
+      exit_code: 3,
+      stdout,
+      stderr: "dummy: the plan wasn't saved: ads.csv is one of the input files\n",
+    }
+
+    expect read_file("ads.csv") == ads
+  })
+}
+
+test "a save that fails at any point leaves the earlier plan whole" with scenarios {
+  with_tool(() => {
+    expect run_command("--save plan {all_files}").exit_code == 0
+    write_file("stories.csv", stories + "brief,2,2\n")
+    check_all_or_nothing("--save plan {all_files}")
   })
 }
