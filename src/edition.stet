@@ -2,6 +2,7 @@
 import json { Json }
 import unicode
 import ./geometry { Rect }
+import ./locks { Locks }
 import ./measures { Columns, Depth, Length }
 
 // A name as it was typed, and the key that it's compared by, which ignores case, spacing, the
@@ -127,7 +128,7 @@ pub fn Story.longest_start(self) -> Int { min(@jump_after else @length, @length)
 
 // The pages are in reading order. Other modules refer to a page, an ad or a story by its index
 // here.
-pub data Edition { pages: List<Page>, ads: List<Ad>, stories: List<Story> }
+pub data Edition { pages: List<Page>, ads: List<Ad>, stories: List<Story>, locks: Locks = Locks {} }
 
 pub fn Edition.without_stories(self) -> Edition { Edition { ..self, stories: [] } }
 

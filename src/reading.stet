@@ -18,6 +18,17 @@ fn parse_page_range(text: Str) -> (Label, PageNumber)? {
   if is_same_letter and first.number <= last.number { (first, last.number) } else { none }
 }
 
+// Reads a list of pages and ranges, such as "A1,C1-C6".
+pub fn parse_page_list(text: Str) -> List<Label>? {
+  var labels = List<Label>()
+  for range in text.split(',') {
+    (first, last) = try parse_page_range(range)
+    for number in first.number..=last { labels.push(Label { letter: first.letter, number }) }
+  }
+
+  labels
+}
+
 // Each letter's pages have to be listed together, from 1 up, so that none is missed or repeated.
 fn check_comes_next(row: Row, first: Label, pages: [Page]) {
   if pages.any(page => page.label == first) { fail row.problem("page {first} is listed twice") }

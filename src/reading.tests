@@ -170,3 +170,10 @@ test "stories have a length and a priority" {
     message: `priority should be a whole number, but is "top"`,
   }
 }
+
+test "a list of pages has ranges as the sections file does" {
+  expect parse_page_list("a1, C2-C3,D9-10,7") is some(labels)
+    and labels.map(label => "{label}").join(" ") == "A1 C2 C3 D9 D10 7"
+  expect parse_page_list(each("", "A", "A0", "A1,", ",A1", "A3-A1", "A1-B2", "A1 A2", "A1-"))
+    is none
+}

@@ -16,6 +16,12 @@ fn least_to_continue(story: Story) -> Int {
   min(shortest_part, story.length - least_to_start(story))
 }
 
+// The least that one part of a story may have, if the story runs in several.
+pub fn least_for_part(story: Story, is_first: Bool) -> Int {
+  if most_parts(story) == 1 { return shortest_part }
+  if is_first { least_to_start(story) } else { least_to_continue(story) }
+}
+
 pub fn most_parts(story: Story) -> Int {
   has_to_jump = story.longest_start() < story.length
   if story.length < 2 * shortest_part and not has_to_jump { return 1 }

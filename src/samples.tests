@@ -1,8 +1,11 @@
 // Builds editions for tests.
 import random
 import ./edition { Edition }
+import ./layout { lay_out }
+import ./locking
 import ./measures { inches }
 import ./reading
+import ./saved_plan { SavedPlan }
 
 // Takes rows of CSV without their headers.
 pub fn edition_of(sections: Str, ads: [Str] = [], stories: [Str] = []) -> Edition {
@@ -15,6 +18,12 @@ pub fn edition_of(sections: Str, ads: [Str] = [], stories: [Str] = []) -> Editio
       "slug,length,priority,section,page,jump_after\n{stories.join("\n")}"
     ),
   }
+}
+
+// Returns the `late` edition with the listed pages locked as the `early` one has them.
+pub fn locked(early: Edition, list: Str, late: Edition) -> Edition {
+  labels = reading.parse_page_list(list) else panic("a test lists its pages rightly")
+  locking.lock(late, SavedPlan.new(early, lay_out(early)), labels)
 }
 
 const mixed_sections = """
