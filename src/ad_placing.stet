@@ -24,6 +24,7 @@ fn precedence(ad: Ad) -> (Int, Int) {
 fn why_homeless(edition: Edition, ad: Ad) -> AdProblem {
   if not edition.pages.any(page => ad.target.allows(page)) { return :no_such_page }
   if not edition.pages.any(page => ad.may_run_on(page)) { return :only_open_pages }
+  if edition.pages.any(page => ad.fits_alone_on(page)) { return :needs_locked_page }
   if ad.fixed is none { :too_large } else { :off_page }
 }
 
@@ -34,11 +35,18 @@ fn fixed_ads_in_the_way(board: Board, plan: Plan, ad: Int) -> List<Int> {
   })
 }
 
+fn tied_stories_in_the_way(board: Board, ad: Int) -> List<Text> {
+  rect = board.edition.ads[ad].fixed_rect() else return []
+  board.edition.locks.tied_under(Spot { page: board.homes[ad][0], rect })
+}
+
 // Returns the plan with this ad in it, or fails with the reason that it can't run.
 fn with_ad(board: Board, plan: Plan, ad: Int) -> Plan {
   if board.homes[ad].is_empty() { fail why_homeless(board.edition, board.edition.ads[ad]) }
   if competitors_crowding_out(board, plan, ad) is some(others) { fail AdProblem.conflict(others) }
 
+  tied = tied_stories_in_the_way(board, ad)
+  if not tied.is_empty() { fail AdProblem.overlaps_tied(tied) }
   in_the_way = fixed_ads_in_the_way(board, plan, ad)
   if not in_the_way.is_empty() { fail AdProblem.overlaps(in_the_way) }
 
@@ -77,7 +85,9 @@ pub fn place_ads(edition: Edition) -> List<AdOutcome> {
   board = Board.new(edition)
   var plan: Plan = List.filled(edition.pages.size, List<Int>())
   var outcomes = List<AdOutcome?>.filled(edition.ads.size, none)
+  for ad, spot in edition.locks.ads { plan[spot.page].push(ad) }
   for ad in in_order_of_precedence(edition) {
+    if edition.locks.ads.has(ad) { continue }
     plan = with_ad(board, plan, ad) catch problem {
       outcomes[ad] = :left_out(problem)
       continue

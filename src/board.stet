@@ -1,5 +1,5 @@
 // The facts that the search for the ads' pages works from.
-import ./edition { Ad, Edition, Page }
+import ./edition { Edition }
 import ./geometry { Rect }
 import ./stacking { AdSize, Stacking, stack }
 
@@ -10,19 +10,27 @@ pub type Board {
   pub readonly edition: read Edition,
   // For each ad, the pages where it could run if it were alone.
   pub readonly homes: Frozen<List<List<Int>>>,
-  wanted_by_stories: List<Int>,  // For each page, the area that ads lean away from,
-  kept_for_stories: List<Int>,   // and the area that they may not take.
+  tied: Frozen<List<List<Rect>>>,  // For each page, the room that tied stories take.
+  wanted_by_stories: List<Int>,    // For each page, the area that ads lean away from,
+  kept_for_stories: List<Int>,     // and the area that they may not take.
 }
 
-fn fits_alone(ad: Ad, page: Page) -> Bool {
-  page.body().contains(ad.fixed_rect() else Rect.at(0, page.flag, ad.width, ad.depth))
+fn homes_of(edition: Edition, ad: Int) -> List<Int> {
+  if edition.locks.ads.get(ad) is some(spot) { return [spot.page] }
+  var homes = edition.pages_where(page => edition.ads[ad].fits_alone_on(page))
+  homes.retain(page => not edition.locks.pages.has(page))
+  homes
 }
 
 pub fn Board.new(edition: Edition) -> Board {
-  homes =
-    edition.ads.map(ad => edition.pages_where(page => ad.may_run_on(page) and fits_alone(ad, page)))
   zeros = List.filled(edition.pages.size, 0)
-  Board { edition, homes: Frozen.of(homes), wanted_by_stories: zeros, kept_for_stories: zeros }
+  Board {
+    edition,
+    homes: Frozen.of(List.filled_by(edition.ads.size, ad => homes_of(edition, ad))),
+    tied: Frozen.of(List.filled_by(edition.pages.size, page => edition.locks.tied_rects(page))),
+    wanted_by_stories: zeros,
+    kept_for_stories: zeros,
+  }
 }
 
 pub fn Board.leaning_from(self, wanted: [Int]) -> Board {
@@ -53,7 +61,13 @@ pub fn Board.area(self, ads: [Int]) -> Int { ads.sum(ad => @edition.ads[ad].area
 
 // The area that's left for more ads, if the page has these.
 pub fn Board.free_area(self, page: Int, ads: [Int]) -> Int {
-  @edition.pages[page].body().area() - @kept_for_stories[page] - @area(ads)
+  for_stories = @tied[page].sum(rect => rect.area()) + @kept_for_stories[page]
+  @edition.pages[page].body().area() - for_stories - @area(ads)
+}
+
+// Where the ad has to be on its page, if it's locked or fixed.
+fn Board.pinned_rect(self, ad: Int) -> Rect? {
+  @edition.locks.ads.get(ad)?.rect else @edition.ads[ad].fixed_rect()
 }
 
 // Finds a rectangle for each of these ads on the page, and adds the work that it took to `effort`.
@@ -61,10 +75,10 @@ pub fn Board.arrange(self, page_index: Int, ads: [Int], edit effort: Int) -> Sta
   page = @edition.pages[page_index]
   if @free_area(page_index, ads) < 0 { return :impossible }
 
-  var fixed = List<Rect>(), sizes = List<AdSize>()
+  var fixed = copy @tied[page_index], sizes = List<AdSize>()
   for index in ads {
     ad = @edition.ads[index]
-    if ad.fixed_rect() is some(rect) {
+    if @pinned_rect(index) is some(rect) {
       if fixed.any(other => other.overlaps(rect)) { return :impossible }
       fixed.push(rect)
     } else {
@@ -77,7 +91,7 @@ pub fn Board.arrange(self, page_index: Int, ads: [Int], edit effort: Int) -> Sta
     :stacked(stacked) => {
       var rects = copy stacked
       for at, ad in ads {
-        if @edition.ads[ad].fixed_rect() is some(rect) { rects.insert(at, rect) }
+        if @pinned_rect(ad) is some(rect) { rects.insert(at, rect) }
       }
 
       :stacked(rects)

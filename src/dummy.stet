@@ -24,7 +24,9 @@ pub type AdProblem =
   | only_open_pages
   | too_large
   | off_page
+  | needs_locked_page
   | overlaps(List<Int>)
+  | overlaps_tied(List<Text>)             // with the keys of those stories' slugs
   | conflict(List<Int>)                   // It can't be kept apart from these competitors.
   | forces_together(Int, Int, Certainty)  // It only fits if competitors meet, as these two would.
   | no_room(Certainty)

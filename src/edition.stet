@@ -108,6 +108,11 @@ pub fn Ad.may_run_on(self, page: Page) -> Bool {
   @target.allows(page) and (not page.is_open or @target.page is not none)
 }
 
+pub fn Ad.fits_alone_on(self, page: Page) -> Bool {
+  @may_run_on(page)
+    and page.body().contains(@fixed_rect() else Rect.at(0, page.flag, @width, @depth))
+}
+
 pub fn Ad.competes_with(self, other: Ad) -> Bool {
   @category is some(mine)
     and other.category is some(theirs)

@@ -1,5 +1,6 @@
 // What has gone to press, in an edition's own indexes.
 import ./dummy { Part, Spot }
+import ./geometry { Rect }
 
 pub data Locks {
   pages: Set<Int> = Set(),
@@ -13,4 +14,22 @@ pub data Locks {
 pub fn Locks.resized_part(self, parts: [Part], total: Int) -> Part? {
   last = try parts.last_where(part => not @pages.has(part.page))
   Part { ..last, length: last.length + total - parts.sum(part => part.length) }
+}
+
+// The room that the tied parts take on a page.
+pub fn Locks.tied_rects(self, page: Int) -> List<Rect> {
+  var rects = List<Rect>()
+  for _, parts in @tied {
+    if parts.first_where(part => part.page == page) is some(part) { rects.append(part.rects()) }
+  }
+
+  rects
+}
+
+// Returns the keys of the tied stories that this spot would overlap.
+pub fn Locks.tied_under(self, spot: Spot) -> List<Text> {
+  @tied.filter_map((key, parts) => {
+    part = try parts.first_where(each => each.page == spot.page)
+    if part.rects().any(rect => rect.overlaps(spot.rect)) { copy key } else { none }
+  })
 }

@@ -33,6 +33,17 @@ fn ad_list(edition: Edition, dummy: Dummy, ads: [Int]) -> Text {
   names.join(", ")
 }
 
+// Names the tied stories that a fixed ad would overlap.
+fn tied_list(edition: Edition, ad: Ad, keys: [Text]) -> Text {
+  page = ad.target.page else panic("a fixed ad names its page")
+  edition.stories
+    .filter(story => keys.has(story.slug.key))
+    .map(story => "{story.slug.text} on {page}")
+    .join(", ")
+}
+
+const locked_out = "It needs a page that's locked."
+
 table caveat(certainty: Certainty) -> Str {
   :certain        => ""
   :search_stopped => " The search stopped before it had tried every arrangement."
@@ -44,6 +55,8 @@ fn ad_reason(edition: Edition, dummy: Dummy, ad: Ad, problem: AdProblem) -> Text
     :only_open_pages => "All of those pages are open, so they only take ads that name them."
     :too_large => "It's wider or deeper than any page that it may run on."
     :off_page => "It would run off the page, or into the flag."
+    :needs_locked_page => locked_out
+    :overlaps_tied(keys) => "It would overlap {tied_list(edition, ad, keys)}."
     :overlaps(others) => "It would overlap {ad_list(edition, dummy, others)}."
     :conflict(others) => "It can't be kept apart from {ad_list(edition, dummy, others)}."
     :forces_together(one, other, certainty) => {
@@ -51,7 +64,10 @@ fn ad_reason(edition: Edition, dummy: Dummy, ad: Ad, problem: AdProblem) -> Text
       finding = if certainty is :certain { "It only fits if" } else { "Room was only found where" }
       "{finding} competitors share or face a page, as {pair} would.{caveat(certainty)}"
     }
-    :no_room(certainty) => "The other ads leave no room for it.{caveat(certainty)}"
+    :no_room(certainty) => {
+      and_locks = if edition.locks.pages.is_empty() { "" } else { " and the locks" }
+      "The other ads{and_locks} leave no room for it.{caveat(certainty)}"
+    }
   }
 }
 
