@@ -22,6 +22,8 @@ fn refit(edition: Edition, draft: Draft, queue: [Story], page: Int, ads: [AdOutc
     rank == queue.size - 1 or draft.stories[rank].parts().any(part => disturbed.has(part.page))
   })
 
+  lifted.retain(rank => not edition.is_tied(queue[rank]))
+
   // They all have to fit, so those with the least choice go first.
   lifted.sort_by(rank => queue[rank].target.choice())
   draft.rearranged(edition, ads, queue, lifted)
@@ -31,6 +33,7 @@ fn refit(edition: Edition, draft: Draft, queue: [Story], page: Int, ads: [AdOutc
 fn text_on_pages(edition: Edition, draft: Draft, queue: [Story]) -> (List<Int>, List<Int>) {
   var all = List.filled(edition.pages.size, 0), bound = copy all
   for rank, outcome in draft.stories {
+    if edition.is_tied(queue[rank]) { continue }  // The board allows for these already.
     for at, part in outcome.parts() {
       all[part.page] += part.length
       if at == 0 and queue[rank].target.page is not none { bound[part.page] += part.length }
@@ -58,7 +61,7 @@ pub fn clear_way(board: Board, draft: Draft, queue: [Story], page: Int) -> Draft
 
     // The page has to end up with less of it in ads, so only smaller ones can take this one's
     // place.
-    kept[page] = edition.pages[page].body().area() - board.area(here) + 1
+    kept[page] = board.free_area(page, here) + 1
     ads = place_again(board.leaning_from(text).keeping(kept), ads, [ad]) else continue
     if refit(edition, draft, queue, page, ads) is some(cleared) { return cleared }
   }

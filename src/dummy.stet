@@ -84,6 +84,7 @@ fn Part.spots(self) -> List<Spot> {
 
 pub type StoryProblem =
   | no_such_page
+  | needs_locked_page
   | no_room(Int)  // with the most of it that there was room for
 
 pub type StoryOutcome = placed(List<Part>) | left_out(StoryProblem)

@@ -146,10 +146,15 @@ pub fn Edition.pages_where(self, is_wanted: fn(Page) -> Bool) -> List<Int> {
   wanted
 }
 
-// Returns none if the story names no page, or one that the edition doesn't have.
+pub fn Edition.is_tied(self, story: Story) -> Bool { @locks.tied.has(story.slug.key) }
+
+// Returns none if the story names no page, or one that the edition doesn't have. So it does if the
+// page is locked or the story is tied, since then there's no room to make for it.
 pub fn Edition.page_named_by(self, story: Story) -> Int? {
   label = try story.target.page
-  @pages.find_where(page => page.label.number == label.number and story.target.allows(page))
+  named =
+    try @pages.find_where(page => page.label.number == label.number and story.target.allows(page))
+  if @locks.pages.has(named) or @is_tied(story) { none } else { named }
 }
 
 // How much of these stories asks for each page by name.

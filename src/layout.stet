@@ -14,6 +14,8 @@ pub fn lay_out(edition: Edition) -> Dummy {
   claim rules.stories_run_in_full(edition, result)
   claim rules.stories_jump_rightly(result)
   claim rules.parts_are_blocks(result)
+  claim rules.locked_ads_stay(edition, result)
+  claim rules.locked_text_stays(edition, result)
   claim same_ads_run(place_ads(edition.without_stories()), result.ads)
 
   dummy = add_stories(edition, place_ads(edition.without_stories()))

@@ -3,7 +3,10 @@ import random
 import ./dummy { Part }
 import ./edition { Name, Story, Target }
 import ./geometry { Rect }
-import ./samples { contested_edition, edition_of, jumping_edition, narrow_edition, random_edition }
+import ./samples {
+  contested_edition, edition_of, jumping_edition, locked, narrow_edition, partly_locked,
+  random_edition,
+}
 
 // Gathers the page's flag and ads, and the legs and jump lines of the stories that count.
 fn rects_on(edition: Edition, dummy: Dummy, page: Int, counts: fn(Story) -> Bool) -> List<Rect> {
@@ -127,7 +130,10 @@ fn expect_no_room_for_those_left_out(edition: Edition) {
     if dummy.stories[index] is :placed(_) { continue }
     below = ranked[(ranked.find(story) else panic("every story has a rank")) + 1..]
     rooms = List.filled_by(edition.pages.size, page => {
-      most_room(paint(edition, page, rects_on(edition, dummy, page, other => not below.has(other))))
+      if edition.locks.pages.has(page) { return 0 }
+      rects =
+        rects_on(edition, dummy, page, other => edition.is_tied(other) or not below.has(other))
+      most_room(paint(edition, page, rects))
     })
 
     for start in edition.pages_where(page => story.target.allows(page)) {
@@ -143,6 +149,11 @@ test "a story that's left out wouldn't fit even in the room of those of lower ra
 
 test "nor would one that needs many parts, or has to jump early" (seed: u32) {
   expect_no_room_for_those_left_out(jumping_edition(seed))
+}
+
+test "nor would one that's left out of the pages that aren't locked" (seed: u32) {
+  expect_no_room_for_those_left_out(partly_locked(random_edition(seed), seed))
+  expect_no_room_for_those_left_out(partly_locked(contested_edition(seed), seed))
 }
 
 test "a story's parts aren't too many or too short, and no column is under an inch" (seed: u32) {
@@ -176,7 +187,10 @@ test "a story jumps no later than it's asked to, and stays in its section" (seed
 
 // Gives the page of each ad, and then the pages of each story, or its problem.
 fn results(pages: Str, ads: [Str], stories: [Str]) -> Text {
-  edition = edition_of(pages, ads, stories)
+  results_of(edition_of(pages, ads, stories))
+}
+
+fn results_of(edition: Edition) -> Text {
   dummy = lay_out(edition)
   var entries = dummy.ads.map(outcome => match outcome {
     :placed(spot) => "ad {edition.pages[spot.page].label}"
@@ -366,14 +380,22 @@ test "nor does filler move the lead out of a section that it went to for another
     == "flood B1, mayor A1, weather A2, bowling no_room(400)"
 }
 
-// The edition with just its `count` highest-ranked stories, in the same order of rows.
+// The edition with just its `count` highest-ranked stories and any that are tied, in the same order
+// of rows.
 fn with_top_stories(edition: Edition, count: Int) -> Edition {
   top = edition.stories.sorted_by(story => story.priority)
-  Edition { ..edition, stories: edition.stories.filter(story => top[..count].has(story)) }
+  Edition {
+    ..edition,
+    stories: edition.stories.filter(story => top[..count].has(story) or edition.is_tied(story)),
+  }
 }
 
 test "adding stories below the others leaves out no story or ad that ran" (seed: u32) {
-  for whole in [contested_edition(seed), random_edition(seed)] {
+  for whole in [
+    contested_edition(seed),
+    random_edition(seed),
+    partly_locked(contested_edition(seed), seed),
+  ] {
     ads_alone = lay_out(with_top_stories(whole, 0)).ads.map(outcome => outcome is :placed(_))
     var ran = List<Text>()
     for count in 1..=whole.stories.size {
@@ -412,10 +434,11 @@ fn expect_same_pages(one: Edition, other: Edition) {
 }
 
 test "adding a story below the others moves nothing, unless it brings one in" (seed: u32) {
-  whole = contested_edition(seed)
-  for count in 0..whole.stories.size {
-    (before, after) = (with_top_stories(whole, count), with_top_stories(whole, count + 1))
-    if same_stories_run(before, after) { expect_same_pages(before, after) }
+  for whole in [contested_edition(seed), partly_locked(contested_edition(seed), seed)] {
+    for count in 0..whole.stories.size {
+      (before, after) = (with_top_stories(whole, count), with_top_stories(whole, count + 1))
+      if same_stories_run(before, after) { expect_same_pages(before, after) }
+    }
   }
 }
 
@@ -535,7 +558,11 @@ fn length_in(section: Name, edition: Edition, parts: [Part]) -> Int {
 }
 
 test "a story that names only a section sends no higher story's text out of it" (seed: u32) {
-  for whole in [narrow_edition(seed), contested_edition(seed)] {
+  for whole in [
+    narrow_edition(seed),
+    contested_edition(seed),
+    partly_locked(contested_edition(seed), seed),
+  ] {
     for count, added in whole.stories.sorted_by(story => story.priority) {
       Target { section: some(section), page: none } = added.target else continue
       (before, after) = (with_top_stories(whole, count), with_top_stories(whole, count + 1))
@@ -545,5 +572,38 @@ test "a story that names only a section sends no higher story's text out of it" 
         expect length_in(section, after, now) >= length_in(section, before, parts)
       }
     }
+  }
+}
+
+// Adds stories once these pages are locked. Ad 1 is at the foot of A2, and flood fills A1 and the
+// top 6.5 inches of A3.
+fn with_late_stories(list: Str, stories: [Str]) -> Text {
+  (pages, ace, flood) = ("News,A1-A4,1,10,,", "1,Ace,cars,1,4,,,,", "flood,16,5,,A1,")
+  late = edition_of(pages, [ace], [flood] + stories)
+  results_of(locked(edition_of(pages, [ace], [flood]), list, late))
+}
+
+test "a story doesn't start in a locked page's free space, or jump into it" {
+  expect with_late_stories("A2", ["mayor,2,1,,A2,", "fire,5,1,,,"])
+    == "ad A2, flood A1 A4, mayor needs_locked_page, fire A3"
+  expect with_late_stories("A1,A4", ["fire,12,1,,A3,"]) == "ad A2, flood A1 A3, fire no_room(350)"
+}
+
+test "a tied part doesn't make way for a higher story, though an ad still does" {
+  expect with_late_stories("A1", ["fire,5,1,,A3,"]) == "ad A2, flood A1 A3, fire no_room(350)"
+  expect with_late_stories("A1", ["fire,13,1,,A2,", "mayor,6,2,,A4,"])
+    == "ad A4, flood A1 A3, fire A2 A3, mayor A4"
+}
+
+test "every part of a tied story keeps its place, whatever comes late" (seed: u32) {
+  for whole in [
+    random_edition(seed),
+    contested_edition(seed),
+    narrow_edition(seed),
+    jumping_edition(seed),
+  ] {
+    edition = partly_locked(whole, seed)
+    running = running_stories(edition, lay_out(edition))
+    for slug, parts in edition.locks.tied { expect running.get(slug) == parts }
   }
 }

@@ -7,7 +7,7 @@ import ./edition { Story, Target }
 import ./jumps { moved_into }
 import ./news_hole { NewsHole }
 import ./routes { Router }
-import ./story_flow { Draft, Holes, capacities_of, length_within, run_along }
+import ./story_flow { Draft, Holes, capacities_of, hole_around, length_within, run_along }
 
 // A page that's laid out again. Stories go by their ranks, and the `displaced` no longer fit on it.
 data Flow { hole: Frozen<NewsHole>, parts: Map<Int, Part>, displaced: List<Int> }
@@ -19,7 +19,7 @@ pub type Reflow {
   board: read Board,
   draft: read Draft,
   queue: [Story],
-  ranks_on: List<List<Int>>,  // The stories that have a part on each of the draft's pages.
+  ranks_on: List<List<Int>>,  // The stories on each of the draft's pages, but for tied ones.
   flows: Map<(Int, List<Int>, List<Int>), Frozen<Flow>?> = Map(),  // by page, ads and ranks
   pub readonly plan: Plan,  // The draft's, with each page's ads in order.
   // The work that laying out pages has taken, in the stacker's steps.
@@ -36,6 +36,7 @@ pub fn Reflow.new(board: Board, draft: Draft, queue: [Story]) -> Reflow {
   }
 
   for rank, outcome in draft.stories {
+    if board.edition.is_tied(queue[rank]) { continue }
     for part in outcome.parts() { ranks_on[part.page].push(rank) }
   }
 
@@ -65,8 +66,7 @@ fn Reflow.flow_into(edit self, take hole: NewsHole, page: Int, ranks: [Int]) -> 
 fn Reflow.flow(edit self, page: Int, ads: [Int], ranks: [Int]) -> Frozen<Flow>? {
   :stacked(rects) = @board.arrange(page, ads, edit @effort) else return none
   @effort += effort_per_ad * ads.size
-  var hole = NewsHole.new(@board.edition.pages[page].body())
-  hole.fill(rects)
+  hole = hole_around(rects, @board.edition, page)
   flow = @flow_into(hole, page, ranks)
 
   // If some have to leave, it should be those with the most choice.

@@ -84,6 +84,7 @@ fn story_entry(story: Story, problem: StoryProblem) -> Text {
   target = target_text(story.target)
   reason: Text = match problem {
     :no_such_page => "The edition has no {target}."
+    :needs_locked_page => locked_out
     :no_room(0) => "There's no room left for it."
     :no_room(most) => "There's room left for only {inches(most)} in of it, {jump_terms(story)}."
   }

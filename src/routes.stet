@@ -92,7 +92,9 @@ fn Router.starts(self, story: Story) -> List<Int> {
   var starts = List<Int>()
   for page, capacity in @capacities {
     if starts.last() is some(earlier) and capacity <= @capacities[earlier] { continue }
-    if story.target.allows(@edition.pages[page]) { starts.push(page) }
+    if story.target.allows(@edition.pages[page]) and not @edition.locks.pages.has(page) {
+      starts.push(page)
+    }
   }
 
   starts
@@ -101,7 +103,10 @@ fn Router.starts(self, story: Story) -> List<Int> {
 // Returns the route with the fewest jumps, and of those the one that starts earliest.
 pub fn Router.best_route(self, story: Story) -> Route {
   starts = @starts(story)
-  if starts.is_empty() { fail StoryProblem.no_such_page }
+  if starts.is_empty() {
+    if @edition.pages.any(page => story.target.allows(page)) { fail StoryProblem.needs_locked_page }
+    fail StoryProblem.no_such_page
+  }
 
   var routes = starts.map(start => @route(story, [start]))
   if routes.first_where(route => route.room() >= story.length) is some(whole) { return whole }

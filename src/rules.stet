@@ -3,6 +3,7 @@
 import ./dummy { Dummy, JumpLine, Part, Point, Spot, jump_line_depth, spots_at }
 import ./edition { Ad, Edition, Page, Story, Target, same_or_facing }
 import ./geometry { Rect, share_a_point }
+import ./locks { Locks }
 
 pub spec fn nothing_overlaps(dummy: Dummy) -> Bool {
   every point: Point { dummy.uses(point) <= 1 }
@@ -151,6 +152,37 @@ pub spec fn stories_run_in_full(edition: Edition, dummy: Dummy) -> Bool {
   }
 }
 
+// The locked ads are where they were, and no other ad is on a locked page.
+pub spec fn locked_ads_stay(edition: Edition, dummy: Dummy) -> Bool {
+  every i in 0..dummy.ads.size {
+    if edition.locks.ads.get(i) is some(locked) {
+      dummy.ads[i] is :placed(spot) and spot == locked
+    } else {
+      if dummy.ads[i] is :placed(spot) { not edition.locks.pages.has(spot.page) }
+    }
+  }
+}
+
+// A tied story has the pages that it had, and its parts on locked ones are exactly as they were.
+spec fn keeps_its_ties(locks: Locks, tied: [Part], parts: [Part]) -> Bool {
+  parts.size == tied.size and every i in 0..tied.size {
+    parts[i].page == tied[i].page and (if locks.pages.has(tied[i].page) { parts[i] == tied[i] })
+  }
+}
+
+// The tied stories run and keep their ties, and no other story is on a locked page.
+pub spec fn locked_text_stays(edition: Edition, dummy: Dummy) -> Bool {
+  dummy.stories.size == edition.stories.size and every i in 0..dummy.stories.size {
+    if edition.locks.tied.get(edition.stories[i].slug.key) is some(tied) {
+      dummy.stories[i] is :placed(parts) and keeps_its_ties(edition.locks, tied, parts)
+    } else {
+      if dummy.stories[i] is :placed(parts) {
+        every part in parts { not edition.locks.pages.has(part.page) }
+      }
+    }
+  }
+}
+
 fn check_spots(edition: Edition, spots: [Spot]) -> Bool {
   claim result == (are_disjoint(spots) and every spot in spots { is_on_a_page(edition, spot) })
 
@@ -262,6 +294,45 @@ fn check_stories(edition: Edition, dummy: Dummy) -> Bool {
   true
 }
 
+fn check_ties(locks: Locks, tied: [Part], parts: [Part]) -> Bool {
+  claim result == keeps_its_ties(locks, tied, parts)
+
+  if parts.size != tied.size { return false }
+  for at, part in parts {
+    if part.page != tied[at].page { return false }
+    if locks.pages.has(part.page) and part != tied[at] { return false }
+  }
+
+  true
+}
+
+fn check_locks(edition: Edition, dummy: Dummy) -> Bool {
+  require dummy.stories.size == edition.stories.size
+  claim if result {
+    locked_ads_stay(edition, dummy) and locked_text_stays(edition, dummy)
+  }
+
+  locks = edition.locks
+  for i, outcome in dummy.ads {
+    if locks.ads.get(i) is some(locked) {
+      if outcome.spot() != locked { return false }
+    } else if outcome is :placed(spot) and locks.pages.has(spot.page) {
+      return false
+    }
+  }
+
+  for i, outcome in dummy.stories {
+    if locks.tied.get(edition.stories[i].slug.key) is some(tied) {
+      :placed(parts) = outcome else return false
+      if not check_ties(locks, tied, parts) { return false }
+    } else if outcome.parts().any(part => locks.pages.has(part.page)) {
+      return false
+    }
+  }
+
+  true
+}
+
 pub fn keeps_the_rules(edition: Edition, dummy: Dummy) -> Bool {
   claim if result {
     nothing_overlaps(dummy) and stays_on_the_pages(edition, dummy)
@@ -275,9 +346,13 @@ pub fn keeps_the_rules(edition: Edition, dummy: Dummy) -> Bool {
     stories_run_in_full(edition, dummy) and stories_jump_rightly(dummy) and parts_are_blocks(dummy)
   }
 
+  claim if result {
+    locked_ads_stay(edition, dummy) and locked_text_stays(edition, dummy)
+  }
+
   spots = dummy.spots()
   if not check_spots(edition, spots) { return false }
   prove every point: Point { spots_at(spots, point) <= 1 }
 
-  check_ads(edition, dummy) and check_stories(edition, dummy)
+  check_ads(edition, dummy) and check_stories(edition, dummy) and check_locks(edition, dummy)
 }

@@ -1,4 +1,4 @@
-import ./dummy { AdOutcome }
+import ./dummy { AdOutcome, StoryOutcome }
 import ./geometry { Rect }
 import ./samples { edition_of }
 
@@ -112,4 +112,45 @@ test "the check refuses a jump line that doesn't head the first leg or end the l
 
   // The other legs are level with the jump line, and not with the text below it.
   expect not accepts_story([start, Part { ..end, legs: [legs[0], Rect.at(1, 125, 1, 250)] }])
+}
+
+// A2 is locked, with the first ad and the start of the first story.
+fn accepts_with_locks(ads: [AdOutcome], stories: [StoryOutcome]) -> Bool {
+  bookings = ["1,Ace,,2,1,,,,", "2,Bo,,2,1,,,,"]
+  var edition = edition_of("News,A1-A4,3,20,,", bookings, ["flood,10,1,,,", "brief,1,2,,,"])
+  edition.locks = Locks {
+    pages: Set.of([1]),
+    ads: Map.of_pairs([(0, Spot { page: 1, rect: Rect.at(0, 1900, 2, 100) })]),
+    tied: Map.of_pairs([("flood", halves(1, 2))]),
+  }
+
+  keeps_the_rules(edition, Dummy { ads, stories })
+}
+
+fn brief_on(page: Int) -> StoryOutcome {
+  :placed([Part { page, legs: [Rect.at(2, 0, 1, 100)], length: 100 }])
+}
+
+test "the check refuses an ad that moves on a locked page, leaves it or joins it" {
+  stories: List<StoryOutcome> = [:placed(halves(1, 2)), brief_on(2)]
+  (ace, bo) = (at(1, 0, 1900), at(2, 0, 1900))
+  expect accepts_with_locks([ace, bo], stories)
+  moved = each(at(1, 1, 1900), at(0, 0, 1900), AdOutcome.left_out(:too_large))
+  expect not accepts_with_locks([moved, bo], stories)
+  expect not accepts_with_locks([ace, at(1, 0, 1800)], stories)
+}
+
+test "the check refuses any change to a locked page's text, or to a tied story's pages" {
+  ads = [at(1, 0, 1900), at(2, 0, 1900)]
+  tied = halves(1, 2)
+  deeper = Part { ..tied[1], legs: [Rect.at(0, 25, 1, 600)] }
+  expect accepts_with_locks(ads, [:placed([tied[0], deeper]), brief_on(2)])
+  expect not accepts_with_locks(ads, [:placed(tied), brief_on(1)])
+  flood: StoryOutcome = each(
+    :left_out(:no_room(0)),
+    :placed(halves(1, 3)),
+    :placed(halves(0, 2)),
+    :placed([Part { ..tied[0], length: 400 }, Part { ..deeper, length: 600 }]),
+  )
+  expect not accepts_with_locks(ads, [flood, brief_on(2)])
 }

@@ -26,6 +26,15 @@ pub fn locked(early: Edition, list: Str, late: Edition) -> Edition {
   locking.lock(late, SavedPlan.new(early, lay_out(early)), labels)
 }
 
+// Lays out most of the edition's ads and stories, and locks some pages of that. The rest come late.
+pub fn partly_locked(edition: Edition, seed: u32) -> Edition {
+  var rng = random.new(seed ^ 1), early = copy edition
+  early.ads.retain(_ => rng.chance(0.7))
+  early.stories.retain(_ => rng.chance(0.7))
+  labels = edition.pages.filter(_ => rng.chance(0.35)).map(page => page.label)
+  locking.lock(edition, SavedPlan.new(early, lay_out(early)), labels)
+}
+
 const mixed_sections = """
   News,A1,4,12,1.5,yes
   News,A2-A3,4,12,,

@@ -12,6 +12,21 @@ pub type Holes = List<Frozen<NewsHole>>
 
 pub fn capacities_of(holes: Holes) -> List<Int> { holes.map(hole => hole.capacity) }
 
+// The room that these ads and the locks leave on a page.
+pub fn hole_around(ads: [Rect], edition: Edition, page: Int) -> NewsHole {
+  body = edition.pages[page].body()
+  var hole = NewsHole.new(body)
+
+  // A hole measures itself each time that it's filled, so it gets everything at once.
+  if edition.locks.pages.has(page) {
+    hole.fill([body])
+  } else {
+    hole.fill(ads + edition.locks.tied_rects(page))
+  }
+
+  hole
+}
+
 // Gives the story its room on each of the route's pages, and returns its parts.
 pub fn run_along(edit holes: Holes, story: Story, route: Route) -> List<Part> {
   var parts = List<Part>()
@@ -54,6 +69,7 @@ fn Draft.route(self, edition: Edition, story: Story) -> Route {
 }
 
 fn Draft.place(edit self, edition: Edition, story: Story) -> StoryOutcome {
+  if edition.locks.tied.get(story.slug.key) is some(parts) { return :placed(parts) }
   route = @route(edition, story) catch problem { return :left_out(problem) }
   :placed(run_along(edit @holes, story, route))
 }
@@ -75,13 +91,9 @@ pub fn Draft.new(edition: Edition, ads: [AdOutcome]) -> Draft {
     if ad is :placed(spot) { taken[spot.page].push(spot.rect) }
   }
 
-  // A hole measures itself each time that it's filled, so it gets all of its ads at once.
-  var holes = edition.pages.map(page => NewsHole.new(page.body()))
-  for page, rects in taken { holes[page].fill(rects) }
-
   Draft {
     ads,
-    holes: holes.map(hole => Frozen.of(hole)),
+    holes: List.filled_by(taken.size, page => Frozen.of(hole_around(taken[page], edition, page))),
     wanted: List.filled(edition.pages.size, 0),
   }
 }

@@ -148,13 +148,16 @@ fn Search.put_down(edit self, waiting: [Int], bumps: Int) -> Draft? {
 // Returns the sets of pages that are worth lifting the ads from, going by area: single pages with
 // the most room first, and then more and more of those that could have the most. Each set also has
 // the page that the story names.
-fn pages_to_clear(board: Board, draft: Draft, story: Story, plan: Plan) -> List<List<Int>> {
+fn pages_to_clear(board: Board, draft: Draft, queue: [Story], plan: Plan) -> List<List<Int>> {
   edition = board.edition
+  story = queue[queue.size - 1]
   var free = List.filled_by(plan.size, page => board.free_area(page, plan[page]))
-  for outcome in draft.stories {
+  for rank, outcome in draft.stories {
+    if edition.is_tied(queue[rank]) { continue }  // The board allows for these already.
     for part in outcome.parts() { free[part.page] -= part.need() }
   }
 
+  for page in edition.locks.pages { free[page] = 0 }
   if free.sum() < story.length { return [] }
 
   var most = List.filled_by(plan.size, page => {
@@ -223,7 +226,7 @@ pub fn vacate(board: Board, draft: Draft, queue: [Story]) -> Draft? {
   claim if result is some(vacated) { same_ads_run(draft.ads, vacated.ads) }
 
   reflow = Reflow.new(board, draft, queue)
-  sets = pages_to_clear(board, draft, queue[queue.size - 1], reflow.plan)
+  sets = pages_to_clear(board, draft, queue, reflow.plan)
   for may_use_fronts in [false, true] {
     var search = Search {
       board,
