@@ -39,6 +39,17 @@ pub fn Board.leaning_from(self, wanted: [Int]) -> Board {
 
 pub fn Board.keeping(self, kept: [Int]) -> Board { Board { ..self, kept_for_stories: kept } }
 
+// Puts this page's tied parts in other places.
+pub fn Board.move_tied(edit self, page: Int, rects: [Rect]) {
+  @tied.edit_value(tied => tied[page] = copy rects)
+}
+
+pub fn Board.with_tied(self, page: Int, rects: [Rect]) -> Board {
+  var board = copy self
+  board.move_tied(page, rects)
+  board
+}
+
 pub fn Board.has_a_choice(self, ad: Int) -> Bool { @homes[ad].size > 1 }
 
 // Returns this page, and the one that faces it if there is one, in order.

@@ -2,7 +2,7 @@
 // edition, a fresh draft nearly always loses some story, even when there's room for this one.
 import ./ad_placing { place_again }
 import ./board { Board }
-import ./dummy { AdOutcome, same_ads_run }
+import ./dummy { AdOutcome, ads_on, same_ads_run }
 import ./edition { Edition, Story }
 import ./story_flow { Draft }
 
@@ -67,8 +67,4 @@ pub fn clear_way(board: Board, draft: Draft, queue: [Story], page: Int) -> Draft
   }
 
   none
-}
-
-fn ads_on(ads: [AdOutcome], page: Int) -> List<Int> {
-  List.filled_by(ads.size, ad => ad).filter(ad => ads[ad].spot()?.page == page)
 }

@@ -37,6 +37,10 @@ pub fn AdOutcome.spot(self) -> Spot? {
   if self is :placed(spot) { spot } else { none }
 }
 
+pub fn ads_on(ads: [AdOutcome], page: Int) -> List<Int> {
+  List.filled_by(ads.size, ad => ad).filter(ad => ads[ad].spot()?.page == page)
+}
+
 spec fn AdOutcome.uses(self, point: Point) -> Int {
   if self is :placed(spot) and point.is_in(spot.page, spot.rect) { 1 } else { 0 }
 }

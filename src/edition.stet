@@ -148,6 +148,8 @@ pub fn Edition.pages_where(self, is_wanted: fn(Page) -> Bool) -> List<Int> {
 
 pub fn Edition.is_tied(self, story: Story) -> Bool { @locks.tied.has(story.slug.key) }
 
+pub fn Edition.tied_stories(self) -> List<Story> { @stories.filter(story => @is_tied(story)) }
+
 // Returns none if the story names no page, or one that the edition doesn't have. So it does if the
 // page is locked or the story is tied, since then there's no room to make for it.
 pub fn Edition.page_named_by(self, story: Story) -> Int? {

@@ -2,23 +2,35 @@
 import ./ad_placing { place_ads }
 import ./drafts { add_stories, adding_below_loses_none }
 import ./dummy { Dummy, same_ads_run }
-import ./edition { Edition }
+import ./edition { Edition, Story }
 import ./ranking { only_adds_below }
+import ./resizing { Resized, resize_tied }
 import ./rules
 
-pub fn lay_out(edition: Edition) -> Dummy {
-  claim rules.nothing_overlaps(result)
-  claim rules.stays_on_the_pages(edition, result)
-  claim rules.ads_run_as_booked(edition, result)
-  claim rules.competitors_are_apart(edition, result)
-  claim rules.stories_run_in_full(edition, result)
-  claim rules.stories_jump_rightly(result)
-  claim rules.parts_are_blocks(result)
-  claim rules.locked_ads_stay(edition, result)
-  claim rules.locked_text_stays(edition, result)
-  claim same_ads_run(place_ads(edition.without_stories()), result.ads)
+// Places all that goes ahead of the other stories: the ads, and then the tied stories.
+fn start_of(edition: Edition, tied: [Story]) -> Resized {
+  resize_tied(edition, place_ads(edition), tied)
+}
 
-  dummy = add_stories(edition, place_ads(edition.without_stories()))
+// Fails with a Refusal if there's no room for a tied story's new length.
+pub fn lay_out(edition: Edition) -> Dummy {
+  claim if succeeds { rules.nothing_overlaps(result) }
+  claim if succeeds { rules.stays_on_the_pages(edition, result) }
+  claim if succeeds { rules.ads_run_as_booked(edition, result) }
+  claim if succeeds { rules.competitors_are_apart(edition, result) }
+  claim if succeeds { rules.stories_run_in_full(edition, result) }
+  claim if succeeds { rules.stories_jump_rightly(result) }
+  claim if succeeds { rules.parts_are_blocks(result) }
+  claim if succeeds { rules.locked_ads_stay(edition, result) }
+  claim if succeeds { rules.locked_text_stays(edition, result) }
+  claim if succeeds {
+    same_ads_run(place_ads(edition.without_stories()), result.ads)
+  }
+
+  claim if edition.tied_stories().is_empty() { succeeds }
+
+  start = start_of(edition.without_stories(), edition.tied_stories())
+  dummy = add_stories(Edition { ..edition, locks: start.locks }, start.ads)
   if not rules.keeps_the_rules(edition, dummy) { panic("the layout breaks one of its rules") }
   dummy
 }
@@ -32,9 +44,10 @@ pub proof fn stories_have_no_say_in_the_ads(one: Edition, other: Edition) {
 }
 
 // A story that runs still runs when others are added below all the rest in rank. `rows` has each
-// story's row once they've been added.
+// story's row once they've been added. None of those added is tied, or `before` would be refused.
 pub proof fn filler_is_safe_to_add(before: Edition, after: Edition, rows: [Int]) {
   require identical(before.without_stories(), after.without_stories())
+  require identical(before.tied_stories(), after.tied_stories())
   require only_adds_below(before.stories, after.stories, rows)
   claim if lay_out(before) returns first and lay_out(after) returns second {
     every row in 0..rows.size {
@@ -42,7 +55,14 @@ pub proof fn filler_is_safe_to_add(before: Edition, after: Edition, rows: [Int])
     }
   }
 
-  if lay_out(before) returns _ and lay_out(after) returns _ {
-    adding_below_loses_none(before, after, rows, place_ads(before.without_stories()))
+  if lay_out(before) returns _
+      and lay_out(after) returns _
+      and start_of(before.without_stories(), before.tied_stories()) returns start {
+    adding_below_loses_none(
+      Edition { ..before, locks: start.locks },
+      Edition { ..after, locks: start.locks },
+      rows,
+      start.ads,
+    )
   }
 }

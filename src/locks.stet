@@ -9,6 +9,16 @@ pub data Locks {
   tied: Map<Text, List<Part>> = Map(),
 }
 
+pub fn Locks.parts_of(self, key: Str) -> [Part] { @tied.get(key) else panic("the story is tied") }
+
+// Replaces a tied story's part on the same page as this one.
+pub fn Locks.replace_part(edit self, key: Str, part: Part) {
+  edit parts = @tied.get(key) else panic("the story is tied")
+  for edit each in parts {
+    if each.page == part.page { each = copy part }
+  }
+}
+
 // Returns the last unlocked one of a tied story's parts, in the legs that it has, with the length
 // that gives the story this `total`. Returns none if all of them are locked.
 pub fn Locks.resized_part(self, parts: [Part], total: Int) -> Part? {

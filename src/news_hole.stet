@@ -99,10 +99,8 @@ fn Opening.cost(self, legs: [Rect], need: Int) -> Int {
   2 * @top + (depth - legs.size * ideal_depth_per_column).abs() + 2 * waste
 }
 
-// Returns the legs of the best shape that holds `need`, from left to right.
-pub fn NewsHole.shape(self, need: Int) -> List<Rect> {
-  require 0 < need <= @capacity
-
+// Returns each shape that holds `need`, with its cost.
+fn NewsHole.choices(self, need: Int) -> List<(Int, List<Rect>)> {
   var choices = List<(Int, List<Rect>)>()
   for opening in @openings() {
     for width in 1..=opening.gaps.size {
@@ -116,5 +114,17 @@ pub fn NewsHole.shape(self, need: Int) -> List<Rect> {
     }
   }
 
+  choices
+}
+
+pub fn NewsHole.shapes(self, need: Int) -> Set<List<Rect>> {
+  Set.of(@choices(need).map(((_, legs)) => legs))
+}
+
+// Returns the legs of the best shape that holds `need`, from left to right.
+pub fn NewsHole.shape(self, need: Int) -> List<Rect> {
+  require 0 < need <= @capacity
+
+  choices = @choices(need)
   (choices.min_by(((cost, _)) => cost) else panic("the largest opening holds the capacity")).1
 }

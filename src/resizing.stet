@@ -1,0 +1,159 @@
+// Gives the tied stories their new lengths. That comes after the ads are chosen, so that none is
+// left out for the extra length, and before any other story has room.
+import ./ad_placing { moved_to }
+import ./board { Board, Plan }
+import ./dummy { AdOutcome, Part, Spot, ads_on, same_ads_run }
+import ./edition { Edition, Story }
+import ./geometry { Rect }
+import ./locking { Fault, Refusal }
+import ./locks { Locks }
+import ./measures { inches }
+import ./news_hole { NewsHole }
+import ./packing { Piece, pack }
+
+pub data Resized { ads: List<AdOutcome>, locks: Locks }
+
+// The ads, and the tied parts of one page.
+data Fit { ads: List<AdOutcome>, pieces: List<Piece> }
+
+// `most` is the greatest length that the part did find room for.
+data NoRoom { most: Int }
+
+// A search for room for one `piece` on its page, where the `others` are tied too. They all still
+// have their old lengths and legs.
+type Search { board: read Board, page: Int, piece: Piece, others: List<Piece> }
+
+fn Search.new(board: Board, locks: Locks, story: Story, page: Int) -> Search {
+  var others = locks.tied.filter_map((key, parts) => {
+    Piece { key, part: try parts.first_where(part => part.page == page) }
+  })
+
+  at = others.find_where(piece => piece.key == story.slug.key) else panic("it's on this page")
+  piece = others.remove(at)
+  Search { board, page, piece, others }
+}
+
+fn rects_of(pieces: [Piece]) -> List<Rect> { pieces.flat_map(piece => piece.part.rects()) }
+
+fn Search.piece_of_length(self, length: Int) -> Piece {
+  Piece { ..@piece, part: Part { ..@piece.part, length } }
+}
+
+// Returns the things to shape the parts around, best first: the page's ads stacked afresh, the ads
+// where they are, and just the fixed ones, so that the rest stack in what the parts leave.
+fn Search.obstacles(self, ads: [AdOutcome], here: [Int]) -> List<List<Rect>> {
+  var choices = List<List<Rect>>(), effort = 0
+  if @board.with_tied(@page, []).arrange(@page, here, edit effort) is :stacked(rects) {
+    choices.push(rects)
+  }
+
+  choices.push_unique(here.filter_map(ad => ads[ad].spot()?.rect))
+  choices.push_unique(here.filter_map(ad => @board.edition.ads[ad].fixed_rect()))
+  choices
+}
+
+// Returns the page's tied parts with the piece at this length, if they fit with every ad on the
+// page that it has.
+fn Search.fit_on_page(self, ads: [AdOutcome], length: Int) -> List<Piece>? {
+  body = @board.edition.pages[@page].body()
+  here = ads_on(ads, @page)
+  resized: List<Piece> = [@piece_of_length(length)]
+  all = (resized + @others).sorted_by(piece => (piece.part.legs[0].top, piece.part.legs[0].left))
+  if all.sum(piece => piece.part.need()) + @board.area(here) > body.area() { return none }
+
+  var splits: List<(List<Piece>, List<Piece>)> = [(all, [])]
+  splits.push_unique((resized, @others))
+  for taken in @obstacles(ads, here) {
+    for (moving, staying) in splits {
+      var hole = NewsHole.new(body)
+      hole.fill(taken + rects_of(staying))
+      moved = pack(hole, moving, packed => @stack_around(here, packed + staying)) else continue
+      return moved + staying
+    }
+  }
+
+  none
+}
+
+fn Search.stack_around(self, here: [Int], pieces: [Piece]) -> Bool {
+  var effort = 0
+  @board.with_tied(@page, rects_of(pieces)).arrange(@page, here, edit effort) is :stacked(_)
+}
+
+fn Search.room_in_old_legs(self) -> Int { @piece.part.legs.sum(leg => leg.depth()) }
+
+// Returns the greatest length that it finds room for, between one that fits and one that doesn't.
+fn Search.most_room(self, ads: [AdOutcome], fits: Int, too_long: Int) -> Int {
+  var low = fits, high = too_long, next = fits + 1
+  while next < high {
+    if @fit_on_page(ads, next) is none { high = next } else { low = next }
+    next = (low + high).ceil_div(2)
+  }
+
+  low
+}
+
+fn Search.run(self, ads: [AdOutcome], length: Int) -> Fit {
+  claim if succeeds { same_ads_run(ads, result.ads) }
+
+  if @fit_on_page(ads, length) is some(pieces) { return Fit { ads, pieces } }
+
+  // The stacker can give up, but that's no reason to refuse a cut.
+  if length <= @room_in_old_legs() {
+    return Fit { ads, pieces: @others + [@piece_of_length(length)] }
+  }
+
+  fail NoRoom { most: @most_room(ads, @room_in_old_legs(), length) }
+}
+
+fn refusal(edition: Edition, stories: [Story], story: Story, part: Part, most: Int) -> Refusal {
+  pages = edition.locks.parts_of(story.slug.key)
+    .filter(each => edition.locks.pages.has(each.page))
+    .map(each => edition.pages[each.page].label)
+  page = edition.pages[part.page]
+  neighbors = edition.locks.tied_under(Spot { page: part.page, rect: page.body() })
+  names = stories
+    .filter(other => other.slug != story.slug and neighbors.has(other.slug.key))
+    .map(other => other.slug.text)
+  beside = if names.is_empty() { "" } else { " beside {names.join(", ")}" }
+  reason = "{story.slug.text} is now {inches(story.length)} in, but there's room for only "
+    + "{inches(story.length - part.length + most)} in of it, "
+    + "with {inches(most)} in on {page.label}{beside}"
+  Refusal { faults: [Fault { pages, reason }] }
+}
+
+// How much longer a tied story is than its parts.
+fn gain(locks: Locks, story: Story) -> Int {
+  story.length - locks.parts_of(story.slug.key).sum(part => part.length)
+}
+
+// `stories` are the tied ones. Fails with a Refusal if one finds no room.
+pub fn resize_tied(edition: Edition, ads: [AdOutcome], stories: [Story]) -> Resized {
+  claim if succeeds { same_ads_run(ads, result.ads) }
+  claim if stories.is_empty() { succeeds }
+
+  var resized = Resized { ads, locks: edition.locks }
+  var changed = stories.filter(story => gain(edition.locks, story) != 0)
+  if changed.is_empty() { return resized }
+
+  // The cuts go first, since they may free the room that a gain needs.
+  changed.sort_by(story => gain(edition.locks, story))
+  var board = Board.new(edition)
+  for story in changed {
+    invariant same_ads_run(ads, resized.ads)
+
+    part = resized.locks.resized_part(resized.locks.parts_of(story.slug.key), story.length)
+      else panic("locking refuses a new length for a story that's all locked")
+    fit = Search.new(board, resized.locks, story, part.page).run(resized.ads, part.length) catch e {
+      fail refusal(edition, stories, story, part, e.most)
+    }
+
+    for piece in fit.pieces { resized.locks.replace_part(piece.key, piece.part) }
+    board.move_tied(part.page, rects_of(fit.pieces))
+    var restacked: Plan = List.filled(edition.pages.size, List<Int>())
+    restacked[part.page] = ads_on(fit.ads, part.page)
+    resized.ads = moved_to(board, restacked, fit.ads)
+  }
+
+  resized
+}

@@ -1,0 +1,125 @@
+import random
+import ./dummy { Dummy }
+import ./layout { lay_out }
+import ./measures { parse_length }
+import ./samples {
+  contested_edition, edition_of, jumping_edition, locked, partly_locked, random_edition,
+}
+
+// Locks the listed pages, changes the stories, and lists what's on the other pages, or the refusal.
+fn results(pages: Str, ads: [Str], early: [Str], list: Str, late: [Str]) -> Text {
+  edition = locked(edition_of(pages, ads, early), list, edition_of(pages, ads, late))
+  dummy = lay_out(edition) catch e { return e.faults[0].text() }
+  var entries = List<Text>()
+  for index, story in edition.stories {
+    for part in dummy.stories[index].parts() {
+      if edition.locks.pages.has(part.page) { continue }
+      top = inches((part.from?.rect else part.legs[0]).top)
+      entries.push("{story.slug.text} {inches(part.length)} {edition.pages[part.page].label}@{top}")
+    }
+  }
+
+  for spot in dummy.ads.filter_map(outcome => outcome.spot()) {
+    entries.push("ad {edition.pages[spot.page].label}@{inches(spot.rect.top)}")
+  }
+
+  entries.join(", ")
+}
+
+const two_pages = "News,A1,1,10,,yes\nNews,A2,1,10,,"
+
+test "the last unlocked part takes the difference" {
+  pages = "News,A1-A3,1,30,,"
+  early = ["epic,80,1,,,"]
+  expect results(pages, [], early, "A1", ["epic,82,1,,,"]) == "epic 29.5 A2@0, epic 22.75 A3@0"
+  expect results(pages, [], early, "A3", ["epic,55,1,,,"]) == "epic 29.75 A1@0, epic 4.5 A2@0"
+  expect results(pages, [], early, "A2-A3", ["epic,70,1,,,"]) == "epic 19.75 A1@0"
+}
+
+test "a tied part gets its room before a higher story, and leaves it any that's freed" {
+  early = ["flood,16,5,,A1,"]
+  expect results(two_pages, [], early, "A1", ["flood,18,5,,A1,", "fire,3,1,,,"])
+    == "flood 8.25 A2@0"
+  expect results(two_pages, [], early, "A1", ["flood,13,5,,A1,", "fire,6.5,1,,,"])
+    == "flood 3.25 A2@0, fire 6.5 A2@3.5"
+}
+
+test "the other tied parts on the page move for it, and a cut in one is room for another" {
+  early = ["flood,8,1,,A1,4", "mayor,8,2,,A1,4"]
+  expect results(two_pages, [], early, "A1", ["flood,9.5,1,,A1,4", "mayor,8,2,,A1,4"])
+    == "flood 5.5 A2@0, mayor 4 A2@5.75"
+  expect results(two_pages, [], early, "A1", ["flood,10.5,1,,A1,4", "mayor,7,2,,A1,4"])
+    == "flood 6.5 A2@0, mayor 3 A2@6.75"
+  expect results(two_pages, [], early, "A1", ["flood,10.5,1,,A1,4", "mayor,8,2,,A1,4"])
+    == "can't lock A1: flood is now 10.5 in, but there's room for only 9.5 in of it, "
+      + "with 5.5 in on A2 beside mayor"
+}
+
+test "no ad is left out for the extra length" {
+  ad = each("1,Ace,,1,2,,A2,1,8", "1,Ace,,1,2,,A2,,", "1,Ace,,1,2,,,,")
+  expect results(two_pages, [ad], ["flood,16,1,,A1,"], "A1", ["flood,17.51,1,,A1,"])
+    == "can't lock A1: flood is now 17.51 in, but there's room for only 17.5 in of it, "
+      + "with 7.75 in on A2"
+}
+
+test "a part and an ad that's booked for the page trade sides of a fixed ad" {
+  pages = "News,A1,1,10,,yes\nNews,A2,1,12,,"
+  ads = ["1,Ace,,1,1,,A2,1,4", "2,Bo,,1,4,,A2,,"]
+  expect results(pages, ads, ["flood,13,1,,A1,"], "A1", ["flood,16.5,1,,A1,"])
+    == "flood 6.75 A2@5, ad A2@4, ad A2@0"
+}
+
+test "tied parts change shape to fill a page between them" {
+  early = ["flood,30,1,,A1,10", "mayor,30,2,,A1,10", "fire,30,3,,A1,10"]
+  late = ["flood,72,1,,A1,10", "mayor,51,2,,A1,10", "fire,30,3,,A1,10"]
+  pages = "News,A1-A2,6,21,,"
+  expect lay_out(locked(edition_of(pages, [], early), "A1", edition_of(pages, [], late)))
+    .is_complete()
+}
+
+fn with_length(edition: Edition, row: Int, length: Int) -> Edition {
+  var changed = copy edition
+  changed.stories[row].length = length
+  changed
+}
+
+// Lays out the edition with this story `gain` longer, or as much longer as the refusal allows.
+fn lay_out_with_gain(edition: Edition, row: Int, gain: Int) -> Dummy {
+  length = edition.stories[row].length
+  lay_out(with_length(edition, row, length + gain)) catch e {
+    (_, some(rest)) = e.faults[0].reason.cut_text("room for only ") else panic("it gives the room")
+    room = parse_length(rest.cut(' ').0) else panic("the room is a length")
+    expect length <= room < length + gain
+    lay_out(with_length(edition, row, room))
+  }
+}
+
+test "a new length costs no ad, moves no part on another page, and fits if cut as told" (
+  seed: u32,
+) {
+  var rng = random.new(seed)
+  for whole in [random_edition(seed), contested_edition(seed), jumping_edition(seed)] {
+    edition = partly_locked(whole, seed)
+    before = lay_out(edition)
+    for row, story in edition.stories {
+      if not edition.is_tied(story) { continue }
+      last = before.stories[row].parts().last_where(part => not edition.locks.pages.has(part.page))
+        else continue
+      most = if last.from is none { story.jump_after else 5000 } else { 5000 }
+      after = lay_out_with_gain(edition, row, min(300 + rng.below(4000), most) - last.length)
+      for ad, outcome in before.ads {
+        expect if outcome is :placed(_) {
+          after.ads[ad] is :placed(_)
+        } else {
+          after.ads[ad] == outcome
+        }
+      }
+
+      for other, outcome in before.stories {
+        if not edition.is_tied(edition.stories[other]) { continue }
+        expect after.stories[other].parts().filter(part => part.page != last.page)
+          == outcome.parts().filter(part => part.page != last.page)
+      }
+    }
+  }
+}
