@@ -1,6 +1,6 @@
 // Gives the tied stories their new lengths. That comes after the ads are chosen, so that none is
 // left out for the extra length, and before any other story has room.
-import ./ad_placing { moved_to }
+import ./ad_placing { moved_to, place_again }
 import ./board { Board, Plan }
 import ./dummy { AdOutcome, Part, Spot, ads_on, same_ads_run }
 import ./edition { Edition, Story }
@@ -93,6 +93,34 @@ fn Search.most_room(self, ads: [AdOutcome], fits: Int, too_long: Int) -> Int {
   low
 }
 
+// Returns the ads with less of them on the page, or none if it finds no way. One may trade places
+// with smaller ones. `stuck` has those that have already found nowhere to go.
+fn Search.lighten(
+  self,
+  ads: [AdOutcome],
+  may_use_fronts: Bool,
+  edit stuck: Set<Int>,
+) -> List<AdOutcome>? {
+  claim if result is some(lighter) { same_ads_run(ads, lighter) }
+
+  var kept = List.filled_by(@board.edition.pages.size, page => {
+    is_closed = @board.is_section_front(page) and not may_use_fronts
+    if is_closed { @board.free_area(page, ads_on(ads, page)) } else { 0 }
+  })
+
+  here = ads_on(ads, @page)
+  kept[@page] = @board.free_area(@page, here) + 1
+  for ad in here.sorted_by(ad => -@board.edition.ads[ad].area()) {
+    if not @board.has_a_choice(ad) or stuck.has(ad) { continue }
+    if place_again(@board.keeping(kept), ads, [ad]) is some(lighter) { return lighter }
+    _ = stuck.add(ad)
+  }
+
+  none
+}
+
+// If the page has no room as it is, its ads leave one by one. They go on a section's front only if
+// no way is found without that.
 fn Search.run(self, ads: [AdOutcome], length: Int) -> Fit {
   claim if succeeds { same_ads_run(ads, result.ads) }
 
@@ -103,7 +131,21 @@ fn Search.run(self, ads: [AdOutcome], length: Int) -> Fit {
     return Fit { ads, pieces: @others + [@piece_of_length(length)] }
   }
 
-  fail NoRoom { most: @most_room(ads, @room_in_old_legs(), length) }
+  var tried: List<List<AdOutcome>> = [ads]
+  for may_use_fronts in [false, true] {
+    var moved = copy ads, stuck = Set<Int>()
+    while @lighten(moved, may_use_fronts, edit stuck) is some(lighter) {
+      invariant same_ads_run(ads, moved)
+
+      moved = lighter
+      if @fit_on_page(moved, length) is some(pieces) { return Fit { ads: moved, pieces } }
+      tried.push(moved)
+    }
+  }
+
+  var most = @room_in_old_legs()
+  for arrangement in reverse tried { most = @most_room(arrangement, most, length) }
+  fail NoRoom { most }
 }
 
 fn refusal(edition: Edition, stories: [Story], story: Story, part: Part, most: Int) -> Refusal {

@@ -3,7 +3,8 @@ import ./dummy { Dummy }
 import ./layout { lay_out }
 import ./measures { parse_length }
 import ./samples {
-  contested_edition, edition_of, jumping_edition, locked, partly_locked, random_edition,
+  contested_edition, edition_of, jumping_edition, locked, narrow_edition, partly_locked,
+  random_edition,
 }
 
 // Locks the listed pages, changes the stories, and lists what's on the other pages, or the refusal.
@@ -60,6 +61,31 @@ test "no ad is left out for the extra length" {
   expect results(two_pages, [ad], ["flood,16,1,,A1,"], "A1", ["flood,17.51,1,,A1,"])
     == "can't lock A1: flood is now 17.51 in, but there's room for only 17.5 in of it, "
       + "with 7.75 in on A2"
+}
+
+test "an ad that has a choice makes way for the extra length" {
+  pages = "News,A1,1,10,,yes\nNews,A2,1,11,,\nNews,A3,1,4,,"
+  (ads, early) = (["1,Ace,cars,1,4,,,,"], ["flood,16,1,,A1,"])
+  expect results(pages, ads, early, "A1", ["flood,16.5,1,,A1,"]) == "flood 6.75 A2@0, ad A2@7"
+  expect results(pages, ads, early, "A1", ["flood,18,1,,A1,"]) == "flood 8.25 A2@0, ad A3@0"
+  expect results(pages, ads, early, "A1", ["flood,25,1,,A1,"]).contains("room for only 20.5 in")
+  expect results(pages, ads, early, "A1,A3", ["flood,18,1,,A1,"]).contains("room for only 16.5 in")
+}
+
+test "it may trade places with a smaller competitor" {
+  pages = "News,A1,1,10,,yes\nNews,A2,1,11,,\nSports,B1,1,4,,"
+  ads = ["1,Ace,cars,1,4,,,,", "2,Bo,cars,1,1,,,,"]
+  expect results(pages, ads, ["flood,16,1,,A1,"], "A1", ["flood,18,1,,A1,"])
+    == "flood 8.25 A2@0, ad B1@0, ad A2@10"
+}
+
+test "it goes on a section's front only if the inside pages aren't enough" {
+  pages = "News,A1,1,10,,yes\nNews,A2,1,30,,\nNews,A3,1,4,,\nSports,B1,1,4,,"
+  ads = ["1,Ace,,1,4,,,,", "2,Bo,,1,2,,,,", "3,Cy,,1,2,,A3,1,2"]
+  expect results(pages, ads, ["flood,30,1,,A1,"], "A1", ["flood,35,1,,A1,"])
+    == "flood 25.25 A2@0, ad A2@26, ad A3@0, ad A3@2"
+  expect results(pages, ads, ["flood,30,1,,A1,"], "A1", ["flood,37,1,,A1,"])
+    == "flood 27.25 A2@0, ad B1@0, ad A2@28, ad A3@2"
 }
 
 test "a part and an ad that's booked for the page trade sides of a fixed ad" {
@@ -120,6 +146,68 @@ test "a new length costs no ad, moves no part on another page, and fits if cut a
         expect after.stories[other].parts().filter(part => part.page != last.page)
           == outcome.parts().filter(part => part.page != last.page)
       }
+    }
+  }
+}
+
+// Tries every page for each ad that runs in a narrow edition, and returns the most that's left of
+// `rooms` on the `wanted` page. `chosen` has the first few ads' pages.
+fn most_left(
+  edition: Edition,
+  dummy: Dummy,
+  rooms: [Int],
+  wanted: Int,
+  chosen: [Int?] = [],
+) -> Int? {
+  ad = edition.ads.get(chosen.size) else return rooms[wanted]
+  spot = dummy.ads[chosen.size].spot()
+    else return most_left(edition, dummy, rooms, wanted, chosen + [none])
+  var found = List<Int>()
+  for page in edition.pages_where(each => ad.may_run_on(each)) {
+    if page != spot.page and [page, spot.page].any(each => edition.locks.pages.has(each)) {
+      continue
+    }
+
+    meets_competitor = List.filled_by(chosen.size, other => other).any(other => {
+      chosen[other] is some(near)
+        and ad.competes_with(edition.ads[other])
+        and edition.pages[near].label.shares_spread(edition.pages[page].label)
+    })
+
+    if meets_competitor or rooms[page] < ad.depth { continue }
+    var rest = copy rooms
+    rest[page] -= ad.depth
+    if most_left(edition, dummy, rest, wanted, chosen + [page]) is some(left) { found.push(left) }
+  }
+
+  found.max()
+}
+
+fn lay_out_again(early: Edition, list: Str, row: Int, length: Int) -> Dummy {
+  lay_out(locked(early, list, with_length(early, row, length)))
+}
+
+test "a tied story can have all the room that any arrangement of the ads leaves" (seed: u32) {
+  whole = narrow_edition(seed)
+  for list in ["A1", "A2", "A3", "B1", "B2"] {
+    edition = locked(whole, list, whole)
+    dummy = lay_out(edition)
+    var rooms = edition.pages.map(page => Int(page.depth))
+    for _, parts in edition.locks.tied {
+      for part in parts { rooms[part.page] -= part.rects().sum(rect => rect.depth()) }
+    }
+
+    for row, story in edition.stories {
+      parts = edition.locks.tied.get(story.slug.key) else continue
+      last = parts.last_where(part => not edition.locks.pages.has(part.page)) else continue
+      spare = most_left(edition, dummy, rooms, last.page) else panic("the ads fit where they are")
+      var most = story.length + spare
+      if last.from is none and story.jump_after is some(limit) {
+        most = min(most, story.length - last.length + limit)
+      }
+
+      expect lay_out_again(whole, list, row, most) succeeds
+      expect lay_out_again(whole, list, row, most + 1) fails Refusal { .. }
     }
   }
 }
