@@ -89,6 +89,7 @@ pub fn draw_page(edition: Edition, dummy: Dummy, page_index: Int) -> Text {
   }
 
   grid = "{page.columns.with_noun("column", "columns")} × {inches(page.depth)} in"
+  status = if edition.locks.pages.has(page_index) { " · locked" } else { "" }
   picture = canvas.draw(figures, page.columns, page.depth, widest_jump_line(edition))
-  "Page {page.label} · {page.section.text} · {grid}\n{picture}{unicode.format_table(key, [])}\n"
+  "Page {page.label} · {page.section.text} · {grid}{status}\n{picture}{unicode.format_table(key, [])}\n"
 }

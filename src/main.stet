@@ -6,22 +6,31 @@ import ./drawing
 import ./dummy { Dummy }
 import ./edition { Edition }
 import ./layout
+import ./locking { Refusal }
 import ./reading
 import ./report
 import ./rows { BadInput }
 import ./saved_plan { SavedPlan }
 
 // Lays out a newspaper's ads and stories, and draws each page.
-// Exits with 1 if anything is left out, and with 2 if a file is missing or wrong.
+// Exits with 1 if anything is left out, and with 2 if a file is missing or wrong, or a page
+// can't be locked.
 data Options {
   sections: cli.File,  // a CSV file of sections, pages and column grids
   ads: cli.File,       // a CSV file of booked ads
   stories: cli.File,   // a CSV file of stories, with their lengths and priorities
   save: cli.File?,     // also write the layout to this file
-}
+  from: cli.File?,     // a saved layout, whose locked pages are kept
+  lock: Text?,         // the pages that have gone to press, such as A1,C1-C6
+} where (from is none) == (lock is none), "--from and --lock have to be given together"
 
 Options is cli.Cli {
-  sections as "SECTIONS", ads as "ADS", stories as "STORIES", save as "--save PLAN"
+  sections as "SECTIONS",
+  ads as "ADS",
+  stories as "STORIES",
+  save as "--save PLAN",
+  from as "--from PLAN",
+  lock as "--lock PAGES"
 }
 
 type Unreadable { message: Text }
@@ -33,12 +42,25 @@ fn load<T: Owned>(file: cli.File, parse: fn(Str) -> T fails BadInput) -> T {
   }
 }
 
+fn load_plan(file: cli.File) -> SavedPlan {
+  contents = io.read(file.path()) catch e { fail Unreadable { message: "{e.unquoted()}" } }
+  saved_plan.decode(contents)
+    else fail Unreadable { message: "{file.text()} is damaged, or isn't a saved plan" }
+}
+
 fn load_edition(options: Options) -> Edition {
-  Edition {
+  edition = Edition {
     pages: load(options.sections, reading.read_sections),
     ads: load(options.ads, reading.read_ads),
     stories: load(options.stories, reading.read_stories),
   }
+
+  (some(file), some(list)) = (options.from, options.lock) else return edition
+  labels = reading.parse_page_list(list) else fail Unreadable {
+    message: "--lock should be a list of pages such as A1,C1-C6, but is \"{list}\"",
+  }
+
+  locking.lock(edition, load_plan(file), labels)
 }
 
 type Unsaved { message: Text }
@@ -62,6 +84,11 @@ fn report_error(exit_code: u8, message: Str) -> u8 {
   io.report(exit_code, "dummy: {system.unquoted_line(message)}")
 }
 
+fn refuse(refusal: Refusal) -> u8 {
+  for fault in refusal.faults { _ = report_error(2, fault.text()) }
+  2
+}
+
 // Returns the exit code.
 fn print_dummy(edition: Edition, dummy: Dummy) -> u8 {
   io.with_stdout(print => {
@@ -76,8 +103,14 @@ fn print_dummy(edition: Edition, dummy: Dummy) -> u8 {
 
 fn main() -> u8 {
   options = cli.read<Options>("dummy") catch e { return cli.report(e) }
-  edition = load_edition(options) catch e { return report_error(2, e.message) }
-  dummy = layout.lay_out(edition)
+  edition = load_edition(options) catch e {
+    return match e {
+      Unreadable(unreadable) => report_error(2, unreadable.message)
+      Refusal(refusal) => refuse(refusal)
+    }
+  }
+
+  dummy = layout.lay_out(edition) catch refusal { return refuse(refusal) }
 
   // Saving comes first, since a reader that stops early ends the program. A failure is reported
   // last, or it would scroll out of sight.

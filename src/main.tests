@@ -110,3 +110,192 @@ test "a save that fails at any point leaves the earlier plan whole" with scenari
     check_all_or_nothing("--save plan {all_files}")
   })
 }
+
+const ace = "1,Ace Ford,cars,1,4,,,,"
+const flood = "flood,16,1,,A1,"
+const brief = "brief,3,2,,,"
+
+fn run_with(options: Str, ad_rows: [Str], story_rows: [Str]) -> CommandResult {
+  ad_header = "id,advertiser,category,width,depth,section,page,column,top"
+  write_file("ads.csv", "{ad_header}\n{ad_rows.join("\n")}")
+  write_file("stories.csv", "slug,length,priority,section,page,jump_after\n{story_rows.join("\n")}")
+  run_command("{options} {all_files}")
+}
+
+// Saves a plan that has flood on A1 and A3, brief and ad 1 on A2, and nothing on A4.
+fn with_plan(scene: fn()) {
+  with_tool(() => {
+    write_file("sections.csv", "section,pages,columns,depth\nNews,A1-A4,1,10\n")
+    expect run_with("--save plan", [ace], [flood, brief]).exit_code == 0
+    scene()
+  })
+}
+
+fn is_picture(line: Str) -> Bool {
+  line.starts_with("   ") or ["│", "┌", "├", "└"].any(edge => line.contains(edge))
+}
+
+// The output, without its pictures or blank lines.
+fn words_of(result: CommandResult) -> Text {
+  result.stdout.lines().filter(line => not line.is_empty() and not is_picture(line)).join("\n")
+}
+
+test "late ads and stories go around a locked page" with scenarios {
+  with_plan(() => {
+    late_ads = ["2,Bayside Toyota,cars,1,6,,,,", ace]
+    result = run_with("--from plan --lock A2", late_ads, [brief, flood, "late,2,3,,,"])
+    expect result.exit_code == 0
+    expect words_of(result) == """
+      Page A1 · News · 1 column × 10 in
+        col 1  0-10 in  flood  9.75 in of 16, priority 1, see A3
+      Page A2 · News · 1 column × 10 in · locked
+        col 1  0-3 in   brief  3 in, priority 2
+        col 1  6-10 in  ad 1   Ace Ford, 1×4, cars
+      Page A3 · News · 1 column × 10 in
+        col 1  0-6.5 in    flood  6.25 in of 16, priority 1, from A1
+        col 1  6.5-8.5 in  late   2 in, priority 3
+      Page A4 · News · 1 column × 10 in
+        col 1  4-10 in  ad 2  Bayside Toyota, 1×6, cars
+      Report
+      Ads placed: 2 of 2
+      Stories placed: 3 of 3
+      Pages locked: 1 of 4
+      """
+  })
+}
+
+test "what needs a locked page, or faces a locked competitor, is reported" with scenarios {
+  with_plan(() => {
+    late_ads = [ace, "2,Bayside Toyota,cars,1,2,,A3,1,8", "3,Pine Florist,,1,2,,A2,,"]
+    result = run_with("--from plan --lock A1-A2,A4", late_ads, [flood, brief, "late,2,3,,A2,"])
+    expect result.exit_code == 1
+    expect words_of(result) == """
+      Page A1 · News · 1 column × 10 in · locked
+        col 1  0-10 in  flood  9.75 in of 16, priority 1, see A3
+      Page A2 · News · 1 column × 10 in · locked
+        col 1  0-3 in   brief  3 in, priority 2
+        col 1  6-10 in  ad 1   Ace Ford, 1×4, cars
+      Page A3 · News · 1 column × 10 in
+        col 1  0-6.5 in  flood  6.25 in of 16, priority 1, from A1
+      Page A4 · News · 1 column × 10 in · locked
+      Report
+      Ads placed: 1 of 3
+      Stories placed: 2 of 3
+      Pages locked: 3 of 4
+      Conflicts between competitors, for which these ads are left out
+      - ad 2 (Bayside Toyota), 1×2, cars, fixed on page A3 at column 1, 8 in down
+        It can't be kept apart from ad 1 (Ace Ford) on A2.
+      Ads that don't fit
+      - ad 3 (Pine Florist), 1×2, booked for page A2
+        It needs a page that's locked.
+      Stories that don't fit
+      - late, 2 in, priority 3, for page A2
+        It needs a page that's locked.
+      """
+  })
+}
+
+test "a tied part keeps its place ahead of any ad or story" with scenarios {
+  with_plan(() => {
+    late_ads = [ace, "2,Hart Hardware,,1,2,,A3,1,5", "3,Pine Florist,,1,5,,A3,,"]
+    result = run_with("--from plan --lock A1", late_ads, [flood, brief, "fire,9,0,,,"])
+    expect result.exit_code == 1
+    expect words_of(result) == """
+      Page A1 · News · 1 column × 10 in · locked
+        col 1  0-10 in  flood  9.75 in of 16, priority 1, see A3
+      Page A2 · News · 1 column × 10 in
+        col 1  0-3 in   brief  3 in, priority 2
+        col 1  6-10 in  ad 1   Ace Ford, 1×4, cars
+      Page A3 · News · 1 column × 10 in
+        col 1  0-6.5 in  flood  6.25 in of 16, priority 1, from A1
+      Page A4 · News · 1 column × 10 in
+        col 1  0-9 in  fire  9 in, priority 0
+      Report
+      Ads placed: 1 of 3
+      Stories placed: 3 of 3
+      Pages locked: 1 of 4
+      Ads that don't fit
+      - ad 2 (Hart Hardware), 1×2, fixed on page A3 at column 1, 5 in down
+        It would overlap flood on A3.
+      - ad 3 (Pine Florist), 1×5, booked for page A3
+        The other ads and the locks leave no room for it.
+      """
+  })
+}
+
+test "a tied story changes length from run to run, and a refusal keeps the plan" with scenarios {
+  with_plan(() => {
+    in_place = "--from plan --lock A1 --save plan"
+    var result = run_with(in_place, [ace], ["flood,18,1,,A1,", brief])
+    expect result.exit_code == 0
+    expect words_of(result) == """
+      Page A1 · News · 1 column × 10 in · locked
+        col 1  0-10 in  flood  9.75 in of 18, priority 1, see A3
+      Page A2 · News · 1 column × 10 in
+        col 1  0-3 in   brief  3 in, priority 2
+        col 1  6-10 in  ad 1   Ace Ford, 1×4, cars
+      Page A3 · News · 1 column × 10 in
+        col 1  0-8.5 in  flood  8.25 in of 18, priority 1, from A1
+      Page A4 · News · 1 column × 10 in
+      Report
+      Ads placed: 1 of 1
+      Stories placed: 2 of 2
+      Pages locked: 1 of 4
+      """
+
+    saved = read_file("plan")
+    expect run_with(in_place, [ace], ["flood,25,1,,A1,", brief]) == CommandResult {
+      exit_code: 2,
+      stderr: "dummy: can't lock A1: flood is now 25 in, but there's room for only 19.5 in of it, "
+        + "with 9.75 in on A3\n",
+    }
+
+    expect read_file("plan") == saved
+
+    // Only the listed page is locked, so now A1 takes the difference.
+    result = run_with("--from plan --lock A3", [ace], ["flood,17,1,,A1,", brief])
+    expect result.exit_code == 0
+    expect words_of(result) == """
+      Page A1 · News · 1 column × 10 in
+        col 1  0-9 in  flood  8.75 in of 17, priority 1, see A3
+      Page A2 · News · 1 column × 10 in
+        col 1  0-3 in   brief  3 in, priority 2
+        col 1  6-10 in  ad 1   Ace Ford, 1×4, cars
+      Page A3 · News · 1 column × 10 in · locked
+        col 1  0-8.5 in  flood  8.25 in of 17, priority 1, from A1
+      Page A4 · News · 1 column × 10 in
+      Report
+      Ads placed: 1 of 1
+      Stories placed: 2 of 2
+      Pages locked: 1 of 4
+      """
+  })
+}
+
+test "a refusal prints no dummy, and names each page and what's at fault" with scenarios {
+  with_plan(() => {
+    expect run_with("--from plan --lock A2,A5", [], [flood, brief]) == CommandResult {
+      exit_code: 2,
+      stderr: "dummy: can't lock A5: the edition has no such page\n"
+        + "dummy: can't lock A2: ad 1 is gone\n",
+    }
+  })
+}
+
+test "a bad plan or list of pages ends the tool with 2" with scenarios {
+  (options, message) = each(
+    ("--from lost --lock A1", "lost: no such file or folder"),
+    ("--from ads.csv --lock A1", "ads.csv is damaged, or isn't a saved plan"),
+    (
+      "--from plan --lock A3-A1",
+      `--lock should be a list of pages such as A1,C1-C6, but is "A3-A1"`,
+    ),
+    ("--from plan", "--from and --lock have to be given together (see --help)"),
+    ("--lock A1", "--from and --lock have to be given together (see --help)"),
+  )
+  with_plan(() => {
+    expect run_command("{options} --save new {all_files}")
+      == CommandResult { exit_code: 2, stderr: "dummy: {message}\n" }
+    expect read_file("new") is none
+  })
+}

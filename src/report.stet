@@ -96,6 +96,11 @@ fn listing(title: Str, entries: [Text]) -> Text {
   if entries.is_empty() { "" } else { "\n{title}\n{entries.join("")}" }
 }
 
+fn locks_line(edition: Edition) -> Text {
+  locked = edition.locks.pages.size
+  if locked == 0 { "" } else { "Pages locked: {locked} of {edition.pages.size}\n" }
+}
+
 pub fn report(edition: Edition, dummy: Dummy) -> Text {
   var conflicts = List<Text>(), ads_left_out = List<Text>()
   for index, ad in edition.ads {
@@ -117,6 +122,7 @@ pub fn report(edition: Edition, dummy: Dummy) -> Text {
   stories_placed = edition.stories.size - stories_left_out.size
   "Report\nAds placed: {ads_placed} of {edition.ads.size}\n"
     + "Stories placed: {stories_placed} of {edition.stories.size}\n"
+    + locks_line(edition)
     + listing("Conflicts between competitors, for which these ads are left out", conflicts)
     + listing("Ads that don't fit", ads_left_out)
     + listing("Stories that don't fit", stories_left_out)
