@@ -108,11 +108,13 @@ fn Search.lighten(
     if is_closed { @board.free_area(page, ads_on(ads, page)) } else { 0 }
   })
 
+  // The page's tied parts may move, so their old places mustn't keep a smaller ad from coming in.
+  board = @board.with_tied(@page, [])
   here = ads_on(ads, @page)
-  kept[@page] = @board.free_area(@page, here) + 1
+  kept[@page] = board.free_area(@page, here) + 1
   for ad in here.sorted_by(ad => -@board.edition.ads[ad].area()) {
     if not @board.has_a_choice(ad) or stuck.has(ad) { continue }
-    if place_again(@board.keeping(kept), ads, [ad]) is some(lighter) { return lighter }
+    if place_again(board.keeping(kept), ads, [ad]) is some(lighter) { return lighter }
     _ = stuck.add(ad)
   }
 

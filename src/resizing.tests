@@ -79,6 +79,14 @@ test "it may trade places with a smaller competitor" {
     == "flood 8.25 A2@0, ad B1@0, ad A2@10"
 }
 
+test "the ad that it trades with may take the part's old place" {
+  pages = "News,A1,1,4,,yes\nNews,A2-A3,3,7,,"
+  (ads, early) = (["1,Ace,,3,5,,,,", "2,Bo,,2,6,,,,"], ["flood,6,1,,A1,3"])
+  expect results(pages, ads, early, "A1", early) == "flood 3 A2@0, ad A2@2, ad A3@1"
+  expect results(pages, ads, early, "A1", ["flood,11.75,1,,A1,3"])
+    == "flood 8.75 A2@0, ad A3@2, ad A2@1"
+}
+
 test "it goes on a section's front only if the inside pages aren't enough" {
   pages = "News,A1,1,10,,yes\nNews,A2,1,30,,\nNews,A3,1,4,,\nSports,B1,1,4,,"
   ads = ["1,Ace,,1,4,,,,", "2,Bo,,1,2,,,,", "3,Cy,,1,2,,A3,1,2"]
