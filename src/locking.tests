@@ -1,5 +1,9 @@
+import random
+import ./drawing { draw_page }
+import ./dummy { Dummy }
 import ./geometry { Rect }
-import ./samples { edition_of, locked }
+import ./layout { lay_out }
+import ./samples { contested_edition, edition_of, locked, random_edition }
 
 // The plan has flood on A1 and A3, brief and ad 1 on A2, ad 2 on A3, and nothing on B1.
 const pages = "News,A1-A3,1,10,,\nArts,B1,1,10,,"
@@ -109,4 +113,31 @@ test "a tied story's first part can't exceed jump_after, at its old length or it
   expect faults("A3", stories: ["flood,17,1,,,10"])
     == "A3: flood would have 10.75 in on A1, which is more than its jump_after"
   expect faults("A3", stories: ["flood,15.25,1,,,9"]) == ""
+}
+
+// The picture of a page, and the list under it in any order.
+fn as_pressed(edition: Edition, dummy: Dummy, page: Int) -> (Text, Text) {
+  lines = draw_page(edition, dummy, page).lines()[1..]
+  list_at = lines.find_where(line => line.starts_with("  col ")) else lines.size
+  (lines[..list_at].join("\n"), lines[list_at..].sorted().join("\n"))
+}
+
+test "a locked page is drawn as it was, with pages and rows added and rows shuffled" (seed: u32) {
+  var rng = random.new(seed)
+  for whole in [random_edition(seed), contested_edition(seed)] {
+    var early = copy whole, late = copy whole
+    early.ads.retain(_ => rng.chance(0.7))
+    early.stories.retain(_ => rng.chance(0.7))
+    late.pages = edition_of("Extra,X1-X2,4,12,,").pages + whole.pages
+    rng.shuffle(edit late.ads)
+    rng.shuffle(edit late.stories)
+
+    before = lay_out(early)
+    pressed = early.pages_where(_ => rng.chance(0.4))
+    late = lock(late, SavedPlan.new(early, before), pressed.map(page => early.pages[page].label))
+    after = lay_out(late)
+    for page in pressed {
+      expect as_pressed(late, after, page + 2) == as_pressed(early, before, page)
+    }
+  }
 }
