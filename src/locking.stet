@@ -108,6 +108,10 @@ fn place_fault(edition: Edition, story: Story, parts: [Part]) -> Text? {
     if not part.rects().all(rect => page.body().contains(rect)) {
       return "would now run off {page.label}, or into its flag"
     }
+
+    if part.to is some(line) and line.page < part.page {
+      return "would now jump backward, from {page.label} to {edition.pages[line.page].label}"
+    }
   }
 
   start = edition.pages[parts[0].page]

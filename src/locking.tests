@@ -93,6 +93,14 @@ test "a tied story has to be allowed on all of its pages" {
     == "A1: flood may no longer run on A3"
 }
 
+test "reordering the sections can't make a tied story jump backward" {
+  early = edition_of("News,A1,1,10,,\nArts,B1,1,10,,", [], [flood])
+  late = edition_of("Arts,B1,1,10,,\nNews,A1,1,10,,", [], [flood])
+  expect locked(early, each("A1", "B1"), late) fails Refusal {
+    faults: [Fault { reason: "flood would now jump backward, from A1 to B1", .. }],
+  }
+}
+
 test "a tied story's new length needs an unlocked part that can take it" {
   expect faults("A2", stories: ["brief,2.5,2,,,"])
     == "A2: brief is now 2.5 in, but all 3 in of it is locked"
