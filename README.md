@@ -7,8 +7,9 @@ reports whatever wouldn't fit, and why.
     tmp/main example/sections.csv example/ads.csv example/stories.csv
 
 The sample has a conflict, an oversized ad and a story too many, to show the report. The command
-exits with 0 if everything was placed, 1 if anything was left out, 2 if a file is missing or wrong,
-and 3 if its output couldn't be written. The same files always give the same dummy.
+exits with 0 if everything was placed, 1 if anything was left out, 2 if a file is missing or wrong
+or a page can't be locked, and 3 if its output or its plan couldn't be written. The same files always
+give the same dummy.
 
 ## The files
 
@@ -99,6 +100,55 @@ In the drawing, `░` is an ad, `═` the flag, `»` a jump line and `·` free s
 edge's exact depth, since the scale stretches to show thin things. The list under each page gives
 the outer bounds of each story and ad.
 
+## Locking the pages that have gone to press
+
+`--save PLAN` also writes the layout to that file, even if things were left out. Later,
+`--from PLAN --lock PAGES` keeps those pages as PLAN has them, and lays out the rest afresh around
+them. PAGES is a list such as `A1,C1-C6`. Only those are locked, so list all of them each time.
+`--save` may name the same PLAN, and a failed save or a refused run leaves it whole.
+
+**One late change.** Copy the sample, and save its layout:
+
+    cp example/*.csv tmp && cd tmp
+    ./main --save plan sections.csv ads.csv stories.csv
+
+A1, B3 and B4 go to press. Then a Sports ad comes in, and flood, which jumps from A1 to A2, grows
+from 62 inches to 68. Add this row to ads.csv, change flood's length in stories.csv, and run again:
+
+    118,Gus's Gym,gyms,2,5,Sports,,,
+
+    ./main --from plan --lock A1,B3-B4 --save plan sections.csv ads.csv stories.csv
+
+Those three headings now end with `· locked`, and the report says `Pages locked: 3 of 10`. A1 still
+has 36 inches of flood and says `see A2`, and the part on A2 has grown from 26 inches to 32. The new
+ad runs on B2, the only inside page of Sports that isn't locked. Read the report again, since the
+other stories on unlocked pages may have moved or lost their room.
+
+**A locked page** gains and loses nothing, even in its free space, and its ads keep their
+competitors off the facing page. Ads are matched by id, stories by slug and pages by label, so rows
+may be reordered and pages added. Names, categories, priorities and a story's total length print as
+the files now have them. What could only start on locked pages is reported:
+`It needs a page that's locked.`
+
+**A story with a part on a locked page is tied.** It keeps all of its pages, so its jump lines stay
+true, and its unlocked parts keep their places ahead of any ad or story. If its length changes, its
+last unlocked part takes the difference, and the tied parts on that page may move within it. Ads
+that have a choice make way, the largest first, but none is left out for the extra length. That
+search has a limit, so on a nearly full page it can miss room that a person could find.
+
+**If the files no longer allow a locked page,** no dummy is printed, the exit code is 2, and the
+message names the page and any ad or story at fault. That's when:
+
+- The page is missing from the edition or PLAN, or its section, grid or flag has changed.
+- An ad or story on it is gone, an ad's size has changed, or the files now rule out its place or a
+  tied part's.
+- Two locked ads now compete on one spread.
+- A tied story can't take its new length: all of it is locked, a part would be too short or exceed
+  `jump_after`, or no room is found. Then the message says how much room there was.
+
+A missing or damaged PLAN, or a malformed PAGES, also exits with 2. A run with locks takes about as
+long as one without.
+
 ## How sure it is
 
 **Checked on every run.** A finished layout has to pass a check before anything is printed, and the
@@ -114,13 +164,17 @@ program would panic if it didn't. It's proved that a layout which passes keeps t
   part's page and one that names the page before, except at the story's two ends.
 - A part's columns are single columns, side by side, and start level. Its `from` line heads the
   first of them, and its `see` line ends the last.
+- The locked ads, and the tied stories' parts on locked pages, are exactly as the locks have them,
+  and no other ad or story is on those pages. A tied story runs, on just the pages that it had.
+  Reading the locks from PLAN, and matching them with the files, is only tested.
 
-**Proved outright,** of any two runs that finish:
+**Proved outright,** of any two runs that have the same locks, if any, and give a dummy:
 
-- A story that runs still runs when stories are added below all the others in rank, in any rows.
+- A story that runs still runs when stories are added below all the others in rank, in any rows,
+  with the tied stories unchanged.
 - Editions that differ only in their stories run the same ads, and leave the others out for the same
-  reasons. So no ad is left out for a story. That moving ads never brings in one that was left out
-  is checked on every move.
+  reasons. So no ad is left out for a story, or for a tied story's extra length. That moving ads
+  never brings in one that was left out is checked on every move.
 
 It's also proved that ranking orders the stories by priority and then by row, that each one that's
 added in turn moves nothing unless it brings a story in, that dividing one among pages loses none of
@@ -147,5 +201,12 @@ these matter too:
   page has to agree.
 - The report gives a reason for everything that's left out.
 - Reading the files, and which names count as the same.
+- A plan reads back as it was saved, and damage to it is noticed. A kill, a power cut or a failing
+  disk during a save leaves the old plan or the new one.
+- Locked pages are drawn as they were, with rows shuffled and pages added, and a tied story's
+  unlocked parts keep their places.
+- Each refusal, and the reasons for what a lock leaves out.
+- On small editions of one-column pages, a tied story can grow into all the room that a brute-force
+  search finds by moving ads. One that's refused fits when it's cut to the length that's given.
 - test/large.py runs 999 pages, heavy news days and badly overbooked editions through the built
-  program.
+  program, and test/locks.py sends large editions to press a few pages at a time.

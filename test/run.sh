@@ -30,6 +30,21 @@ expect_text out "It can't be kept apart from ad 102 (Ace Ford) on A2."
 expect_text out 'Ads placed: 15 of 17'
 expect_text out 'Stories placed: 23 of 24'
 
+# The late change that README.md walks through.
+expect_exit 1 "$PROGRAM" --save plan "$example/sections.csv" "$example/ads.csv" "$example/stories.csv"
+{ cat "$example/ads.csv"; echo "118,Gus's Gym,gyms,2,5,Sports,,,"; } > late-ads.csv
+sed 's/^flood,62,/flood,68,/' "$example/stories.csv" > late-stories.csv
+expect_exit 1 "$PROGRAM" --from plan --lock A1,B3-B4 --save plan \
+  "$example/sections.csv" late-ads.csv late-stories.csv
+expect_text out 'Pages locked: 3 of 10'
+expect_text out '36 in of 68, priority 1, see A2'
+expect_text out '32 in of 68, priority 1, from A1'
+sed -n '/^Page B2/,/^Page B3/p' out > b2
+expect_text b2 'ad 118'
+
+expect_exit 3 "$PROGRAM" --save nowhere/plan sections.csv ads.csv stories.csv
+expect_text err "the plan wasn't saved"
+
 expect_exit 3 sh -c '"$PROGRAM" sections.csv ads.csv stories.csv > /dev/full'
 expect_text err 'the output is incomplete'
 
