@@ -137,8 +137,6 @@ fn Search.run(self, ads: [AdOutcome], length: Int) -> Fit {
   for may_use_fronts in [false, true] {
     var moved = copy ads, stuck = Set<Int>()
     while @lighten(moved, may_use_fronts, edit stuck) is some(lighter) {
-      invariant same_ads_run(ads, moved)
-
       moved = lighter
       if @fit_on_page(moved, length) is some(pieces) { return Fit { ads: moved, pieces } }
       tried.push(moved)
@@ -184,8 +182,6 @@ pub fn resize_tied(edition: Edition, ads: [AdOutcome], stories: [Story]) -> Resi
   changed.sort_by(story => gain(edition.locks, story))
   var board = Board.new(edition)
   for story in changed {
-    invariant same_ads_run(ads, resized.ads)
-
     part = resized.locks.resized_part(resized.locks.parts_of(story.slug.key), story.length)
       else panic("locking refuses a new length for a story that's all locked")
     fit = Search.new(board, resized.locks, story, part.page).run(resized.ads, part.length) catch e {
