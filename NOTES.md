@@ -1,9 +1,7 @@
 # Notes
 
 ## Open questions about the spec
-- Should cutting a tied story let in an ad that its old length shut out? Rule 8 says that which ads
-  run doesn't depend on the stories, so for now it doesn't: the ads are chosen around the tied parts
-  as PLAN has them. Saving that layout, and running again from it, gives the ad the room.
+None.
 
 ## Rules that must always hold
 1. Nothing overlaps anything else, and nothing runs off its page.
@@ -17,18 +15,21 @@
 6. A story never loses its room to one of lower rank. Stories rank by priority, and then by row.
 7. A story that runs still runs when stories are added below all the others in rank, whether or not
    those fit. It may move or jump.
-8. No ad is left out to make room for a story. Which ads run doesn't depend on the stories, and
-   an ad that moves for one keeps every term of its booking.
+8. No ordinary ad is left out to make room for a story. Which ordinary ads run doesn't depend on the
+   stories, even on a cut to a tied one, and an ad that moves for a story keeps every term of its
+   booking.
 9. Adding a story below all the others moves nothing, unless it or another story then comes in.
 10. Every ad, column of text and jump line on a locked page is exactly as PLAN has it, and nothing
     else is there.
 11. A story with a part on a locked page is tied, and keeps all of its pages. Its unlocked parts keep
     their places, except on a page where a tied part takes a new length.
 12. A failed save or a refused run leaves an earlier PLAN whole.
+13. Adding standby ads never moves or leaves out a story or an ordinary ad.
 
-Rules 1 to 9 hold across locked and unlocked pages, except that locked pages and tied stories come
-first. Those that compare two runs hold for the same PLAN and PAGES. So no ad is left out for a tied
-story's extra length.
+Rules 1 to 9 and 13 hold across locked and unlocked pages, except that locked pages and tied stories
+come first. Those that compare two runs hold for the same PLAN and PAGES. So no ordinary ad is left
+out for a tied story's extra length, and a standby ad on a locked page keeps even an ordinary
+competitor off the facing page.
 
 ## Other rules that a user would notice
 - Of two fixed ads that clash, on one spot or as competitors, one runs and the other is reported, by
@@ -44,8 +45,9 @@ story's extra length.
 - A column with an unknown name is refused, since a misspelled one would drop a booking's terms.
 - Ads may fill a page completely, however high the priority of the stories that then don't fit.
 - A fixed ad that both overlaps another ad and meets a competitor is reported as a conflict.
-- A column of a story is at least an inch deep, with any jump line in it, so a smaller gap stays
-  empty. Stories end on a quarter inch where they can, which may leave a little white space in them.
+- A column of a story is at least an inch deep, with any jump line in it, so only a standby ad can
+  plug a smaller gap. Stories end on a quarter inch where they can, which may leave a little white
+  space in them. That isn't free space.
 - Each part of a story that jumps has at least 3 inches of text, so a story under 6 inches doesn't
   jump by itself. A `jump_after` under 3 shortens only the first part. If `jump_after` makes a story
   under 6 inches jump, the second part has what's left after the shortest start.
@@ -80,3 +82,8 @@ story's extra length.
   even if it's now too short for that many.
 - When several tied stories change length, the cuts are made first, and then the smallest gains. So
   if two can't both grow, the one that grows more is refused.
+- A standby ad's reason names competitors only if they keep it from a hole that's large enough, and
+  then it names those by every such hole. Free space on a locked page doesn't count as a hole.
+- The list under a page has its ads in row order, whether or not they're standby ads.
+- A locked ad whose `standby` cell has changed stays where it is. It's listed and counted as the file
+  now has it.
