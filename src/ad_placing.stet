@@ -21,7 +21,7 @@ fn precedence(ad: Ad) -> (Int, Int) {
   (promise, -ad.area())
 }
 
-fn why_homeless(edition: Edition, ad: Ad) -> AdProblem {
+pub fn why_homeless(edition: Edition, ad: Ad) -> AdProblem {
   if not edition.pages.any(page => ad.target.allows(page)) { return :no_such_page }
   if not edition.pages.any(page => ad.may_run_on(page)) { return :only_open_pages }
   if edition.pages.any(page => ad.fits_alone_on(page)) { return :needs_locked_page }

@@ -1,7 +1,7 @@
 // The facts that the search for the ads' pages works from.
 import ./edition { Edition }
 import ./geometry { Rect }
-import ./stacking { AdSize, Stacking, stack }
+import ./stacking { AdSize, Edge, Stacking, stack }
 
 // The ads on each page. Every page's ads are known to stack.
 pub type Plan = List<List<Int>>
@@ -81,6 +81,10 @@ fn Board.pinned_rect(self, ad: Int) -> Rect? {
   @edition.locks.ads.get(ad)?.rect else @edition.ads[ad].fixed_rect()
 }
 
+pub fn Board.outside_edge(self, page: Int) -> Edge {
+  if @edition.pages[page].label.number % 2 == 0 { :left } else { :right }
+}
+
 // Finds a rectangle for each of these ads on the page, and adds the work that it took to `effort`.
 pub fn Board.arrange(self, page_index: Int, ads: [Int], edit effort: Int) -> Stacking {
   page = @edition.pages[page_index]
@@ -97,8 +101,7 @@ pub fn Board.arrange(self, page_index: Int, ads: [Int], edit effort: Int) -> Sta
     }
   }
 
-  outside: stacking.Edge = if page.label.number % 2 == 0 { :left } else { :right }
-  match stack(page.body(), fixed, sizes, outside, edit effort) {
+  match stack(page.body(), fixed, sizes, @outside_edge(page_index), edit effort) {
     :stacked(stacked) => {
       var rects = copy stacked
       for at, ad in ads {

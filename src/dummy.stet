@@ -30,11 +30,23 @@ pub type AdProblem =
   | conflict(List<Int>)                   // It can't be kept apart from these competitors.
   | forces_together(Int, Int, Certainty)  // It only fits if competitors meet, as these two would.
   | no_room(Certainty)
+  | no_free_space  // It's a standby ad, and no hole is large enough.
 
 pub type AdOutcome = placed(Spot) | left_out(AdProblem)
 
 pub fn AdOutcome.spot(self) -> Spot? {
   if self is :placed(spot) { spot } else { none }
+}
+
+// Returns the outcome as it's given in a longer list of ads, where `rows` has each ad's index.
+pub fn AdOutcome.renumbered(self, rows: [Int]) -> AdOutcome {
+  :left_out(problem) = self else return self
+  :left_out(match problem {
+    :overlaps(ads) => :overlaps(ads.map(ad => rows[ad]))
+    :conflict(ads) => :conflict(ads.map(ad => rows[ad]))
+    :forces_together(one, other, certainty) => :forces_together(rows[one], rows[other], certainty)
+    else => problem
+  })
 }
 
 pub fn ads_on(ads: [AdOutcome], page: Int) -> List<Int> {

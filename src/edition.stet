@@ -1,6 +1,7 @@
 // What the editor's files describe.
 import json { Json }
 import unicode
+import ./dummy { Spot }
 import ./geometry { Rect }
 import ./locks { Locks }
 import ./measures { Columns, Depth, Length }
@@ -95,7 +96,8 @@ pub data Ad {
   depth: Depth,
   target: Target,
   fixed: Position?,
-} where fixed is none or target.page is not none
+  is_standby: Bool,  // A standby ad runs only if there's a hole for it.
+} where fixed is none or (target.page is not none and not is_standby)
 
 pub fn Ad.area(self) -> Int { @width * @depth }
 
@@ -136,6 +138,24 @@ pub fn Story.longest_start(self) -> Int { min(@jump_after else @length, @length)
 pub data Edition { pages: List<Page>, ads: List<Ad>, stories: List<Story>, locks: Locks = Locks {} }
 
 pub fn Edition.without_stories(self) -> Edition { Edition { ..self, stories: [] } }
+
+// A firm ad doesn't wait for a hole. It's an ordinary one, or a standby one that has gone to press.
+pub fn Edition.is_firm(self, ad: Int) -> Bool { not @ads[ad].is_standby or @locks.ads.has(ad) }
+
+pub fn Edition.firm_rows(self) -> List<Int> {
+  List.filled_by(@ads.size, ad => ad).filter(ad => @is_firm(ad))
+}
+
+// Keeps only the firm ads, whose indexes close up.
+pub fn Edition.without_standby(self) -> Edition {
+  rows = @firm_rows()
+  var locked = Map<Int, Spot>()
+  for row, spot in @locks.ads {
+    locked[rows.find(row) else panic("a locked ad is firm")] = spot
+  }
+
+  Edition { ..self, ads: rows.map(row => @ads[row]), locks: Locks { ..@locks, ads: locked } }
+}
 
 pub fn Edition.pages_where(self, is_wanted: fn(Page) -> Bool) -> List<Int> {
   var wanted = List<Int>()

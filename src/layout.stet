@@ -6,10 +6,22 @@ import ./edition { Edition, Story }
 import ./ranking { only_adds_below }
 import ./resizing { Resized, resize_tied }
 import ./rules
+import ./standby { add_standby }
 
 // Places all that goes ahead of the other stories: the ads, and then the tied stories.
 fn start_of(edition: Edition, tied: [Story]) -> Resized {
   resize_tied(edition, place_ads(edition), tied)
+}
+
+// Lays out an edition whose ads are all firm. The searches never see the others, so those can't
+// sway them.
+fn lay_out_firm(edition: Edition) -> Dummy {
+  claim if succeeds {
+    same_ads_run(place_ads(edition.without_stories()), result.ads)
+  }
+
+  start = start_of(edition.without_stories(), edition.tied_stories())
+  add_stories(Edition { ..edition, locks: start.locks }, start.ads)
 }
 
 // Fails with a Refusal if there's no room for a tied story's new length.
@@ -23,23 +35,27 @@ pub fn lay_out(edition: Edition) -> Dummy {
   claim if succeeds { rules.parts_are_blocks(result) }
   claim if succeeds { rules.locked_ads_stay(edition, result) }
   claim if succeeds { rules.locked_text_stays(edition, result) }
-  claim if succeeds {
-    same_ads_run(place_ads(edition.without_stories()), result.ads)
-  }
-
   claim if edition.tied_stories().is_empty() { succeeds }
 
-  start = start_of(edition.without_stories(), edition.tied_stories())
-  dummy = add_stories(Edition { ..edition, locks: start.locks }, start.ads)
+  dummy = add_standby(edition, lay_out_firm(edition.without_standby()))
   if not rules.keeps_the_rules(edition, dummy) { panic("the layout breaks one of its rules") }
   dummy
 }
 
-// Two editions that differ only in their stories run the same ads.
+// Two editions that differ only in their stories run the same ordinary ads, and leave the others
+// out for the same reasons.
 pub proof fn stories_have_no_say_in_the_ads(one: Edition, other: Edition) {
   require identical(one.without_stories(), other.without_stories())
   claim if lay_out(one) returns first and lay_out(other) returns second {
-    same_ads_run(first.ads, second.ads)
+    every ad in 0..one.ads.size {
+      if not one.ads[ad].is_standby {
+        if first.ads[ad] is :placed(_) {
+          second.ads[ad] is :placed(_)
+        } else {
+          second.ads[ad] == first.ads[ad]
+        }
+      }
+    }
   }
 }
 

@@ -77,6 +77,7 @@ fn read_target(row: Row) -> Target {
 
 fn read_position(row: Row) -> Position? {
   if not row.has("column") and not row.has("top") { return none }
+  if row.is_yes("standby") { fail row.problem("a standby ad can't have a fixed position") }
   if not ["page", "column", "top"].all(column => row.has(column)) {
     fail row.problem("a fixed position needs a page, a column and a top")
   }
@@ -98,7 +99,7 @@ fn read_unique_name(row: Row, column: Str, edit lines: Map<Text, Int>) -> Name {
 pub fn read_ads(text: Str) -> List<Ad> {
   required = ["id", "advertiser", "category", "width", "depth"]
   var ads = List<Ad>(), id_lines = Map<Text, Int>()
-  for row in read_rows(text, required, ["section", "page", "column", "top"]) {
+  for row in read_rows(text, required, ["section", "page", "column", "top", "standby"]) {
     ads.push(Ad {
       id: read_unique_name(row, "id", edit id_lines),
       advertiser: row.name("advertiser"),
@@ -107,6 +108,7 @@ pub fn read_ads(text: Str) -> List<Ad> {
       depth: row.depth("depth"),
       target: read_target(row),
       fixed: read_position(row),
+      is_standby: row.is_yes("standby"),
     })
   }
 

@@ -95,6 +95,24 @@ test "half a fixed position, a repeated id and a bad page are refused" {
   expect ads_problem("1,Ace,,1,1,,back,,") == `2: page should be a page such as A3, but is "back"`
 }
 
+const standby_header = "id,advertiser,category,width,depth,page,column,top,standby\n"
+
+test "standby is yes or no in any case, or blank" {
+  (cell, is_standby) = each(("yes", true), (" YES ", true), ("No", false), ("", false))
+  expect read_ads("{standby_header}1,Ace,,1,2,A1,,,{cell}")[0].is_standby == is_standby
+  expect read_ads("{standby_header}1,Ace,,1,2,,,,maybe") fails BadInput {
+    line: 2,
+    message: `standby should be yes or no, but is "maybe"`,
+  }
+}
+
+test "a standby ad can't have a fixed position, or a part of one" {
+  position = each("A1,1,5", "A1,1,", ",,5")
+  expect read_ads(
+    "{standby_header}1,Ace,,1,3,A1,1,0,no\n2,Subscribe,,1,2,{position},yes"
+  ) fails BadInput { line: 3, message: "a standby ad can't have a fixed position" }
+}
+
 // Gives the keys of an ad's names, as they're compared.
 fn keys_of(cells: [Text]) -> List<Text?> {
   ad = read_ads("id,advertiser,category,section,width,depth\n{cells.join(",")},1,1")[0]

@@ -56,6 +56,7 @@ fn ad_reason(edition: Edition, dummy: Dummy, ad: Ad, problem: AdProblem) -> Text
     :too_large => "It's wider or deeper than any page that it may run on."
     :off_page => "It would run off the page, or into the flag."
     :needs_locked_page => locked_out
+    :no_free_space => "No free space is large enough."
     :overlaps_tied(keys) => "It would overlap {tied_list(edition, ad, keys)}."
     :overlaps(others) => "It would overlap {ad_list(edition, dummy, others)}."
     :conflict(others) => "It can't be kept apart from {ad_list(edition, dummy, others)}."

@@ -20,6 +20,15 @@ pub fn edition_of(sections: Str, ads: [Str] = [], stories: [Str] = []) -> Editio
   }
 }
 
+// The same, for ads whose rows end with a `standby` cell.
+pub fn standby_edition(sections: Str, ads: [Str], stories: [Str] = []) -> Edition {
+  header = "id,advertiser,category,width,depth,section,page,column,top,standby"
+  Edition {
+    ..edition_of(sections, [], stories),
+    ads: reading.read_ads("{header}\n{ads.join("\n")}"),
+  }
+}
+
 // Returns the `late` edition with the listed pages locked as the `early` one has them.
 pub fn locked(early: Edition, list: Str, late: Edition) -> Edition {
   labels = reading.parse_page_list(list) else panic("a test lists its pages rightly")
