@@ -31,6 +31,7 @@ fn ad_key(ad: Ad, rect: Rect) -> List<Text> {
   var details = "{ad.advertiser.text}, {ad_size(ad)}"
   if ad.category is some(category) { details.add(", {category.text}") }
   if ad.fixed is not none { details.add(", fixed") }
+  if ad.is_standby { details.add(", standby") }
   place_cells(rect) + ["ad {ad.id.text}", details]
 }
 

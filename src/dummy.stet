@@ -1,4 +1,5 @@
 // The finished plan of an edition.
+import ./edition { Edition }
 import ./geometry { Rect }
 import ./measures { inch }
 
@@ -133,8 +134,13 @@ pub data Dummy { ads: List<AdOutcome>, stories: List<StoryOutcome> }
 
 pub spec fn Dummy.runs_story(self, row: Int) -> Bool { @stories.get(row) is some(:placed(_)) }
 
-pub fn Dummy.is_complete(self) -> Bool {
-  @ads.all(outcome => outcome is :placed(_)) and @stories.all(outcome => outcome is :placed(_))
+// Whether every story and ordinary ad runs.
+pub fn Dummy.is_complete(self, edition: Edition) -> Bool {
+  for index, ad in edition.ads {
+    if not ad.is_standby and @ads[index] is :left_out(_) { return false }
+  }
+
+  @stories.all(outcome => outcome is :placed(_))
 }
 
 // How many ads, legs and jump lines take up this point.

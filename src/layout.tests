@@ -360,8 +360,9 @@ test "only as many ads leave as the story needs" {
   pages = "News,A1-A2,6,21,,\nSports,B1-B2,6,21,,"
 
   // The ads fill A2 and B2, and each has 7 column inches.
-  dummy = lay_out(edition_of(pages, ads.map(ad => ad[..]), ["flood,{125 + 7 * leaving},1,News,,"]))
-  expect dummy.is_complete()
+  edition = edition_of(pages, ads.map(ad => ad[..]), ["flood,{125 + 7 * leaving},1,News,,"])
+  dummy = lay_out(edition)
+  expect dummy.is_complete(edition)
   expect dummy.ads.count(outcome => outcome.spot()?.page == 1) == 18 - leaving
 }
 

@@ -13,8 +13,8 @@ import ./rows { BadInput }
 import ./saved_plan { SavedPlan }
 
 // Lays out a newspaper's ads and stories, and draws each page.
-// Exits with 1 if anything is left out, and with 2 if a file is missing or wrong, or a page
-// can't be locked.
+// Exits with 1 if anything but a standby ad is left out, and with 2 if a file is missing or wrong,
+// or a page can't be locked.
 data Options {
   sections: cli.File,  // a CSV file of sections, pages and column grids
   ads: cli.File,       // a CSV file of booked ads
@@ -98,7 +98,7 @@ fn print_dummy(edition: Edition, dummy: Dummy) -> u8 {
     return report_error(3, "the output is incomplete: {e.text()}")
   }
 
-  if dummy.is_complete() { 0 } else { 1 }
+  if dummy.is_complete(edition) { 0 } else { 1 }
 }
 
 fn main() -> u8 {

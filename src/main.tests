@@ -299,3 +299,45 @@ test "a bad plan or list of pages ends the tool with 2" with scenarios {
     expect read_file("new") is none
   })
 }
+
+fn run_standby(options: Str, ad_rows: [Str]) -> CommandResult {
+  header = "id,advertiser,category,width,depth,section,page,column,top,standby"
+  write_file("ads.csv", "{header}\n{ad_rows.join("\n")}")
+  run_command("{options} {all_files}")
+}
+
+test "standby ads are marked under their page, and don't affect the exit code" with scenarios {
+  with_tool(() => {
+    booked = [
+      "1,Pine Florist,,1,2,,A2,,,",
+      "2,Food Bank,,1,4,,,,,yes",
+      "3,Subscribe,,1,3.5,,,,,yes",
+    ]
+    write_file("sections.csv", "section,pages,columns,depth\nNews,A1-A2,1,10\n")
+    write_file("stories.csv", "slug,length,priority,page\nflood,14,1,A1\n")
+    var result = run_standby("", booked)
+    expect result.exit_code == 0 and result.stdout.contains("Standby ads placed: 1 of 2\n")
+
+    write_file("stories.csv", "slug,length,priority,page\nflood,14,1,A1\ntrial,5,2,\n")
+    result = run_standby("", booked)
+    expect result.exit_code == 1
+    expect words_of(result) == """
+      Page A1 · News · 1 column × 10 in
+        col 1  0-10 in  flood  9.75 in of 14, priority 1, see A2
+      Page A2 · News · 1 column × 10 in
+        col 1  0-4.5 in  flood  4.25 in of 14, priority 1, from A1
+        col 1  8-10 in   ad 1   Pine Florist, 1×2
+        col 1  4.5-8 in  ad 3   Subscribe, 1×3.5, standby
+      Report
+      Ads placed: 1 of 1
+      Standby ads placed: 1 of 2
+      Stories placed: 1 of 2
+      Stories that don't fit
+      - trial, 5 in, priority 2, for any page
+        There's room left for only 3.5 in of it, and it's too short to jump.
+      Standby ads that didn't run
+      - ad 2 (Food Bank), 1×4, booked for any page
+        No free space is large enough.
+      """
+  })
+}

@@ -97,19 +97,29 @@ fn listing(title: Str, entries: [Text]) -> Text {
   if entries.is_empty() { "" } else { "\n{title}\n{entries.join("")}" }
 }
 
+fn standby_line(placed: Int, booked: Int) -> Text {
+  if booked == 0 { "" } else { "Standby ads placed: {placed} of {booked}\n" }
+}
+
 fn locks_line(edition: Edition) -> Text {
   locked = edition.locks.pages.size
   if locked == 0 { "" } else { "Pages locked: {locked} of {edition.pages.size}\n" }
 }
 
 pub fn report(edition: Edition, dummy: Dummy) -> Text {
-  var conflicts = List<Text>(), ads_left_out = List<Text>()
+  var conflicts = List<Text>(), ads_left_out = List<Text>(), standby_left_out = List<Text>()
   for index, ad in edition.ads {
     :left_out(problem) = dummy.ads[index] else continue
     category = if ad.category is some(name) { ", {name.text}" } else { "" }
     entry = "- {ad_name(ad)}, {ad_size(ad)}{category}, {booking_text(ad)}\n"
       + "  {ad_reason(edition, dummy, ad, problem)}\n"
-    if is_conflict(problem) { conflicts.push(entry) } else { ads_left_out.push(entry) }
+    if ad.is_standby {
+      standby_left_out.push(entry)
+    } else if is_conflict(problem) {
+      conflicts.push(entry)
+    } else {
+      ads_left_out.push(entry)
+    }
   }
 
   var stories_left_out = List<Text>()
@@ -119,12 +129,16 @@ pub fn report(edition: Edition, dummy: Dummy) -> Text {
     }
   }
 
-  ads_placed = edition.ads.size - conflicts.size - ads_left_out.size
+  standby = edition.ads.count(ad => ad.is_standby)
+  ordinary = edition.ads.size - standby
+  ads_placed = ordinary - conflicts.size - ads_left_out.size
   stories_placed = edition.stories.size - stories_left_out.size
-  "Report\nAds placed: {ads_placed} of {edition.ads.size}\n"
+  "Report\nAds placed: {ads_placed} of {ordinary}\n"
+    + standby_line(standby - standby_left_out.size, standby)
     + "Stories placed: {stories_placed} of {edition.stories.size}\n"
     + locks_line(edition)
     + listing("Conflicts between competitors, for which these ads are left out", conflicts)
     + listing("Ads that don't fit", ads_left_out)
     + listing("Stories that don't fit", stories_left_out)
+    + listing("Standby ads that didn't run", standby_left_out)
 }

@@ -1,5 +1,5 @@
 import ./layout { lay_out }
-import ./samples { edition_of, random_edition }
+import ./samples { edition_of, random_edition, standby_edition }
 
 fn report_on(sections: Str, ads: [Str], stories: [Str] = []) -> Text {
   edition = edition_of(sections, ads, stories)
@@ -83,6 +83,48 @@ test "the report says when the search stopped short" {
   ads = List.filled_by(25, at => "{at},Shop,,4,11,,,,")
   expect report_on("News,A1-A24,6,21,,", ads.map(ad => ad[..]))
     .ends_with("no room for it. The search stopped before it had tried every arrangement.\n")
+}
+
+test "standby ads are counted apart and listed last, each with its own reason" {
+  ads = [
+    "1,Di,cars,1,1,,A3,,,yes",
+    "2,Ace,cars,1,5,,A2,1,0,",
+    "3,Bo,cars,1,5,,A3,1,0,",
+    "4,Cy,,1,1,,A2,1,4,",
+    "5,Ed,cars,1,6,,A2,,,yes",
+    "6,Flo,,2,1,,,,,yes",
+    "7,Gus,,1,1,Sport,,,,yes",
+    "8,Hal,,1,1,Arts,,,,yes",
+    "9,Ida,,1,1,,,,,yes",
+  ]
+  edition = standby_edition("News,A1-A3,1,10,,\nArts,A4,1,10,,yes", ads)
+  expect report(edition, lay_out(edition)) == """
+    Report
+    Ads placed: 1 of 3
+    Standby ads placed: 1 of 6
+    Stories placed: 0 of 0
+
+    Conflicts between competitors, for which these ads are left out
+    - ad 3 (Bo), 1×5, cars, fixed on page A3 at column 1, 0 in down
+      It can't be kept apart from ad 2 (Ace) on A2.
+
+    Ads that don't fit
+    - ad 4 (Cy), 1×1, fixed on page A2 at column 1, 4 in down
+      It would overlap ad 2 (Ace) on A2.
+
+    Standby ads that didn't run
+    - ad 1 (Di), 1×1, cars, booked for page A3
+      It can't be kept apart from ad 2 (Ace) on A2.
+    - ad 5 (Ed), 1×6, cars, booked for page A2
+      No free space is large enough.
+    - ad 6 (Flo), 2×1, booked for any page
+      It's wider or deeper than any page that it may run on.
+    - ad 7 (Gus), 1×1, booked for section Sport
+      The edition has no section Sport.
+    - ad 8 (Hal), 1×1, booked for section Arts
+      All of those pages are open, so they only take ads that name them.
+
+    """
 }
 
 test "the report gives a reason for each ad and story that's left out, and no other" (seed: u32) {

@@ -107,8 +107,8 @@ test "tied parts change shape to fill a page between them" {
   early = ["flood,30,1,,A1,10", "mayor,30,2,,A1,10", "fire,30,3,,A1,10"]
   late = ["flood,72,1,,A1,10", "mayor,51,2,,A1,10", "fire,30,3,,A1,10"]
   pages = "News,A1-A2,6,21,,"
-  expect lay_out(locked(edition_of(pages, [], early), "A1", edition_of(pages, [], late)))
-    .is_complete()
+  edition = locked(edition_of(pages, [], early), "A1", edition_of(pages, [], late))
+  expect lay_out(edition).is_complete(edition)
 }
 
 fn with_length(edition: Edition, row: Int, length: Int) -> Edition {
