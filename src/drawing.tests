@@ -1,7 +1,7 @@
 // Reads a drawn page back, from its characters alone, and compares that with the layout.
 import ./layout { lay_out }
 import ./measures { parse_length }
-import ./samples { contested_edition, edition_of, jumping_edition, random_edition }
+import ./samples { contested_edition, edition_of, jumping_edition, random_edition, with_standby }
 
 // `lines` starts at the page's top left corner, and `marks` has the ruler's depth for each line.
 // Row n of cells lies between lines n and n + 1.
@@ -192,6 +192,10 @@ test "each ad, story and jump line is drawn just where it's laid out, and nothin
   for edition in [random_edition(seed), contested_edition(seed), jumping_edition(seed)] {
     expect_pictures_to_match(edition)
   }
+}
+
+test "so is a standby ad" (seed: u32) {
+  expect_pictures_to_match(with_standby(random_edition(seed), "s", seed))
 }
 
 test "so is a story that has a label on each side of an ad" {

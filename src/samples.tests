@@ -76,6 +76,21 @@ pub fn random_edition(seed: u32) -> Edition {
   edition_of(mixed_sections, ads.map(ad => ad[..]), stories.map(story => story[..]))
 }
 
+// Adds standby ads in any rows, with ids that start with `prefix`.
+pub fn with_standby(take edition: Edition, prefix: Str, seed: u32) -> Edition {
+  var rng = random.new(seed ^ 2)
+  for id in 0..1 + rng.below(10) {
+    depth = if rng.chance(0.5) { 25 * (1 + rng.below(16)) } else { 1 + rng.below(400) }
+    size = "{1 + rng.below(3)},{inches(depth)}"
+    place = targets[rng.below(targets.size)]
+    row = "{prefix}{id},firm {rng.below(5)},kind {rng.below(6)},{size},{place},,,yes"
+    ad = standby_edition(mixed_sections, [row]).ads[0]
+    edition.ads.insert(rng.below(edition.ads.size + 1), ad)
+  }
+
+  edition
+}
+
 // A few small pages, with ads that have a choice and many stories that name a page.
 pub fn contested_edition(seed: u32) -> Edition {
   var rng = random.new(seed), ads = List<Text>(), stories = List<Text>()

@@ -1,6 +1,14 @@
+import random
+import ./edition { Ad, Page }
+import ./geometry { Rect }
 import ./layout { lay_out }
+import ./locking { lock }
 import ./measures { inches }
-import ./samples { standby_edition }
+import ./report { report }
+import ./samples {
+  contested_edition, narrow_edition, partly_locked, random_edition, standby_edition, with_standby,
+}
+import ./saved_plan { SavedPlan }
 
 // Gives each ad's page, column and top, or why it's left out.
 fn places(edition: Edition) -> Text {
@@ -63,4 +71,82 @@ test "it keeps apart from ordinary competitors and earlier standby ones" {
     "5,Ace,cars,1,1,,A2,,,",
   ]
   expect places_in("News,A1-A4,1,4,,", ads) == "A4 1 3; A1 1 3; conflict([4, 0, 1]); A2 1 2; A2 1 3"
+}
+
+// Tries every hundredth of an inch from the bottom up, and every column from the outside in.
+fn first_free_rect(page: Page, taken: [Rect], ad: Ad) -> Rect? {
+  var lefts = List.filled_by(page.columns, left => left)
+  if page.label.number % 2 == 1 { lefts.reverse() }
+  for top in reverse page.flag..page.depth {
+    for left in lefts {
+      rect = Rect.at(left, top, ad.width, ad.depth)
+      if page.body().contains(rect) and not taken.any(other => other.overlaps(rect)) { return rect }
+    }
+  }
+
+  none
+}
+
+// Where the ticket says that a standby ad goes, when the pages hold what `so_far` has.
+fn model_spot(edition: Edition, so_far: Dummy, ad: Ad) -> Spot? {
+  for wants_front in [false, true] {
+    for index, page in edition.pages {
+      is_front = edition.pages.get(index - 1)?.section.key != page.section.key
+      if is_front != wants_front or edition.locks.pages.has(index) { continue }
+      var may_run = ad.may_run_on(page)
+      for row, other in edition.ads {
+        near = so_far.ads[row].spot() else continue
+        if edition.pages[near.page].label.shares_spread(page.label) and ad.competes_with(other) {
+          may_run = false
+        }
+      }
+
+      taken = so_far.spots().filter(spot => spot.page == index).map(spot => spot.rect)
+      if may_run and first_free_rect(page, taken, ad) is some(rect) {
+        return Spot { page: index, rect }
+      }
+    }
+  }
+
+  none
+}
+
+test "each standby ad goes just where a brute-force search puts it" (seed: u32) {
+  unlocked = with_standby(random_edition(seed), "s", seed)
+  for edition in [unlocked, partly_locked(unlocked, seed)] {
+    dummy = lay_out(edition)
+    waiting = List
+      .filled_by(edition.ads.size, row => row)
+      .filter(row => edition.ads[row].is_standby and not edition.locks.ads.has(row))
+    var so_far = copy dummy
+    for row in waiting { so_far.ads[row] = :left_out(:no_free_space) }
+    for row in waiting {
+      expect dummy.ads[row].spot() == model_spot(edition, so_far, edition.ads[row])
+      so_far.ads[row] = dummy.ads[row]
+    }
+  }
+}
+
+// The plan and the report, without what they say of standby ads.
+fn apart_from_standby(edition: Edition) -> (SavedPlan, Text) {
+  dummy = lay_out(edition)
+  var plan = SavedPlan.new(edition, dummy)
+  plan.ads.retain(saved => edition.ads.any(ad => ad.id.text == saved.id and not ad.is_standby))
+  text = report(edition, dummy)
+  lines = text.cut_text("\nStandby ads that didn't run").0.lines()
+  (plan, lines.filter(line => not line.starts_with("Standby ads placed")).join("\n"))
+}
+
+test "adding standby ads changes no other place or reason, with locks or without" (seed: u32) {
+  var rng = random.new(seed)
+  for plain in [random_edition(seed), contested_edition(seed), narrow_edition(seed)] {
+    early = with_standby(plain, "s", seed)
+    expect apart_from_standby(early) == apart_from_standby(plain)
+
+    late = with_standby(early, "late", seed ^ 4)
+    plan = SavedPlan.new(early, lay_out(early))
+    pressed = early.pages.filter(_ => rng.chance(0.4)).map(page => page.label)
+    expect apart_from_standby(lock(late, plan, pressed))
+      == apart_from_standby(lock(early, plan, pressed))
+  }
 }
