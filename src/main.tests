@@ -341,3 +341,75 @@ test "standby ads are marked under their page, and don't affect the exit code" w
       """
   })
 }
+
+const promotion = "1,Ace Ford,cars,1,4,,,,,yes"
+
+// Saves a plan that has no stories, and the standby ad 1 on A2.
+fn with_standby_plan(scene: fn()) {
+  with_tool(() => {
+    write_file("sections.csv", "section,pages,columns,depth\nNews,A1-A3,1,10\n")
+    write_file("stories.csv", "slug,length,priority\n")
+    expect run_standby("--save plan", [promotion]).exit_code == 0
+    scene()
+  })
+}
+
+test "a locked standby ad stays and keeps competitors away, and no other joins it" with scenarios {
+  with_standby_plan(() => {
+    late_ads = [
+      "2,Subscribe,,1,2,,,,,yes",
+      "3,Food Bank,,1,2,,A2,,,yes",
+      "4,Bayside Toyota,cars,1,2,,A3,1,8,",
+      promotion,
+    ]
+    result = run_standby("--from plan --lock A2", late_ads)
+    expect result.exit_code == 1
+    expect words_of(result) == """
+      Page A1 · News · 1 column × 10 in
+      Page A2 · News · 1 column × 10 in · locked
+        col 1  6-10 in  ad 1  Ace Ford, 1×4, cars, standby
+      Page A3 · News · 1 column × 10 in
+        col 1  8-10 in  ad 2  Subscribe, 1×2, standby
+      Report
+      Ads placed: 0 of 1
+      Standby ads placed: 2 of 3
+      Stories placed: 0 of 0
+      Pages locked: 1 of 3
+      Conflicts between competitors, for which these ads are left out
+      - ad 4 (Bayside Toyota), 1×2, cars, fixed on page A3 at column 1, 8 in down
+        It can't be kept apart from ad 1 (Ace Ford) on A2.
+      Standby ads that didn't run
+      - ad 3 (Food Bank), 1×2, booked for page A2
+        It needs a page that's locked.
+      """
+
+    // Until its page is locked, it has no hold on its place.
+    expect run_standby("--from plan --lock A1", late_ads).exit_code == 0
+  })
+}
+
+test "a locked standby ad has to be booked still, though it may become ordinary" with scenarios {
+  with_standby_plan(() => {
+    expect run_standby("--from plan --lock A2", [])
+      == CommandResult { exit_code: 2, stderr: "dummy: can't lock A2: ad 1 is gone\n" }
+    result = run_standby("--from plan --lock A2", ["1,Ace Ford,cars,1,4,,,,,no"])
+    expect result.stdout.contains("  col 1  6-10 in  ad 1  Ace Ford, 1×4, cars\n")
+    expect result.stdout.contains("Ads placed: 1 of 1\nStories placed")
+  })
+}
+
+test "cutting a tied story lets a standby ad in at once, and an ordinary one next run"
+    with scenarios {
+  with_plan(() => {
+    write_file("stories.csv", "slug,length,priority,page\nflood,13,1,A1\n")
+    late_ads = ["2,Pine Florist,,1,5,,A3,,,", "3,Subscribe,,1,5,,A3,,,yes"]
+    in_place = "--from plan --lock A1 --save plan"
+    first = run_standby(in_place, late_ads)
+    expect first.exit_code == 1
+    expect first.stdout.contains("Ads placed: 0 of 1\nStandby ads placed: 1 of 1\n")
+
+    second = run_standby(in_place, late_ads)
+    expect second.exit_code == 0
+    expect second.stdout.contains("Ads placed: 1 of 1\nStandby ads placed: 0 of 1\n")
+  })
+}
