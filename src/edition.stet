@@ -143,6 +143,15 @@ pub fn Edition.without_stories(self) -> Edition { Edition { ..self, stories: [] 
 pub fn Edition.is_firm(self, ad: Int) -> Bool { not @ads[ad].is_standby or @locks.ads.has(ad) }
 
 pub fn Edition.firm_rows(self) -> List<Int> {
+  claim every row in result { 0 <= row < @ads.size and @is_firm(row) }
+  claim every row in 0..@ads.size {
+    if not @ads[row].is_standby { result.has(row) }
+  }
+
+  claim every j in 0..result.size {
+    every i in 0..j { result[i] < result[j] }
+  }
+
   List.filled_by(@ads.size, ad => ad).filter(ad => @is_firm(ad))
 }
 

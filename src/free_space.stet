@@ -6,10 +6,26 @@ import ./stacking { AdSize, Edge }
 // anything that fits on the page fits within a single one of them.
 pub type FreeSpace { holes: List<Rect> }
 
-pub fn FreeSpace.new(body: Rect) -> FreeSpace { FreeSpace { holes: [body] } }
+pub spec fn FreeSpace.is_free(self, rect: Rect) -> Bool {
+  any hole in @holes { hole.contains(rect) }
+}
 
-// Returns all of the hole that's on each side of `taken`, which overlaps it.
+pub fn FreeSpace.new(body: Rect) -> FreeSpace {
+  claim every rect: Rect { result.is_free(rect) == body.contains(rect) }
+
+  FreeSpace { holes: [body] }
+}
+
+// Returns all of the hole that's on each side of `taken`.
 fn sides_around(hole: Rect, taken: Rect) -> List<Rect> {
+  require hole.overlaps(taken)
+  claim every side in result { hole.contains(side) and not side.overlaps(taken) }
+  claim every rect: Rect {
+    if hole.contains(rect) and not rect.overlaps(taken) {
+      any side in result { side.contains(rect) }
+    }
+  }
+
   var sides = List<Rect>()
   if hole.left < taken.left { sides.push(Rect { ..hole, right: taken.left }) }
   if taken.right < hole.right { sides.push(Rect { ..hole, left: taken.right }) }
@@ -19,16 +35,39 @@ fn sides_around(hole: Rect, taken: Rect) -> List<Rect> {
 }
 
 fn FreeSpace.add(edit self, added: Rect) {
+  claim every rect: Rect {
+    @is_free(rect) == ((old self).is_free(rect) or added.contains(rect))
+  }
+
   if @holes.any(hole => hole.contains(added)) { return }
   @holes.retain(hole => not added.contains(hole))
   @holes.push(added)
 }
 
 pub fn FreeSpace.fill(edit self, taken: Rect) {
+  claim every rect: Rect {
+    @is_free(rect) == ((old self).is_free(rect) and not rect.overlaps(taken))
+  }
+
   broken = @holes.filter(hole => hole.overlaps(taken))
   @holes.retain(hole => not hole.overlaps(taken))
-  for hole in broken {
-    for side in sides_around(hole, taken) { @add(side) }
+  sides = broken.flat_map(hole => sides_around(hole, taken))
+  prove every side in sides { (old self).is_free(side) and not side.overlaps(taken) }
+  prove every hole in broken {
+    every rect: Rect {
+      if hole.contains(rect) and not rect.overlaps(taken) {
+        any side in sides { side.contains(rect) }
+      }
+    }
+  }
+
+  spec unbroken = self
+  for at, side in sides {
+    invariant every rect: Rect {
+      @is_free(rect) == (unbroken.is_free(rect) or any i in 0..at { sides[i].contains(rect) })
+    }
+
+    @add(side)
   }
 }
 
@@ -44,8 +83,23 @@ fn is_better(one: Rect, other: Rect, outside: Edge) -> Bool {
   if outside is :left { one.left < other.left } else { one.right > other.right }
 }
 
+spec fn has_size(rect: Rect, size: AdSize) -> Bool {
+  rect.right - rect.left == size.width and rect.bottom - rect.top == size.depth
+}
+
 // Returns the free rectangle of this size that's lowest, and then nearest the outside edge.
 pub fn FreeSpace.place_for(self, size: AdSize, outside: Edge) -> Rect? {
+  claim if result is some(place) { @is_free(place) and has_size(place, size) }
+  claim every other: Rect {
+    if @is_free(other) and has_size(other, size) {
+      result is some(place)
+        and other.bottom <= place.bottom
+        and (if other.bottom == place.bottom {
+          if outside is :left { place.left <= other.left } else { other.right <= place.right }
+        })
+    }
+  }
+
   var best: Rect? = none
   for hole in @holes {
     corner = corner_of(hole, size, outside) else continue

@@ -57,6 +57,49 @@ pub proof fn stories_have_no_say_in_the_ads(one: Edition, other: Edition) {
       }
     }
   }
+
+  if lay_out(one) returns first
+      and lay_out(other) returns second
+      and lay_out_firm(one.without_standby()) returns a
+      and lay_out_firm(other.without_standby()) returns b {
+    rows = one.firm_rows()
+    prove rows == other.firm_rows()
+    prove identical(
+      one.without_standby().without_stories(),
+      other.without_standby().without_stories(),
+    )
+    prove same_ads_run(a.ads, b.ads)
+    prove every at, row in rows { first.ads[row] == a.ads[at].renumbered(rows) }
+    prove every at, row in rows { second.ads[row] == b.ads[at].renumbered(rows) }
+  }
+}
+
+// Two editions that differ only in the standby ads that wait for a hole, in whatever rows, have
+// every story and every other ad in the same place, or leave it out of both.
+pub proof fn standby_ads_move_nothing(one: Edition, other: Edition) {
+  require identical(one.without_standby(), other.without_standby())
+  claim if lay_out(one) returns first and lay_out(other) returns second {
+    first.stories == second.stories and every at, row in one.firm_rows() {
+      first.ads[row].spot() == second.ads[other.firm_rows()[at]].spot()
+    }
+  }
+
+  if lay_out(one) returns first
+      and lay_out(other) returns second
+      and lay_out_firm(one.without_standby()) returns firm {
+    prove one.firm_rows().size == firm.ads.size
+    prove other.firm_rows().size == firm.ads.size
+    prove every at, row in one.firm_rows() {
+      first.ads[row] == firm.ads[at].renumbered(one.firm_rows())
+    }
+
+    prove every at, row in other.firm_rows() {
+      second.ads[row] == firm.ads[at].renumbered(other.firm_rows())
+    }
+
+    prove every at, row in one.firm_rows() { first.ads[row].spot() == firm.ads[at].spot() }
+    prove every at, row in other.firm_rows() { second.ads[row].spot() == firm.ads[at].spot() }
+  }
 }
 
 // A story that runs still runs when others are added below all the rest in rank. `rows` has each
@@ -73,10 +116,13 @@ pub proof fn filler_is_safe_to_add(before: Edition, after: Edition, rows: [Int])
 
   if lay_out(before) returns _
       and lay_out(after) returns _
-      and start_of(before.without_stories(), before.tied_stories()) returns start {
+      and start_of(
+        before.without_standby().without_stories(),
+        before.tied_stories(),
+      ) returns start {
     adding_below_loses_none(
-      Edition { ..before, locks: start.locks },
-      Edition { ..after, locks: start.locks },
+      Edition { ..before.without_standby(), locks: start.locks },
+      Edition { ..after.without_standby(), locks: start.locks },
       rows,
       start.ads,
     )

@@ -45,6 +45,13 @@ fn Pages.place(edit self, ad: Int) -> AdOutcome {
 
 // `firm` is the dummy of `edition.without_standby()`.
 pub fn add_standby(edition: Edition, firm: Dummy) -> Dummy {
+  require firm.ads.size == edition.firm_rows().size
+  claim result.stories == firm.stories and result.ads.size == edition.ads.size
+  claim every at, row in edition.firm_rows() { result.ads[row].spot() == firm.ads[at].spot() }
+  claim every at, row in edition.firm_rows() {
+    result.ads[row] == firm.ads[at].renumbered(edition.firm_rows())
+  }
+
   rows = edition.firm_rows()
   var dummy = Dummy {
     ads: List<AdOutcome>.filled(edition.ads.size, :left_out(:no_free_space)),
