@@ -83,23 +83,6 @@ pub proof fn standby_ads_move_nothing(one: Edition, other: Edition) {
       first.ads[row].spot() == second.ads[other.firm_rows()[at]].spot()
     }
   }
-
-  if lay_out(one) returns first
-      and lay_out(other) returns second
-      and lay_out_firm(one.without_standby()) returns firm {
-    prove one.firm_rows().size == firm.ads.size
-    prove other.firm_rows().size == firm.ads.size
-    prove every at, row in one.firm_rows() {
-      first.ads[row] == firm.ads[at].renumbered(one.firm_rows())
-    }
-
-    prove every at, row in other.firm_rows() {
-      second.ads[row] == firm.ads[at].renumbered(other.firm_rows())
-    }
-
-    prove every at, row in one.firm_rows() { first.ads[row].spot() == firm.ads[at].spot() }
-    prove every at, row in other.firm_rows() { second.ads[row].spot() == firm.ads[at].spot() }
-  }
 }
 
 // A story that runs still runs when others are added below all the rest in rank. `rows` has each
