@@ -7,9 +7,9 @@ reports whatever wouldn't fit, and why.
     tmp/main example/sections.csv example/ads.csv example/stories.csv
 
 The sample has a conflict, an oversized ad and a story too many, to show the report. The command
-exits with 0 if everything was placed, 1 if anything was left out, 2 if a file is missing or wrong
-or a page can't be locked, and 3 if its output or its plan couldn't be written. The same files always
-give the same dummy.
+exits with 0 if every story and ordinary ad was placed, 1 if any was left out, 2 if a file is missing
+or wrong or a page can't be locked, and 3 if its output or its plan couldn't be written. The same
+files always give the same dummy.
 
 ## The files
 
@@ -42,6 +42,7 @@ Pages with one letter are folded together, so A2 faces A3 and A4 faces A5, even 
 | width, depth | In columns and inches. |
 | *section*, *page* | Where it has to run. With neither, it may run anywhere. |
 | *column*, *top* | With a page, these fix its top left corner: the column from 1 at the left, and inches down from the top of the page. |
+| *standby* | `yes` if it runs only where there's a hole. Then it can't have a fixed position. With `no` or a blank, it's an ordinary ad. |
 
 **Stories** has a row for each story.
 
@@ -58,10 +59,10 @@ Pages are numbered up to 999 and have up to 99 columns, and a depth or length is
 
 ## How it lays them out
 
-**Ads go first.** They stack from the bottom, against the page's outside edge. Those that have a
-choice are spread evenly, and go on a section's front last. If one doesn't fit, others move to other
-pages to make room. If they can't all run, fixed ads come first, then those booked for a page, then
-for a section, then the rest. Within each, the larger ad wins, and then the earlier row.
+**Ordinary ads go first.** They stack from the bottom, against the page's outside edge. Those that
+have a choice are spread evenly, and go on a section's front last. If one doesn't fit, others move to
+other pages to make room. If they can't all run, fixed ads come first, then those booked for a page,
+then for a section, then the rest. Within each, the larger ad wins, and then the earlier row.
 
 The search for room has a limit, which a nearly full edition can reach. The report says so of each
 ad that it gave up on, since there might still be a way to fit it.
@@ -88,8 +89,20 @@ number over 120: 120,000 divided by that number, and at least 80. A try on a cro
 several. If that fails, it searches once more with 6 section fronts as well.
 
 **Filler is safe to add.** Stories rank by priority, and then by row. Adding stories below all the
-others never leaves out a story or an ad that ran without them, though those may move, and a story
-may jump.
+others never leaves out a story or an ordinary ad that ran without them, though those may move, and
+a story may jump.
+
+**Standby ads plug the holes.** They're the paper's own promotions, and ads sold to run only if
+there's room. They go in last, so they depend on the room that the stories leave, and nothing moves
+for them. They go in row order, so list first the ones that matter most. Each runs once at most, on
+the earliest page that it may run on and that has a free rectangle of its size, with section fronts
+tried last. There it goes as low as it can, and then as near the outside edge. Like any ad, it keeps
+to its section or page, stays off an open page that it doesn't name, and stays apart from its
+competitors.
+
+A standby ad's line under the page ends with `, standby`. `Ads placed` counts only ordinary ads, and
+is followed by a line such as `Standby ads placed: 1 of 3`. Those left out are listed last, with
+their reasons, under `Standby ads that didn't run`. They never affect the exit code.
 
 A 96-page edition takes a second or so, and up to about three with a quarter of its stories left
 out. It takes about ten if it's nearly full of ads or has thousands that could go on any page. Each
@@ -130,11 +143,17 @@ may be reordered and pages added. Names, categories, priorities and a story's to
 the files now have them. What could only start on locked pages is reported:
 `It needs a page that's locked.`
 
+A standby ad on a locked page is locked like any other, so it keeps even an ordinary competitor off
+the facing page. Those that PLAN has on unlocked pages go in afresh, last.
+
 **A story with a part on a locked page is tied.** It keeps all of its pages, so its jump lines stay
 true, and its unlocked parts keep their places ahead of any ad or story. If its length changes, its
 last unlocked part takes the difference, and the tied parts on that page may move within it. Ads
-that have a choice make way, the largest first, but none is left out for the extra length. That
-search has a limit, so on a nearly full page it can miss room that a person could find.
+that have a choice make way, the largest first, but no ordinary ad is left out for the extra length.
+That search has a limit, so on a nearly full page it can miss room that a person could find.
+
+Cutting a tied story doesn't let in an ordinary ad that its old length shut out, since those ads are
+chosen around the tied parts as PLAN has them. Saving, and running again from that plan, does.
 
 **If the files no longer allow a locked page,** no dummy is printed, the exit code is 2, and the
 message names the page and any ad or story at fault. That's when:
@@ -172,20 +191,24 @@ program would panic if it didn't. It's proved that a layout which passes keeps t
 
 - A story that runs still runs when stories are added below all the others in rank, in any rows,
   with the tied stories unchanged.
-- Editions that differ only in their stories run the same ads, and leave the others out for the same
-  reasons. So no ad is left out for a story, or for a tied story's extra length. That moving ads
-  never brings in one that was left out is checked on every move.
+- Editions that differ only in their stories run the same ordinary ads, and leave the others out for
+  the same reasons. So no ordinary ad is left out for a story, or for a tied story's extra length.
+  That moving ads never brings in one that was left out is checked on every move.
+- Editions that are the same once their unlocked standby ads are set aside have each story and
+  ordinary ad in the same place, or leave it out of both. Setting them aside is only tested.
 
 It's also proved that ranking orders the stories by priority and then by row, that each one that's
 added in turn moves nothing unless it brings a story in, that dividing one among pages loses none of
-its length, and that linking the parts gives each jump line the right page.
+its length, and that linking the parts gives each jump line the right page. So is the search of one
+page for a standby ad: given what's taken, it finds a free rectangle whenever there is one, and picks
+the lowest, and then the nearest to the edge that it's given.
 
 **Only tested.** The proofs start from the edition as it was read, and stop at the layout, before
 it's drawn. They don't show that a run finishes, and leaving everything out would satisfy them. So
 these matter too:
 
-- On small editions, an ad is left out only if a brute-force search can't fit it either, and it's
-  called a conflict when keeping competitors apart is the cause.
+- On small editions, an ordinary ad is left out only if a brute-force search can't fit it either, and
+  it's called a conflict when keeping competitors apart is the cause.
 - A story that's left out wouldn't fit in the room that stories of lower rank took. On small
   editions, a brute-force search tries every choice of pages for it.
 - Ads make way. On small editions of one-column pages, a story is left out only if a brute-force
@@ -195,6 +218,8 @@ these matter too:
 - Adding a story that names only a section sends no higher story's text out of that section.
 - Ads and stories make way for a story that names a page, and later stories leave no room for one
   that's left out.
+- Each standby ad gets the page and the place that a brute-force search gives it, with locks or
+  without. Adding them changes no other ad's or story's reason, and not the exit code.
 - A story doesn't have too many parts, and no part or column is too short.
 - The drawing. Random editions' pages are read back from their borders and rulers. Each ad, story
   and jump line has to be just where the layout has it, with the right words, and the list under the
@@ -209,4 +234,5 @@ these matter too:
 - On small editions of one-column pages, a tied story can grow into all the room that a brute-force
   search finds by moving ads. One that's refused fits when it's cut to the length that's given.
 - test/large.py runs 999 pages, heavy news days and badly overbooked editions through the built
-  program, and test/locks.py sends large editions to press a few pages at a time.
+  program, and test/locks.py sends large editions to press a few pages at a time. test/standby.py
+  compares large editions with and without standby ads.
