@@ -170,6 +170,10 @@ long as one without.
 
 ## How sure it is
 
+The proofs start from the edition as it was read, and stop at the layout, before it's drawn. They
+don't show that a run finishes, or that anything runs which could: leaving everything out would
+satisfy most of them. Those things are only tested.
+
 **Checked on every run.** A finished layout has to pass a check before anything is printed, and the
 program would panic if it didn't. It's proved that a layout which passes keeps these rules:
 
@@ -183,29 +187,34 @@ program would panic if it didn't. It's proved that a layout which passes keeps t
   part's page and one that names the page before, except at the story's two ends.
 - A part's columns are single columns, side by side, and start level. Its `from` line heads the
   first of them, and its `see` line ends the last.
-- The locked ads, and the tied stories' parts on locked pages, are exactly as the locks have them,
-  and no other ad or story is on those pages. A tied story runs, on just the pages that it had.
-  Reading the locks from PLAN, and matching them with the files, is only tested.
+- A locked page has exactly the ads and text that were locked on it, and a tied story runs on just
+  the pages that it had. Reading those from PLAN, and matching them with the files, is only tested.
 
-**Proved outright,** of any two runs that have the same locks, if any, and give a dummy:
+**Proved outright.** These rules compare two runs that both give a dummy. If any pages are locked,
+both runs have to lock the same ones from the same PLAN.
 
-- A story that runs still runs when stories are added below all the others in rank, in any rows,
-  with the tied stories unchanged.
-- Editions that differ only in their stories run the same ordinary ads, and leave the others out for
-  the same reasons. So no ordinary ad is left out for a story, or for a tied story's extra length.
-  That moving ads never brings in one that was left out is checked on every move.
-- Editions that are the same once their unlocked standby ads are set aside have each story and
-  ordinary ad in the same place, or leave it out of both. Setting them aside is only tested.
+- A story that runs still runs when stories are added below all the others in rank, in any rows, and
+  nothing else changes.
+- Changing the stories doesn't change which ordinary ads run, or why the others are left out. So no
+  ordinary ad is left out for a story, except for a tied one, in the room that it has in PLAN. That
+  moving ads never brings in one that was left out is checked on every move.
+- Adding standby ads never moves or leaves out a story or an ordinary ad. What's proved is that those
+  are laid out from a copy of the edition, and that putting in the standby ads changes none of their
+  places. That the copy is the same with standby ads as without is only tested.
 
-It's also proved that ranking orders the stories by priority and then by row, that each one that's
-added in turn moves nothing unless it brings a story in, that dividing one among pages loses none of
-its length, and that linking the parts gives each jump line the right page. So is the search of one
-page for a standby ad: given what's taken, it finds a free rectangle whenever there is one, and picks
-the lowest, and then the nearest to the edge that it's given.
+Runs from different plans aren't covered. A standby ad that PLAN has on a locked page keeps its
+competitors off the facing page, so it can move or leave out an ordinary ad or a story.
 
-**Only tested.** The proofs start from the edition as it was read, and stop at the layout, before
-it's drawn. They don't show that a run finishes, and leaving everything out would satisfy them. So
-these matter too:
+These steps are proved too:
+
+- Stories are ranked by priority, and then by row.
+- As each story is added, no ordinary ad or earlier story moves unless that brings a story in.
+- Dividing a story among pages loses none of its length, and each jump line gets the right page.
+- The search of one page for a standby ad finds a free rectangle of its size whenever there is one.
+  It picks the lowest, and then the nearest to one edge. Choosing the page, listing what's already on
+  it and telling which edge is the outside are only tested.
+
+**Only tested.**
 
 - On small editions, an ordinary ad is left out only if a brute-force search can't fit it either, and
   it's called a conflict when keeping competitors apart is the cause.
