@@ -73,3 +73,68 @@ Each of these was tried, and could hurt a user. None is counted as a bug.
   A3-A4, all empty, a standby ad skips A3 and runs on A4. Nothing says what a section's front is.
 - Two gaps that README.md and NOTES.md give as settled are as described. `car` and `cars` share a page
   with no warning, and a 126-inch story with no `jump_after` shuts the next one out of A1.
+
+## 2027-01-07, a second look (348a4bb)
+The code is as it was in the review above, so its two bugs still stand. This one looked at the
+searches for ordinary ads and stories, and at whether the report's figures can be acted on.
+
+### What was tried
+- Editions built from a known answer: 2,000 whose ads all fit, and 6,000 with a few long stories,
+  each compared with a run that had its free ads booked elsewhere. No ad was left out without the
+  warning that the search had stopped.
+- 4,000 editions checked for ads on a section's front while an inside page had room.
+- 6,000 editions with mixed grids, odd depths and stories as short as a fraction of an inch. There
+  was no panic, lost length, ragged drawing or clipped jump line.
+- Cutting a story to the room that's reported: 335 that were left out, and 2,984 tied ones that were
+  refused, on six-column pages. Every tied one then fitted, as did the shorter lengths that were tried.
+- Overbooked classified sections, crowded categories, grids of up to 96 columns, and 200 pages: 10 s
+  at most. 96 pages with 1,315 briefs that each name a page took 13 s.
+- Files that are empty, swapped, joined end to end or in Latin-1, or that use semicolons or bare CRs,
+  and saving to a folder or onto an input that came by standard input. Each was refused.
+
+### Bugs
+
+**3. A story that names a page is left out, with three pages blank, when an ad and another story both
+have to make way.**
+
+    sections.csv   section,pages,columns,depth
+                   News,A1-A3,6,21
+                   Sports,B1-B3,6,21
+    ads.csv        id,advertiser,category,width,depth,section
+                   1,FreshWay,grocers,6,21,
+    stories.csv    slug,length,priority,section,page,jump_after
+                   flood,120,1,News,A1,20
+                   obituaries,60,2,News,A3,
+
+- Right answer: everything runs, with the ad on B2, flood on A1 and A2, and obituaries on A3. NOTES.md
+  says that ads and stories that have a choice make way for a story that names a page, where that
+  costs no higher story its place. README.md says that ads leave the pages of its section, and other
+  stories the page that it names. It warns that the search is limited, but this takes just one move
+  of each. The program finds that very layout if the ad is booked for Sports, or if obituaries has
+  priority 0.
+- What it did: it kept the ad on A2, jumped flood to A3, and left all of Sports blank. It exited with
+  1, and said of obituaries `There's room left for only 25.5 in of it, in up to 3 parts.` It's also
+  left out with no jump involved: replace flood with `flood,120,1,News,,` and `budget,110,2,News,,`.
+
+### For the owner to decide
+Each of these was tried, and could hurt a user. None is counted as a bug. Pages are 6×21.
+
+- **A story that's cut to the reported room may still be left out.** Put a 6×18 ad on each of A1-A4.
+  An 80-inch story is told that there's room for 70.5. At 70.5 it's told 53, and at 53 it's told 35.5,
+  since a shorter story may have fewer parts. Of the 335 cuts, 12 failed, and 6 of those were allowed
+  as many parts as before. Such a cut can even cost a lower story its place. Should the report give a
+  length that will run?
+- **An ad takes the front page before any other ad moves for it.** With News on A1-A4, no flag, and
+  three 1×2 ads for News, a full-page ad that may run anywhere fills A1. Each inside page has one tiny
+  ad. Likewise on A1-A5, three 3×7 ads from one car dealer spread over both inside spreads, and send a
+  rival's 3×5 to A1. Does "a section's front last" mean after moving other ads?
+- **Ads aren't restacked within a page for a story.** Book a 3×5 and a 2×21 ad for A2, the last page.
+  The tall one stands in columns 4-5, and cuts off column 6. A 60-inch story for A2 is told that
+  there's room for 48. With the tall ad at the outside edge, there would be 69.
+- **One story's shape can shut out the next.** On a lone, empty A1, a 32-inch story leaves out a
+  79-inch one, though both name A1 and need only 111 of its 126 inches.
+- **The ads' search can stop in an edition that's far from full.** README.md speaks of a nearly full
+  one. Of the 2,000 editions whose ads all fit, which had six categories at most, 15 lost ads, and one
+  of those was 58% full. Such ads can be listed as conflicts, which the bookings don't force. And in 2
+  of 400 other editions, locking pages with no file changed lost an ordinary ad that the plan ran.
+  Each time, the report said that the search had stopped.
