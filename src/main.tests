@@ -300,6 +300,30 @@ test "a bad plan or list of pages ends the tool with 2" with scenarios {
   })
 }
 
+test "a second --lock adds to the first" with scenarios {
+  with_plan(() => {
+    stories_with_fire = [flood, brief, "fire,4,0,,A1,"]
+    result = run_with("--from plan --lock A1 --lock A4", [ace], stories_with_fire)
+    expect result.stdout.contains("Pages locked: 2 of 4\n")
+    expect result.stdout.ends_with("for page A1\n  It needs a page that's locked.\n")
+    expect result == run_with("--from plan --lock A1,A4", [ace], stories_with_fire)
+  })
+}
+
+test "--from or --save given twice ends the tool with 2, and nothing is written" with scenarios {
+  (options, name) = each(
+    ("--save plan --save spare", "--save"),
+    ("--save=spare --save=spare", "--save"),
+    ("--from plan --lock A1 --from plan --save spare", "--from"),
+  )
+  with_plan(() => {
+    saved = read_file("plan")
+    expect run_with(options, [], [flood])
+      == CommandResult { exit_code: 2, stderr: "dummy: {name} was given twice (see --help)\n" }
+    expect read_file("plan") == saved and read_file("spare") is none
+  })
+}
+
 fn run_standby(options: Str, ad_rows: [Str]) -> CommandResult {
   header = "id,advertiser,category,width,depth,section,page,column,top,standby"
   write_file("ads.csv", "{header}\n{ad_rows.join("\n")}")
