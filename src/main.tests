@@ -2,6 +2,8 @@
 import server/scenarios {
   CommandResult, check_all_or_nothing, read_file, run_command, start_command, write_file,
 }
+import ./dummy { Part }
+import ./saved_plan { SavedAd }
 
 const sections = "section,pages,columns,depth\nNews,A1-A2,3,6\n"
 const ads = "id,advertiser,category,width,depth,page,column,top\n1,Ace Ford,cars,2,2,A1,2,4\n"
@@ -308,6 +310,40 @@ test "a second --lock adds to the first" with scenarios {
     expect result.stdout.ends_with("for page A1\n  It needs a page that's locked.\n")
     expect result == run_with("--from plan --lock A1,A4", [ace], stories_with_fire)
   })
+}
+
+type PageList = first | inside | ends | last
+type PageLists = List<PageList> where 1 <= it.size <= 4
+
+test "every page that any --lock names is saved again as the plan had it" (lists: PageLists)
+    with scenarios {
+  with_plan(() => {
+    before = saved_plan.decode(read_file("plan") else "") else panic("the plan was saved")
+    var options = "--from plan --save plan", named = Set<Int>()
+    for list in lists {
+      (text, pages) = match list {
+        :first => ("A1", [0, 0])
+        :inside => ("A2-A3", [1, 2])
+        :ends => ("A4,A1", [3, 0])
+        :last => ("A4", [3, 3])
+      }
+
+      options.add(" --lock {text}")
+      named.extend(pages)
+    }
+
+    // Each of these would take over its page.
+    late = ["a,3,0,,A1,", "b,3,0,,A2,", "c,3,0,,A3,", "d,3,0,,A4,"]
+    result = run_with(options, [ace], late + [flood, brief])
+    expect result.stdout.contains("Pages locked: {named.size} of 4\n")
+    after = saved_plan.decode(read_file("plan") else "") else panic("the plan was saved")
+    expect after.only_on(named) == before.only_on(named)
+  })
+}
+
+fn SavedPlan.only_on(self, pages: Set<Int>) -> (List<SavedAd>, List<Part>) {
+  parts = @stories.flat_map(story => story.parts.filter(part => pages.has(part.page)))
+  (@ads.filter(ad => pages.has(ad.spot.page)), parts)
 }
 
 test "--from or --save given twice ends the tool with 2, and nothing is written" with scenarios {
