@@ -19,8 +19,8 @@ None.
    stories, even on a cut to a tied one, and an ad that moves for a story keeps every term of its
    booking.
 9. Adding a story below all the others moves nothing, unless it or another story then comes in.
-10. Every ad, column of text and jump line on a locked page is exactly as PLAN has it, and nothing
-    else is there.
+10. Every page that any `--lock` names is locked. Every ad, column of text and jump line on it is
+    exactly as PLAN has it, and nothing else is there.
 11. A story with a part on a locked page is tied, and keeps all of its pages. Its unlocked parts keep
     their places, except on a page where a tied part takes a new length.
 12. A failed save or a refused run leaves an earlier PLAN whole.

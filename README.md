@@ -117,8 +117,9 @@ the outer bounds of each story and ad.
 
 `--save PLAN` also writes the layout to that file, even if things were left out. Later,
 `--from PLAN --lock PAGES` keeps those pages as PLAN has them, and lays out the rest afresh around
-them. PAGES is a list such as `A1,C1-C6`. Only those are locked, so list all of them each time.
-`--save` may name the same PLAN, and a failed save or a refused run leaves it whole.
+them. PAGES is a list such as `A1,C1-C6`. `--lock` may be repeated, and its lists add up. Only those
+pages are locked, so list all of them each time. `--save` may name the same PLAN, and a failed save
+or a refused run leaves it whole. Giving `--from` or `--save` twice exits with 2, and writes nothing.
 
 **One late change.** Copy the sample, and save its layout:
 

@@ -21,8 +21,8 @@ data Options {
   stories: cli.File,   // a CSV file of stories, with their lengths and priorities
   save: cli.File?,     // also write the layout to this file
   from: cli.File?,     // a saved layout, whose locked pages are kept
-  lock: Text?,         // the pages that have gone to press, such as A1,C1-C6
-} where (from is none) == (lock is none), "--from and --lock have to be given together"
+  lock: List<Text>,    // the pages that have gone to press, such as A1,C1-C6; lists add up
+} where (from is none) == lock.is_empty(), "--from and --lock have to be given together"
 
 Options is cli.Cli {
   sections as "SECTIONS",
@@ -55,10 +55,12 @@ fn load_edition(options: Options) -> Edition {
     stories: load(options.stories, reading.read_stories),
   }
 
-  (some(file), some(list)) = (options.from, options.lock) else return edition
-  labels = reading.parse_page_list(list) else fail Unreadable {
-    message: "--lock should be a list of pages such as A1,C1-C6, but is \"{list}\"",
-  }
+  file = options.from else return edition
+  labels = options.lock.flat_map(list => {
+    reading.parse_page_list(list) else fail Unreadable {
+      message: "--lock should be a list of pages such as A1,C1-C6, but is \"{list}\"",
+    }
+  })
 
   locking.lock(edition, load_plan(file), labels)
 }
@@ -102,7 +104,7 @@ fn print_dummy(edition: Edition, dummy: Dummy) -> u8 {
 }
 
 fn main() -> u8 {
-  options = cli.read<Options>("dummy") catch e { return cli.report(e) }
+  options = cli.read<Options>("dummy", reject_repeats: true) catch e { return cli.report(e) }
   edition = load_edition(options) catch e {
     return match e {
       Unreadable(unreadable) => report_error(2, unreadable.message)

@@ -292,6 +292,10 @@ test "a bad plan or list of pages ends the tool with 2" with scenarios {
       "--from plan --lock A3-A1",
       `--lock should be a list of pages such as A1,C1-C6, but is "A3-A1"`,
     ),
+    (
+      "--from plan --lock A --lock A1",
+      `--lock should be a list of pages such as A1,C1-C6, but is "A"`,
+    ),
     ("--from plan", "--from and --lock have to be given together (see --help)"),
     ("--lock A1", "--from and --lock have to be given together (see --help)"),
   )
