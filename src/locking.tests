@@ -149,3 +149,22 @@ test "a locked page is drawn as it was, with pages and rows added and rows shuff
     }
   }
 }
+
+test "a story that the plan runs still runs when a page is locked" {
+  stories = ["flood,12,1,,A2,", "brief,3,2,,A2,"]
+  edition = edition_of("News,A1-A2,1,10,,\nSports,B1,1,10,,", ["1,Pine,,1,3,News,,,"], stories)
+  planned = lay_out(edition)
+  expect planned.is_complete(edition)
+  expect lay_out(locked(edition, "A1", edition)) == planned
+}
+
+test "so does an ad that the search would now give up on" {
+  sizes = "3,21 6,10.5 6,10.5 3,21 4,10 4,10 4,10 2,16 2,16 2,16 2,16 "
+    + "3,10.5 ".repeat(7)
+    + "3,7 3,7 2,7 2,7 2,7"
+  var ads = List<Text>()
+  for size in sizes.words() { ads.push("{ads.size},Shop,,{size},,,,") }
+  edition = edition_of("News,A1-A7,6,21,,", ads.map(ad => ad[..]))
+  expect lay_out(edition).is_complete(edition)
+  expect lay_out(locked(edition, "A2", edition)).is_complete(edition)
+}
