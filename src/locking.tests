@@ -3,7 +3,9 @@ import ./drawing { draw_page }
 import ./dummy { Dummy }
 import ./geometry { Rect }
 import ./layout { lay_out }
-import ./samples { contested_edition, edition_of, locked, random_edition }
+import ./samples {
+  contested_edition, edition_of, locked, narrow_edition, random_edition, with_standby,
+}
 
 // The plan has flood on A1 and A3, brief and ad 1 on A2, ad 2 on A3, and nothing on B1.
 const pages = "News,A1-A3,1,10,,\nArts,B1,1,10,,"
@@ -167,4 +169,38 @@ test "so does an ad that the search would now give up on" {
   edition = edition_of("News,A1-A7,6,21,,", ads.map(ad => ad[..]))
   expect lay_out(edition).is_complete(edition)
   expect lay_out(locked(edition, "A2", edition)).is_complete(edition)
+}
+
+// Whether each ordinary ad and story runs, from the highest rank to the lowest.
+fn runs_by_rank(edition: Edition, dummy: Dummy) -> List<Bool> {
+  ads = List.filled_by(edition.ads.size, row => row).sorted_by(row => {
+    ad = edition.ads[row]
+    has_any_section = ad.target.page is none and ad.target.section is none
+    (ad.fixed is none, ad.target.page is none, has_any_section, -ad.width * ad.depth)
+  })
+
+  stories =
+    List.filled_by(edition.stories.size, row => row).sorted_by(row => edition.stories[row].priority)
+  ads.filter(row => not edition.ads[row].is_standby).map(row => dummy.ads[row] is :placed(_))
+    + stories.map(row => dummy.stories[row] is :placed(_))
+}
+
+test "with no file changed, locking loses nothing unless something higher comes in" (seed: u32) {
+  var rng = random.new(seed)
+  for edition in [
+    contested_edition(seed),
+    narrow_edition(seed),
+    with_standby(random_edition(seed), "s", seed),
+  ] {
+    // Each run starts from the plan of the one before, and may unlock what that one locked.
+    var before = lay_out(edition)
+    for _ in 0..4 {
+      pressed = edition.pages.filter(_ => rng.chance(0.25)).map(page => page.label)
+      after = lay_out(lock(edition, SavedPlan.new(edition, before), pressed))
+
+      // Lists compare by their first difference, which has to be one that comes in.
+      expect runs_by_rank(edition, after) >= runs_by_rank(edition, before)
+      before = after
+    }
+  }
 }

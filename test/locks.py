@@ -53,6 +53,7 @@ class Edition:
             return run.stderr
 
         assert run.returncode in (0, 1), run.stderr
+        self.left_out = set(re.findall(r"^- (ad \d+|s\d+)", run.stdout, re.M))
         drawn = re.split(r"^Page ", run.stdout.split("Report\n")[0], flags=re.M)[1:]
         before, self.pages = self.pages, {page.split()[0]: page for page in drawn}
         for label, page in self.pages.items():
@@ -108,6 +109,23 @@ def go_to_press(sections, ads, stories, rounds, gains, seconds=20):
     print(f"{len(order)} pages, {ads} ads, {stories} stories: at most {edition.slowest:.1f} s")
 
 
+def lock_unchanged(sections, ads, stories, rounds):
+    """Each round locks other pages of an overfull edition, and changes no file."""
+    edition = Edition(sections, seconds=30)
+    edition.add(ads, stories)
+    for row in edition.stories[::3]:
+        row[3:5] = "", f"{rng.choice('ABCD')}{rng.randint(1, int(sections[0][1][3:]))}"
+    by_rank = ([f"ad {row[0]}" for row in
+                sorted(edition.ads, key=lambda row: (not row[5], -row[3] * row[4]))]
+               + [row[0] for row in sorted(edition.stories, key=lambda row: row[2])])
+    edition.run([])
+    for _ in range(rounds):
+        before = edition.left_out
+        assert edition.run(rng.sample(list(edition.pages), len(edition.pages) // 6)) is None
+        changed = [name for name in by_rank if (name in before) != (name in edition.left_out)]
+        assert not changed or changed[0] in before, f"{changed[0]} is lost, and none higher gained"
+
+
 def jump_into_classifieds(ads_per_page):
     """A story grows on a page of many small ads, which have to leave it one by one."""
     edition = Edition([["News", "A1-84", 6, 21], ["Classified", "C1-12", 10, 21]], seconds=30)
@@ -138,3 +156,10 @@ for ads_per_page in [100, 150]:
 
 # The most pages that a letter can have.
 go_to_press([["News", "1-999", 6, 21]], 2000, 1500, rounds=2, gains=3, seconds=120)
+
+# Too many stories, and then so many ads that their search stops.
+for _ in range(4):
+    lock_unchanged(four_sections(24), 60, 100, rounds=2)
+for _ in range(10):
+    lock_unchanged(four_sections(24), 85, 20, rounds=3)
+lock_unchanged(four_sections(96), 260, 400, rounds=2)
