@@ -25,6 +25,8 @@ None.
     their places, except on a page where a tied part takes a new length.
 12. A failed save or a refused run leaves an earlier PLAN whole.
 13. Adding standby ads never moves or leaves out a story or an ordinary ad.
+14. With no file changed, locking leaves out no story or ordinary ad that PLAN runs, unless something
+    that outranks it comes in. Ordinary ads outrank stories, and rank by the order in README.md.
 
 Rules 1 to 9 and 13 hold across locked and unlocked pages, except that locked pages and tied stories
 come first. Those that compare two runs hold for the same PLAN and PAGES. So no ordinary ad is left
@@ -59,7 +61,7 @@ competitor off the facing page.
 - Ads and stories that have a choice make way for a story that names a page, where that costs no
   higher-ranked story its place. That can make a story jump, or put an ad on a section's front.
 - For a story that names only a section, no higher story's text leaves that section, even to let an
-  ad take its place.
+  ad take its place. With locks, it may still go back to where PLAN has it (rule 14).
 - Filler may bring a higher story in, even if the filler itself is left out. Deleting that filler, or
   adding a story that ranks between the two, can leave the higher story out again.
 - Nothing makes way if that would give the story room that a higher-ranked one, which is left out,

@@ -138,6 +138,12 @@ has 36 inches of flood and says `see A2`, and the part on A2 has grown from 26 i
 ad runs on B2, the only inside page of Sports that isn't locked. Read the report again, since the
 other stories on unlocked pages may have moved or lost their room.
 
+**Locking alone loses nothing.** If the fresh layout would leave out an ad or a story that PLAN runs,
+the unlocked pages go back to how PLAN has them. So with no file changed, nothing is lost unless
+something that outranks it comes in, as can happen when the search finds room that it missed before.
+Ordinary ads outrank stories. Once something has come in, or has to run elsewhere than in PLAN, all
+that ranks below it is laid out afresh.
+
 **A locked page** gains and loses nothing, even in its free space, and its ads keep their
 competitors off the facing page. Ads are matched by id, stories by slug and pages by label, so rows
 may be reordered and pages added. Names, categories, priorities and a story's total length print as
@@ -225,7 +231,8 @@ These steps are proved too:
   search finds no pages for the ads that leave it room, with the other stories on their pages and
   no room for a higher one that's left out. An ad moves to a front only if every such arrangement
   needs that.
-- Adding a story that names only a section sends no higher story's text out of that section.
+- Adding a story that names only a section sends no higher story's text out of that section, except
+  back to where PLAN has it.
 - Ads and stories make way for a story that names a page, and later stories leave no room for one
   that's left out.
 - Each standby ad gets the page and the place that a brute-force search gives it, with locks or
@@ -240,6 +247,7 @@ These steps are proved too:
   disk during a save leaves the old plan or the new one.
 - Locked pages are drawn as they were, with rows shuffled and pages added, and a tied story's
   unlocked parts keep their places.
+- With no file changed, locking loses no story or ordinary ad unless a higher one comes in.
 - Each refusal, and the reasons for what a lock leaves out.
 - On small editions of one-column pages, a tied story can grow into all the room that a brute-force
   search finds by moving ads. One that's refused fits when it's cut to the length that's given.

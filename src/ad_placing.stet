@@ -79,6 +79,14 @@ fn spots_of(board: Board, plan: Plan) -> List<(Int, Spot)> {
   spots
 }
 
+// Adds the ad on the page where the saved plan has it. Returns none if it can't be there.
+fn with_planned_ad(board: Board, take plan: Plan, ad: Int) -> Plan? {
+  page = (try board.edition.planned_spot(ad)).page
+  if not board.competitors_near(plan, ad, page).is_empty() { return none }
+  plan[page].push(ad)
+  plan
+}
+
 // Decides which ads run. The stories have no say in it: the search has a limit, so even the order
 // in which it tries the pages can cost an ad its place.
 pub fn place_ads(edition: Edition) -> List<AdOutcome> {
@@ -86,12 +94,21 @@ pub fn place_ads(edition: Edition) -> List<AdOutcome> {
   var plan: Plan = List.filled(edition.pages.size, List<Int>())
   var outcomes = List<AdOutcome?>.filled(edition.ads.size, none)
   for ad, spot in edition.locks.ads { plan[spot.page].push(ad) }
+
+  // The search can miss room that it once found. So until an ad comes in that the saved plan
+  // doesn't have, the same ads are also kept on their planned pages, to fall back on.
+  var replay: Plan? = copy plan
   for ad in in_order_of_precedence(edition) {
     if edition.locks.ads.has(ad) { continue }
+    replayed = if replay is some(so_far) { with_planned_ad(board, so_far, ad) } else { none }
     plan = with_ad(board, plan, ad) catch problem {
-      outcomes[ad] = :left_out(problem)
-      continue
+      replayed else {
+        outcomes[ad] = :left_out(problem)
+        continue
+      }
     }
+
+    replay = replayed
   }
 
   for (ad, spot) in spots_of(board, plan) { outcomes[ad] = :placed(spot) }
@@ -105,6 +122,23 @@ pub fn moved_to(board: Board, plan: Plan, ads: [AdOutcome]) -> List<AdOutcome> {
   var moved = copy ads
   for (ad, spot) in spots_of(board, plan) {
     if ads[ad] is :left_out(_) { panic("an ad that's left out isn't in a plan") }
+    moved[ad] = :placed(spot)
+  }
+
+  moved
+}
+
+// Returns these outcomes with each ad that runs where the saved plan has it, or none if one can't
+// be there.
+pub fn moved_as_planned(board: Board, ads: [AdOutcome]) -> List<AdOutcome>? {
+  claim if result is some(moved) { same_ads_run(ads, moved) }
+
+  var plan: Plan = List.filled(board.edition.pages.size, List<Int>()), moved = copy ads
+  for ad, outcome in ads {
+    if outcome is :left_out(_) { continue }
+    spot = try board.edition.planned_spot(ad)
+    if not board.edition.locks.leave_clear(spot.page, [spot.rect]) { return none }
+    plan = try with_planned_ad(board, plan, ad)
     moved[ad] = :placed(spot)
   }
 

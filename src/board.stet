@@ -1,4 +1,5 @@
 // The facts that the search for the ads' pages works from.
+import ./dummy { AdOutcome }
 import ./edition { Edition }
 import ./geometry { Rect }
 import ./stacking { AdSize, Edge, Stacking, stack }
@@ -13,6 +14,8 @@ pub type Board {
   tied: Frozen<List<List<Rect>>>,  // For each page, the room that tied stories take.
   wanted_by_stories: List<Int>,    // For each page, the area that ads lean away from,
   kept_for_stories: List<Int>,     // and the area that they may not take.
+  // For each page, how many ads it has when they keep the saved plan's spots, and aren't restacked.
+  planned_counts: Frozen<List<Int>>,
 }
 
 fn homes_of(edition: Edition, ad: Int) -> List<Int> {
@@ -30,6 +33,7 @@ pub fn Board.new(edition: Edition) -> Board {
     tied: Frozen.of(List.filled_by(edition.pages.size, page => edition.locks.tied_rects(page))),
     wanted_by_stories: zeros,
     kept_for_stories: zeros,
+    planned_counts: Frozen.of(zeros),
   }
 }
 
@@ -38,6 +42,14 @@ pub fn Board.leaning_from(self, wanted: [Int]) -> Board {
 }
 
 pub fn Board.keeping(self, kept: [Int]) -> Board { Board { ..self, kept_for_stories: kept } }
+
+// Call this for ads that are where the saved plan has them, which may not be how they'd be stacked.
+// The searches count on a page being arranged as it was, so long as it has the same ads.
+pub fn Board.keep_as_planned(edit self, ads: [AdOutcome]) {
+  var counts = List.filled(@edition.pages.size, 0)
+  for spot in ads.filter_map(outcome => outcome.spot()) { counts[spot.page] += 1 }
+  @planned_counts = Frozen.of(counts)
+}
 
 // Puts this page's tied parts in other places.
 pub fn Board.move_tied(edit self, page: Int, rects: [Rect]) {
@@ -85,10 +97,25 @@ pub fn Board.outside_edge(self, page: Int) -> Edge {
   if @edition.pages[page].label.number % 2 == 0 { :left } else { :right }
 }
 
+// Returns none unless the saved plan has all of these ads on this page, clear of its tied parts.
+fn Board.planned_rects(self, page: Int, ads: [Int]) -> List<Rect>? {
+  var rects = List<Rect>()
+  for ad in ads {
+    spot = try @edition.planned_spot(ad)
+    if spot.page != page or @tied[page].any(tied => tied.overlaps(spot.rect)) { return none }
+    rects.push(spot.rect)
+  }
+
+  rects
+}
+
 // Finds a rectangle for each of these ads on the page, and adds the work that it took to `effort`.
 pub fn Board.arrange(self, page_index: Int, ads: [Int], edit effort: Int) -> Stacking {
   page = @edition.pages[page_index]
   if @free_area(page_index, ads) < 0 { return :impossible }
+  if ads.size == @planned_counts[page_index] and @planned_rects(page_index, ads) is some(rects) {
+    return :stacked(rects)
+  }
 
   var fixed = copy @tied[page_index], sizes = List<AdSize>()
   for index in ads {
@@ -111,7 +138,7 @@ pub fn Board.arrange(self, page_index: Int, ads: [Int], edit effort: Int) -> Sta
       :stacked(rects)
     }
     :impossible => :impossible
-    :gave_up => :gave_up
+    :gave_up => :stacked(@planned_rects(page_index, ads) else return :gave_up)
   }
 }
 

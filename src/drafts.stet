@@ -6,7 +6,7 @@
 // below the others only adds steps, and no step loses a story. proofs/drafts.stet proves that.
 part proofs/drafts
 
-import ./ad_placing { ads_with_a_choice_of, place_again }
+import ./ad_placing { ads_with_a_choice_of, moved_as_planned, place_again }
 import ./board { Board }
 import ./clearing { clear_way }
 import ./dummy { AdOutcome, Dummy, StoryOutcome, same_ads_run }
@@ -21,10 +21,17 @@ type Desk {
   stories: List<Story> = [],  // Those that have been added, in order of rank.
   drafts: List<Draft>,        // Of two that run the same stories, the earlier is preferred.
   chosen: Int = 0,
+  // The saved plan's own layout of the stories so far, until one runs that it has no place for.
+  replay: Draft?,
+  has_fallen_back: Bool = false,
 }
 
 spec fn all_run(drafts: [Draft], ads: [AdOutcome]) -> Bool {
   every draft in drafts { same_ads_run(ads, draft.ads) }
+}
+
+spec fn Desk.all_drafts_run(self, ads: [AdOutcome]) -> Bool {
+  all_run(@drafts, ads) and (if @replay is some(draft) { same_ads_run(ads, draft.ads) })
 }
 
 spec fn still_run(before: [StoryOutcome], after: [StoryOutcome]) -> Bool {
@@ -176,12 +183,47 @@ fn Desk.add(edit self, story: Story) {
   }
 }
 
+// Returns a draft with no stories yet, in which these ads are where the saved plan has them.
+fn replay_of(edition: Edition, ads: [AdOutcome]) -> Draft? {
+  claim if result is some(draft) { same_ads_run(ads, draft.ads) }
+
+  Draft.new(edition, try moved_as_planned(Board.new(edition), ads))
+}
+
+// The searches can miss room that they once found, so this falls back on the saved plan if they
+// leave out a story that would run there. From then on, it keeps to the plan for as long as it can.
+fn Desk.add_or_fall_back(edit self, story: Story) {
+  require 0 <= @chosen < @drafts.size
+  claim 0 <= @chosen < @drafts.size
+    and still_run((old self).drafts[old @chosen].stories, @drafts[@chosen].stories)
+  claim one_comes_in((old self).drafts[old @chosen].stories, @drafts[@chosen].stories)
+    or nothing_moves((old self).drafts[old @chosen], @drafts[@chosen])
+  claim every ads: List<AdOutcome> {
+    if (old self).all_drafts_run(ads) { @all_drafts_run(ads) }
+  }
+
+  before = @drafts[@chosen].stories
+  @add(story)
+  edit replay = @replay else return
+  is_as_planned = replay.add_as_planned(@edition, story)
+  is_left_out = @drafts[@chosen].stories.last() is some(:left_out(_))
+  if (is_left_out or @has_fallen_back) and may_take_over(replay, @drafts[@chosen], before) {
+    @board.keep_as_planned(replay.ads)
+    @drafts = [replay]
+    @chosen = 0
+    @has_fallen_back = true
+  }
+
+  if not is_as_planned { @replay = none }
+}
+
 // Adds the queue's stories from first to last, and returns the draft that's chosen at the end.
 fn draft_of(edition: Edition, ads: [AdOutcome], queue: [Story]) -> Draft {
   claim same_ads_run(ads, result.ads)
 
-  var desk = Desk { edition, board: Board.new(edition), drafts: [Draft.new(edition, ads)] }
-  for story in queue { desk.add(story) }
+  replay = replay_of(edition, ads)
+  var desk = Desk { edition, board: Board.new(edition), drafts: [Draft.new(edition, ads)], replay }
+  for story in queue { desk.add_or_fall_back(story) }
 
   desk.drafts[desk.chosen]
 }

@@ -175,6 +175,11 @@ pub fn Edition.pages_where(self, is_wanted: fn(Page) -> Bool) -> List<Int> {
   wanted
 }
 
+// Where the saved plan has this ad, if it may still be there.
+pub fn Edition.planned_spot(self, ad: Int) -> Spot? {
+  @locks.ads.get(ad) else @locks.planned_ads.get(@ads[ad].id.key)
+}
+
 pub fn Edition.is_tied(self, story: Story) -> Bool { @locks.tied.has(story.slug.key) }
 
 pub fn Edition.tied_stories(self) -> List<Story> { @stories.filter(story => @is_tied(story)) }

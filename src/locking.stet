@@ -167,6 +167,38 @@ fn Matcher.tie_stories(edit self) {
   }
 }
 
+// Notes where the plan has the ads and stories that aren't locked or tied.
+fn Matcher.note_the_rest(edit self) {
+  ads = Map.of(@edition.ads, ad => (ad.id.key, ad))
+  for saved in @plan.ads {
+    index = @new_index[saved.spot.page] else continue
+    ad = ads.get(Name.new(saved.id).key) else continue
+    if ad.is_standby or @locks.pages.has(index) { continue }
+    (page, spot) = (@edition.pages[index], Spot { ..saved.spot, page: index })
+    if page.body().contains(spot.rect) and ad_fault(ad, page, spot) is none {
+      @locks.planned_ads[ad.id.key] = spot
+    }
+  }
+
+  for saved in @plan.stories {
+    key = Name.new(saved.slug).key
+    parts = saved.parts.filter_map(part => @renumbered(part))
+    if parts.size == saved.parts.size and not @locks.tied.has(key) {
+      @locks.planned_parts[key] = parts
+    }
+  }
+}
+
+// Returns the parts that the plan has for a story that isn't tied, if it may still run in them.
+pub fn parts_as_planned(edition: Edition, story: Story) -> List<Part>? {
+  parts = try edition.locks.planned_parts.get(story.slug.key)
+  is_allowed = place_fault(edition, story, parts) is none
+    and parts.sum(part => part.length) == story.length
+    and parts[0].length <= story.longest_start()
+    and parts.all(part => edition.locks.leave_clear(part.page, part.rects()))
+  if is_allowed { copy parts } else { none }
+}
+
 // Returns the edition with these pages locked as the plan has them. It fails with every fault that
 // it finds, so that the editor can mend them all at once.
 pub fn lock(edition: Edition, plan: SavedPlan, labels: [Label]) -> Edition {
@@ -181,5 +213,6 @@ pub fn lock(edition: Edition, plan: SavedPlan, labels: [Label]) -> Edition {
   matcher.lock_ads()
   matcher.tie_stories()
   if not matcher.faults.is_empty() { fail Refusal { faults: matcher.faults } }
+  matcher.note_the_rest()
   Edition { ..edition, locks: matcher.locks }
 }

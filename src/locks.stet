@@ -7,6 +7,12 @@ pub data Locks {
   ads: Map<Int, Spot> = Map(),  // The ads on those pages.
   // All the parts of each story that has one on those pages, by the key of its slug.
   tied: Map<Text, List<Part>> = Map(),
+  // Where the plan has the other ordinary ads, by the keys of their ids, if they may still be
+  // there.
+  planned_ads: Map<Text, Spot> = Map(),
+  // The same for its other stories. These are kept whatever the stories file now says, so that the
+  // locks don't depend on the stories that aren't tied.
+  planned_parts: Map<Text, List<Part>> = Map(),
 }
 
 pub fn Locks.parts_of(self, key: Str) -> [Part] { @tied.get(key) else panic("the story is tied") }
@@ -34,6 +40,11 @@ pub fn Locks.tied_rects(self, page: Int) -> List<Rect> {
   }
 
   rects
+}
+
+// Whether no tied part overlaps any of these.
+pub fn Locks.leave_clear(self, page: Int, rects: [Rect]) -> Bool {
+  not @tied_rects(page).any(tied => rects.any(rect => rect.overlaps(tied)))
 }
 
 // Returns the keys of the tied stories that this spot would overlap.

@@ -4,6 +4,7 @@ import ./dummy { AdOutcome, Part, StoryOutcome }
 import ./edition { Edition, Name, Story }
 import ./geometry { Rect }
 import ./jumps { depth_of_jump_lines, link }
+import ./locking { parts_as_planned }
 import ./news_hole { NewsHole }
 import ./routes { Route, Router }
 
@@ -115,6 +116,19 @@ fn Draft.fill(edit self, parts: [Part]) {
   for part in parts {
     @holes[part.page].edit_value(hole => hole.fill(part.rects()))
   }
+}
+
+// Adds a story to a draft that's all as the saved plan has it, and returns whether it still is. A
+// story with no place there gets any room that's left, or it could lose that to a lower one.
+pub fn Draft.add_as_planned(edit self, edition: Edition, story: Story) -> Bool {
+  if parts_as_planned(edition, story) is some(parts) {
+    @fill(parts)
+    @stories.push(:placed(parts))
+    return true
+  }
+
+  @add(edition, story)
+  edition.is_tied(story) or @stories.last() is some(:left_out(_))
 }
 
 // Returns a draft with these ads, in which the stories at the `lifted` ranks have found new room
