@@ -354,6 +354,22 @@ test "a story leaves the page that another names, while an ad leaves the page fo
     == "ad B1, mayor C1, flood A1 A2"
 }
 
+const five_pages = "News,A1-A3,6,21,,\nSports,B1-B2,6,21,,"
+const obituaries = "obituaries,60,2,News,A3,"
+
+test "a story jumps to another page than the one that's named, once an ad has left that" {
+  expect results(five_pages, [full_page_ad], ["flood,120,1,News,A1,20", obituaries])
+    == "ad B2, flood A1 A2, obituaries A3"
+}
+
+test "a story leaves the page that's named, for one that an ad leaves" {
+  expect results(
+    five_pages,
+    [full_page_ad],
+    ["flood,120,1,News,,", "budget,110,2,News,,", obituaries],
+  ) == "ad B2, flood A1, budget A2, obituaries A3"
+}
+
 test "only as many ads leave as the story needs" {
   leaving = each(1, 7, 18)
   ads = List.filled_by(36, at => "{at},Shop,,2,3.5,,,,")
