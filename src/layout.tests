@@ -546,6 +546,79 @@ test "a story comes in if any arrangement of the ads has room for it" (seed: u32
   }
 }
 
+// Whether a narrow edition's rooms hold both stories, with `first` taking all that it can of the
+// pages of some route. The `second` has to keep `start` of its text on its first page.
+fn hold_both(edition: Edition, rooms: [Int], first: Story, second: Story, start: Int) -> Bool {
+  for opening in edition.pages_where(page => first.target.allows(page)) {
+    for last in opening..rooms.size {
+      pages: List<Int> = if last == opening { [opening] } else { [opening, last] }
+      if not first.target.allows_section(edition.pages[last]) { continue }
+      if not fits_in(first, pages.map(page => rooms[page])) { continue }
+      var rest = copy rooms
+      if last == opening {
+        rest[opening] -= first.length
+      } else {
+        head = min(min(rooms[opening] - 25, first.longest_start()), max(first.length - 300, 300))
+        rest[opening] -= head + 25
+        rest[last] -= first.length - head + 25
+      }
+
+      keeps_start = edition.page_named_by(second).map(page => rest[page] >= start + 25) else true
+      if keeps_start and has_a_route(edition, second, rest) { return true }
+    }
+  }
+
+  false
+}
+
+// Whether `added` would run in a narrow edition if one story, which names another page or none,
+// found new room. The ads are on these pages.
+fn would_fit_if_one_moved(edition: Edition, dummy: Dummy, ad_pages: [Int?], added: Story) -> Bool {
+  for moving, story in edition.stories {
+    if story.target.page == added.target.page { continue }
+    var rooms = edition.pages.map(page => Int(page.depth))
+    for ad, ad_page in ad_pages {
+      if ad_page is some(page) { rooms[page] -= edition.ads[ad].depth }
+    }
+
+    for row, outcome in dummy.stories {
+      if row == moving { continue }
+      for part in outcome.parts() { rooms[part.page] -= part.rects().sum(rect => rect.depth()) }
+    }
+
+    start = dummy.stories[moving].parts()[0].length
+    if rooms.all(room => room >= 0) and hold_both(edition, rooms, added, story, start) {
+      return true
+    }
+  }
+
+  false
+}
+
+test "a story that names a page comes in if one move of an ad and one of a story make room" (
+  seed: u32,
+) {
+  whole = narrow_edition(seed)
+  for count, story in whole.stories.sorted_by(story => story.priority) {
+    before = with_top_stories(whole, count)
+    dummy = lay_out(before)
+    if dummy.stories.any(outcome => outcome is :left_out(_)) { break }
+    now = dummy.ads.map(outcome => outcome.spot()?.page)
+    one_move_away = ad_arrangements(before, dummy).filter(pages => {
+      List.filled_by(now.size, ad => pages[ad] != now[ad]).count(has_moved => has_moved) <= 1
+    })
+
+    for page in whole.pages {
+      section = story.target.section.map(_ => page.section)
+      added = Story { ..story, target: Target { section, page: page.label } }
+      after = lay_out(Edition { ..before, stories: before.stories + [added] })
+      if after.stories[count] is :placed(_) { continue }
+      expect one_move_away.filter(pages => would_fit_if_one_moved(before, dummy, pages, added))
+        == []
+    }
+  }
+}
+
 // Whether an ad is on a section's front that it wasn't on in `dummy`.
 fn moves_to_a_front(edition: Edition, dummy: Dummy, ad_pages: [Int?]) -> Bool {
   for ad, ad_page in ad_pages {
