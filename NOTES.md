@@ -59,7 +59,8 @@ competitor off the facing page.
   and the next one for A1 is left out, though both could have jumped.
 - A story that names no section may continue in any later section.
 - Ads and stories that have a choice make way for a story that names a page, where that costs no
-  higher-ranked story its place. That can make a story jump, or put an ad on a section's front.
+  higher-ranked story its place. That can make a story jump, or put an ad on a section's front. Room
+  that takes one move of an ad and one of a story is found, within the limits in README.md.
 - For a story that names only a section, no higher story's text leaves that section, even to let an
   ad take its place. With locks, it may still go back to where PLAN has it (rule 14).
 - Filler may bring a higher story in, even if the filler itself is left out. Deleting that filler, or

@@ -78,15 +78,18 @@ its competitors, and goes on a section's front last. Every story above it that w
 runs, though it may move or jump. One below it may lose its room to a moved ad. Nothing moves unless
 that brings a story in.
 
-Other stories make way too, but only on the page that a story names, and only a few arrangements of
-them are tried. A higher story isn't moved only to free a section for a lower one, so filler for
-News doesn't send the lead to Sports.
+Other stories make way too, but only for a story that names a page. They leave that page, or one of
+them finds new room anywhere that it may run, and an ad can move to give it that. One that names a
+page doesn't give up its start there. A higher story isn't moved only to free a section for a lower
+one, so filler for News doesn't send the lead to Sports.
 
 The ads' search has a limit, so a story can be reported that a person could have fitted. For each,
 it clears up to 12 sets of pages, tries each ad on the 6 inside pages with the most room, and lets
 ads bump others twice. It stops after 1,000 tries, or fewer once the pages and the stories that run
 number over 120: 120,000 divided by that number, and at least 80. A try on a crowded page counts as
-several. If that fails, it searches once more with 6 section fronts as well.
+several. For a story that names a page, it then has as many tries to move one other story too. It
+picks from 24 of them, starting on that page, and for each it clears up to 7 pages of ads, one at a
+time. If all that fails, it searches once more with 6 section fronts as well.
 
 **Filler is safe to add.** Stories rank by priority, and then by row. Adding stories below all the
 others never leaves out a story or an ordinary ad that ran without them, though those may move, and
@@ -234,7 +237,8 @@ These steps are proved too:
 - Adding a story that names only a section sends no higher story's text out of that section, except
   back to where PLAN has it.
 - Ads and stories make way for a story that names a page, and later stories leave no room for one
-  that's left out.
+  that's left out. On small editions of one-column pages, it runs if a brute-force search finds room
+  by one move of an ad and one of a story.
 - Each standby ad gets the page and the place that a brute-force search gives it, with locks or
   without. Adding them changes no other ad's or story's reason, and not the exit code.
 - A story doesn't have too many parts, and no part or column is too short.

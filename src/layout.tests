@@ -370,6 +370,20 @@ test "a story leaves the page that's named, for one that an ad leaves" {
   ) == "ad B2, flood A1, budget A2, obituaries A3"
 }
 
+test "a story leaves the page that another has to jump to, but not if it names that page" {
+  pages = "News,A1-A2,1,10,,\nSports,B1,1,10,,"
+  flood = "flood,12,2,News,A1,"
+  expect results(pages, [], ["mayor,4,1,,A1,", "trial,10,1,,,", flood])
+    == "mayor A1, trial B1, flood A1 A2"
+  expect results(pages, [], ["trial,10,1,,A2,", flood]) == "trial A2, flood no_room(1000)"
+}
+
+test "of two stories that jump from one page, the first may jump elsewhere for the second" {
+  pages = "News,A1-A2,1,10,,\nSports,B1,1,10,,"
+  expect results(pages, [], ["mayor,12,1,,A1,4", "flood,12,2,News,A1,"])
+    == "mayor A1 B1, flood A1 A2"
+}
+
 test "only as many ads leave as the story needs" {
   leaving = each(1, 7, 18)
   ads = List.filled_by(36, at => "{at},Shop,,2,3.5,,,,")
@@ -546,36 +560,32 @@ test "a story comes in if any arrangement of the ads has room for it" (seed: u32
   }
 }
 
-// Whether a narrow edition's rooms hold both stories, with `first` taking all that it can of the
-// pages of some route. The `second` has to keep `start` of its text on its first page.
-fn hold_both(edition: Edition, rooms: [Int], first: Story, second: Story, start: Int) -> Bool {
-  for opening in edition.pages_where(page => first.target.allows(page)) {
-    for last in opening..rooms.size {
-      pages: List<Int> = if last == opening { [opening] } else { [opening, last] }
-      if not first.target.allows_section(edition.pages[last]) { continue }
-      if not fits_in(first, pages.map(page => rooms[page])) { continue }
-      var rest = copy rooms
-      if last == opening {
-        rest[opening] -= first.length
-      } else {
-        head = min(min(rooms[opening] - 25, first.longest_start()), max(first.length - 300, 300))
-        rest[opening] -= head + 25
-        rest[last] -= first.length - head + 25
-      }
-
-      keeps_start = edition.page_named_by(second).map(page => rest[page] >= start + 25) else true
-      if keeps_start and has_a_route(edition, second, rest) { return true }
-    }
+// Returns what's left of a narrow edition's rooms, for each way that a story which names a page
+// could run there in one part or two. It doesn't jump if it fits whole.
+fn rooms_left_by(edition: Edition, story: Story, rooms: [Int]) -> List<List<Int>> {
+  start = edition.page_named_by(story) else panic("it names a page")
+  var rest = copy rooms, ways = List<List<Int>>()
+  if fits_in(story, [rooms[start]]) {
+    rest[start] -= story.length
+    return [rest]
   }
 
-  false
+  head = min(min(rooms[start] - 25, story.longest_start()), max(story.length - 300, 300))
+  rest[start] -= head + 25
+  for last in start + 1..rooms.size {
+    if not story.target.allows_section(edition.pages[last]) { continue }
+    if not fits_in(story, [rooms[start], rooms[last]]) { continue }
+    ways.push(copy rest)
+    ways[ways.size - 1][last] -= story.length - head + 25
+  }
+
+  ways
 }
 
-// Whether `added` would run in a narrow edition if one story, which names another page or none,
-// found new room. The ads are on these pages.
+// Whether `added` would run in a narrow edition if one story found new room, with the ads on these
+// pages. A story that names a page keeps its start there.
 fn would_fit_if_one_moved(edition: Edition, dummy: Dummy, ad_pages: [Int?], added: Story) -> Bool {
   for moving, story in edition.stories {
-    if story.target.page == added.target.page { continue }
     var rooms = edition.pages.map(page => Int(page.depth))
     for ad, ad_page in ad_pages {
       if ad_page is some(page) { rooms[page] -= edition.ads[ad].depth }
@@ -586,9 +596,14 @@ fn would_fit_if_one_moved(edition: Edition, dummy: Dummy, ad_pages: [Int?], adde
       for part in outcome.parts() { rooms[part.page] -= part.rects().sum(rect => rect.depth()) }
     }
 
-    start = dummy.stories[moving].parts()[0].length
-    if rooms.all(room => room >= 0) and hold_both(edition, rooms, added, story, start) {
-      return true
+    first = dummy.stories[moving].parts()[0]
+    kept = if story.target.page is none { 0 } else { first.rects().sum(rect => rect.depth()) }
+    rooms[first.page] -= kept
+    if rooms.any(room => room < 0) { continue }
+    for left in rooms_left_by(edition, added, rooms) {
+      var rest = copy left
+      rest[first.page] += kept
+      if has_a_route(edition, story, rest) { return true }
     }
   }
 

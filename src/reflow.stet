@@ -19,7 +19,8 @@ pub type Reflow {
   board: read Board,
   draft: read Draft,
   queue: [Story],
-  ranks_on: List<List<Int>>,  // The stories on each of the draft's pages, but for tied ones.
+  // The stories on each of the draft's pages, but for tied ones.
+  pub readonly ranks_on: List<List<Int>>,
   flows: Map<(Int, List<Int>, List<Int>), Frozen<Flow>?> = Map(),  // by page, ads and ranks
   pub readonly plan: Plan,  // The draft's, with each page's ads in order.
   // The work that laying out pages has taken, in the stacker's steps.
@@ -28,6 +29,7 @@ pub type Reflow {
 
 const effort_per_part = 500
 const effort_per_ad = 50
+const max_routes = 6
 
 pub fn Reflow.new(board: Board, draft: Draft, queue: [Story]) -> Reflow {
   var plan: Plan = List.filled(board.edition.pages.size, List<Int>()), ranks_on = copy plan
@@ -115,16 +117,10 @@ fn Reflow.fit_in_place(edit self, plan: Plan, edit lifted: List<Int>) -> Fit? {
   fit
 }
 
-// Finds new room for the last story, for those that are `leaving` the page that it names, and for
-// any that an ad displaces.
-fn Reflow.fit_without(edit self, plan: Plan, leaving: [Int]) -> Fit? {
-  last = @queue.size - 1
-  var lifted: List<Int> = leaving + [last]
-  var fit = try @fit_in_place(plan, edit lifted)
-
-  edition = @board.edition
-  lifted.sort_by(rank => (@queue[rank].target.choice(), -@queue[rank].length))
-  for rank in lifted {
+// Adds the lifted stories to the fit. Those that are `leaving` may go wherever they're allowed.
+fn Reflow.with_lifted(self, take fit: Fit, lifted: [Int], leaving: [Int]) -> Fit? {
+  (edition, last) = (@board.edition, @queue.size - 1)
+  for rank in lifted.sorted_by(rank => (@queue[rank].target.choice(), -@queue[rank].length)) {
     // It's the ads that make room in the last story's section, so no text is sent out of it.
     section = if leaving.has(rank) { none } else { @queue[last].target.section }
     had = length_within(section, edition, @parts_of(rank))
@@ -141,9 +137,50 @@ fn Reflow.fit_without(edit self, plan: Plan, leaving: [Int]) -> Fit? {
   fit
 }
 
+// Finds new room for the last story, for those that are `leaving` the page that it names, and for
+// any that an ad displaces.
+fn Reflow.fit_without(edit self, plan: Plan, leaving: [Int]) -> Fit? {
+  var lifted: List<Int> = leaving + [@queue.size - 1]
+  fit = try @fit_in_place(plan, edit lifted)
+  @with_lifted(fit, lifted, leaving)
+}
+
+// The room that a story keeps on its first page when it moves for another. One that names the page
+// doesn't jump early just to share it.
+pub fn start_to_keep(story: Story, parts: [Part]) -> Int {
+  if story.target.page is none { 0 } else { parts[0].need() }
+}
+
+// Gives the last story the first pick of the room, or the one that's `moving` would take its own
+// back. If that leaves the other none, the last story tries jumping to another page.
+fn Reflow.fit_moving(edit self, plan: Plan, moving: Int) -> Fit? {
+  last = @queue.size - 1
+  var lifted: List<Int> = [moving]
+  in_place = try @fit_in_place(plan, edit lifted)
+  var router = Router { edition: @board.edition, capacities: capacities_of(in_place.holes) }
+  (start, kept) = (@parts_of(moving)[0].page, start_to_keep(@queue[moving], @parts_of(moving)))
+  router.capacities[start] = max(router.capacities[start] - kept, 0)
+  for _ in 0..max_routes {
+    route = router.best_route(@queue[last]) catch _ { return none }
+    @effort += effort_per_part * route.pages.size
+    var fit = copy in_place
+    parts = run_along(edit fit.holes, @queue[last], route)
+    fit.stories[last] = parts
+    if @with_lifted(fit, lifted, [moving]) is some(whole)
+        and whole.stories[moving][0].need() >= kept {
+      return whole
+    }
+
+    router.capacities[try route.pages.get(1)] = 0
+  }
+
+  none
+}
+
 // Returns none if a story would find no room, or a page's ads don't stack. The plan needn't have
-// all of the ads.
-pub fn Reflow.fit(edit self, plan: Plan) -> Fit? {
+// all of the ads. A story that's `moving` finds new room even if no ad displaces it.
+pub fn Reflow.fit(edit self, plan: Plan, moving: Int?) -> Fit? {
+  if moving is some(rank) { return @fit_moving(plan, rank) }
   if @fit_without(plan, []) is some(fit) { return fit }
   target = @queue[@queue.size - 1].target
   page = try @board.edition.page_named_by(@queue[@queue.size - 1])

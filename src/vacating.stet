@@ -2,14 +2,15 @@
 //
 // The search lifts the ads from a few of those pages, so that the story fits, and puts them down
 // again one at a time. Each goes back where it was if the stories still fit then, and otherwise
-// to another page, where it may bump other ads.
+// to another page, where it may bump other ads. If that fails for a story that names a page, it
+// tries again with one other story finding new room too.
 import ./ad_placing { moved_to }
 import ./board { Board, Plan }
 import ./dummy { same_ads_run }
 import ./edition { Story }
 import ./reflow { Fit, Reflow }
-import ./routes { Router }
-import ./story_flow { Draft, capacities_of }
+import ./story_flow { Draft }
+import ./ways { Survey, Way }
 
 // README.md gives these limits. They're for each story, so that one can't use up another's.
 const max_choices = 6
@@ -34,6 +35,7 @@ type Search {
   reflow: Reflow,
   plan: Plan,
   settled: Set<Int> = Set(),  // The ads that have been put down, and can't be bumped again.
+  moving: Int? = none,        // The current way's.
   tries: Int = 0,
   stop_at: Int = 0,
 }
@@ -128,7 +130,7 @@ fn Search.put_down(edit self, waiting: [Int], bumps: Int) -> Draft? {
   claim if result is some(draft) { same_ads_run(@draft.ads, draft.ads) }
 
   @tries += 1
-  fit = try @reflow.fit(@plan)
+  fit = try @reflow.fit(@plan, @moving)
   ad = waiting.first() else return @finish(fit)
 
   if @choice(ad, @origin(ad), is_bumping: false) is some(back)
@@ -145,72 +147,18 @@ fn Search.put_down(edit self, waiting: [Int], bumps: Int) -> Draft? {
   @try_each(@other_choices(ad, fit, is_bumping: true), waiting, bumps - 1)
 }
 
-// Returns the sets of pages that are worth lifting the ads from, going by area: single pages with
-// the most room first, and then more and more of those that could have the most. Each set also has
-// the page that the story names.
-fn pages_to_clear(board: Board, draft: Draft, queue: [Story], plan: Plan) -> List<List<Int>> {
-  edition = board.edition
-  story = queue[queue.size - 1]
-  var free = List.filled_by(plan.size, page => board.free_area(page, plan[page]))
-  for rank, outcome in draft.stories {
-    if edition.is_tied(queue[rank]) { continue }  // The board allows for these already.
-    for part in outcome.parts() { free[part.page] -= part.need() }
-  }
-
-  for page in edition.locks.pages { free[page] = 0 }
-  if free.sum() < story.length { return [] }
-
-  var most = List.filled_by(plan.size, page => {
-    free[page] + board.area(plan[page].filter(ad => board.has_a_choice(ad)))
-  })
-
-  // Other stories may leave the page that it names, too.
-  named = [edition.page_named_by(story)].filter_map(page => page)
-  for page in named { most[page] = edition.pages[page].body().area() }
-
-  usable = List.filled_by(plan.size, page => page).filter(page => {
-    most[page] > free[page]
-      and named.all(start => start < page)
-      and story.target.allows_section(edition.pages[page])
-  })
-
-  var sets = List<List<Int>>()
-  for page in usable.sorted_by(page => -free[page]) {
-    if sets.size == max_choices { break }
-    pages = [page] + named
-    if could_hold(board, draft, story, pages, most) { sets.push(pages) }
-  }
-
-  singles = sets.size
-  by_most = usable.sorted_by(page => -most[page])
-  for count in 0..=by_most.size {
-    if sets.size == singles + max_choices { break }
-    pages = by_most[..count] + named
-    if not sets.has(pages) and could_hold(board, draft, story, pages, most) { sets.push(pages) }
-  }
-
-  sets
-}
-
-// Whether the story would fit if these pages had the `most` room.
-fn could_hold(board: Board, draft: Draft, story: Story, pages: [Int], most: [Int]) -> Bool {
-  var capacities = capacities_of(draft.holes)
-  for page in pages { capacities[page] = most[page] }
-  _ = Router { edition: board.edition, capacities }.best_route(story) catch _ { return false }
-  true
-}
-
-// Tries each set of pages with no bumping, and then with more and more.
-fn Search.run(edit self, sets: [List<Int>]) -> Draft? {
+// Tries each way with no bumping, and then with more and more.
+fn Search.run(edit self, ways: [Way], most_bumps: Int) -> Draft? {
   claim if result is some(draft) { same_ads_run((old @draft).ads, draft.ads) }
 
-  // Each round and each set has a share of the tries, or a hopeless one could use them all.
+  // Each round and each way has a share of the tries, or a hopeless one could use them all.
   limit = max_tries(@draft)
-  for bumps in 0..=max_bumps {
-    end_of_round = limit * (bumps + 1) / (max_bumps + 1)
-    for pages in sets {
+  for bumps in 0..=most_bumps {
+    end_of_round = limit * (bumps + 1) / (most_bumps + 1)
+    for way in ways {
       if @spent() >= end_of_round { break }
-      lifted = @lift(pages.flat_map(page => @plan[page]).filter(ad => @can_move(ad)))
+      @moving = way.moving
+      lifted = @lift(way.pages.flat_map(page => @plan[page]).filter(ad => @can_move(ad)))
       @stop_at = min(@spent() + limit / 10 + 5 * lifted.size, end_of_round)
       if @put_down(lifted, bumps) is some(draft) { return draft }
       for ad in lifted { @put(ad, @origin(ad)) }
@@ -226,18 +174,23 @@ pub fn vacate(board: Board, draft: Draft, queue: [Story]) -> Draft? {
   claim if result is some(vacated) { same_ads_run(draft.ads, vacated.ads) }
 
   reflow = Reflow.new(board, draft, queue)
-  sets = pages_to_clear(board, draft, queue, reflow.plan)
-  for may_use_fronts in [false, true] {
-    var search = Search {
-      board,
-      draft,
-      queue,
-      may_use_fronts,
-      plan: reflow.plan,
-      reflow: copy reflow,
-    }
+  survey = Survey.new(board, draft, queue, reflow.plan)
+  if survey.free.sum() < survey.story().length { return none }
 
-    if search.run(sets) is some(vacated) { return vacated }
+  rounds = [(survey.ways_for_ads(), max_bumps), (survey.ways_with_a_story(reflow.ranks_on), 0)]
+  for may_use_fronts in [false, true] {
+    for (ways, most_bumps) in rounds {
+      var search = Search {
+        board,
+        draft,
+        queue,
+        may_use_fronts,
+        plan: reflow.plan,
+        reflow: copy reflow,
+      }
+
+      if search.run(ways, most_bumps) is some(vacated) { return vacated }
+    }
   }
 
   none
