@@ -22,7 +22,8 @@ None.
 10. Every page that any `--lock` names is locked. Every ad, column of text and jump line on it is
     exactly as PLAN has it, and nothing else is there.
 11. A story with a part on a locked page is tied, and keeps all of its pages. Its unlocked parts keep
-    their places, except on a page where a tied part takes a new length.
+    their places, except on a page where a tied part takes a new length, or where moving one, at
+    PLAN's length, lets in an ordinary ad and leaves out no other. None moves for a standby ad.
 12. A failed save or a refused run leaves an earlier PLAN whole.
 13. Adding standby ads never moves or leaves out a story or an ordinary ad.
 14. With no file changed, locking leaves out no story or ordinary ad that PLAN runs, unless something
@@ -77,6 +78,8 @@ competitor off the facing page.
 - A page that PAGES lists twice is locked once.
 - An ad that couldn't run with no locks either, as when it's too large, is reported for that reason,
   even if it's booked for a locked page.
+- Ads that fit around the tied parts as they stand are placed first. So one that needs a part to move
+  stays out if it would leave one of those out, even one of lower rank.
 - A fixed ad that overlaps both a tied part and another ad is reported for the tied part. If it also
   meets a competitor, it's a conflict.
 - An unlocked page with a tied part may change its section, grid or flag, so long as the story may

@@ -157,13 +157,21 @@ A standby ad on a locked page is locked like any other, so it keeps even an ordi
 the facing page. Those that PLAN has on unlocked pages go in afresh, last.
 
 **A story with a part on a locked page is tied.** It keeps all of its pages, so its jump lines stay
-true, and its unlocked parts keep their places ahead of any ad or story. If its length changes, its
+true, and its unlocked parts keep their room ahead of any ad or story. If its length changes, its
 last unlocked part takes the difference, and the tied parts on that page may move within it. Ads
 that have a choice make way, the largest first, but no ordinary ad is left out for the extra length.
 That search has a limit, so on a nearly full page it can miss room that a person could find.
 
+**A tied part moves for an ordinary ad,** fixed or not, that would otherwise be left out. It stays on
+its unlocked page, at the length that PLAN gives it. Other ads may change pages for that, but none is
+left out. It never moves for a standby ad. The search has a limit. On a page, it moves each tied part
+alone, then those in the ads' way, and then all of them. It shapes them around the ads gathered in a
+corner, or around just the fixed ones, so it can miss room that needs several ads scattered around a
+fixed one. For each ad it tries up to 100 pages, and one with several tied parts counts once for each.
+The report doesn't say when this search stopped.
+
 Cutting a tied story doesn't let in an ordinary ad that its old length shut out, since those ads are
-chosen around the tied parts as PLAN has them. Saving, and running again from that plan, does.
+chosen with the tied parts at the lengths in PLAN. Saving, and running again from that plan, does.
 
 **If the files no longer allow a locked page,** no dummy is printed, the exit code is 2, and the
 message names the page and any ad or story at fault. That's when:
@@ -206,7 +214,7 @@ both runs have to lock the same ones from the same PLAN.
 - A story that runs still runs when stories are added below all the others in rank, in any rows, and
   nothing else changes.
 - Changing the stories doesn't change which ordinary ads run, or why the others are left out. So no
-  ordinary ad is left out for a story, except for a tied one, in the room that it has in PLAN. That
+  ordinary ad is left out for a story, except for a tied one, at the length it has in PLAN. That
   moving ads never brings in one that was left out is checked on every move.
 - Adding standby ads never moves or leaves out a story or an ordinary ad. What's proved is that those
   are laid out from a copy of the edition, and that putting in the standby ads changes none of their
@@ -219,6 +227,7 @@ These steps are proved too:
 
 - Stories are ranked by priority, and then by row.
 - As each story is added, no ordinary ad or earlier story moves unless that brings a story in.
+- Moving tied parts to let ads in leaves out no ad that ran without that.
 - Dividing a story among pages loses none of its length, and each jump line gets the right page.
 - The search of one page for a standby ad finds a free rectangle of its size whenever there is one.
   It picks the lowest, and then the nearest to one edge. Choosing the page, listing what's already on
@@ -250,7 +259,9 @@ These steps are proved too:
 - A plan reads back as it was saved, and damage to it is noticed. A kill, a power cut or a failing
   disk during a save leaves the old plan or the new one.
 - Locked pages are drawn as they were, with rows shuffled and pages added, and a tied story's
-  unlocked parts keep their places.
+  unlocked parts keep their places unless an ad comes in by their moving.
+- On a small page with one tied part, an ad is left out only if a brute-force search finds no room
+  for it, whatever the part's shape. That leaves out pages with a fixed ad and several others.
 - With no file changed, locking loses no story or ordinary ad unless a higher one comes in.
 - Each refusal, and the reasons for what a lock leaves out.
 - On small editions of one-column pages, a tied story can grow into all the room that a brute-force

@@ -41,7 +41,7 @@ fn tied_stories_in_the_way(board: Board, ad: Int) -> List<Text> {
 }
 
 // Returns the plan with this ad in it, or fails with the reason that it can't run.
-fn with_ad(board: Board, plan: Plan, ad: Int) -> Plan {
+pub fn with_ad(board: Board, plan: Plan, ad: Int) -> Plan {
   if board.homes[ad].is_empty() { fail why_homeless(board.edition, board.edition.ads[ad]) }
   if competitors_crowding_out(board, plan, ad) is some(others) { fail AdProblem.conflict(others) }
 
@@ -64,12 +64,22 @@ fn with_ad(board: Board, plan: Plan, ad: Int) -> Plan {
   fail AdProblem.forces_together(one, other, certainty)
 }
 
-fn in_order_of_precedence(edition: Edition) -> List<Int> {
+pub fn in_order_of_precedence(edition: Edition) -> List<Int> {
   List.filled_by(edition.ads.size, ad => ad).sorted_by(ad => precedence(edition.ads[ad]))
 }
 
+// The ads that run, on their pages and in order.
+pub fn plan_of(edition: Edition, ads: [AdOutcome]) -> Plan {
+  var plan: Plan = List.filled(edition.pages.size, List<Int>())
+  for ad, outcome in ads {
+    if outcome is :placed(spot) { plan[spot.page].push(ad) }
+  }
+
+  plan
+}
+
 // Returns each ad in the plan, with its spot.
-fn spots_of(board: Board, plan: Plan) -> List<(Int, Spot)> {
+pub fn spots_of(board: Board, plan: Plan) -> List<(Int, Spot)> {
   var spots = List<(Int, Spot)>(), effort = 0
   for page, ads in plan {
     :stacked(rects) = board.arrange(page, ads, edit effort) else panic("a plan's pages stack")

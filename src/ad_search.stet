@@ -5,6 +5,7 @@
 // ad that it has settled isn't bumped again. Given time, that reaches every possible plan.
 import ./board { Board, Plan }
 import ./dummy { Certainty }
+import ./shifting { Loose, shift }
 
 pub type Competitors = kept_apart | ignored
 
@@ -25,6 +26,7 @@ data Waiting { ad: Int, bumped_from: Int?, reach: Int }
 type Search {
   board: read Board,
   competitors: Competitors,
+  loose: read Loose,
   plan: Plan,
   max_effort: Int,
   settled: Set<Int> = Set(),
@@ -38,7 +40,9 @@ fn Search.stacks(edit self, page: Int, ads: [Int]) -> Bool {
   @effort += 10 + ads.size
   stacking = @board.arrange(page, ads, edit @effort)
   if stacking is :gave_up { @is_exhaustive = false }
-  stacking is :stacked(_)
+  if stacking is :stacked(_) { return true }
+  pieces = @loose.get(page) else return false
+  @effort <= @max_effort and shift(@board, page, pieces, ads, edit @effort) is not none
 }
 
 fn Search.competitors_near(edit self, ad: Int, page: Int) -> List<Int> {
@@ -160,19 +164,22 @@ fn has_enough_area(board: Board, plan: Plan, ad: Int) -> Bool {
   false
 }
 
-// Looks for a plan that has this ad as well as every ad in `plan`.
+// Looks for a plan that has this ad as well as every ad in `plan`. A page with `loose` tied parts
+// may then have ads that only stack once those are shifted.
 pub fn make_room(
   board: Board,
   take plan: Plan,
   ad: Int,
   competitors: Competitors,
   max_effort: Int = effort_to_place,
+  loose: Loose = Map(),
 ) -> Answer {
-  if not has_enough_area(board, plan, ad) {
+  // A part that moves may take less area, with less white space in it.
+  if loose.is_empty() and not has_enough_area(board, plan, ad) {
     return :missed(Miss { certainty: :certain, met_competitors: false })
   }
 
-  var search = Search { board, competitors, plan, max_effort }, reach = 0
+  var search = Search { board, competitors, loose, plan, max_effort }, reach = 0
   while not search.place_all([Waiting { ad, bumped_from: none, reach }]) {
     is_spent = search.effort > max_effort
     if is_spent or not search.needs_more_reach {

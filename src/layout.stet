@@ -1,5 +1,5 @@
 // Turns an edition into its dummy.
-import ./ad_placing { place_ads }
+import ./admitting { admit_ads }
 import ./drafts { add_stories, adding_below_loses_none }
 import ./dummy { Dummy, same_ads_run }
 import ./edition { Edition, Story }
@@ -10,14 +10,15 @@ import ./standby { add_standby }
 
 // Places all that goes ahead of the other stories: the ads, and then the tied stories.
 fn start_of(edition: Edition, tied: [Story]) -> Resized {
-  resize_tied(edition, place_ads(edition), tied)
+  admitted = admit_ads(edition)
+  resize_tied(Edition { ..edition, locks: admitted.locks }, admitted.ads, tied)
 }
 
 // Lays out an edition whose ads are all firm. The searches never see the others, so those can't
 // sway them.
 fn lay_out_firm(edition: Edition) -> Dummy {
   claim if succeeds {
-    same_ads_run(place_ads(edition.without_stories()), result.ads)
+    same_ads_run(admit_ads(edition.without_stories()).ads, result.ads)
   }
 
   start = start_of(edition.without_stories(), edition.tied_stories())

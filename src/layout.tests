@@ -1,5 +1,6 @@
 // Lays out random editions, and judges them without the help of rules.stet.
 import random
+import ./ad_placing { place_ads }
 import ./dummy { Part }
 import ./edition { Name, Story, Target }
 import ./geometry { Rect }
@@ -703,7 +704,7 @@ test "a tied part doesn't make way for a higher story, though an ad still does" 
     == "ad A4, flood A1 A3, fire A2 A3, mayor A4"
 }
 
-test "every part of a tied story keeps its place, whatever comes late" (seed: u32) {
+test "a tied part keeps its place whatever comes late, unless moving it lets an ad in" (seed: u32) {
   for whole in [
     random_edition(seed),
     contested_edition(seed),
@@ -711,7 +712,19 @@ test "every part of a tied story keeps its place, whatever comes late" (seed: u3
     jumping_edition(seed),
   ] {
     edition = partly_locked(whole, seed)
-    running = running_stories(edition, lay_out(edition))
-    for slug, parts in edition.locks.tied { expect running.get(slug) == parts }
+    dummy = lay_out(edition)
+    var lets_one_in = false
+    for ad, unshifted in place_ads(edition) {
+      expect unshifted is :left_out(_) or dummy.ads[ad] is :placed(_)
+      if unshifted is :left_out(_) and dummy.ads[ad] is :placed(_) { lets_one_in = true }
+    }
+
+    running = running_stories(edition, dummy)
+    for slug, parts in edition.locks.tied {
+      now = running.get(slug) else panic("a tied story runs")
+      expect now == parts or lets_one_in
+      expect now.map(part => (part.page, part.length))
+        == parts.map(part => (part.page, part.length))
+    }
   }
 }

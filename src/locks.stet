@@ -1,6 +1,7 @@
 // What has gone to press, in an edition's own indexes.
 import ./dummy { Part, Spot }
 import ./geometry { Rect }
+import ./packing { Piece }
 
 pub data Locks {
   pages: Set<Int> = Set(),
@@ -30,6 +31,13 @@ pub fn Locks.replace_part(edit self, key: Str, part: Part) {
 pub fn Locks.resized_part(self, parts: [Part], total: Int) -> Part? {
   last = try parts.last_where(part => not @pages.has(part.page))
   Part { ..last, length: last.length + total - parts.sum(part => part.length) }
+}
+
+pub fn Locks.pieces_on(self, page: Int) -> List<Piece> {
+  @tied.filter_map((key, parts) => Piece {
+    key,
+    part: try parts.first_where(part => part.page == page),
+  })
 }
 
 // The room that the tied parts take on a page.

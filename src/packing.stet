@@ -10,6 +10,8 @@ const max_packings = 12
 // A part, with the key of its story's slug.
 pub data Piece { key: Text, part: Part }
 
+pub fn rects_of(pieces: [Piece]) -> List<Rect> { pieces.flat_map(piece => piece.part.rects()) }
+
 data Packing { hole: NewsHole, pieces: List<Piece> = [] }
 
 fn Packing.adding(self, piece: Piece, legs: [Rect]) -> Packing {

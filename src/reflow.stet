@@ -1,6 +1,7 @@
 // Tries other pages for some of a draft's ads, to see whether its last story, which is left out,
 // would then run along with the rest. The others keep their pages if they can, so only a few pages
 // have to be laid out again.
+import ./ad_placing { plan_of }
 import ./board { Board, Plan }
 import ./dummy { Part }
 import ./edition { Story, Target }
@@ -32,17 +33,13 @@ const effort_per_ad = 50
 const max_routes = 6
 
 pub fn Reflow.new(board: Board, draft: Draft, queue: [Story]) -> Reflow {
-  var plan: Plan = List.filled(board.edition.pages.size, List<Int>()), ranks_on = copy plan
-  for ad, outcome in draft.ads {
-    if outcome is :placed(spot) { plan[spot.page].push(ad) }
-  }
-
+  var ranks_on = List.filled(board.edition.pages.size, List<Int>())
   for rank, outcome in draft.stories {
     if board.edition.is_tied(queue[rank]) { continue }
     for part in outcome.parts() { ranks_on[part.page].push(rank) }
   }
 
-  Reflow { board, draft, queue, ranks_on, plan }
+  Reflow { board, draft, queue, ranks_on, plan: plan_of(board.edition, draft.ads) }
 }
 
 fn Reflow.parts_of(self, rank: Int) -> [Part] { @draft.stories[rank].parts() }

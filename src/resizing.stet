@@ -8,8 +8,8 @@ import ./geometry { Rect }
 import ./locking { Fault, Refusal }
 import ./locks { Locks }
 import ./measures { inches }
-import ./news_hole { NewsHole }
-import ./packing { Piece, pack }
+import ./packing { Piece, rects_of }
+import ./shifting { repack }
 
 pub data Resized { ads: List<AdOutcome>, locks: Locks }
 
@@ -24,16 +24,11 @@ data NoRoom { most: Int }
 type Search { board: read Board, page: Int, piece: Piece, others: List<Piece> }
 
 fn Search.new(board: Board, locks: Locks, story: Story, page: Int) -> Search {
-  var others = locks.tied.filter_map((key, parts) => {
-    Piece { key, part: try parts.first_where(part => part.page == page) }
-  })
-
+  var others = locks.pieces_on(page)
   at = others.find_where(piece => piece.key == story.slug.key) else panic("it's on this page")
   piece = others.remove(at)
   Search { board, page, piece, others }
 }
-
-fn rects_of(pieces: [Piece]) -> List<Rect> { pieces.flat_map(piece => piece.part.rects()) }
 
 fn Search.piece_of_length(self, length: Int) -> Piece {
   Piece { ..@piece, part: Part { ..@piece.part, length } }
@@ -65,19 +60,11 @@ fn Search.fit_on_page(self, ads: [AdOutcome], length: Int) -> List<Piece>? {
   splits.push_unique((resized, @others))
   for taken in @obstacles(ads, here) {
     for (moving, staying) in splits {
-      var hole = NewsHole.new(body)
-      hole.fill(taken + rects_of(staying))
-      moved = pack(hole, moving, packed => @stack_around(here, packed + staying)) else continue
-      return moved + staying
+      if repack(@board, @page, here, taken, moving, staying) is some(pieces) { return pieces }
     }
   }
 
   none
-}
-
-fn Search.stack_around(self, here: [Int], pieces: [Piece]) -> Bool {
-  var effort = 0
-  @board.with_tied(@page, rects_of(pieces)).arrange(@page, here, edit effort) is :stacked(_)
 }
 
 fn Search.room_in_old_legs(self) -> Int { @piece.part.legs.sum(leg => leg.depth()) }

@@ -3,8 +3,9 @@ import ./dummy { Dummy }
 import ./edition { Ad }
 import ./geometry { Rect }
 import ./layout { lay_out }
-import ./locking { lock }
-import ./samples { edition_of, locked }
+import ./locking { Refusal, lock }
+import ./measures { inches }
+import ./samples { edition_of, locked, standby_edition }
 import ./saved_plan { SavedPlan }
 
 // The outer bounds of a story's last part.
@@ -29,6 +30,75 @@ test "once a cut is saved, the tied part moves within its page to let an ad in" 
   second = lay_out(lock(late, SavedPlan.new(cut, first), [late.pages[0].label]))
   expect second.ads[0].spot()?.rect == ad_rect
   expect last_bounds(second, 0) == flood_rect
+}
+
+// Locks A1 with no ads, and books these. Gives each ad's page and top, or its problem, and then the
+// top of each story's last part.
+fn results(pages: Str, ads: [Str], stories: [Str]) -> Text {
+  edition = locked(edition_of(pages, [], stories), "A1", standby_edition(pages, ads, stories))
+  dummy = lay_out(edition)
+  var entries = dummy.ads.map(outcome => match outcome {
+    :placed(spot) => "{edition.pages[spot.page].label}@{inches(spot.rect.top)}"
+    :left_out(problem) => "{problem}"
+  })
+
+  for row, story in edition.stories {
+    entries.push("{story.slug.text}@{inches(last_bounds(dummy, row).top)}")
+  }
+
+  entries.join(" ")
+}
+
+// These have the top 3.5 inches of A2, and the next 3.5.
+const two_pages = "News,A1-A2,1,12,,"
+const flood = "flood,6.25,1,,A1,3"
+const mayor = "mayor,6.25,2,,A1,3"
+
+// On a page of three columns, this one takes two of them, over 4 inches deep.
+const deep = "flood,12,1,,A1,3"
+
+test "only the part that's in the way moves, if that's enough" {
+  expect results(two_pages, ["1,Ace,,1,1,,A2,1,0,"], [flood, mayor]) == "A2@0 flood@7 mayor@3.5"
+  expect results(two_pages, ["1,Ace,,1,2,,A2,1,3,"], [flood, mayor]) == "A2@3 flood@5 mayor@8.5"
+}
+
+test "a part doesn't move for a standby ad, or for one that can run elsewhere" {
+  expect results("News,A1-A2,3,6,,", ["1,Ace,,3,2,,A2,,,"], [deep]) == "A2@4 flood@0"
+  expect results("News,A1-A2,3,6,,", ["1,Ace,,3,2,,A2,,,yes"], [deep]) == "no_free_space flood@0"
+  expect results("News,A1-A3,3,6,,", ["1,Ace,,3,2,,,,,"], [deep]) == "A3@4 flood@0"
+}
+
+test "an ad comes in only if it costs no other its place, though another may move" {
+  fixed = "1,Ace,,1,6,,A2,1,0,"
+  expect results(two_pages, [fixed, "2,Bo,,1,3,,,,,"], [flood])
+    == `overlaps_tied(["flood"]) A2@9 flood@0`
+  expect results("News,A1-A2,1,12,,\nArts,B1,1,3,,", [fixed, "2,Bo,,1,3,,,,,"], [flood])
+    == "A2@0 B1@0 flood@6"
+}
+
+test "a part moves for an ad that has to leave another page to a new one" {
+  expect results("News,A1-A2,3,6,,\nArts,B1,4,2,,", ["1,Ace,,3,2,,,,,", "2,Bo,,4,1,,,,,"], [deep])
+    == "A2@4 B1@1 flood@0"
+}
+
+test "an ad may go above the part, if a fixed one leaves it no room below" {
+  ads = ["1,Ace,,3,1,,A2,,,", "2,Bo,,1,2,,A2,2,4,"]
+  expect results("News,A1-A2,3,6,,", ads, ["flood,14.75,1,,A1,3"]) == "A2@0 A2@4 flood@1"
+}
+
+test "a fixed ad that's still left out is told what's in its way now" {
+  expect results(two_pages, ["1,Ace,,1,4,,A2,1,0,", "2,Bo,,1,2,,A2,1,1,"], [flood])
+    == "A2@0 overlaps([0]) flood@4"
+}
+
+test "the ad that comes in isn't left out for the story's extra length" {
+  ads = ["1,Ace,,1,6,,A2,1,0"]
+  early = edition_of(two_pages, [], [flood])
+  longer = lay_out(locked(early, "A1", edition_of(two_pages, ads, ["flood,8.75,1,,A1,3"])))
+  expect longer.ads[0] is :placed(_) and last_bounds(longer, 0) == Rect.at(0, 600, 1, 600)
+  expect lay_out(locked(early, "A1", edition_of(two_pages, ads, [
+    "flood,9,1,,A1,3",
+  ]))) fails Refusal { .. }
 }
 
 // The model's page has three columns of 6 inches, and its ads are in whole inches.
@@ -79,9 +149,9 @@ test "an ad is left out only if no shape of the tied part leaves it room with th
     ads.push("{id},Shop,,{width},{depth},,A2,{if rng.chance(0.4) { position } else { "," }}")
   }
 
-  flood = "flood,{6 + rng.below(10)}.{each("0", "75")},1,,A1,3"
-  early = edition_of("News,A1-A2,3,6,,", [], [flood])
-  late = locked(early, "A1", edition_of("News,A1-A2,3,6,,", ads.map(ad => ad[..]), [flood]))
+  story = "flood,{6 + rng.below(10)}.{each("0", "75")},1,,A1,3"
+  early = edition_of("News,A1-A2,3,6,,", [], [story])
+  late = locked(early, "A1", edition_of("News,A1-A2,3,6,,", ads.map(ad => ad[..]), [story]))
   dummy = lay_out(late)
   var running = List<Ad>(), left_out = List<Ad>()
   for row, ad in late.ads {
@@ -89,5 +159,11 @@ test "an ad is left out only if no shape of the tied part leaves it room with th
   }
 
   need = dummy.stories[0].parts()[1].need()
-  expect left_out.filter(ad => model_fits(running + [ad], need)) == []
+  for ad in left_out {
+    // As README.md says, the search doesn't scatter several ads around a fixed one.
+    together = running + [ad]
+    fixed = together.count(each => each.fixed is not none)
+    if fixed > 0 and together.size - fixed > 1 { continue }
+    expect not model_fits(together, need)
+  }
 }

@@ -139,6 +139,17 @@ def jump_into_classifieds(ads_per_page):
     print(f"{ads_per_page} classifieds to a page: at most {edition.slowest:.1f} s")
 
 
+def book_around_jumps(late_ads):
+    """Every other page is locked, and jumps to the rest. Then come far more ads than fit."""
+    edition = Edition([["News", "A1-96", 6, 21]], seconds=30)
+    edition.stories = [[f"s{at}", rng.randint(20, 36), 1, "", f"A{1 + at // 4 * 2}", 10]
+                       for at in range(192)]
+    edition.run([])
+    edition.add(late_ads, 0)
+    assert edition.run([f"A{number}" for number in range(1, 96, 2)]) is None
+    print(f"{late_ads} late ads around tied parts: {edition.slowest:.1f} s")
+
+
 def four_sections(pages):
     return [[name, f"{letter}1-{pages // 4}", 6, 21]
             for name, letter in zip(["News", "Sports", "Life", "Money"], "ABCD")]
@@ -163,3 +174,5 @@ for _ in range(4):
 for _ in range(10):
     lock_unchanged(four_sections(24), 85, 20, rounds=3)
 lock_unchanged(four_sections(96), 260, 400, rounds=2)
+
+book_around_jumps(200)
