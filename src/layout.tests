@@ -385,6 +385,14 @@ test "of two stories that jump from one page, the first may jump elsewhere for t
     == "mayor A1 B1, flood A1 A2"
 }
 
+test "a tall ad stands at the outside edge, and doesn't cut the page in two" {
+  ads = ["1,Pine Florist,,3,5,,A2,,", "2,Hart Hardware,,2,21,,A2,,"]
+  edition = edition_of("News,A1-A2,6,21,,", ads, ["obituaries,60,1,,A2,"])
+  dummy = lay_out(edition)
+  expect dummy.ads.map(ad => ad.spot()?.rect) == [Rect.at(2, 1600, 3, 500), Rect.at(0, 0, 2, 2100)]
+  expect dummy.is_complete(edition)
+}
+
 test "only as many ads leave as the story needs" {
   leaving = each(1, 7, 18)
   ads = List.filled_by(36, at => "{at},Shop,,2,3.5,,,,")
