@@ -255,3 +255,55 @@ test "an ad is left out only if no arrangement has it and those that go before i
     }
   }
 }
+
+// Tries every half inch of every column for each of these sizes. The first has to start at `left`.
+fn fit_around(body: Rect, taken: [Rect], sizes: [Rect], left: Int? = none) -> Bool {
+  size = sizes.first() else return true
+  for column in 0..body.right {
+    for top in body.top..body.bottom by 50 {
+      rect = Rect.at(column, top, size.width(), size.depth())
+      is_free = body.contains(rect) and not taken.any(other => other.overlaps(rect))
+      if is_free and (left else column) == column and fit_around(body, taken + [rect], sizes[1..]) {
+        return true
+      }
+    }
+  }
+
+  false
+}
+
+test "ads that text can't pass stand side by side from the outside edge, if the rest then fit" (
+  seed: u32,
+) {
+  var rng = random.new(seed), ads = List<Text>()
+  number = 1 + rng.below(2)
+  depths = ["0.5", "1", "2", "2.5", "3"]
+  for id in 0..2 + rng.below(3) {
+    position = if rng.chance(0.15) { "{1 + rng.below(5)},{1 + rng.below(3)}" } else { "," }
+    ads.push("{id},Shop,,{1 + rng.below(3)},{depths[rng.below(5)]},,A{number},{position}")
+  }
+
+  // The flag leaves 3 inches. An odd page is mirrored here, so that its outside is at the left.
+  edition = edition_of("News,A1-A2,5,4,1,", ads.map(ad => ad[..]))
+  var fixed = List<Rect>(), others = List<Rect>()
+  for row, outcome in place_ads(edition) {
+    var rect = outcome.spot()?.rect else continue
+    if number == 1 {
+      rect = Rect { ..rect, left: 5 - rect.right, right: 5 - rect.left }
+    }
+
+    if edition.ads[row].fixed is none { others.push(rect) } else { fixed.push(rect) }
+  }
+
+  var edge = 0
+  while others.find_where(rect => rect.depth() > 200 and rect.left == edge) is some(at) {
+    edge = others[at].right
+    fixed.push(others.remove(at))
+  }
+
+  for at, rect in others {
+    if rect.depth() <= 200 { continue }
+    in_turn = [rect] + others[..at] + others[at + 1..]
+    expect not fit_around(edition.pages[0].body(), fixed, in_turn, left: edge)
+  }
+}
