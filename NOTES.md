@@ -39,6 +39,8 @@ competitor off the facing page.
   the order in README.md.
 - The search for an ad's room has a fixed limit, so a nearly full edition can leave out an ad that
   could have fitted. The report says when it stopped.
+- Of the tall ads that stand at the outside edge, the widest is outermost. A fixed ad or a tied column
+  that's as tall, and is at the edge already, counts as one of them.
 - Pages with different letters never face each other, so A8 doesn't face B1.
 - Two ids or slugs that compare as the same name are repeats, and are refused.
 - An advertiser isn't its own competitor, so two of its ads may share a page.

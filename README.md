@@ -64,6 +64,10 @@ have a choice are spread evenly, and go on a section's front last. If one doesn'
 other pages to make room. If they can't all run, fixed ads come first, then those booked for a page,
 then for a section, then the rest. Within each, the larger ad wins, and then the earlier row.
 
+An ad that's too deep to leave an inch of text above it stands against the outside edge, unless it's
+fixed, and the next such ad stands beside it. That gives way if the page's other ads and tied parts
+wouldn't then fit, or on a page so crowded that no way to restack them is found.
+
 The search for room has a limit, which a nearly full edition can reach. The report says so of each
 ad that it gave up on, since there might still be a way to fit it.
 
@@ -237,6 +241,8 @@ These steps are proved too:
 
 - On small editions, an ordinary ad is left out only if a brute-force search can't fit it either, and
   it's called a conflict when keeping competitors apart is the cause.
+- On small pages, a tall ad stays out of the row at the outside edge only if a brute-force search
+  finds no way for it to join.
 - A story that's left out wouldn't fit in the room that stories of lower rank took. On small
   editions, a brute-force search tries every choice of pages for it.
 - Ads make way. On small editions of one-column pages, a story is left out only if a brute-force

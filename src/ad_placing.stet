@@ -82,7 +82,7 @@ pub fn plan_of(edition: Edition, ads: [AdOutcome]) -> Plan {
 pub fn spots_of(board: Board, plan: Plan) -> List<(Int, Spot)> {
   var spots = List<(Int, Spot)>(), effort = 0
   for page, ads in plan {
-    :stacked(rects) = board.arrange(page, ads, edit effort) else panic("a plan's pages stack")
+    rects = board.arrange(page, ads, edit effort) else panic("a plan's pages stack")
     for at, ad in ads { spots.push((ad, Spot { page, rect: rects[at] })) }
   }
 
@@ -170,7 +170,7 @@ pub fn place_again(board: Board, ads: [AdOutcome], lifted: [Int]) -> List<AdOutc
   // The stacker can give up on some of the ads that it stacked before.
   var effort = 0
   for page in thinned {
-    if board.arrange(page, plan[page], edit effort) is not :stacked(_) { return none }
+    if board.try_stacking(page, plan[page], edit effort) is not :stacked(_) { return none }
   }
 
   for ad in lifted {

@@ -296,9 +296,10 @@ test "ads that text can't pass stand side by side from the outside edge, if the 
   }
 
   var edge = 0
-  while others.find_where(rect => rect.depth() > 200 and rect.left == edge) is some(at) {
-    edge = others[at].right
-    fixed.push(others.remove(at))
+  while (fixed + others).first_where(rect => rect.depth() > 200 and rect.left == edge)
+      is some(tall) {
+    edge = tall.right
+    if others.find(tall) is some(at) { fixed.push(others.remove(at)) }
   }
 
   for at, rect in others {
@@ -306,4 +307,21 @@ test "ads that text can't pass stand side by side from the outside edge, if the 
     in_turn = [rect] + others[..at] + others[at + 1..]
     expect not fit_around(edition.pages[0].body(), fixed, in_turn, left: edge)
   }
+}
+
+// Gives each ad's first column.
+fn columns(ads: [Str]) -> List<Int?> {
+  place_ads(edition_of("News,A1-A3,6,21,2,", ads))
+    .map(ad => ad.spot().map(spot => spot.rect.left + 1))
+}
+
+test "the widest tall ad is outermost, and one that leaves an inch for text isn't tall" {
+  expect columns(["1,A,,3,5,,A3,,", "2,B,,1,19,,A3,,", "3,C,,2,18.01,,A3,,"]) == [1, 4, 5]
+  expect columns(["1,A,,3,5,,A2,,", "2,B,,2,18,,A2,,"]) == [1, 4]
+}
+
+test "a tall ad stands beside a fixed one, and stays inside if the others need that" {
+  expect columns(["1,A,,3,5,,A2,,", "2,B,,1,19,,A2,,", "3,C,,1,19,,A2,1,2"]) == [3, 2, 1]
+  expect columns(["1,A,,3,5,,A2,,", "2,B,,2,19,,A2,,", "3,C,,1,8,,A2,4,13", "4,D,,1,11,,A2,4,2"])
+    == [1, 5, 4, 4]
 }

@@ -38,7 +38,7 @@ type Search {
 
 fn Search.stacks(edit self, page: Int, ads: [Int]) -> Bool {
   @effort += 10 + ads.size
-  stacking = @board.arrange(page, ads, edit @effort)
+  stacking = @board.try_stacking(page, ads, edit @effort)
   if stacking is :gave_up { @is_exhaustive = false }
   if stacking is :stacked(_) { return true }
   pieces = @loose.get(page) else return false

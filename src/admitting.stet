@@ -36,7 +36,7 @@ fn plan_with(board: Board, plan: Plan, ad: Int, loose: Loose) -> (Plan, Loose)? 
   :found(next) =
     make_room(board, copy plan, ad, :kept_apart, effort_to_admit, loose) else return none
   var moving = copy loose, effort = 0
-  moving.retain((page, _) => board.arrange(page, next[page], edit effort) is not :stacked(_))
+  moving.retain((page, _) => board.try_stacking(page, next[page], edit effort) is not :stacked(_))
   if moving.size > 1 {
     for spared, _ in moving {
       var fewer = copy moving

@@ -2,7 +2,7 @@
 import ./dummy { AdOutcome }
 import ./edition { Edition }
 import ./geometry { Rect }
-import ./stacking { AdSize, Edge, Stacking, stack }
+import ./stacking { AdSize, Edge, Stacking, stack, with_tall_ads_outside }
 
 // The ads on each page. Every page's ads are known to stack.
 pub type Plan = List<List<Int>>
@@ -93,6 +93,15 @@ fn Board.pinned_rect(self, ad: Int) -> Rect? {
   @edition.locks.ads.get(ad)?.rect else @edition.ads[ad].fixed_rect()
 }
 
+// Returns a rectangle for each of these ads, given those of the ones that aren't pinned.
+fn Board.with_pinned(self, ads: [Int], take rects: List<Rect>) -> List<Rect> {
+  for at, ad in ads {
+    if @pinned_rect(ad) is some(rect) { rects.insert(at, rect) }
+  }
+
+  rects
+}
+
 pub fn Board.outside_edge(self, page: Int) -> Edge {
   if @edition.pages[page].label.number % 2 == 0 { :left } else { :right }
 }
@@ -109,13 +118,11 @@ fn Board.planned_rects(self, page: Int, ads: [Int]) -> List<Rect>? {
   rects
 }
 
-// Finds a rectangle for each of these ads on the page, and adds the work that it took to `effort`.
-pub fn Board.arrange(self, page_index: Int, ads: [Int], edit effort: Int) -> Stacking {
+// Finds whether these ads fit on the page, and adds the work that it took to `effort`. It gives one
+// way that they do, which `arrange` may improve on.
+pub fn Board.try_stacking(self, page_index: Int, ads: [Int], edit effort: Int) -> Stacking {
   page = @edition.pages[page_index]
   if @free_area(page_index, ads) < 0 { return :impossible }
-  if ads.size == @planned_counts[page_index] and @planned_rects(page_index, ads) is some(rects) {
-    return :stacked(rects)
-  }
 
   var fixed = copy @tied[page_index], sizes = List<AdSize>()
   for index in ads {
@@ -129,17 +136,24 @@ pub fn Board.arrange(self, page_index: Int, ads: [Int], edit effort: Int) -> Sta
   }
 
   match stack(page.body(), fixed, sizes, @outside_edge(page_index), edit effort) {
-    :stacked(stacked) => {
-      var rects = copy stacked
-      for at, ad in ads {
-        if @pinned_rect(ad) is some(rect) { rects.insert(at, rect) }
-      }
-
-      :stacked(rects)
-    }
+    :stacked(rects) => :stacked(@with_pinned(ads, rects))
     :impossible => :impossible
     :gave_up => :stacked(@planned_rects(page_index, ads) else return :gave_up)
   }
+}
+
+// Returns the rectangles that these ads run in, or none if they don't stack.
+pub fn Board.arrange(self, page: Int, ads: [Int], edit effort: Int) -> List<Rect>? {
+  :stacked(stacked) = @try_stacking(page, ads, edit effort) else return none
+  if ads.size == @planned_counts[page] and @planned_rects(page, ads) is some(rects) { return rects }
+
+  var fixed = copy @tied[page], unpinned = List<Rect>()
+  for at, ad in ads {
+    if @pinned_rect(ad) is none { unpinned.push(stacked[at]) } else { fixed.push(stacked[at]) }
+  }
+
+  body = @edition.pages[page].body()
+  @with_pinned(ads, with_tall_ads_outside(body, fixed, unpinned, @outside_edge(page), edit effort))
 }
 
 pub fn Board.is_section_front(self, page: Int) -> Bool {

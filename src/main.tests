@@ -364,6 +364,20 @@ test "--from or --save given twice ends the tool with 2, and nothing is written"
   })
 }
 
+// This was saved when a tall ad could stand in the middle of a page, as ad 2 does on A2.
+const tall_ad_plan: Str = embed "../test/tall_ad.plan"
+
+test "an older plan opens, and its tall ad moves out only if the page isn't locked" with scenarios {
+  (page, columns) = each(("A2", "4-5"), ("A1", "1-2"))
+  with_tool(() => {
+    write_file("sections.csv", "section,pages,columns,depth\nNews,A1-A2,6,21\n")
+    write_file("plan", tall_ad_plan)
+    booked = ["1,Pine,,3,5,,A2,,", "2,Hart,,2,21,,A2,,"]
+    result = run_with("--from plan --lock {page}", booked, ["flood,6,1,,A1,"])
+    expect result.exit_code == 0 and result.stdout.contains("  col {columns}  0-21 in   ad 2")
+  })
+}
+
 fn run_standby(options: Str, ad_rows: [Str]) -> CommandResult {
   header = "id,advertiser,category,width,depth,section,page,column,top,standby"
   write_file("ads.csv", "{header}\n{ad_rows.join("\n")}")

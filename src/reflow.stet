@@ -63,7 +63,7 @@ fn Reflow.flow_into(edit self, take hole: NewsHole, page: Int, ranks: [Int]) -> 
 
 // Returns none if the ads don't stack.
 fn Reflow.flow(edit self, page: Int, ads: [Int], ranks: [Int]) -> Frozen<Flow>? {
-  :stacked(rects) = @board.arrange(page, ads, edit @effort) else return none
+  rects = try @board.arrange(page, ads, edit @effort)
   @effort += effort_per_ad * ads.size
   hole = hole_around(rects, @board.edition, page)
   flow = @flow_into(hole, page, ranks)

@@ -38,7 +38,7 @@ fn Search.piece_of_length(self, length: Int) -> Piece {
 // where they are, and just the fixed ones, so that the rest stack in what the parts leave.
 fn Search.obstacles(self, ads: [AdOutcome], here: [Int]) -> List<List<Rect>> {
   var choices = List<List<Rect>>(), effort = 0
-  if @board.with_tied(@page, []).arrange(@page, here, edit effort) is :stacked(rects) {
+  if @board.with_tied(@page, []).arrange(@page, here, edit effort) is some(rects) {
     choices.push(rects)
   }
 

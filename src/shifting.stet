@@ -24,7 +24,8 @@ pub fn repack(
   var hole = NewsHole.new(board.edition.pages[page].body()), effort = 0
   hole.fill(taken + rects_of(staying))
   moved = try pack(hole, moving, packed => {
-    board.with_tied(page, rects_of(packed + staying)).arrange(page, ads, edit effort) is :stacked(_)
+    board.with_tied(page, rects_of(packed + staying)).try_stacking(page, ads, edit effort)
+      is :stacked(_)
   })
 
   moved + staying
@@ -86,7 +87,7 @@ pub fn shift(
 ) -> List<Piece>? {
   need = pieces.sum(piece => piece.part.need())
   if need + board.area(ads) > board.edition.pages[page].body().area() { return none }
-  :stacked(stacked) = board.with_tied(page, []).arrange(page, ads, edit effort) else return none
+  stacked = try board.with_tied(page, []).arrange(page, ads, edit effort)
 
   effort += effort_per_piece * pieces.size
   choices = obstacles(board, page, ads, stacked, edit effort)
@@ -96,7 +97,7 @@ pub fn shift(
       if group.has(at) { moving.push(piece) } else { staying.push(piece) }
     }
 
-    around_the_rest = board.with_tied(page, rects_of(staying)).arrange(page, ads, edit effort)
+    around_the_rest = board.with_tied(page, rects_of(staying)).try_stacking(page, ads, edit effort)
     if around_the_rest is not :stacked(_) { continue }
     for taken in choices {
       if repack(board, page, ads, taken, moving, staying) is some(packed) { return packed }

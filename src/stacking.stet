@@ -5,6 +5,7 @@
 // leaves an ad over. Any arrangement can be let fall until each ad rests on something, so trying
 // only those misses no way of fitting them.
 import ./geometry { Rect }
+import ./news_hole { min_leg }
 
 pub data AdSize { width: Int, depth: Int }
 pub type Edge = left | right
@@ -17,8 +18,8 @@ pub type Stacking =
 // How much effort may go into backtracking. The first attempt is always finished.
 const max_retry_effort = 100_000
 
-// The ads of one size that are still to be stacked, by their indexes.
-data Pile { size: AdSize, ads: List<Int> }
+// The ads of one size that are still to be stacked, by their indexes. They may be held to a column.
+data Pile { size: AdSize, column: Int?, ads: List<Int> }
 
 // A place in the sweep: the level that an ad's bottom would be on, its column, and its pile.
 data Cursor { level: Int, column: Int, pile: Int }
@@ -28,11 +29,15 @@ data Move { cursor: Cursor, ad: Int, rect: Rect, skyline_before: List<Int> }
 // since there may be room below those.
 data Sweep { body: Rect, fixed: List<Rect>, piles: List<Pile>, skyline: List<Int> }
 
-fn piles_of(sizes: [AdSize]) -> List<Pile> {
+fn piles_of(sizes: [AdSize], columns: Map<Int, Int>) -> List<Pile> {
   var by_size = Map<AdSize, List<Int>>()
-  for ad, size in reverse sizes { by_size.get_or_insert(size, []).push(ad) }
-  by_size
-    .map((size, ads) => Pile { size, ads })
+  for ad, size in reverse sizes {
+    if not columns.has(ad) { by_size.get_or_insert(size, []).push(ad) }
+  }
+
+  held = columns.map((ad, column) => Pile { size: sizes[ad], column, ads: [ad] })
+  held + by_size
+    .map((size, ads) => Pile { size, column: none, ads })
     .sorted_by(pile => (-pile.size.width, -pile.size.depth))
 }
 
@@ -77,7 +82,8 @@ fn Sweep.next_place(self, start: Cursor, edit effort: Int) -> (Cursor, Rect)? {
         pile = @piles[cursor.pile]
         rect =
           Rect.at(cursor.column, cursor.level - pile.size.depth, pile.size.width, pile.size.depth)
-        if not pile.ads.is_empty() and @can_hold(rect) { return (cursor, rect) }
+        may_go_here = not pile.ads.is_empty() and (pile.column else cursor.column) == cursor.column
+        if may_go_here and @can_hold(rect) { return (cursor, rect) }
         cursor.pile += 1
         effort += 1
       }
@@ -113,19 +119,21 @@ fn seen_from(edge: Edge, body: Rect, rect: Rect) -> Rect {
 }
 
 // Adds the steps that it took to `effort`. Whether it succeeds doesn't depend on the sizes' order.
+// `columns` holds some of the ads that many columns in from the edge.
 pub fn stack(
   body: Rect,
   fixed: [Rect],
   sizes: [AdSize],
   toward: Edge,
   edit effort: Int,
+  columns: Map<Int, Int> = Map(),
 ) -> Stacking {
   require body.left == 0
 
   var sweep = Sweep {
     body,
     fixed: fixed.map(rect => seen_from(toward, body, rect)),
-    piles: piles_of(sizes),
+    piles: piles_of(sizes, columns),
     skyline: List.filled(body.right, body.bottom),
   }
 
@@ -147,4 +155,43 @@ pub fn stack(
 
   moves.sort_by(move => move.ad)
   :stacked(moves.map(move => seen_from(toward, body, move.rect)))
+}
+
+// Whether an ad is too deep for text to pass above it.
+fn is_tall(body: Rect, rect: Rect) -> Bool { body.depth() - rect.depth() < min_leg }
+
+// Restacks these ads so that the tall ones stand side by side from the edge, for as long as the
+// others still fit. In the middle of the page, one would cut the stories' room in two.
+pub fn with_tall_ads_outside(
+  body: Rect,
+  fixed: [Rect],
+  take rects: List<Rect>,
+  toward: Edge,
+  edit effort: Int,
+) -> List<Rect> {
+  sizes = rects.map(rect => AdSize { width: rect.width(), depth: rect.depth() })
+  var waiting = List.filled_by(rects.size, ad => ad).filter(ad => is_tall(body, rects[ad]))
+  waiting.sort_by(ad => (-sizes[ad].width, -sizes[ad].depth))
+  walls = fixed.filter(rect => is_tall(body, rect)).map(rect => seen_from(toward, body, rect))
+
+  var columns = Map<Int, Int>(), edge = 0, failed = Set<AdSize>()
+  loop {
+    while walls.first_where(wall => wall.left == edge) is some(wall) { edge = wall.right }
+    there = waiting.first_where(ad => seen_from(toward, body, rects[ad]).left == edge)
+    ad = (there else waiting.first_where(ad => not failed.has(sizes[ad]))) else return rects
+    columns[ad] = edge
+    if there is none {
+      :stacked(restacked) = stack(body, fixed, sizes, toward, edit effort, columns) else {
+        _ = columns.swap_remove(ad)
+        _ = failed.add(sizes[ad])
+        continue
+      }
+
+      rects = restacked
+    }
+
+    edge += sizes[ad].width
+    waiting.retain(other => other != ad)
+    failed.clear()
+  }
 }
