@@ -1,7 +1,8 @@
 # Notes
 
 ## Open questions about the spec
-None.
+- Should a higher story also move within its section, along with an ad, for a story that names no
+  page? For now it moves only for one that names a page, or when an ad takes its room.
 
 ## Rules that must always hold
 1. Nothing overlaps anything else, and nothing runs off its page.
@@ -26,8 +27,9 @@ None.
     PLAN's length, lets in an ordinary ad and leaves out no other. None moves for a standby ad.
 12. A failed save or a refused run leaves an earlier PLAN whole.
 13. Adding standby ads never moves or leaves out a story or an ordinary ad.
-14. With no file changed, locking leaves out no story or ordinary ad that PLAN runs, unless something
-    that outranks it comes in. Ordinary ads outrank stories, and rank by the order in README.md.
+14. With no file changed, locking leaves out no story or ordinary ad that PLAN runs, unless
+    something that outranks it comes in. Ordinary ads outrank stories, and rank by the order in
+    README.md.
 
 Rules 1 to 9 and 13 hold across locked and unlocked pages, except that locked pages and tied stories
 come first. Those that compare two runs hold for the same PLAN and PAGES. So no ordinary ad is left
@@ -37,10 +39,8 @@ competitor off the facing page.
 ## Other rules that a user would notice
 - Of two fixed ads that clash, on one spot or as competitors, one runs and the other is reported, by
   the order in README.md.
-- The search for an ad's room has a fixed limit, so a nearly full edition can leave out an ad that
-  could have fitted. The report says when it stopped.
-- Of the tall ads that stand at the outside edge, the widest is outermost. A fixed ad or a tied column
-  that's as tall, and is at the edge already, counts as one of them.
+- Of the tall ads that stand at the outside edge, the widest is outermost. A fixed ad or a tied
+  column that's as tall, and is at the edge already, counts as one of them.
 - Pages with different letters never face each other, so A8 doesn't face B1.
 - Two ids or slugs that compare as the same name are repeats, and are refused.
 - An advertiser isn't its own competitor, so two of its ads may share a page.
@@ -80,8 +80,8 @@ competitor off the facing page.
 - A page that PAGES lists twice is locked once.
 - An ad that couldn't run with no locks either, as when it's too large, is reported for that reason,
   even if it's booked for a locked page.
-- Ads that fit around the tied parts as they stand are placed first. So one that needs a part to move
-  stays out if it would leave one of those out, even one of lower rank.
+- Ads that fit around the tied parts as they stand are placed first. So one that needs a part to
+  move stays out if it would leave one of those out, even one of lower rank.
 - A fixed ad that overlaps both a tied part and another ad is reported for the tied part. If it also
   meets a competitor, it's a conflict.
 - An unlocked page with a tied part may change its section, grid or flag, so long as the story may

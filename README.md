@@ -68,13 +68,18 @@ An ad that's too deep to leave an inch of text above it stands against the outsi
 fixed, and the next such ad stands beside it. That gives way if the page's other ads and tied parts
 wouldn't then fit, or on a page so crowded that no way to restack them is found.
 
-The search for room has a limit, which a nearly full edition can reach. The report says so of each
-ad that it gave up on, since there might still be a way to fit it.
+Ads don't move to keep another off a front, so mark fronts `open`. A page where a section resumes
+counts as a front.
+
+The search for room has a limit, and can stop even in an edition that's far from full. The report
+says so of each ad that it gave up on, since there might still be a way to fit it.
 
 **Stories fill the rest** by priority, in neighboring columns that start level and wrap around the
 ads. A story runs whole on the earliest page that can hold it. If none can, it jumps to a later one,
 and each part gives a quarter inch to a jump line: `see A4` and `from A1`. It's never cut. If it
-doesn't fit, the report says how much room there was.
+doesn't fit, the report says how much room there was. A story that's cut to that room may still not
+fit, as when it's then allowed fewer parts. And one story's shape can shut out the next, though the
+page has the inches for both.
 
 **Ads make way.** When a story would be left out, ads that have a choice leave the pages that it may
 use: those of its section, and those that it could jump to. Each keeps its booking, stays apart from
@@ -126,7 +131,8 @@ the outer bounds of each story and ad.
 `--from PLAN --lock PAGES` keeps those pages as PLAN has them, and lays out the rest afresh around
 them. PAGES is a list such as `A1,C1-C6`. `--lock` may be repeated, and its lists add up. Only those
 pages are locked, so list all of them each time. `--save` may name the same PLAN, and a failed save
-or a refused run leaves it whole. Giving `--from` or `--save` twice exits with 2, and writes nothing.
+or a refused run leaves it whole. Giving `--from` or `--save` twice exits with 2, and writes
+nothing.
 
 **One late change.** Copy the sample, and save its layout:
 
@@ -145,8 +151,8 @@ has 36 inches of flood and says `see A2`, and the part on A2 has grown from 26 i
 ad runs on B2, the only inside page of Sports that isn't locked. Read the report again, since the
 other stories on unlocked pages may have moved or lost their room.
 
-**Locking alone loses nothing.** If the fresh layout would leave out an ad or a story that PLAN runs,
-the unlocked pages go back to how PLAN has them. So with no file changed, nothing is lost unless
+**PLAN is the fallback.** If the fresh layout would leave out a story or an ordinary ad that PLAN
+runs, the unlocked pages go back to how PLAN has them. So with no file changed, none is lost unless
 something that outranks it comes in, as can happen when the search finds room that it missed before.
 Ordinary ads outrank stories. Once something has come in, or has to run elsewhere than in PLAN, all
 that ranks below it is laid out afresh.
@@ -166,13 +172,13 @@ last unlocked part takes the difference, and the tied parts on that page may mov
 that have a choice make way, the largest first, but no ordinary ad is left out for the extra length.
 That search has a limit, so on a nearly full page it can miss room that a person could find.
 
-**A tied part moves for an ordinary ad,** fixed or not, that would otherwise be left out. It stays on
-its unlocked page, at the length that PLAN gives it. Other ads may change pages for that, but none is
-left out. It never moves for a standby ad. The search has a limit. On a page, it moves each tied part
-alone, then those in the ads' way, and then all of them. It shapes them around the ads gathered in a
-corner, or around just the fixed ones, so it can miss room that needs several ads scattered around a
-fixed one. For each ad it tries up to 100 pages, and one with several tied parts counts once for each.
-The report doesn't say when this search stopped.
+**A tied part moves for an ordinary ad,** fixed or not, that would otherwise be left out. It stays
+on its unlocked page, at the length that PLAN gives it. Other ads may change pages for that, but
+none is left out. It never moves for a standby ad. The search has a limit. On a page, it moves each
+tied part alone, then those in the ads' way, and then all of them. It shapes them around the ads
+gathered in a corner, or around just the fixed ones, so it can miss room that needs several ads
+scattered around a fixed one. For each ad it tries up to 100 pages, and one with several tied parts
+counts once for each. The report doesn't say when this search stopped.
 
 Cutting a tied story doesn't let in an ordinary ad that its old length shut out, since those ads are
 chosen with the tied parts at the lengths in PLAN. Saving, and running again from that plan, does.
@@ -231,7 +237,7 @@ These steps are proved too:
 
 - Stories are ranked by priority, and then by row.
 - As each story is added, no ordinary ad or earlier story moves unless that brings a story in.
-- Moving tied parts to let ads in leaves out no ad that ran without that.
+- Moving tied parts to let ads in leaves out no ad that was placed before they moved.
 - Dividing a story among pages loses none of its length, and each jump line gets the right page.
 - The search of one page for a standby ad finds a free rectangle of its size whenever there is one.
   It picks the lowest, and then the nearest to one edge. Choosing the page, listing what's already on
