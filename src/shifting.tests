@@ -81,6 +81,13 @@ test "a part moves for an ad that has to leave another page to a new one" {
     == "A2@4 B1@1 flood@0"
 }
 
+test "the ad that's bumped moves a part on a second page only if it has nowhere else to go" {
+  ads = ["1,Ace,,3,3,,A2,1,0,", "2,Bo,,3,2,,,,,"]
+  stories = ["flood,8,1,,A1,3", "mayor,13,2,,A1,3"]
+  expect results("News,A1-A3,3,6,,", ads, stories) == "A2@0 A3@4 flood@3 mayor@0"
+  expect results("News,A1-A4,3,6,,", ads, stories) == "A2@0 A4@4 flood@3 mayor@0"
+}
+
 test "an ad may go above the part, if a fixed one leaves it no room below" {
   ads = ["1,Ace,,3,1,,A2,,,", "2,Bo,,1,2,,A2,2,4,"]
   expect results("News,A1-A2,3,6,,", ads, ["flood,14.75,1,,A1,3"]) == "A2@0 A2@4 flood@1"
