@@ -1,9 +1,5 @@
 # Notes
 
-## Open questions about the spec
-- Should a higher story also move within its section, along with an ad, for a story that names no
-  page? For now it moves only for one that names a page, or when an ad takes its room.
-
 ## Rules that must always hold
 1. Nothing overlaps anything else, and nothing runs off its page.
 2. A fixed ad is exactly where it was sold, or it's left out and reported. It never moves.
@@ -95,3 +91,7 @@ competitor off the facing page.
 - The list under a page has its ads in row order, whether or not they're standby ads.
 - A locked ad whose `standby` cell has changed stays where it is. It's listed and counted as the file
   now has it.
+- A higher story doesn't move along with an ad for a story that names no page.
+- An ad that a tied part moves for can get that story's extra length refused.
+- A story that falls back on PLAN keeps PLAN's parts, even a short one that only a `jump_after`,
+  since removed, allowed.
