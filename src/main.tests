@@ -142,6 +142,194 @@ fn words_of(result: CommandResult) -> Text {
   result.stdout.lines().filter(line => not line.is_empty() and not is_picture(line)).join("\n")
 }
 
+test "each ad that can't run as it was booked is reported with its own reason" with scenarios {
+  with_tool(() => {
+    write_file(
+      "sections.csv",
+      """
+        section,pages,columns,depth,flag,open
+        News,A1,2,6,1,
+        Opinion,A2,2,6,,yes
+        """,
+    )
+    write_file(
+      "ads.csv",
+      """
+        id,advertiser,category,width,depth,section,page,column,top
+        1,Harbor Bank,banks,2,2,,A1,1,4
+        2,Pine Florist,,1,1,,A1,2,3.5
+        3,Rialto Cinema,,1,1,,A1,1,0.5
+        4,County Fair,,3,1,,,,
+        5,Fleet Feet,,1,1,Sports,,,
+        6,Hart Hardware,,1,1,Opinion,,,
+        """,
+    )
+    write_file("stories.csv", "slug,length,priority\nflood,6,1\n")
+    result = run_command(all_files)
+    expect result.exit_code == 1
+    expect words_of(result) == """
+      Page A1 · News · 2 columns × 6 in
+        col 1-2  1-4 in  flood  6 in, priority 1
+        col 1-2  4-6 in  ad 1   Harbor Bank, 2×2, banks, fixed
+      Page A2 · Opinion · 2 columns × 6 in
+      Report
+      Ads placed: 1 of 6
+      Stories placed: 1 of 1
+      Ads that don't fit
+      - ad 2 (Pine Florist), 1×1, fixed on page A1 at column 2, 3.5 in down
+        It would overlap ad 1 (Harbor Bank) on A1.
+      - ad 3 (Rialto Cinema), 1×1, fixed on page A1 at column 1, 0.5 in down
+        It would run off the page, or into the flag.
+      - ad 4 (County Fair), 3×1, booked for any page
+        It's wider or deeper than any page that it may run on.
+      - ad 5 (Fleet Feet), 1×1, booked for section Sports
+        The edition has no section Sports.
+      - ad 6 (Hart Hardware), 1×1, booked for section Opinion
+        All of those pages are open, so they only take ads that name them.
+      """
+  })
+}
+
+test "a long story's middle part names the pages on both sides, in a tabloid" with scenarios {
+  with_tool(() => {
+    write_file("sections.csv", "section,pages,columns,depth\nNews,1-3,2,13\n")
+    write_file("ads.csv", "id,advertiser,category,width,depth\n")
+    write_file("stories.csv", "slug,length,priority\nepic,70,1\n")
+    result = run_command(all_files)
+    expect result.exit_code == 0
+    expect words_of(result) == """
+      Page 1 · News · 2 columns × 13 in
+        col 1-2  0-13 in  epic  25.75 in of 70, priority 1, see 2
+      Page 2 · News · 2 columns × 13 in
+        col 1-2  0-13 in  epic  25.5 in of 70, priority 1, from 1, see 3
+      Page 3 · News · 2 columns × 13 in
+        col 1-2  0-9.5 in  epic  18.75 in of 70, priority 1, from 2
+      Report
+      Ads placed: 0 of 0
+      Stories placed: 1 of 1
+      """
+  })
+}
+
+test "an ad that only fits beside a competitor is reported as a conflict" with scenarios {
+  with_tool(() => {
+    write_file("sections.csv", "section,pages,columns,depth\nNews,A1-A2,1,4\n")
+    write_file(
+      "ads.csv",
+      """
+        id,advertiser,category,width,depth,page
+        1,Ace Ford,cars,1,1,A1
+        2,FreshWay,grocers,1,4,A2
+        3,Bayside Toyota,cars,1,1,
+        """,
+    )
+    write_file("stories.csv", "slug,length,priority\n")
+    result = run_command(all_files)
+    expect result.exit_code == 1
+    expect words_of(result) == """
+      Page A1 · News · 1 column × 4 in
+        col 1  3-4 in  ad 1  Ace Ford, 1×1, cars
+      Page A2 · News · 1 column × 4 in
+        col 1  0-4 in  ad 2  FreshWay, 1×4, grocers
+      Report
+      Ads placed: 2 of 3
+      Stories placed: 0 of 0
+      Conflicts between competitors, for which these ads are left out
+      - ad 3 (Bayside Toyota), 1×1, cars, booked for any page
+        It only fits if competitors share or face a page, as ad 1 (Ace Ford) and ad 3 (Bayside Toyota) would.
+      """
+  })
+}
+
+test "two tall ads stand at the outside edge, with the wider one outermost" with scenarios {
+  with_tool(() => {
+    write_file("sections.csv", "section,pages,columns,depth\nNews,A1,6,6\n")
+    write_file(
+      "ads.csv",
+      """
+        id,advertiser,category,width,depth
+        1,Pine Florist,,3,2
+        2,Rialto Cinema,,1,6
+        3,Hart Hardware,,2,5.25
+        """,
+    )
+    write_file("stories.csv", "slug,length,priority\nflood,12,1\n")
+    result = run_command(all_files)
+    expect result.exit_code == 0
+    expect words_of(result) == """
+      Page A1 · News · 6 columns × 6 in
+        col 1-3  0-4 in     flood  12 in, priority 1
+        col 1-3  4-6 in     ad 1   Pine Florist, 3×2
+        col 4    0-6 in     ad 2   Rialto Cinema, 1×6
+        col 5-6  0.75-6 in  ad 3   Hart Hardware, 2×5.25
+      Report
+      Ads placed: 3 of 3
+      Stories placed: 1 of 1
+      """
+  })
+}
+
+test "a story that falls back on the plan keeps a short part that jump_after allowed"
+    with scenarios {
+  with_tool(() => {
+    write_file("sections.csv", "section,pages,columns,depth\nNews,A1-A3,1,4\n")
+    write_file("ads.csv", "id,advertiser,category,width,depth\n")
+    write_file("stories.csv", "slug,length,priority,jump_after\nbrief,5,1,3\n")
+    expect run_command("--save plan {all_files}").exit_code == 0
+
+    write_file("stories.csv", "slug,length,priority\nbrief,5,1\n")
+    result = run_command("--from plan --lock A3 {all_files}")
+    expect result.exit_code == 0
+    expect words_of(result) == """
+      Page A1 · News · 1 column × 4 in
+        col 1  0-3.25 in  brief  3 in of 5, priority 1, see A2
+      Page A2 · News · 1 column × 4 in
+        col 1  0-2.25 in  brief  2 in of 5, priority 1, from A1
+      Page A3 · News · 1 column × 4 in · locked
+      Report
+      Ads placed: 0 of 0
+      Stories placed: 1 of 1
+      Pages locked: 1 of 3
+      """
+  })
+}
+
+test "saving onto the stories file leaves it as it was, and still draws the dummy" with scenarios {
+  with_tool(() => {
+    write_file("sections.csv", "section,pages,columns,depth\nNews,A1,1,4\n")
+    write_file("ads.csv", "id,advertiser,category,width,depth\n")
+    write_file("stories.csv", "slug,length,priority\nbrief,3,1\n")
+    result = run_command("--save stories.csv {all_files}")
+    expect result.exit_code == 3
+    expect words_of(result) == """
+      Page A1 · News · 1 column × 4 in
+        col 1  0-3 in  brief  3 in, priority 1
+      Report
+      Ads placed: 0 of 0
+      Stories placed: 1 of 1
+      """
+
+    expect result.stderr == "dummy: the plan wasn't saved: stories.csv is one of the input files\n"
+    expect read_file("stories.csv") == "slug,length,priority\nbrief,3,1\n"
+  })
+}
+
+test "a misspelled column is refused by name, and no dummy is printed" with scenarios {
+  with_tool(() => {
+    write_file("sections.csv", "section,pages,columns,depth\nNews,A1,1,4\n")
+    write_file(
+      "ads.csv",
+      """
+        id,advertiser,category,width,depth,secton
+        1,Ace Ford,cars,1,1,News
+        """,
+    )
+    write_file("stories.csv", "slug,length,priority\n")
+    result = run_command(all_files)
+    expect result.exit_code == 2 and result.stdout == "" and result.stderr.contains("secton")
+  })
+}
+
 test "late ads and stories go around a locked page" with scenarios {
   with_plan(() => {
     late_ads = ["2,Bayside Toyota,cars,1,6,,,,", ace]
