@@ -1,7 +1,7 @@
 // Places the ads one at a time. Once an ad is in, it may change pages, but it's never left out for
 // a later one.
 import ./ad_search { effort_to_move, make_room }
-import ./board { Board, Plan }
+import ./board { Board, Assignment }
 import ./conflicts { competitors_crowding_out, competitors_together }
 import ./dummy { AdOutcome, AdProblem, Spot, same_ads_run }
 import ./edition { Ad, Edition }
@@ -28,9 +28,9 @@ pub fn why_homeless(edition: Edition, ad: Ad) -> AdProblem {
   if ad.fixed is none { :too_large } else { :off_page }
 }
 
-fn fixed_ads_in_the_way(board: Board, plan: Plan, ad: Int) -> List<Int> {
+fn fixed_ads_in_the_way(board: Board, assignment: Assignment, ad: Int) -> List<Int> {
   rect = board.edition.ads[ad].fixed_rect() else return []
-  plan[board.homes[ad][0]].filter(other => {
+  assignment[board.homes[ad][0]].filter(other => {
     board.edition.ads[other].fixed_rect() is some(taken) and taken.overlaps(rect)
   })
 }
@@ -40,17 +40,19 @@ fn tied_stories_in_the_way(board: Board, ad: Int) -> List<Text> {
   board.edition.locks.tied_under(Spot { page: board.homes[ad][0], rect })
 }
 
-// Returns the plan with this ad in it, or fails with the reason that it can't run.
-pub fn with_ad(board: Board, plan: Plan, ad: Int) -> Plan {
+// Returns the assignment with this ad in it, or fails with the reason that it can't run.
+pub fn with_ad(board: Board, assignment: Assignment, ad: Int) -> Assignment {
   if board.homes[ad].is_empty() { fail why_homeless(board.edition, board.edition.ads[ad]) }
-  if competitors_crowding_out(board, plan, ad) is some(others) { fail AdProblem.conflict(others) }
+  if competitors_crowding_out(board, assignment, ad) is some(others) {
+    fail AdProblem.conflict(others)
+  }
 
   tied = tied_stories_in_the_way(board, ad)
   if not tied.is_empty() { fail AdProblem.overlaps_tied(tied) }
-  in_the_way = fixed_ads_in_the_way(board, plan, ad)
+  in_the_way = fixed_ads_in_the_way(board, assignment, ad)
   if not in_the_way.is_empty() { fail AdProblem.overlaps(in_the_way) }
 
-  miss = match make_room(board, copy plan, ad, :kept_apart) {
+  miss = match make_room(board, copy assignment, ad, :kept_apart) {
     :found(next) => return next
     :missed(miss) => miss
   }
@@ -59,7 +61,8 @@ pub fn with_ad(board: Board, plan: Plan, ad: Int) -> Plan {
   if not miss.met_competitors { fail AdProblem.no_room(certainty) }
 
   // If it fits once competitors may meet, then keeping them apart is what leaves it out.
-  :found(relaxed) = make_room(board, copy plan, ad, :ignored) else fail AdProblem.no_room(certainty)
+  :found(relaxed) =
+    make_room(board, copy assignment, ad, :ignored) else fail AdProblem.no_room(certainty)
   (one, other) = competitors_together(board, relaxed) else return relaxed
   fail AdProblem.forces_together(one, other, certainty)
 }
@@ -69,20 +72,20 @@ pub fn in_order_of_precedence(edition: Edition) -> List<Int> {
 }
 
 // The ads that run, on their pages and in order.
-pub fn plan_of(edition: Edition, ads: [AdOutcome]) -> Plan {
-  var plan: Plan = List.filled(edition.pages.size, List<Int>())
+pub fn assignment_of(edition: Edition, ads: [AdOutcome]) -> Assignment {
+  var assignment: Assignment = List.filled(edition.pages.size, List<Int>())
   for ad, outcome in ads {
-    if outcome is :placed(spot) { plan[spot.page].push(ad) }
+    if outcome is :placed(spot) { assignment[spot.page].push(ad) }
   }
 
-  plan
+  assignment
 }
 
-// Returns each ad in the plan, with its spot.
-pub fn spots_of(board: Board, plan: Plan) -> List<(Int, Spot)> {
+// Returns each ad in the assignment, with its spot.
+pub fn spots_of(board: Board, assignment: Assignment) -> List<(Int, Spot)> {
   var spots = List<(Int, Spot)>(), effort = 0
-  for page, ads in plan {
-    rects = board.arrange(page, ads, edit effort) else panic("a plan's pages stack")
+  for page, ads in assignment {
+    rects = board.arrange(page, ads, edit effort) else panic("an assignment's pages stack")
     for at, ad in ads { spots.push((ad, Spot { page, rect: rects[at] })) }
   }
 
@@ -90,28 +93,28 @@ pub fn spots_of(board: Board, plan: Plan) -> List<(Int, Spot)> {
 }
 
 // Adds the ad on the page where the saved plan has it. Returns none if it can't be there.
-fn with_planned_ad(board: Board, take plan: Plan, ad: Int) -> Plan? {
+fn with_planned_ad(board: Board, take assignment: Assignment, ad: Int) -> Assignment? {
   page = (try board.edition.planned_spot(ad)).page
-  if not board.competitors_near(plan, ad, page).is_empty() { return none }
-  plan[page].push(ad)
-  plan
+  if not board.competitors_near(assignment, ad, page).is_empty() { return none }
+  assignment[page].push(ad)
+  assignment
 }
 
 // Decides which ads run. The stories have no say in it: the search has a limit, so even the order
 // in which it tries the pages can cost an ad its place.
 pub fn place_ads(edition: Edition) -> List<AdOutcome> {
   board = Board.new(edition)
-  var plan: Plan = List.filled(edition.pages.size, List<Int>())
+  var assignment: Assignment = List.filled(edition.pages.size, List<Int>())
   var outcomes = List<AdOutcome?>.filled(edition.ads.size, none)
-  for ad, spot in edition.locks.ads { plan[spot.page].push(ad) }
+  for ad, spot in edition.locks.ads { assignment[spot.page].push(ad) }
 
   // The search can miss room that it once found. So until an ad comes in that the saved plan
   // doesn't have, the same ads are also kept on their planned pages, to fall back on.
-  var replay: Plan? = copy plan
+  var replay: Assignment? = copy assignment
   for ad in in_order_of_precedence(edition) {
     if edition.locks.ads.has(ad) { continue }
     replayed = if replay is some(so_far) { with_planned_ad(board, so_far, ad) } else { none }
-    plan = with_ad(board, plan, ad) catch problem {
+    assignment = with_ad(board, assignment, ad) catch problem {
       replayed else {
         outcomes[ad] = :left_out(problem)
         continue
@@ -121,17 +124,17 @@ pub fn place_ads(edition: Edition) -> List<AdOutcome> {
     replay = replayed
   }
 
-  for (ad, spot) in spots_of(board, plan) { outcomes[ad] = :placed(spot) }
-  outcomes.map(outcome => outcome else panic("an ad is in the plan unless it was left out"))
+  for (ad, spot) in spots_of(board, assignment) { outcomes[ad] = :placed(spot) }
+  outcomes.map(outcome => outcome else panic("an ad is in the assignment unless it was left out"))
 }
 
-// Returns these outcomes with the plan's ads in their new spots.
-pub fn moved_to(board: Board, plan: Plan, ads: [AdOutcome]) -> List<AdOutcome> {
+// Returns these outcomes with the assignment's ads in their new spots.
+pub fn moved_to(board: Board, assignment: Assignment, ads: [AdOutcome]) -> List<AdOutcome> {
   claim same_ads_run(ads, result)
 
   var moved = copy ads
-  for (ad, spot) in spots_of(board, plan) {
-    if ads[ad] is :left_out(_) { panic("an ad that's left out isn't in a plan") }
+  for (ad, spot) in spots_of(board, assignment) {
+    if ads[ad] is :left_out(_) { panic("an ad that's left out isn't in an assignment") }
     moved[ad] = :placed(spot)
   }
 
@@ -143,12 +146,12 @@ pub fn moved_to(board: Board, plan: Plan, ads: [AdOutcome]) -> List<AdOutcome> {
 pub fn moved_as_planned(board: Board, ads: [AdOutcome]) -> List<AdOutcome>? {
   claim if result is some(moved) { same_ads_run(ads, moved) }
 
-  var plan: Plan = List.filled(board.edition.pages.size, List<Int>()), moved = copy ads
+  var assignment: Assignment = List.filled(board.edition.pages.size, List<Int>()), moved = copy ads
   for ad, outcome in ads {
     if outcome is :left_out(_) { continue }
     spot = try board.edition.planned_spot(ad)
     if not board.edition.locks.leave_clear(spot.page, [spot.rect]) { return none }
-    plan = try with_planned_ad(board, plan, ad)
+    assignment = try with_planned_ad(board, assignment, ad)
     moved[ad] = :placed(spot)
   }
 
@@ -160,25 +163,26 @@ pub fn moved_as_planned(board: Board, ads: [AdOutcome]) -> List<AdOutcome>? {
 pub fn place_again(board: Board, ads: [AdOutcome], lifted: [Int]) -> List<AdOutcome>? {
   claim if result is some(moved) { same_ads_run(ads, moved) }
 
-  var plan: Plan = List.filled(board.edition.pages.size, List<Int>()), thinned = Set<Int>()
+  var assignment: Assignment = List.filled(board.edition.pages.size, List<Int>())
+  var thinned = Set<Int>()
   in_hand = Set.of(lifted)
   for ad, outcome in ads {
     :placed(spot) = outcome else continue
-    if in_hand.has(ad) { _ = thinned.add(spot.page) } else { plan[spot.page].push(ad) }
+    if in_hand.has(ad) { _ = thinned.add(spot.page) } else { assignment[spot.page].push(ad) }
   }
 
   // The stacker can give up on some of the ads that it stacked before.
   var effort = 0
   for page in thinned {
-    if board.try_stacking(page, plan[page], edit effort) is not :stacked(_) { return none }
+    if board.try_stacking(page, assignment[page], edit effort) is not :stacked(_) { return none }
   }
 
   for ad in lifted {
-    :found(next) = make_room(board, plan, ad, :kept_apart, effort_to_move) else return none
-    plan = next
+    :found(next) = make_room(board, assignment, ad, :kept_apart, effort_to_move) else return none
+    assignment = next
   }
 
-  moved_to(board, plan, ads)
+  moved_to(board, assignment, ads)
 }
 
 // Returns the ads that run, and could be on this page or another, in order of precedence.

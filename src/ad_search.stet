@@ -1,9 +1,10 @@
-// Makes room in a plan for one more ad, by moving others to other pages if it has to.
+// Makes room in an assignment for one more ad, by moving others to other pages if it has to.
 //
 // An ad that finds no room bumps the ads that are in its way, and those look for room in turn. The
-// search allows longer and longer chains of bumps, so it disturbs the plan as little as it can. An
-// ad that it has settled isn't bumped again. Given time, that reaches every possible plan.
-import ./board { Board, Plan }
+// search allows longer and longer chains of bumps, so it disturbs the assignment as little as it
+// can. An ad that it has settled isn't bumped again. Given time, that reaches every possible
+// assignment.
+import ./board { Board, Assignment }
 import ./dummy { Certainty }
 import ./shifting { Loose, shift }
 
@@ -11,7 +12,7 @@ pub type Competitors = kept_apart | ignored
 
 // If the search never met a competitor, then ignoring competitors wouldn't change its answer.
 pub data Miss { certainty: Certainty, met_competitors: Bool }
-pub type Answer = found(Plan) | missed(Miss)
+pub type Answer = found(Assignment) | missed(Miss)
 
 // Effort is counted in steps and not in seconds, so that the same files always give the same dummy.
 const effort_to_place = 3_000_000
@@ -27,7 +28,7 @@ type Search {
   board: read Board,
   competitors: Competitors,
   loose: read Loose,
-  plan: Plan,
+  assignment: Assignment,
   max_effort: Int,
   settled: Set<Int> = Set(),
   effort: Int = 0,
@@ -47,13 +48,13 @@ fn Search.stacks(edit self, page: Int, ads: [Int]) -> Bool {
 
 fn Search.competitors_near(edit self, ad: Int, page: Int) -> List<Int> {
   if @competitors is :ignored { return [] }
-  near = @board.competitors_near(@plan, ad, page)
+  near = @board.competitors_near(@assignment, ad, page)
   if not near.is_empty() { @met_competitors = true }
   near
 }
 
 fn Search.has_room(edit self, ad: Int, page: Int) -> Bool {
-  @competitors_near(ad, page).is_empty() and @stacks(page, @plan[page] + [ad])
+  @competitors_near(ad, page).is_empty() and @stacks(page, @assignment[page] + [ad])
 }
 
 fn Search.can_move(self, ad: Int) -> Bool { @board.homes[ad].size > 1 and not @settled.has(ad) }
@@ -64,11 +65,13 @@ fn Search.ads_to_bump(edit self, ad: Int, page: Int) -> List<Int>? {
   competitors = @competitors_near(ad, page)
   if not competitors.all(other => @can_move(other)) { return none }
   for near in @board.spread(page) {
-    if near == page or not @plan[near].any(other => competitors.has(other)) { continue }
-    if not @stacks(near, @plan[near].filter(other => not competitors.has(other))) { return none }
+    if near == page or not @assignment[near].any(other => competitors.has(other)) { continue }
+    if not @stacks(near, @assignment[near].filter(other => not competitors.has(other))) {
+      return none
+    }
   }
 
-  others = @plan[page].filter(other => not competitors.has(other))
+  others = @assignment[page].filter(other => not competitors.has(other))
   if not competitors.is_empty() and @stacks(page, others + [ad]) { return competitors }
   if not @stacks(page, others.filter(other => not @can_move(other)) + [ad]) { return none }
   competitors + others.filter(other => @can_move(other))
@@ -81,7 +84,7 @@ fn Search.try_bumping(edit self, next: Waiting, page: Int, rest: [Waiting]) -> B
     return false
   }
 
-  before = @board.spread(page).map(near => (near, copy @plan[near]))
+  before = @board.spread(page).map(near => (near, copy @assignment[near]))
   var waiting = List<Waiting>()
   for (near, ads) in before {
     for ad in ads {
@@ -90,13 +93,13 @@ fn Search.try_bumping(edit self, next: Waiting, page: Int, rest: [Waiting]) -> B
       }
     }
 
-    @plan[near].retain(ad => not bumped.has(ad))
+    @assignment[near].retain(ad => not bumped.has(ad))
   }
 
-  @plan[page].push(next.ad)
+  @assignment[page].push(next.ad)
   waiting.sort_by(each => (@board.homes[each.ad].size, -@board.edition.ads[each.ad].area()))
   if @place_all(waiting + rest) { return true }
-  for (near, ads) in before { @plan[near] = ads }
+  for (near, ads) in before { @assignment[near] = ads }
   false
 }
 
@@ -112,7 +115,7 @@ fn Search.is_stranded(edit self, waiting: Waiting) -> Bool {
   true
 }
 
-// Puts all of these ads in the plan, or returns false and leaves the plan as it was.
+// Puts all of these ads in the assignment, or returns false and leaves the assignment as it was.
 fn Search.place_all(edit self, waiting: [Waiting]) -> Bool {
   next = waiting.first() else return true
   rest = waiting[1..]
@@ -121,15 +124,15 @@ fn Search.place_all(edit self, waiting: [Waiting]) -> Bool {
     if @is_stranded(later) { return false }
   }
 
-  var pages = @board.preferred_pages(@plan, next.ad), crowded = List<Int>()
+  var pages = @board.preferred_pages(@assignment, next.ad), crowded = List<Int>()
   pages.sort_by(page => page != next.bumped_from)
   @effort += effort_per_ad + pages.size
   _ = @settled.add(next.ad)
   for page in pages {
     if @has_room(next.ad, page) {
-      @plan[page].push(next.ad)
+      @assignment[page].push(next.ad)
       if @place_all(rest) { return true }
-      _ = @plan[page].pop()
+      _ = @assignment[page].pop()
     } else {
       crowded.push(page)
     }
@@ -145,16 +148,16 @@ fn Search.place_all(edit self, waiting: [Waiting]) -> Bool {
 }
 
 // Whether the pages that a chain of bumps could reach have enough free area between them.
-fn has_enough_area(board: Board, plan: Plan, ad: Int) -> Bool {
+fn has_enough_area(board: Board, assignment: Assignment, ad: Int) -> Bool {
   needed = board.edition.ads[ad].area()
-  if board.homes[ad].any(page => board.free_area(page, plan[page]) >= needed) { return true }
+  if board.homes[ad].any(page => board.free_area(page, assignment[page]) >= needed) { return true }
 
   var reached = Set.of(board.homes[ad]), unvisited = copy board.homes[ad], free_area = 0
   while unvisited.pop() is some(page) {
-    free_area += board.free_area(page, plan[page])
+    free_area += board.free_area(page, assignment[page])
     if free_area >= needed { return true }
-    if reached.size == plan.size { continue }
-    for other in plan[page] {
+    if reached.size == assignment.size { continue }
+    for other in assignment[page] {
       for home in board.homes[other] {
         if reached.add(home) { unvisited.push(home) }
       }
@@ -164,22 +167,22 @@ fn has_enough_area(board: Board, plan: Plan, ad: Int) -> Bool {
   false
 }
 
-// Looks for a plan that has this ad as well as every ad in `plan`. A page with `loose` tied parts
-// may then have ads that only stack once those are shifted.
+// Looks for an assignment that has this ad as well as every ad in `assignment`. A page with `loose`
+// tied parts may then have ads that only stack once those are shifted.
 pub fn make_room(
   board: Board,
-  take plan: Plan,
+  take assignment: Assignment,
   ad: Int,
   competitors: Competitors,
   max_effort: Int = effort_to_place,
   loose: Loose = Map(),
 ) -> Answer {
   // A part that moves may take less area, with less white space in it.
-  if loose.is_empty() and not has_enough_area(board, plan, ad) {
+  if loose.is_empty() and not has_enough_area(board, assignment, ad) {
     return :missed(Miss { certainty: :certain, met_competitors: false })
   }
 
-  var search = Search { board, competitors, loose, plan, max_effort }, reach = 0
+  var search = Search { board, competitors, loose, assignment, max_effort }, reach = 0
   while not search.place_all([Waiting { ad, bumped_from: none, reach }]) {
     is_spent = search.effort > max_effort
     if is_spent or not search.needs_more_reach {
@@ -196,5 +199,5 @@ pub fn make_room(
     reach += 1
   }
 
-  :found(search.plan)
+  :found(search.assignment)
 }

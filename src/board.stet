@@ -4,8 +4,8 @@ import ./edition { Edition }
 import ./geometry { Rect }
 import ./stacking { AdSize, Edge, Stacking, stack, with_tall_ads_outside }
 
-// The ads on each page. Every page's ads are known to stack.
-pub type Plan = List<List<Int>>
+// Which ads are on each page, but not where. Every page's ads are known to stack.
+pub type Assignment = List<List<Int>>
 
 pub type Board {
   pub readonly edition: read Edition,
@@ -76,8 +76,8 @@ pub fn Board.competitors_among(self, ads: [Int], ad: Int) -> List<Int> {
   ads.filter(other => @edition.ads[ad].competes_with(@edition.ads[other]))
 }
 
-pub fn Board.competitors_near(self, plan: Plan, ad: Int, page: Int) -> List<Int> {
-  @spread(page).flat_map(near => @competitors_among(plan[near], ad))
+pub fn Board.competitors_near(self, assignment: Assignment, ad: Int, page: Int) -> List<Int> {
+  @spread(page).flat_map(near => @competitors_among(assignment[near], ad))
 }
 
 pub fn Board.area(self, ads: [Int]) -> Int { ads.sum(ad => @edition.ads[ad].area()) }
@@ -161,9 +161,9 @@ pub fn Board.is_section_front(self, page: Int) -> Bool {
 }
 
 // Returns the ad's homes, best first. That spreads the ads evenly, and spares the section fronts.
-pub fn Board.preferred_pages(self, plan: Plan, ad: Int) -> List<Int> {
+pub fn Board.preferred_pages(self, assignment: Assignment, ad: Int) -> List<Int> {
   @homes[ad].sorted_by(page => {
-    used = @area(plan[page]) + @wanted_by_stories[page]
+    used = @area(assignment[page]) + @wanted_by_stories[page]
     percent_full = 100 * used / @edition.pages[page].body().area()
     (@is_section_front(page), percent_full)
   })

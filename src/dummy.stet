@@ -1,4 +1,4 @@
-// The finished plan of an edition.
+// The finished layout of an edition.
 import ./edition { Edition }
 import ./geometry { Rect }
 import ./measures { inch }

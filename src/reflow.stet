@@ -1,8 +1,8 @@
 // Tries other pages for some of a draft's ads, to see whether its last story, which is left out,
 // would then run along with the rest. The others keep their pages if they can, so only a few pages
 // have to be laid out again.
-import ./ad_placing { plan_of }
-import ./board { Board, Plan }
+import ./ad_placing { assignment_of }
+import ./board { Board, Assignment }
 import ./dummy { Part }
 import ./edition { Story, Target }
 import ./jumps { moved_into }
@@ -23,7 +23,7 @@ pub type Reflow {
   // The stories on each of the draft's pages, but for tied ones.
   pub readonly ranks_on: List<List<Int>>,
   flows: Map<(Int, List<Int>, List<Int>), Frozen<Flow>?> = Map(),  // by page, ads and ranks
-  pub readonly plan: Plan,  // The draft's, with each page's ads in order.
+  pub readonly assignment: Assignment,  // The draft's, with each page's ads in order.
   // The work that laying out pages has taken, in the stacker's steps.
   pub readonly effort: Int = 0,
 }
@@ -39,7 +39,7 @@ pub fn Reflow.new(board: Board, draft: Draft, queue: [Story]) -> Reflow {
     for part in outcome.parts() { ranks_on[part.page].push(rank) }
   }
 
-  Reflow { board, draft, queue, ranks_on, plan: plan_of(board.edition, draft.ads) }
+  Reflow { board, draft, queue, ranks_on, assignment: assignment_of(board.edition, draft.ads) }
 }
 
 fn Reflow.parts_of(self, rank: Int) -> [Part] { @draft.stories[rank].parts() }
@@ -82,20 +82,22 @@ fn Reflow.cached_flow(edit self, page: Int, ads: [Int], ranks: [Int]) -> Frozen<
   flow
 }
 
-pub fn Reflow.changed_pages(self, plan: Plan) -> List<Int> {
-  List.filled_by(plan.size, page => page).filter(page => plan[page] != @plan[page])
+pub fn Reflow.changed_pages(self, assignment: Assignment) -> List<Int> {
+  List
+    .filled_by(assignment.size, page => page)
+    .filter(page => assignment[page] != @assignment[page])
 }
 
 // Fits the stories that aren't `lifted` on the pages that they had, and lifts any that don't fit.
-fn Reflow.fit_in_place(edit self, plan: Plan, edit lifted: List<Int>) -> Fit? {
-  var pages = Set.of(@changed_pages(plan)), flows = Map<Int, Frozen<Flow>>()
+fn Reflow.fit_in_place(edit self, assignment: Assignment, edit lifted: List<Int>) -> Fit? {
+  var pages = Set.of(@changed_pages(assignment)), flows = Map<Int, Frozen<Flow>>()
   for rank in lifted { pages.extend(@parts_of(rank).map(part => part.page)) }
   for page in pages {
     staying = @ranks_on[page].filter(rank => not lifted.has(rank))
-    flow = try @cached_flow(page, plan[page], staying)
+    flow = try @cached_flow(page, assignment[page], staying)
     if not flow.displaced.is_empty() {
       lifted.extend(flow.displaced)
-      return @fit_in_place(plan, edit lifted)
+      return @fit_in_place(assignment, edit lifted)
     }
 
     flows[page] = flow
@@ -136,9 +138,9 @@ fn Reflow.with_lifted(self, take fit: Fit, lifted: [Int], leaving: [Int]) -> Fit
 
 // Finds new room for the last story, for those that are `leaving` the page that it names, and for
 // any that an ad displaces.
-fn Reflow.fit_without(edit self, plan: Plan, leaving: [Int]) -> Fit? {
+fn Reflow.fit_without(edit self, assignment: Assignment, leaving: [Int]) -> Fit? {
   var lifted: List<Int> = leaving + [@queue.size - 1]
-  fit = try @fit_in_place(plan, edit lifted)
+  fit = try @fit_in_place(assignment, edit lifted)
   @with_lifted(fit, lifted, leaving)
 }
 
@@ -150,10 +152,10 @@ pub fn start_to_keep(story: Story, parts: [Part]) -> Int {
 
 // Gives the last story the first pick of the room, or the one that's `moving` would take its own
 // back. If that leaves the other none, the last story tries jumping to another page.
-fn Reflow.fit_moving(edit self, plan: Plan, moving: Int) -> Fit? {
+fn Reflow.fit_moving(edit self, assignment: Assignment, moving: Int) -> Fit? {
   last = @queue.size - 1
   var lifted: List<Int> = [moving]
-  in_place = try @fit_in_place(plan, edit lifted)
+  in_place = try @fit_in_place(assignment, edit lifted)
   var router = Router { edition: @board.edition, capacities: capacities_of(in_place.holes) }
   (start, kept) = (@parts_of(moving)[0].page, start_to_keep(@queue[moving], @parts_of(moving)))
   router.capacities[start] = max(router.capacities[start] - kept, 0)
@@ -174,13 +176,13 @@ fn Reflow.fit_moving(edit self, plan: Plan, moving: Int) -> Fit? {
   none
 }
 
-// Returns none if a story would find no room, or a page's ads don't stack. The plan needn't have
-// all of the ads. A story that's `moving` finds new room even if no ad displaces it.
-pub fn Reflow.fit(edit self, plan: Plan, moving: Int?) -> Fit? {
-  if moving is some(rank) { return @fit_moving(plan, rank) }
-  if @fit_without(plan, []) is some(fit) { return fit }
+// Returns none if a story would find no room, or a page's ads don't stack. The assignment needn't
+// have all of the ads. A story that's `moving` finds new room even if no ad displaces it.
+pub fn Reflow.fit(edit self, assignment: Assignment, moving: Int?) -> Fit? {
+  if moving is some(rank) { return @fit_moving(assignment, rank) }
+  if @fit_without(assignment, []) is some(fit) { return fit }
   target = @queue[@queue.size - 1].target
   page = try @board.edition.page_named_by(@queue[@queue.size - 1])
   leaving = @ranks_on[page].filter(rank => @queue[rank].target.page != target.page)
-  if leaving.is_empty() { none } else { @fit_without(plan, leaving) }
+  if leaving.is_empty() { none } else { @fit_without(assignment, leaving) }
 }

@@ -1,7 +1,7 @@
 // Gives the tied stories their new lengths. That comes after the ads are chosen, so that none is
 // left out for the extra length, and before any other story has room.
 import ./ad_placing { moved_to, place_again }
-import ./board { Board, Plan }
+import ./board { Board, Assignment }
 import ./dummy { AdOutcome, Part, Spot, ads_on, same_ads_run }
 import ./edition { Edition, Story }
 import ./geometry { Rect }
@@ -177,7 +177,7 @@ pub fn resize_tied(edition: Edition, ads: [AdOutcome], stories: [Story]) -> Resi
 
     for piece in fit.pieces { resized.locks.replace_part(piece.key, piece.part) }
     board.move_tied(part.page, rects_of(fit.pieces))
-    var restacked: Plan = List.filled(edition.pages.size, List<Int>())
+    var restacked: Assignment = List.filled(edition.pages.size, List<Int>())
     restacked[part.page] = ads_on(fit.ads, part.page)
     resized.ads = moved_to(board, restacked, fit.ads)
   }

@@ -1,21 +1,21 @@
 // Plugs the holes in a finished layout with the standby ads, in row order. Nothing moves for them.
 import ./ad_placing { why_homeless }
-import ./board { Board, Plan }
+import ./board { Board, Assignment }
 import ./dummy { AdOutcome, AdProblem, Dummy, Spot, ads_on }
 import ./edition { Edition }
 import ./free_space { FreeSpace }
 import ./stacking { AdSize }
 
 // What's on each page so far, and the room that it leaves.
-type Pages { board: Board, plan: Plan, spaces: List<FreeSpace> }
+type Pages { board: Board, assignment: Assignment, spaces: List<FreeSpace> }
 
 fn Pages.new(edition: Edition, dummy: Dummy) -> Pages {
   from edition
 
   var spaces = edition.pages.map(page => FreeSpace.new(page.body()))
   for spot in dummy.spots() { spaces[spot.page].fill(spot.rect) }
-  plan = List.filled_by(edition.pages.size, page => ads_on(dummy.ads, page))
-  Pages { board: Board.new(edition), plan, spaces }
+  assignment = List.filled_by(edition.pages.size, page => ads_on(dummy.ads, page))
+  Pages { board: Board.new(edition), assignment, spaces }
 }
 
 // Fails with the reason that the ad can't run.
@@ -27,7 +27,7 @@ fn Pages.spot_for(self, ad: Int) -> Spot {
   var in_the_way = Set<Int>()
   for page in @board.homes[ad].sorted_by(page => @board.is_section_front(page)) {
     rect = @spaces[page].place_for(size, @board.outside_edge(page)) else continue
-    competitors = @board.competitors_near(@plan, ad, page)
+    competitors = @board.competitors_near(@assignment, ad, page)
     if competitors.is_empty() { return Spot { page, rect } }
     in_the_way.extend(competitors)
   }
@@ -38,7 +38,7 @@ fn Pages.spot_for(self, ad: Int) -> Spot {
 
 fn Pages.place(edit self, ad: Int) -> AdOutcome {
   spot = @spot_for(ad) catch problem { return :left_out(problem) }
-  @plan[spot.page].push(ad)
+  @assignment[spot.page].push(ad)
   @spaces[spot.page].fill(spot.rect)
   :placed(spot)
 }

@@ -5,7 +5,7 @@
 // to another page, where it may bump other ads. If that fails for a story that names a page, it
 // tries again with one other story finding new room too.
 import ./ad_placing { moved_to }
-import ./board { Board, Plan }
+import ./board { Board, Assignment }
 import ./dummy { same_ads_run }
 import ./edition { Story }
 import ./reflow { Fit, Reflow }
@@ -33,7 +33,7 @@ type Search {
   queue: [Story],
   may_use_fronts: Bool,
   reflow: Reflow,
-  plan: Plan,
+  assignment: Assignment,
   settled: Set<Int> = Set(),  // The ads that have been put down, and can't be bumped again.
   moving: Int? = none,        // The current way's.
   tries: Int = 0,
@@ -47,28 +47,28 @@ fn Search.is_spent(self) -> Bool { @spent() >= @stop_at }
 fn Search.can_move(self, ad: Int) -> Bool { @board.has_a_choice(ad) and not @settled.has(ad) }
 
 fn Search.origin(self, ad: Int) -> Int {
-  (@draft.ads[ad].spot() else panic("only ads that run are in a plan")).page
+  (@draft.ads[ad].spot() else panic("only ads that run are in an assignment")).page
 }
 
 // Returns the ads in the order to put them down, with the hardest to place first.
 fn Search.lift(edit self, ads: [Int]) -> List<Int> {
-  for ad in ads { @plan[@origin(ad)].retain(other => other != ad) }
+  for ad in ads { @assignment[@origin(ad)].retain(other => other != ad) }
   ads.sorted_by(ad => (@board.homes[ad].size, -@board.edition.ads[ad].area()))
 }
 
 // Keeps each page's ads in order, so that a page whose ads all come back counts as unchanged.
 fn Search.put(edit self, ad: Int, page: Int) {
-  @plan[page].push(ad)
-  @plan[page].sort()
+  @assignment[page].push(ad)
+  @assignment[page].sort()
 }
 
 // To bump, it lifts the ad's competitors and all that can move on the page. Those that still fit
 // will come straight back.
 fn Search.choice(self, ad: Int, page: Int, is_bumping: Bool) -> Choice? {
-  var bumped = @plan[page].filter(other => is_bumping and @can_move(other))
-  room = @board.free_area(page, @plan[page]) + @board.area(bumped)
+  var bumped = @assignment[page].filter(other => is_bumping and @can_move(other))
+  room = @board.free_area(page, @assignment[page]) + @board.area(bumped)
   if room < @board.edition.ads[ad].area() { return none }
-  for competitor in @board.competitors_near(@plan, ad, page) {
+  for competitor in @board.competitors_near(@assignment, ad, page) {
     if not is_bumping or not @can_move(competitor) { return none }
     bumped.push_unique(competitor)
   }
@@ -92,13 +92,13 @@ fn Search.other_choices(self, ad: Int, fit: Fit, is_bumping: Bool) -> List<Choic
   inside + fronts
 }
 
-// Returns none if the plan has room for a higher story that's left out.
+// Returns none if the assignment has room for a higher story that's left out.
 fn Search.finish(edit self, fit: Fit) -> Draft? {
   claim if result is some(draft) { same_ads_run(@draft.ads, draft.ads) }
 
   @tries += tries_to_finish
-  var changes: Plan = List.filled(@plan.size, List<Int>())
-  for page in @reflow.changed_pages(@plan) { changes[page] = @plan[page] }
+  var changes: Assignment = List.filled(@assignment.size, List<Int>())
+  for page in @reflow.changed_pages(@assignment) { changes[page] = @assignment[page] }
   @draft.with_moves(@board.edition, moved_to(@board, changes, @draft.ads), @queue, fit.stories)
 }
 
@@ -116,21 +116,21 @@ fn Search.try_each(edit self, choices: [Choice], waiting: [Int], bumps: Int) -> 
     if @put_down(bumped + waiting[1..], bumps) is some(draft) { return draft }
 
     _ = @settled.swap_remove(ad)
-    @plan[choice.page].retain(other => other != ad)
+    @assignment[choice.page].retain(other => other != ad)
     for other in bumped { @put(other, @origin(other)) }
   }
 
   none
 }
 
-// Returns a draft with the waiting ads in it, or none with the plan as it was. `bumps` is how many
-// times an ad may still bump others.
+// Returns a draft with the waiting ads in it, or none with the assignment as it was. `bumps` is how
+// many times an ad may still bump others.
 fn Search.put_down(edit self, waiting: [Int], bumps: Int) -> Draft? {
   claim identical(@draft, old @draft)
   claim if result is some(draft) { same_ads_run(@draft.ads, draft.ads) }
 
   @tries += 1
-  fit = try @reflow.fit(@plan, @moving)
+  fit = try @reflow.fit(@assignment, @moving)
   ad = waiting.first() else return @finish(fit)
 
   if @choice(ad, @origin(ad), is_bumping: false) is some(back)
@@ -158,7 +158,7 @@ fn Search.run(edit self, ways: [Way], most_bumps: Int) -> Draft? {
     for way in ways {
       if @spent() >= end_of_round { break }
       @moving = way.moving
-      lifted = @lift(way.pages.flat_map(page => @plan[page]).filter(ad => @can_move(ad)))
+      lifted = @lift(way.pages.flat_map(page => @assignment[page]).filter(ad => @can_move(ad)))
       @stop_at = min(@spent() + limit / 10 + 5 * lifted.size, end_of_round)
       if @put_down(lifted, bumps) is some(draft) { return draft }
       for ad in lifted { @put(ad, @origin(ad)) }
@@ -174,7 +174,7 @@ pub fn vacate(board: Board, draft: Draft, queue: [Story]) -> Draft? {
   claim if result is some(vacated) { same_ads_run(draft.ads, vacated.ads) }
 
   reflow = Reflow.new(board, draft, queue)
-  survey = Survey.new(board, draft, queue, reflow.plan)
+  survey = Survey.new(board, draft, queue, reflow.assignment)
   if survey.free.sum() < survey.story().length { return none }
 
   rounds = [(survey.ways_for_ads(), max_bumps), (survey.ways_with_a_story(reflow.ranks_on), 0)]
@@ -185,7 +185,7 @@ pub fn vacate(board: Board, draft: Draft, queue: [Story]) -> Draft? {
         draft,
         queue,
         may_use_fronts,
-        plan: reflow.plan,
+        assignment: reflow.assignment,
         reflow: copy reflow,
       }
 

@@ -1,5 +1,5 @@
 // Picks the ways that are worth trying to make room for a draft's last story, going by area.
-import ./board { Board, Plan }
+import ./board { Board, Assignment }
 import ./edition { Story }
 import ./reflow { start_to_keep }
 import ./routes { Route, Router }
@@ -16,19 +16,19 @@ pub type Survey {
   board: read Board,
   draft: read Draft,
   queue: [Story],
-  plan: read Plan,
+  assignment: read Assignment,
   pub readonly free: List<Int>,  // The area on each page that no ad or story has.
 }
 
-pub fn Survey.new(board: Board, draft: Draft, queue: [Story], plan: Plan) -> Survey {
-  var free = List.filled_by(plan.size, page => board.free_area(page, plan[page]))
+pub fn Survey.new(board: Board, draft: Draft, queue: [Story], assignment: Assignment) -> Survey {
+  var free = List.filled_by(assignment.size, page => board.free_area(page, assignment[page]))
   for rank, outcome in draft.stories {
     if board.edition.is_tied(queue[rank]) { continue }  // The board allows for these already.
     for part in outcome.parts() { free[part.page] -= part.need() }
   }
 
   for page in board.edition.locks.pages { free[page] = 0 }
-  Survey { board, draft, queue, plan, free }
+  Survey { board, draft, queue, assignment, free }
 }
 
 pub fn Survey.story(self) -> read Story { @queue[@queue.size - 1] }
@@ -44,15 +44,15 @@ fn Survey.route_if(self, story: Story, pages: [Int], most: [Int]) -> Route? {
 // more and more of those that could have the most. Each set also has the page that the story names.
 pub fn Survey.ways_for_ads(self) -> List<Way> {
   (edition, story) = (@board.edition, @story())
-  var most = List.filled_by(@plan.size, page => {
-    @free[page] + @board.area(@plan[page].filter(ad => @board.has_a_choice(ad)))
+  var most = List.filled_by(@assignment.size, page => {
+    @free[page] + @board.area(@assignment[page].filter(ad => @board.has_a_choice(ad)))
   })
 
   // Other stories may leave the page that it names, too.
   named = [edition.page_named_by(story)].filter_map(page => page)
   for page in named { most[page] = edition.pages[page].body().area() }
 
-  usable = List.filled_by(@plan.size, page => page).filter(page => {
+  usable = List.filled_by(@assignment.size, page => page).filter(page => {
     most[page] > @free[page]
       and named.all(start => start < page)
       and story.target.allows_section(edition.pages[page])
@@ -79,9 +79,9 @@ pub fn Survey.ways_for_ads(self) -> List<Way> {
 // For each page, the area of its largest ad that some other page has the `free` area for.
 fn Survey.most_to_gain(self, free: [Int]) -> List<Int> {
   most_free = free.max() else panic("an edition has a page")
-  List.filled_by(@plan.size, page => {
+  List.filled_by(@assignment.size, page => {
     var most = 0
-    for ad in @plan[page] {
+    for ad in @assignment[page] {
       area = @board.edition.ads[ad].area()
       if most < area <= most_free and @board.homes[ad].any(to => to != page and free[to] >= area) {
         most = area
