@@ -1,6 +1,6 @@
 // Flows the stories into the room that the ads leave, in order of rank. Within a draft, a story is
 // never moved or cut for a later one.
-import ./dummy { AdOutcome, Part, StoryOutcome }
+import ./dummy { AdOutcome, Part, StoryOutcome, StoryProblem }
 import ./edition { Edition, Name, Story }
 import ./geometry { Rect }
 import ./jumps { depth_of_jump_lines, link }
@@ -128,7 +128,7 @@ pub fn Draft.add_as_planned(edit self, edition: Edition, story: Story) -> Bool {
   }
 
   @add(edition, story)
-  edition.is_tied(story) or @stories.last() is some(:left_out(_))
+  edition.is_tied(story) or @leaves_out_latest()
 }
 
 // Returns a draft with these ads, in which the stories at the `lifted` ranks have found new room
@@ -191,3 +191,10 @@ pub fn Draft.with_moves(
 
 // Whether each story runs, in order of rank.
 pub fn Draft.runs(self) -> List<Bool> { @stories.map(outcome => outcome is :placed(_)) }
+
+// Why the story that was added last is left out, if it is.
+pub fn Draft.latest_problem(self) -> StoryProblem? {
+  if @stories.last() is some(:left_out(problem)) { problem } else { none }
+}
+
+pub fn Draft.leaves_out_latest(self) -> Bool { @latest_problem() is not none }

@@ -1,10 +1,6 @@
 // Compares two runs, to show that adding stories below the others loses none that ran.
 part of drafts
 
-spec fn Desk.outcomes(self) -> [StoryOutcome] {
-  if @drafts.get(@chosen) is some(draft) { draft.stories } else { [] }
-}
-
 proof fn longer_queue_loses_none(
   edition: Edition,
   ads: [AdOutcome],
@@ -26,8 +22,8 @@ proof fn longer_queue_loses_none(
   // From there on, no step loses a story.
   prove every n in short.size..long.size + 1 {
     still_run(
-      draft_of.given(edition, ads, long).after(short.size).desk.outcomes(),
-      draft_of.given(edition, ads, long).after(n).desk.outcomes(),
+      draft_of.given(edition, ads, long).after(short.size).desk.current().stories,
+      draft_of.given(edition, ads, long).after(n).desk.current().stories,
     )
   }
 }
