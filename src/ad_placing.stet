@@ -5,6 +5,7 @@ import ./board { Board, Assignment }
 import ./conflicts { competitors_crowding_out, competitors_together }
 import ./dummy { AdOutcome, AdProblem, Spot, same_ads_run }
 import ./edition { Ad, Edition }
+import ./fallback { AdFallback }
 
 // The ads that were promised the most go first, and then the largest.
 fn precedence(ad: Ad) -> (Int, Int) {
@@ -92,14 +93,6 @@ pub fn spots_of(board: Board, assignment: Assignment) -> List<(Int, Spot)> {
   spots
 }
 
-// Adds the ad on the page where the saved plan has it. Returns none if it can't be there.
-fn with_planned_ad(board: Board, take assignment: Assignment, ad: Int) -> Assignment? {
-  page = (try board.edition.planned_spot(ad)).page
-  if not board.competitors_near(assignment, ad, page).is_empty() { return none }
-  assignment[page].push(ad)
-  assignment
-}
-
 // Decides which ads run. The stories have no say in it: the search has a limit, so even the order
 // in which it tries the pages can cost an ad its place.
 pub fn place_ads(edition: Edition) -> List<AdOutcome> {
@@ -108,20 +101,17 @@ pub fn place_ads(edition: Edition) -> List<AdOutcome> {
   var outcomes = List<AdOutcome?>.filled(edition.ads.size, none)
   for ad, spot in edition.locks.ads { assignment[spot.page].push(ad) }
 
-  // The search can miss room that it once found. So until an ad comes in that the saved plan
-  // doesn't have, the same ads are also kept on their planned pages, to fall back on.
-  var replay: Assignment? = copy assignment
+  var fallback = AdFallback.new(assignment)
   for ad in in_order_of_precedence(edition) {
     if edition.locks.ads.has(ad) { continue }
-    replayed = if replay is some(so_far) { with_planned_ad(board, so_far, ad) } else { none }
     assignment = with_ad(board, assignment, ad) catch problem {
-      replayed else {
+      fallback.with_ad(board, ad) else {
         outcomes[ad] = :left_out(problem)
         continue
       }
     }
 
-    replay = replayed
+    fallback.add(board, ad)
   }
 
   for (ad, spot) in spots_of(board, assignment) { outcomes[ad] = :placed(spot) }
@@ -135,23 +125,6 @@ pub fn moved_to(board: Board, assignment: Assignment, ads: [AdOutcome]) -> List<
   var moved = copy ads
   for (ad, spot) in spots_of(board, assignment) {
     if ads[ad] is :left_out(_) { panic("an ad that's left out isn't in an assignment") }
-    moved[ad] = :placed(spot)
-  }
-
-  moved
-}
-
-// Returns these outcomes with each ad that runs where the saved plan has it, or none if one can't
-// be there.
-pub fn moved_as_planned(board: Board, ads: [AdOutcome]) -> List<AdOutcome>? {
-  claim if result is some(moved) { same_ads_run(ads, moved) }
-
-  var assignment: Assignment = List.filled(board.edition.pages.size, List<Int>()), moved = copy ads
-  for ad, outcome in ads {
-    if outcome is :left_out(_) { continue }
-    spot = try board.edition.planned_spot(ad)
-    if not board.edition.locks.leave_clear(spot.page, [spot.rect]) { return none }
-    assignment = try with_planned_ad(board, assignment, ad)
     moved[ad] = :placed(spot)
   }
 

@@ -1,6 +1,7 @@
 // The facts that the search for the ads' pages works from.
 import ./dummy { AdOutcome }
 import ./edition { Edition }
+import ./fallback { planned_stacking }
 import ./geometry { Rect }
 import ./stacking { AdSize, Edge, Stacking, stack, with_tall_ads_outside }
 
@@ -14,8 +15,9 @@ pub type Board {
   tied: Frozen<List<List<Rect>>>,  // For each page, the room that tied stories take.
   wanted_by_stories: List<Int>,    // For each page, the area that ads lean away from,
   kept_for_stories: List<Int>,     // and the area that they may not take.
-  // For each page, how many ads it has when they keep the saved plan's spots, and aren't restacked.
-  planned_counts: Frozen<List<Int>>,
+  // For each page, the ads that aren't restacked so long as they're the ones on it, and their
+  // places.
+  held: Frozen<List<Map<Int, Rect>>>,
 }
 
 fn homes_of(edition: Edition, ad: Int) -> List<Int> {
@@ -33,7 +35,7 @@ pub fn Board.new(edition: Edition) -> Board {
     tied: Frozen.of(List.filled_by(edition.pages.size, page => edition.locks.tied_rects(page))),
     wanted_by_stories: zeros,
     kept_for_stories: zeros,
-    planned_counts: Frozen.of(zeros),
+    held: Frozen.of(List.filled(edition.pages.size, Map<Int, Rect>())),
   }
 }
 
@@ -43,12 +45,15 @@ pub fn Board.leaning_from(self, wanted: [Int]) -> Board {
 
 pub fn Board.keeping(self, kept: [Int]) -> Board { Board { ..self, kept_for_stories: kept } }
 
-// Call this for ads that are where the saved plan has them, which may not be how they'd be stacked.
-// The searches count on a page being arranged as it was, so long as it has the same ads.
-pub fn Board.keep_as_planned(edit self, ads: [AdOutcome]) {
-  var counts = List.filled(@edition.pages.size, 0)
-  for spot in ads.filter_map(outcome => outcome.spot()) { counts[spot.page] += 1 }
-  @planned_counts = Frozen.of(counts)
+// The searches count on a page being arranged as it was, so long as it has the same ads. So call
+// this for ads whose spots may not be how they'd be stacked.
+pub fn Board.hold_spots(edit self, ads: [AdOutcome]) {
+  var held = List.filled(@edition.pages.size, Map<Int, Rect>())
+  for ad, outcome in ads {
+    if outcome is :placed(spot) { held[spot.page][ad] = spot.rect }
+  }
+
+  @held = Frozen.of(held)
 }
 
 // Puts this page's tied parts in other places.
@@ -106,21 +111,15 @@ pub fn Board.outside_edge(self, page: Int) -> Edge {
   if @edition.pages[page].label.number % 2 == 0 { :left } else { :right }
 }
 
-// Returns none unless the saved plan has all of these ads on this page, clear of its tied parts.
-fn Board.planned_rects(self, page: Int, ads: [Int]) -> List<Rect>? {
+// Returns none unless these are just the ads whose spots are held on this page.
+fn Board.held_rects(self, page: Int, ads: [Int]) -> List<Rect>? {
+  if ads.size != @held[page].size { return none }
   var rects = List<Rect>()
-  for ad in ads {
-    spot = try @edition.planned_spot(ad)
-    if spot.page != page or @tied[page].any(tied => tied.overlaps(spot.rect)) { return none }
-    rects.push(spot.rect)
-  }
-
+  for ad in ads { rects.push(try @held[page].get(ad)) }
   rects
 }
 
-// Finds whether these ads fit on the page, and adds the work that it took to `effort`. It gives one
-// way that they do, which `arrange` may improve on.
-pub fn Board.try_stacking(self, page_index: Int, ads: [Int], edit effort: Int) -> Stacking {
+fn Board.stack_afresh(self, page_index: Int, ads: [Int], edit effort: Int) -> Stacking {
   page = @edition.pages[page_index]
   if @free_area(page_index, ads) < 0 { return :impossible }
 
@@ -138,14 +137,26 @@ pub fn Board.try_stacking(self, page_index: Int, ads: [Int], edit effort: Int) -
   match stack(page.body(), fixed, sizes, @outside_edge(page_index), edit effort) {
     :stacked(rects) => :stacked(@with_pinned(ads, rects))
     :impossible => :impossible
-    :gave_up => :stacked(@planned_rects(page_index, ads) else return :gave_up)
+    :gave_up => :gave_up
   }
+}
+
+// Finds whether these ads fit on the page, and adds the work that it took to `effort`. It gives one
+// way that they do, which `arrange` may improve on. If the stacker gives up, that's the saved
+// plan's way, if it has one.
+pub fn Board.try_stacking(self, page: Int, ads: [Int], edit effort: Int) -> Stacking {
+  stacking = @stack_afresh(page, ads, edit effort)
+  if stacking is :gave_up and planned_stacking(@edition, page, ads, @tied[page]) is some(rects) {
+    return :stacked(rects)
+  }
+
+  stacking
 }
 
 // Returns the rectangles that these ads run in, or none if they don't stack.
 pub fn Board.arrange(self, page: Int, ads: [Int], edit effort: Int) -> List<Rect>? {
   :stacked(stacked) = @try_stacking(page, ads, edit effort) else return none
-  if ads.size == @planned_counts[page] and @planned_rects(page, ads) is some(rects) { return rects }
+  if @held_rects(page, ads) is some(rects) { return rects }
 
   var fixed = copy @tied[page], unpinned = List<Rect>()
   for at, ad in ads {

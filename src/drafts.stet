@@ -4,12 +4,13 @@
 // and no step loses a story. proofs/drafts.stet proves that.
 part proofs/drafts
 
-import ./ad_placing { ads_with_a_choice_of, moved_as_planned, place_again }
+import ./ad_placing { ads_with_a_choice_of, place_again }
 import ./board { Board }
 import ./clearing { clear_way }
 import ./contest { Contest, one_comes_in, still_run }
 import ./dummy { AdOutcome, Dummy, StoryOutcome, same_ads_run }
 import ./edition { Edition, Name, Story }
+import ./fallback { StoryFallback }
 import ./ranking { in_order, only_adds_below, ranking, ranks_are_kept }
 import ./story_flow { Draft, length_within }
 import ./vacating { vacate }
@@ -19,13 +20,11 @@ type Desk {
   board: Board,
   stories: List<Story> = [],  // Those that have been added, in order of rank.
   contest: Contest,
-  // The saved plan's own layout of the stories so far, until one runs that it has no place for.
-  replay: Draft?,
-  has_fallen_back: Bool = false,
+  fallback: StoryFallback,
 }
 
 spec fn Desk.all_drafts_run(self, ads: [AdOutcome]) -> Bool {
-  @contest.all_run(ads) and (if @replay is some(draft) { same_ads_run(ads, draft.ads) })
+  @contest.all_run(ads) and @fallback.runs(ads)
 }
 
 // Each step of making room keeps the same ads running, and changes the draft only for a gain.
@@ -117,30 +116,6 @@ fn Desk.vacate_usable_pages(edit self) {
   if @contest.may_take_over(draft) { @contest.hand_over_to(draft) }
 }
 
-// Returns a draft with no stories yet, in which these ads are where the saved plan has them.
-fn replay_of(edition: Edition, ads: [AdOutcome]) -> Draft? {
-  claim if result is some(draft) { same_ads_run(ads, draft.ads) }
-
-  Draft.new(edition, try moved_as_planned(Board.new(edition), ads))
-}
-
-// The searches can miss room that they once found, so this falls back on the saved plan if they
-// leave out a story that would run there. From then on, it keeps to the plan for as long as it can.
-fn Desk.fall_back(edit self, story: Story) {
-  claim @only_gains_on(old self)
-
-  edit replay = @replay else return
-  is_as_planned = replay.add_as_planned(@edition, story)
-  is_needed = @has_fallen_back or @contest.current().leaves_out_latest()
-  if is_needed and @contest.may_take_over(replay) {
-    @board.keep_as_planned(replay.ads)
-    @contest.hand_over_to(replay)
-    @has_fallen_back = true
-  }
-
-  if not is_as_planned { @replay = none }
-}
-
 // Adds the story in the room that's left, and then tries each way of making room in turn.
 fn Desk.add(edit self, story: Story) {
   claim still_run((old self).current().stories, @current().stories)
@@ -163,16 +138,17 @@ fn Desk.add(edit self, story: Story) {
   @contest.choose()
   if named_page is some(page) { @clear_named_page(page) }
   @vacate_usable_pages()
-  @fall_back(story)
+  @fallback.add(story, edit @contest, edit @board)
 }
 
 // Adds the queue's stories from first to last, and returns the draft that's chosen at the end.
 fn draft_of(edition: Edition, ads: [AdOutcome], queue: [Story]) -> Draft {
   claim same_ads_run(ads, result.ads)
 
-  replay = replay_of(edition, ads)
+  board = Board.new(edition)
+  fallback = StoryFallback.new(board, ads)
   contest = Contest.new(Draft.new(edition, ads))
-  var desk = Desk { edition, board: Board.new(edition), contest, replay }
+  var desk = Desk { edition, board, contest, fallback }
   for story in queue { desk.add(story) }
 
   desk.current()

@@ -2,6 +2,7 @@
 import json { Json }
 import unicode
 import ./dummy { Spot }
+import ./fallback { Planned }
 import ./geometry { Rect }
 import ./locks { Locks }
 import ./measures { Columns, Depth, Length }
@@ -135,7 +136,13 @@ pub fn Story.longest_start(self) -> Int { min(@jump_after else @length, @length)
 
 // The pages are in reading order. Other modules refer to a page, an ad or a story by its index
 // here.
-pub data Edition { pages: List<Page>, ads: List<Ad>, stories: List<Story>, locks: Locks = Locks {} }
+pub data Edition {
+  pages: List<Page>,
+  ads: List<Ad>,
+  stories: List<Story>,
+  locks: Locks = Locks {},
+  planned: Planned = Planned {},  // What to fall back on, in a run with locks.
+}
 
 pub fn Edition.without_stories(self) -> Edition { Edition { ..self, stories: [] } }
 
@@ -173,11 +180,6 @@ pub fn Edition.pages_where(self, is_wanted: fn(Page) -> Bool) -> List<Int> {
   }
 
   wanted
-}
-
-// Where the saved plan has this ad, if it may still be there.
-pub fn Edition.planned_spot(self, ad: Int) -> Spot? {
-  @locks.ads.get(ad) else @locks.planned_ads.get(@ads[ad].id.key)
 }
 
 pub fn Edition.is_tied(self, story: Story) -> Bool { @locks.tied.has(story.slug.key) }

@@ -685,7 +685,7 @@ test "a story that names only a section sends no higher story's text out of it" 
         now = running.get(slug) else panic("a story that ran still runs")
 
         // With locks, a story may go back to where the plan has it.
-        if after.locks.planned_parts.get(slug) == now { continue }
+        if after.planned.stories.get(slug) == now { continue }
         expect length_in(section, after, now) >= length_in(section, before, parts)
       }
     }

@@ -2,9 +2,10 @@
 // files no longer allow.
 import ./dummy { JumpLine, Part, Spot }
 import ./edition { Ad, Edition, Label, Name, Page, Story }
+import ./fallback { Planned }
 import ./locks { Locks }
+import ./matching { ad_fault, new_indexes, place_fault, renumbered }
 import ./measures { inches }
-import ./report { ad_size }
 import ./routes { least_for_part }
 import ./saved_plan { SavedPage, SavedPlan, SavedStory }
 
@@ -50,16 +51,6 @@ fn Matcher.locked_index(self, saved_page: Int) -> Int? {
   if @locks.pages.has(page) { page } else { none }
 }
 
-fn ad_fault(ad: Ad, page: Page, spot: Spot) -> Text? {
-  if ad.width != spot.rect.width() or ad.depth != spot.rect.depth() {
-    return "was {spot.rect.width()}×{inches(spot.rect.depth())}, and is now {ad_size(ad)}"
-  }
-
-  if not ad.may_run_on(page) { return "may no longer run there" }
-  if ad.fixed_rect() is some(sold) and sold != spot.rect { return "is now fixed in another place" }
-  none
-}
-
 fn Matcher.lock_ads(edit self) {
   var rows = Map<Text, Int>()
   for row, ad in @edition.ads { rows[ad.id.key] = row }
@@ -94,30 +85,6 @@ fn Matcher.check_competitors(edit self, ad: Ad, label: Label) {
   }
 }
 
-fn Matcher.renumbered(self, part: Part) -> Part? {
-  var moved = Part { ..part, page: try @new_index[part.page] }
-  if edit moved.from is some(line) { line.page = try @new_index[line.page] }
-  if edit moved.to is some(line) { line.page = try @new_index[line.page] }
-  moved
-}
-
-fn place_fault(edition: Edition, story: Story, parts: [Part]) -> Text? {
-  for part in parts {
-    page = edition.pages[part.page]
-    if not story.target.allows_section(page) { return "may no longer run on {page.label}" }
-    if not part.rects().all(rect => page.body().contains(rect)) {
-      return "would now run off {page.label}, or into its flag"
-    }
-
-    if part.to is some(line) and line.page < part.page {
-      return "would now jump backward, from {page.label} to {edition.pages[line.page].label}"
-    }
-  }
-
-  start = edition.pages[parts[0].page]
-  if story.target.allows(start) { none } else { "may no longer start on {start.label}" }
-}
-
 fn Matcher.length_fault(self, story: Story, parts: [Part]) -> Text? {
   var first_length = parts[0].length
   had = parts.sum(part => part.length)
@@ -144,7 +111,9 @@ fn Matcher.tie(edit self, saved: SavedStory, story: Story) -> Text? {
     return "has a part on {@plan.pages[lost.page].label}, which is gone"
   }
 
-  parts = saved.parts.map(part => @renumbered(part) else panic("a jump line names a part's page"))
+  parts = saved.parts.map(
+    part => renumbered(part, @new_index) else panic("a jump line names a part's page")
+  )
   @locks.tied[story.slug.key] = parts
   place_fault(@edition, story, parts) else @length_fault(story, parts)
 }
@@ -167,43 +136,10 @@ fn Matcher.tie_stories(edit self) {
   }
 }
 
-// Notes where the plan has the ads and stories that aren't locked or tied.
-fn Matcher.note_the_rest(edit self) {
-  ads = Map.of(@edition.ads, ad => (ad.id.key, ad))
-  for saved in @plan.ads {
-    index = @new_index[saved.spot.page] else continue
-    ad = ads.get(Name.new(saved.id).key) else continue
-    if ad.is_standby or @locks.pages.has(index) { continue }
-    (page, spot) = (@edition.pages[index], Spot { ..saved.spot, page: index })
-    if page.body().contains(spot.rect) and ad_fault(ad, page, spot) is none {
-      @locks.planned_ads[ad.id.key] = spot
-    }
-  }
-
-  for saved in @plan.stories {
-    key = Name.new(saved.slug).key
-    parts = saved.parts.filter_map(part => @renumbered(part))
-    if parts.size == saved.parts.size and not @locks.tied.has(key) {
-      @locks.planned_parts[key] = parts
-    }
-  }
-}
-
-// Returns the parts that the plan has for a story that isn't tied, if it may still run in them.
-pub fn parts_as_planned(edition: Edition, story: Story) -> List<Part>? {
-  parts = try edition.locks.planned_parts.get(story.slug.key)
-  is_allowed = place_fault(edition, story, parts) is none
-    and parts.sum(part => part.length) == story.length
-    and parts[0].length <= story.longest_start()
-    and parts.all(part => edition.locks.leave_clear(part.page, part.rects()))
-  if is_allowed { copy parts } else { none }
-}
-
 // Returns the edition with these pages locked as the plan has them. It fails with every fault that
 // it finds, so that the editor can mend them all at once.
 pub fn lock(edition: Edition, plan: SavedPlan, labels: [Label]) -> Edition {
-  new_index = plan.pages.map(saved => edition.pages.find_where(page => page.label == saved.label))
-  var matcher = Matcher { edition, plan, new_index }
+  var matcher = Matcher { edition, plan, new_index: new_indexes(edition, plan) }
   for label in Set.of(labels) {
     if matcher.lock_page(label) is some(reason) {
       matcher.faults.push(Fault { pages: [label], reason })
@@ -213,6 +149,7 @@ pub fn lock(edition: Edition, plan: SavedPlan, labels: [Label]) -> Edition {
   matcher.lock_ads()
   matcher.tie_stories()
   if not matcher.faults.is_empty() { fail Refusal { faults: matcher.faults } }
-  matcher.note_the_rest()
-  Edition { ..edition, locks: matcher.locks }
+  var locked = Edition { ..edition, locks: matcher.locks }
+  locked.planned = Planned.new(locked, plan)
+  locked
 }

@@ -8,12 +8,6 @@ pub data Locks {
   ads: Map<Int, Spot> = Map(),  // The ads on those pages.
   // All the parts of each story that has one on those pages, by the key of its slug.
   tied: Map<Text, List<Part>> = Map(),
-  // Where the plan has the other ordinary ads, by the keys of their ids, if they may still be
-  // there.
-  planned_ads: Map<Text, Spot> = Map(),
-  // The same for its other stories. These are kept whatever the stories file now says, so that the
-  // locks don't depend on the stories that aren't tied.
-  planned_parts: Map<Text, List<Part>> = Map(),
 }
 
 pub fn Locks.parts_of(self, key: Str) -> [Part] { @tied.get(key) else panic("the story is tied") }

@@ -4,7 +4,6 @@ import ./dummy { AdOutcome, Part, StoryOutcome, StoryProblem }
 import ./edition { Edition, Name, Story }
 import ./geometry { Rect }
 import ./jumps { depth_of_jump_lines, link }
-import ./locking { parts_as_planned }
 import ./news_hole { NewsHole }
 import ./routes { Route, Router }
 
@@ -118,17 +117,10 @@ fn Draft.fill(edit self, parts: [Part]) {
   }
 }
 
-// Adds a story to a draft that's all as the saved plan has it, and returns whether it still is. A
-// story with no place there gets any room that's left, or it could lose that to a lower one.
-pub fn Draft.add_as_planned(edit self, edition: Edition, story: Story) -> Bool {
-  if parts_as_planned(edition, story) is some(parts) {
-    @fill(parts)
-    @stories.push(:placed(parts))
-    return true
-  }
-
-  @add(edition, story)
-  edition.is_tied(story) or @leaves_out_latest()
+// Adds a story that runs in these parts.
+pub fn Draft.add_in(edit self, parts: [Part]) {
+  @fill(parts)
+  @stories.push(:placed(parts))
 }
 
 // Returns a draft with these ads, in which the stories at the `lifted` ranks have found new room
@@ -178,8 +170,7 @@ pub fn Draft.with_moves(
     }
 
     if outcome is :placed(parts) {
-      draft.fill(parts)
-      draft.stories.push(outcome)
+      draft.add_in(parts)
     } else {
       draft.add(edition, story)
       if draft.stories[rank] is :placed(_) { return none }
