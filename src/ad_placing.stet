@@ -3,7 +3,7 @@
 import ./ad_search { effort_to_move, make_room }
 import ./board { Board, Assignment }
 import ./conflicts { competitors_crowding_out, competitors_together }
-import ./dummy { AdOutcome, AdProblem, Spot, same_ads_run }
+import ./dummy { AdOutcome, AdProblem, Spot, ads_on, same_ads_run }
 import ./edition { Ad, Edition }
 import ./fallback { AdFallback }
 
@@ -158,9 +158,24 @@ pub fn place_again(board: Board, ads: [AdOutcome], lifted: [Int]) -> List<AdOutc
   moved_to(board, assignment, ads)
 }
 
+// Returns the page's ads that could leave it, in the order to send them away: the largest first.
+pub fn ads_to_send_away(board: Board, ads: [AdOutcome], page: Int) -> List<Int> {
+  ads_on(ads, page)
+    .filter(ad => board.has_a_choice(ad))
+    .sorted_by(ad => -board.edition.ads[ad].area())
+}
+
+// Moves the ad off this page. The page has to end up with less of it in ads, so only smaller ones
+// can take this one's place. Returns none if it finds no way.
+pub fn send_away(board: Board, ads: [AdOutcome], ad: Int, page: Int) -> List<AdOutcome>? {
+  claim if result is some(moved) { same_ads_run(ads, moved) }
+
+  place_again(board.with_room_for_less(page, ads_on(ads, page)), ads, [ad])
+}
+
 // Returns the ads that run, and could be on this page or another, in order of precedence.
 pub fn ads_with_a_choice_of(board: Board, ads: [AdOutcome], page: Int) -> List<Int> {
   in_order_of_precedence(board.edition).filter(ad => {
-    ads[ad] is :placed(_) and board.homes[ad].size > 1 and board.homes[ad].has(page)
+    ads[ad] is :placed(_) and board.has_a_choice(ad) and board.homes[ad].has(page)
   })
 }

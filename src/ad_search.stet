@@ -57,7 +57,7 @@ fn Search.has_room(edit self, ad: Int, page: Int) -> Bool {
   @competitors_near(ad, page).is_empty() and @stacks(page, @assignment[page] + [ad])
 }
 
-fn Search.can_move(self, ad: Int) -> Bool { @board.homes[ad].size > 1 and not @settled.has(ad) }
+fn Search.can_move(self, ad: Int) -> Bool { @board.has_a_choice(ad) and not @settled.has(ad) }
 
 // Returns the ads to bump so that this one can have the page, or none if no bumping would do. If
 // space is short, that's every ad that can move, and those that still fit will come straight back.

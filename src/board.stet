@@ -45,6 +45,14 @@ pub fn Board.leaning_from(self, wanted: [Int]) -> Board {
 
 pub fn Board.keeping(self, kept: [Int]) -> Board { Board { ..self, kept_for_stories: kept } }
 
+// Keeps all of the area that these ads leave on the page, and a little more, so that it only has
+// room for ads that are smaller in all.
+pub fn Board.with_room_for_less(self, page: Int, ads: [Int]) -> Board {
+  var board = copy self
+  board.kept_for_stories[page] += @free_area(page, ads) + 1
+  board
+}
+
 // The searches count on a page being arranged as it was, so long as it has the same ads. So call
 // this for ads whose spots may not be how they'd be stacked.
 pub fn Board.hold_spots(edit self, ads: [AdOutcome]) {

@@ -1,8 +1,8 @@
 // Makes way on a page for a story that names it, and leaves the rest of the draft alone. In a busy
 // edition, a fresh draft nearly always loses some story, even when there's room for this one.
-import ./ad_placing { place_again }
+import ./ad_placing { ads_to_send_away, send_away }
 import ./board { Board }
-import ./dummy { AdOutcome, ads_on, same_ads_run }
+import ./dummy { AdOutcome, same_ads_run }
 import ./edition { Edition, Story }
 import ./story_flow { Draft }
 
@@ -52,17 +52,13 @@ pub fn clear_way(board: Board, draft: Draft, queue: [Story], page: Int) -> Draft
   if refit(edition, draft, queue, page, draft.ads) is some(cleared) { return cleared }
 
   (text, bound_text) = text_on_pages(edition, draft, queue)
-  var ads = copy draft.ads, kept = bound_text
-  for ad in ads_on(draft.ads, page).sorted_by(ad => -edition.ads[ad].area()) {
+  sparing_text = board.leaning_from(text).keeping(bound_text)
+  var ads = copy draft.ads
+  for ad in ads_to_send_away(board, draft.ads, page) {
     invariant same_ads_run(draft.ads, ads)
 
-    here = ads_on(ads, page)
-    if board.homes[ad].size == 1 or not here.has(ad) { continue }
-
-    // The page has to end up with less of it in ads, so only smaller ones can take this one's
-    // place.
-    kept[page] = board.free_area(page, here) + 1
-    ads = place_again(board.leaning_from(text).keeping(kept), ads, [ad]) else continue
+    if ads[ad].spot()?.page != page { continue }
+    ads = send_away(sparing_text, ads, ad, page) else continue
     if refit(edition, draft, queue, page, ads) is some(cleared) { return cleared }
   }
 

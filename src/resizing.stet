@@ -1,6 +1,6 @@
 // Gives the tied stories their new lengths. That comes after the ads are chosen, so that none is
 // left out for the extra length, and before any other story has room.
-import ./ad_placing { moved_to, place_again }
+import ./ad_placing { ads_to_send_away, moved_to, send_away }
 import ./board { Board, Assignment }
 import ./dummy { AdOutcome, Part, Spot, ads_on, same_ads_run }
 import ./edition { Edition, Story }
@@ -80,8 +80,8 @@ fn Search.most_room(self, ads: [AdOutcome], fits: Int, too_long: Int) -> Int {
   low
 }
 
-// Returns the ads with less of them on the page, or none if it finds no way. One may trade places
-// with smaller ones. `stuck` has those that have already found nowhere to go.
+// Returns the ads with one sent away from the page, or none if it finds no way. `stuck` has those
+// that have already found nowhere to go.
 fn Search.lighten(
   self,
   ads: [AdOutcome],
@@ -90,18 +90,16 @@ fn Search.lighten(
 ) -> List<AdOutcome>? {
   claim if result is some(lighter) { same_ads_run(ads, lighter) }
 
-  var kept = List.filled_by(@board.edition.pages.size, page => {
+  kept = List.filled_by(@board.edition.pages.size, page => {
     is_closed = @board.is_section_front(page) and not may_use_fronts
     if is_closed { @board.free_area(page, ads_on(ads, page)) } else { 0 }
   })
 
   // The page's tied parts may move, so their old places mustn't keep a smaller ad from coming in.
-  board = @board.with_tied(@page, [])
-  here = ads_on(ads, @page)
-  kept[@page] = board.free_area(@page, here) + 1
-  for ad in here.sorted_by(ad => -@board.edition.ads[ad].area()) {
-    if not @board.has_a_choice(ad) or stuck.has(ad) { continue }
-    if place_again(board.keeping(kept), ads, [ad]) is some(lighter) { return lighter }
+  board = @board.with_tied(@page, []).keeping(kept)
+  for ad in ads_to_send_away(board, ads, @page) {
+    if stuck.has(ad) { continue }
+    if send_away(board, ads, ad, @page) is some(lighter) { return lighter }
     _ = stuck.add(ad)
   }
 
