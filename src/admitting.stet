@@ -12,8 +12,9 @@ import ./shifting { Loose, shift }
 
 const effort_to_admit = 1_000_000
 
-// The ads, and the locks with the tied parts in the places that go with those.
-pub data Admitted { ads: List<AdOutcome>, locks: Locks }
+// All that goes ahead of the stories that aren't tied: the ads, and the locks with the tied parts
+// in the places that go with those.
+pub data Groundwork { ads: List<AdOutcome>, locks: Locks }
 
 fn loose_parts(edition: Edition) -> Loose {
   var loose = Map<Int, List<Piece>>()
@@ -78,14 +79,14 @@ fn shift_for_ads(edition: Edition, ads: [AdOutcome]) -> (Assignment, Locks) {
 }
 
 // Decides which ads run, around the tied parts at the lengths that the saved plan gives them.
-pub fn admit_ads(edition: Edition) -> Admitted {
+pub fn admit_ads(edition: Edition) -> Groundwork {
   claim result.ads.size == place_ads(edition).size and every ad, outcome in place_ads(edition) {
     if outcome is :placed(_) { result.ads[ad] is :placed(_) }
   }
 
   var ads = place_ads(edition)
   (shifted_assignment, locks) = shift_for_ads(edition, ads)
-  if shifted_assignment == assignment_of(edition, ads) { return Admitted { ads, locks } }
+  if shifted_assignment == assignment_of(edition, ads) { return Groundwork { ads, locks } }
 
   // A fixed ad that's still left out may not overlap the same parts as it did.
   shifted = Edition { ..edition, locks }
@@ -103,5 +104,5 @@ pub fn admit_ads(edition: Edition) -> Admitted {
   }
 
   for (ad, spot) in spots_of(board, assignment) { ads[ad] = :placed(spot) }
-  Admitted { ads, locks }
+  Groundwork { ads, locks }
 }

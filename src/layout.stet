@@ -1,15 +1,15 @@
 // Turns an edition into its dummy.
-import ./admitting { admit_ads }
+import ./admitting { Groundwork, admit_ads }
 import ./drafts { add_stories, adding_below_loses_none }
 import ./dummy { Dummy, same_ads_run }
 import ./edition { Edition, Story }
 import ./ranking { only_adds_below }
-import ./resizing { Resized, resize_tied }
+import ./resizing { resize_tied }
 import ./rules
 import ./standby { add_standby }
 
 // Places all that goes ahead of the other stories: the ads, and then the tied stories.
-fn start_of(edition: Edition, tied: [Story]) -> Resized {
+fn start_of(edition: Edition, tied: [Story]) -> Groundwork {
   admitted = admit_ads(edition)
   resize_tied(Edition { ..edition, locks: admitted.locks }, admitted.ads, tied)
 }

@@ -1,6 +1,7 @@
 // Gives the tied stories their new lengths. That comes after the ads are chosen, so that none is
 // left out for the extra length, and before any other story has room.
 import ./ad_placing { ads_to_send_away, moved_to, send_away }
+import ./admitting { Groundwork }
 import ./board { Board, Assignment }
 import ./dummy { AdOutcome, Part, Spot, ads_on, same_ads_run }
 import ./edition { Edition, Story }
@@ -9,9 +10,7 @@ import ./locking { Fault, Refusal }
 import ./locks { Locks }
 import ./measures { inches }
 import ./packing { Piece, rects_of }
-import ./shifting { repack }
-
-pub data Resized { ads: List<AdOutcome>, locks: Locks }
+import ./shifting { has_area_for, obstacles, repack, stacked_alone }
 
 // The ads, and the tied parts of one page.
 data Fit { ads: List<AdOutcome>, pieces: List<Piece> }
@@ -34,31 +33,21 @@ fn Search.piece_of_length(self, length: Int) -> Piece {
   Piece { ..@piece, part: Part { ..@piece.part, length } }
 }
 
-// Returns the things to shape the parts around, best first: the page's ads stacked afresh, the ads
-// where they are, and just the fixed ones, so that the rest stack in what the parts leave.
-fn Search.obstacles(self, ads: [AdOutcome], here: [Int]) -> List<List<Rect>> {
-  var choices = List<List<Rect>>(), effort = 0
-  if @board.with_tied(@page, []).arrange(@page, here, edit effort) is some(rects) {
-    choices.push(rects)
-  }
-
-  choices.push_unique(here.filter_map(ad => ads[ad].spot()?.rect))
-  choices.push_unique(here.filter_map(ad => @board.edition.ads[ad].fixed_rect()))
-  choices
-}
-
 // Returns the page's tied parts with the piece at this length, if they fit with every ad on the
 // page that it has.
 fn Search.fit_on_page(self, ads: [AdOutcome], length: Int) -> List<Piece>? {
-  body = @board.edition.pages[@page].body()
   here = ads_on(ads, @page)
   resized: List<Piece> = [@piece_of_length(length)]
   all = (resized + @others).sorted_by(piece => (piece.part.legs[0].top, piece.part.legs[0].left))
-  if all.sum(piece => piece.part.need()) + @board.area(here) > body.area() { return none }
+  if not has_area_for(@board, @page, all, here) { return none }
+
+  var arrangements = List<List<Rect>>(), effort = 0
+  if stacked_alone(@board, @page, here, edit effort) is some(rects) { arrangements.push(rects) }
+  arrangements.push(here.filter_map(ad => ads[ad].spot()?.rect))
 
   var splits: List<(List<Piece>, List<Piece>)> = [(all, [])]
   splits.push_unique((resized, @others))
-  for taken in @obstacles(ads, here) {
+  for taken in obstacles(@board, here, arrangements) {
     for (moving, staying) in splits {
       if repack(@board, @page, here, taken, moving, staying) is some(pieces) { return pieces }
     }
@@ -155,11 +144,11 @@ fn gain(locks: Locks, story: Story) -> Int {
 }
 
 // `stories` are the tied ones. Fails with a Refusal if one finds no room.
-pub fn resize_tied(edition: Edition, ads: [AdOutcome], stories: [Story]) -> Resized {
+pub fn resize_tied(edition: Edition, ads: [AdOutcome], stories: [Story]) -> Groundwork {
   claim if succeeds { same_ads_run(ads, result.ads) }
   claim if stories.is_empty() { succeeds }
 
-  var resized = Resized { ads, locks: edition.locks }
+  var resized = Groundwork { ads, locks: edition.locks }
   var changed = stories.filter(story => gain(edition.locks, story) != 0)
   if changed.is_empty() { return resized }
 

@@ -49,32 +49,49 @@ fn upside_down(body: Rect, rects: [Rect]) -> List<Rect> {
   rects.map(rect => Rect { ..rect, top: across - rect.bottom, bottom: across - rect.top })
 }
 
-// Returns the things to shape the parts around, best first: the ads as they'd be `stacked` alone,
-// just the fixed ones, and then the others gathered in each corner of the page.
-fn obstacles(
-  board: Board,
-  page: Int,
-  ads: [Int],
-  stacked: [Rect],
-  edit effort: Int,
-) -> List<List<Rect>> {
-  body = board.edition.pages[page].body()
-  bookings = ads.map(ad => board.edition.ads[ad])
-  fixed = bookings.filter_map(ad => ad.fixed_rect())
-  sizes =
-    bookings.filter(ad => ad.fixed is none).map(ad => AdSize { width: ad.width, depth: ad.depth })
-  var choices: List<List<Rect>> = [stacked]
-  choices.push_unique(fixed)
-  if fixed.is_empty() or sizes.is_empty() { return choices }
+// Whether the page has the area for these pieces and ads together.
+pub fn has_area_for(board: Board, page: Int, pieces: [Piece], ads: [Int]) -> Bool {
+  need = pieces.sum(piece => piece.part.need())
+  need + board.area(ads) <= board.edition.pages[page].body().area()
+}
 
+// Returns the ads' rectangles as they'd be if the page had no tied parts.
+pub fn stacked_alone(board: Board, page: Int, ads: [Int], edit effort: Int) -> List<Rect>? {
+  board.with_tied(page, []).arrange(page, ads, edit effort)
+}
+
+fn fixed_rects(board: Board, ads: [Int]) -> List<Rect> {
+  ads.filter_map(ad => board.edition.ads[ad].fixed_rect())
+}
+
+// Returns the things to shape the parts around, best first: these `arrangements` of all the ads,
+// and then just the fixed ones, so that the rest stack in what the parts leave.
+pub fn obstacles(board: Board, ads: [Int], arrangements: [List<Rect>]) -> List<List<Rect>> {
+  var choices = List<List<Rect>>()
+  for rects in arrangements { choices.push_unique(rects) }
+  choices.push_unique(fixed_rects(board, ads))
+  choices
+}
+
+// Returns the fixed ads with the others gathered in each corner of the page, if it has both kinds.
+fn gathered_in_corners(board: Board, page: Int, ads: [Int], edit effort: Int) -> List<List<Rect>> {
+  body = board.edition.pages[page].body()
+  fixed = fixed_rects(board, ads)
+  sizes = ads
+    .map(ad => board.edition.ads[ad])
+    .filter(ad => ad.fixed is none)
+    .map(ad => AdSize { width: ad.width, depth: ad.depth })
+  if fixed.is_empty() or sizes.is_empty() { return [] }
+
+  var corners = List<List<Rect>>()
   for edge in Edge.all {
-    if stack(body, fixed, sizes, edge, edit effort) is :stacked(low) { choices.push(fixed + low) }
+    if stack(body, fixed, sizes, edge, edit effort) is :stacked(low) { corners.push(fixed + low) }
     if stack(body, upside_down(body, fixed), sizes, edge, edit effort) is :stacked(high) {
-      choices.push(fixed + upside_down(body, high))
+      corners.push(fixed + upside_down(body, high))
     }
   }
 
-  choices
+  corners
 }
 
 // Returns the page's pieces, at the lengths that they have, in places that these ads stack around.
@@ -85,12 +102,11 @@ pub fn shift(
   ads: [Int],
   edit effort: Int,
 ) -> List<Piece>? {
-  need = pieces.sum(piece => piece.part.need())
-  if need + board.area(ads) > board.edition.pages[page].body().area() { return none }
-  stacked = try board.with_tied(page, []).arrange(page, ads, edit effort)
+  if not has_area_for(board, page, pieces, ads) { return none }
+  stacked = try stacked_alone(board, page, ads, edit effort)
 
   effort += effort_per_piece * pieces.size
-  choices = obstacles(board, page, ads, stacked, edit effort)
+  choices = obstacles(board, ads, [stacked]) + gathered_in_corners(board, page, ads, edit effort)
   for group in groups_of(pieces, stacked) {
     var moving = List<Piece>(), staying = List<Piece>()
     for at, piece in pieces {
