@@ -32,13 +32,11 @@ fn refit(edition: Edition, draft: Draft, queue: [Story], page: Int, ads: [AdOutc
 // Returns how much text each page has, and how much of that has to be there.
 fn text_on_pages(edition: Edition, draft: Draft, queue: [Story]) -> (List<Int>, List<Int>) {
   var all = List.filled(edition.pages.size, 0), bound = copy all
-  for rank, outcome in draft.stories {
-    if edition.is_tied(queue[rank]) { continue }  // The board allows for these already.
-    for at, part in outcome.parts() {
-      all[part.page] += part.length
-      if at == 0 and queue[rank].target.page is not none { bound[part.page] += part.length }
-    }
-  }
+  draft.for_each_untied_part(edition, queue, (rank, part) => {
+    all[part.page] += part.length
+    is_on_named_page = part.from is none and queue[rank].target.page is not none
+    if is_on_named_page { bound[part.page] += part.length }
+  })
 
   (all, bound)
 }

@@ -34,11 +34,7 @@ const max_routes = 6
 
 pub fn Reflow.new(board: Board, draft: Draft, queue: [Story]) -> Reflow {
   var ranks_on = List.filled(board.edition.pages.size, List<Int>())
-  for rank, outcome in draft.stories {
-    if board.edition.is_tied(queue[rank]) { continue }
-    for part in outcome.parts() { ranks_on[part.page].push(rank) }
-  }
-
+  draft.for_each_untied_part(board.edition, queue, (rank, part) => ranks_on[part.page].push(rank))
   Reflow { board, draft, queue, ranks_on, assignment: assignment_of(board.edition, draft.ads) }
 }
 

@@ -180,6 +180,15 @@ pub fn Draft.with_moves(
   draft
 }
 
+// Calls `visit` with each part of the stories that aren't tied, and its story's rank. The board and
+// the holes allow for the tied ones already. `queue` has all of the draft's stories.
+pub fn Draft.for_each_untied_part(self, edition: Edition, queue: [Story], visit: fn(Int, Part)) {
+  for rank, outcome in @stories {
+    if edition.is_tied(queue[rank]) { continue }
+    for part in outcome.parts() { visit(rank, part) }
+  }
+}
+
 // Whether each story runs, in order of rank.
 pub fn Draft.runs(self) -> List<Bool> { @stories.map(outcome => outcome is :placed(_)) }
 

@@ -22,11 +22,7 @@ pub type Survey {
 
 pub fn Survey.new(board: Board, draft: Draft, queue: [Story], assignment: Assignment) -> Survey {
   var free = List.filled_by(assignment.size, page => board.free_area(page, assignment[page]))
-  for rank, outcome in draft.stories {
-    if board.edition.is_tied(queue[rank]) { continue }  // The board allows for these already.
-    for part in outcome.parts() { free[part.page] -= part.need() }
-  }
-
+  draft.for_each_untied_part(board.edition, queue, (_, part) => { free[part.page] -= part.need() })
   for page in board.edition.locks.pages { free[page] = 0 }
   Survey { board, draft, queue, assignment, free }
 }
