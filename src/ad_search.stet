@@ -24,7 +24,7 @@ pub const effort_to_move = 100_000
 // `reach` is the longest chain of bumps that the ad may start.
 data Waiting { ad: Int, bumped_from: Int?, reach: Int }
 
-type Search {
+type AdSearch {
   board: read Board,
   competitors: Competitors,
   loose: read Loose,
@@ -37,7 +37,7 @@ type Search {
   is_exhaustive: Bool = true,  // False once a limit has stopped it from trying something.
 }
 
-fn Search.stacks(edit self, page: Int, ads: [Int]) -> Bool {
+fn AdSearch.stacks(edit self, page: Int, ads: [Int]) -> Bool {
   @effort += 10 + ads.size
   stacking = @board.try_stacking(page, ads, edit @effort)
   if stacking is :gave_up { @is_exhaustive = false }
@@ -46,22 +46,22 @@ fn Search.stacks(edit self, page: Int, ads: [Int]) -> Bool {
   @effort <= @max_effort and shift(@board, page, pieces, ads, edit @effort) is not none
 }
 
-fn Search.competitors_near(edit self, ad: Int, page: Int) -> List<Int> {
+fn AdSearch.competitors_near(edit self, ad: Int, page: Int) -> List<Int> {
   if @competitors is :ignored { return [] }
   near = @board.competitors_near(@assignment, ad, page)
   if not near.is_empty() { @met_competitors = true }
   near
 }
 
-fn Search.has_room(edit self, ad: Int, page: Int) -> Bool {
+fn AdSearch.has_room(edit self, ad: Int, page: Int) -> Bool {
   @competitors_near(ad, page).is_empty() and @stacks(page, @assignment[page] + [ad])
 }
 
-fn Search.can_move(self, ad: Int) -> Bool { @board.has_a_choice(ad) and not @settled.has(ad) }
+fn AdSearch.can_move(self, ad: Int) -> Bool { @board.has_a_choice(ad) and not @settled.has(ad) }
 
 // Returns the ads to bump so that this one can have the page, or none if no bumping would do. If
 // space is short, that's every ad that can move, and those that still fit will come straight back.
-fn Search.ads_to_bump(edit self, ad: Int, page: Int) -> List<Int>? {
+fn AdSearch.ads_to_bump(edit self, ad: Int, page: Int) -> List<Int>? {
   competitors = @competitors_near(ad, page)
   if not competitors.all(other => @can_move(other)) { return none }
   for near in @board.spread(page) {
@@ -77,7 +77,7 @@ fn Search.ads_to_bump(edit self, ad: Int, page: Int) -> List<Int>? {
   competitors + others.filter(other => @can_move(other))
 }
 
-fn Search.try_bumping(edit self, next: Waiting, page: Int, rest: [Waiting]) -> Bool {
+fn AdSearch.try_bumping(edit self, next: Waiting, page: Int, rest: [Waiting]) -> Bool {
   bumped = @ads_to_bump(next.ad, page) else return false
   if next.reach == 0 {
     @needs_more_reach = true
@@ -105,7 +105,7 @@ fn Search.try_bumping(edit self, next: Waiting, page: Int, rest: [Waiting]) -> B
 
 // Whether this ad may not bump, and has nowhere to go. Noticing that early saves trying every place
 // for the ads that are ahead of it.
-fn Search.is_stranded(edit self, waiting: Waiting) -> Bool {
+fn AdSearch.is_stranded(edit self, waiting: Waiting) -> Bool {
   if waiting.reach > 0 { return false }
   for page in @board.homes[waiting.ad] {
     if @has_room(waiting.ad, page) { return false }
@@ -116,7 +116,7 @@ fn Search.is_stranded(edit self, waiting: Waiting) -> Bool {
 }
 
 // Puts all of these ads in the assignment, or returns false and leaves the assignment as it was.
-fn Search.place_all(edit self, waiting: [Waiting]) -> Bool {
+fn AdSearch.place_all(edit self, waiting: [Waiting]) -> Bool {
   next = waiting.first() else return true
   rest = waiting[1..]
   if @effort > @max_effort { return false }
@@ -182,7 +182,7 @@ pub fn make_room(
     return :missed(Miss { certainty: :certain, met_competitors: false })
   }
 
-  var search = Search { board, competitors, loose, assignment, max_effort }, reach = 0
+  var search = AdSearch { board, competitors, loose, assignment, max_effort }, reach = 0
   while not search.place_all([Waiting { ad, bumped_from: none, reach }]) {
     is_spent = search.effort > max_effort
     if is_spent or not search.needs_more_reach {

@@ -14,7 +14,7 @@ import ./story_flow { Draft, Holes, capacities_of, hole_around, length_within, r
 data Flow { hole: Frozen<NewsHole>, parts: Map<Int, Part>, displaced: List<Int> }
 
 // The new parts of the stories that may have moved, by rank, and the room that's then left.
-pub data Fit { stories: Map<Int, List<Part>>, holes: Holes }
+pub data StoryFit { stories: Map<Int, List<Part>>, holes: Holes }
 
 pub type Reflow {
   board: read Board,
@@ -85,7 +85,7 @@ pub fn Reflow.changed_pages(self, assignment: Assignment) -> List<Int> {
 }
 
 // Fits the stories that aren't `lifted` on the pages that they had, and lifts any that don't fit.
-fn Reflow.fit_in_place(edit self, assignment: Assignment, edit lifted: List<Int>) -> Fit? {
+fn Reflow.fit_in_place(edit self, assignment: Assignment, edit lifted: List<Int>) -> StoryFit? {
   var pages = Set.of(@changed_pages(assignment)), flows = Map<Int, Frozen<Flow>>()
   for rank in lifted { pages.extend(@parts_of(rank).map(part => part.page)) }
   for page in pages {
@@ -99,7 +99,7 @@ fn Reflow.fit_in_place(edit self, assignment: Assignment, edit lifted: List<Int>
     flows[page] = flow
   }
 
-  var fit = Fit { stories: Map(), holes: @draft.holes }
+  var fit = StoryFit { stories: Map(), holes: @draft.holes }
   for page, flow in flows {
     fit.holes[page] = flow.hole
     for rank, part in flow.parts {
@@ -113,7 +113,7 @@ fn Reflow.fit_in_place(edit self, assignment: Assignment, edit lifted: List<Int>
 }
 
 // Adds the lifted stories to the fit. Those that are `leaving` may go wherever they're allowed.
-fn Reflow.with_lifted(self, take fit: Fit, lifted: [Int], leaving: [Int]) -> Fit? {
+fn Reflow.with_lifted(self, take fit: StoryFit, lifted: [Int], leaving: [Int]) -> StoryFit? {
   (edition, last) = (@board.edition, @queue.size - 1)
   for rank in lifted.sorted_by(rank => (@queue[rank].target.choice(), -@queue[rank].length)) {
     // It's the ads that make room in the last story's section, so no text is sent out of it.
@@ -134,7 +134,7 @@ fn Reflow.with_lifted(self, take fit: Fit, lifted: [Int], leaving: [Int]) -> Fit
 
 // Finds new room for the last story, for those that are `leaving` the page that it names, and for
 // any that an ad displaces.
-fn Reflow.fit_without(edit self, assignment: Assignment, leaving: [Int]) -> Fit? {
+fn Reflow.fit_without(edit self, assignment: Assignment, leaving: [Int]) -> StoryFit? {
   var lifted: List<Int> = leaving + [@queue.size - 1]
   fit = try @fit_in_place(assignment, edit lifted)
   @with_lifted(fit, lifted, leaving)
@@ -148,7 +148,7 @@ pub fn start_to_keep(story: Story, parts: [Part]) -> Int {
 
 // Gives the last story the first pick of the room, or the one that's `moving` would take its own
 // back. If that leaves the other none, the last story tries jumping to another page.
-fn Reflow.fit_moving(edit self, assignment: Assignment, moving: Int) -> Fit? {
+fn Reflow.fit_moving(edit self, assignment: Assignment, moving: Int) -> StoryFit? {
   last = @queue.size - 1
   var lifted: List<Int> = [moving]
   in_place = try @fit_in_place(assignment, edit lifted)
@@ -174,7 +174,7 @@ fn Reflow.fit_moving(edit self, assignment: Assignment, moving: Int) -> Fit? {
 
 // Returns none if a story would find no room, or a page's ads don't stack. The assignment needn't
 // have all of the ads. A story that's `moving` finds new room even if no ad displaces it.
-pub fn Reflow.fit(edit self, assignment: Assignment, moving: Int?) -> Fit? {
+pub fn Reflow.fit(edit self, assignment: Assignment, moving: Int?) -> StoryFit? {
   if moving is some(rank) { return @fit_moving(assignment, rank) }
   if @fit_without(assignment, []) is some(fit) { return fit }
   target = @queue[@queue.size - 1].target

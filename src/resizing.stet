@@ -13,29 +13,29 @@ import ./packing { Piece, rects_of }
 import ./shifting { has_area_for, obstacles, repack, stacked_alone }
 
 // The ads, and the tied parts of one page.
-data Fit { ads: List<AdOutcome>, pieces: List<Piece> }
+data TiedFit { ads: List<AdOutcome>, pieces: List<Piece> }
 
 // `most` is the greatest length that the part did find room for.
 data NoRoom { most: Int }
 
 // A search for room for one `piece` on its page, where the `others` are tied too. They all still
 // have their old lengths and legs.
-type Search { board: read Board, page: Int, piece: Piece, others: List<Piece> }
+type Resizer { board: read Board, page: Int, piece: Piece, others: List<Piece> }
 
-fn Search.new(board: Board, locks: Locks, story: Story, page: Int) -> Search {
+fn Resizer.new(board: Board, locks: Locks, story: Story, page: Int) -> Resizer {
   var others = locks.pieces_on(page)
   at = others.find_where(piece => piece.key == story.slug.key) else panic("it's on this page")
   piece = others.remove(at)
-  Search { board, page, piece, others }
+  Resizer { board, page, piece, others }
 }
 
-fn Search.piece_of_length(self, length: Int) -> Piece {
+fn Resizer.piece_of_length(self, length: Int) -> Piece {
   Piece { ..@piece, part: Part { ..@piece.part, length } }
 }
 
 // Returns the page's tied parts with the piece at this length, if they fit with every ad on the
 // page that it has.
-fn Search.fit_on_page(self, ads: [AdOutcome], length: Int) -> List<Piece>? {
+fn Resizer.fit_on_page(self, ads: [AdOutcome], length: Int) -> List<Piece>? {
   here = ads_on(ads, @page)
   resized: List<Piece> = [@piece_of_length(length)]
   all = (resized + @others).sorted_by(piece => (piece.part.legs[0].top, piece.part.legs[0].left))
@@ -56,10 +56,10 @@ fn Search.fit_on_page(self, ads: [AdOutcome], length: Int) -> List<Piece>? {
   none
 }
 
-fn Search.room_in_old_legs(self) -> Int { @piece.part.legs.sum(leg => leg.depth()) }
+fn Resizer.room_in_old_legs(self) -> Int { @piece.part.legs.sum(leg => leg.depth()) }
 
 // Returns the greatest length that it finds room for, between one that fits and one that doesn't.
-fn Search.most_room(self, ads: [AdOutcome], fits: Int, too_long: Int) -> Int {
+fn Resizer.most_room(self, ads: [AdOutcome], fits: Int, too_long: Int) -> Int {
   var low = fits, high = too_long, next = fits + 1
   while next < high {
     if @fit_on_page(ads, next) is none { high = next } else { low = next }
@@ -71,7 +71,7 @@ fn Search.most_room(self, ads: [AdOutcome], fits: Int, too_long: Int) -> Int {
 
 // Returns the ads with one sent away from the page, or none if it finds no way. `stuck` has those
 // that have already found nowhere to go.
-fn Search.lighten(
+fn Resizer.lighten(
   self,
   ads: [AdOutcome],
   may_use_fronts: Bool,
@@ -97,14 +97,14 @@ fn Search.lighten(
 
 // If the page has no room as it is, its ads leave one by one. They go on a section's front only if
 // no way is found without that.
-fn Search.run(self, ads: [AdOutcome], length: Int) -> Fit {
+fn Resizer.run(self, ads: [AdOutcome], length: Int) -> TiedFit {
   claim if succeeds { same_ads_run(ads, result.ads) }
 
-  if @fit_on_page(ads, length) is some(pieces) { return Fit { ads, pieces } }
+  if @fit_on_page(ads, length) is some(pieces) { return TiedFit { ads, pieces } }
 
   // The stacker can give up, but that's no reason to refuse a cut.
   if length <= @room_in_old_legs() {
-    return Fit { ads, pieces: @others + [@piece_of_length(length)] }
+    return TiedFit { ads, pieces: @others + [@piece_of_length(length)] }
   }
 
   var tried: List<List<AdOutcome>> = [ads]
@@ -112,7 +112,7 @@ fn Search.run(self, ads: [AdOutcome], length: Int) -> Fit {
     var moved = copy ads, stuck = Set<Int>()
     while @lighten(moved, may_use_fronts, edit stuck) is some(lighter) {
       moved = lighter
-      if @fit_on_page(moved, length) is some(pieces) { return Fit { ads: moved, pieces } }
+      if @fit_on_page(moved, length) is some(pieces) { return TiedFit { ads: moved, pieces } }
       tried.push(moved)
     }
   }
@@ -158,7 +158,8 @@ pub fn resize_tied(edition: Edition, ads: [AdOutcome], stories: [Story]) -> Grou
   for story in changed {
     part = resized.locks.resized_part(resized.locks.parts_of(story.slug.key), story.length)
       else panic("locking refuses a new length for a story that's all locked")
-    fit = Search.new(board, resized.locks, story, part.page).run(resized.ads, part.length) catch e {
+    fit = Resizer.new(board, resized.locks, story, part.page)
+        .run(resized.ads, part.length) catch e {
       fail refusal(edition, stories, story, part, e.most)
     }
 

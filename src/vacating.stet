@@ -8,7 +8,7 @@ import ./ad_placing { moved_to }
 import ./board { Board, Assignment }
 import ./dummy { same_ads_run }
 import ./edition { Story }
-import ./reflow { Fit, Reflow }
+import ./reflow { StoryFit, Reflow }
 import ./story_flow { Draft }
 import ./ways { Survey, Way }
 
@@ -27,7 +27,7 @@ fn max_tries(draft: Draft) -> Int {
 // A page for an ad, and the ads that would have to be lifted for it.
 data Choice { page: Int, bumped: List<Int> }
 
-type Search {
+type Vacater {
   board: read Board,
   draft: read Draft,
   queue: [Story],
@@ -40,31 +40,31 @@ type Search {
   stop_at: Int = 0,
 }
 
-fn Search.spent(self) -> Int { @tries + @reflow.effort / effort_per_try }
+fn Vacater.spent(self) -> Int { @tries + @reflow.effort / effort_per_try }
 
-fn Search.is_spent(self) -> Bool { @spent() >= @stop_at }
+fn Vacater.is_spent(self) -> Bool { @spent() >= @stop_at }
 
-fn Search.can_move(self, ad: Int) -> Bool { @board.has_a_choice(ad) and not @settled.has(ad) }
+fn Vacater.can_move(self, ad: Int) -> Bool { @board.has_a_choice(ad) and not @settled.has(ad) }
 
-fn Search.origin(self, ad: Int) -> Int {
+fn Vacater.origin(self, ad: Int) -> Int {
   (@draft.ads[ad].spot() else panic("only ads that run are in an assignment")).page
 }
 
 // Returns the ads in the order to put them down, with the hardest to place first.
-fn Search.lift(edit self, ads: [Int]) -> List<Int> {
+fn Vacater.lift(edit self, ads: [Int]) -> List<Int> {
   for ad in ads { @assignment[@origin(ad)].retain(other => other != ad) }
   ads.sorted_by(ad => (@board.homes[ad].size, -@board.edition.ads[ad].area()))
 }
 
 // Keeps each page's ads in order, so that a page whose ads all come back counts as unchanged.
-fn Search.put(edit self, ad: Int, page: Int) {
+fn Vacater.put(edit self, ad: Int, page: Int) {
   @assignment[page].push(ad)
   @assignment[page].sort()
 }
 
 // To bump, it lifts the ad's competitors and all that can move on the page. Those that still fit
 // will come straight back.
-fn Search.choice(self, ad: Int, page: Int, is_bumping: Bool) -> Choice? {
+fn Vacater.choice(self, ad: Int, page: Int, is_bumping: Bool) -> Choice? {
   var bumped = @assignment[page].filter(other => is_bumping and @can_move(other))
   room = @board.free_area(page, @assignment[page]) + @board.area(bumped)
   if room < @board.edition.ads[ad].area() { return none }
@@ -78,7 +78,7 @@ fn Search.choice(self, ad: Int, page: Int, is_bumping: Bool) -> Choice? {
 
 // Returns the other pages to try the ad on: the inside pages with the most room, and then the
 // fronts.
-fn Search.other_choices(self, ad: Int, fit: Fit, is_bumping: Bool) -> List<Choice> {
+fn Vacater.other_choices(self, ad: Int, fit: StoryFit, is_bumping: Bool) -> List<Choice> {
   var inside = List<Choice>(), fronts = List<Choice>()
   for page in @board.homes[ad].sorted_by(page => -fit.holes[page].capacity) {
     is_front = @board.is_section_front(page)
@@ -93,7 +93,7 @@ fn Search.other_choices(self, ad: Int, fit: Fit, is_bumping: Bool) -> List<Choic
 }
 
 // Returns none if the assignment has room for a higher story that's left out.
-fn Search.finish(edit self, fit: Fit) -> Draft? {
+fn Vacater.finish(edit self, fit: StoryFit) -> Draft? {
   claim if result is some(draft) { same_ads_run(@draft.ads, draft.ads) }
 
   @tries += tries_to_finish
@@ -103,7 +103,7 @@ fn Search.finish(edit self, fit: Fit) -> Draft? {
 }
 
 // Puts the first waiting ad down on each of these choices in turn, until the rest find room too.
-fn Search.try_each(edit self, choices: [Choice], waiting: [Int], bumps: Int) -> Draft? {
+fn Vacater.try_each(edit self, choices: [Choice], waiting: [Int], bumps: Int) -> Draft? {
   claim identical(@draft, old @draft)
   claim if result is some(draft) { same_ads_run(@draft.ads, draft.ads) }
 
@@ -125,7 +125,7 @@ fn Search.try_each(edit self, choices: [Choice], waiting: [Int], bumps: Int) -> 
 
 // Returns a draft with the waiting ads in it, or none with the assignment as it was. `bumps` is how
 // many times an ad may still bump others.
-fn Search.put_down(edit self, waiting: [Int], bumps: Int) -> Draft? {
+fn Vacater.put_down(edit self, waiting: [Int], bumps: Int) -> Draft? {
   claim identical(@draft, old @draft)
   claim if result is some(draft) { same_ads_run(@draft.ads, draft.ads) }
 
@@ -148,7 +148,7 @@ fn Search.put_down(edit self, waiting: [Int], bumps: Int) -> Draft? {
 }
 
 // Tries each way with no bumping, and then with more and more.
-fn Search.run(edit self, ways: [Way], most_bumps: Int) -> Draft? {
+fn Vacater.run(edit self, ways: [Way], most_bumps: Int) -> Draft? {
   claim if result is some(draft) { same_ads_run((old @draft).ads, draft.ads) }
 
   // Each round and each way has a share of the tries, or a hopeless one could use them all.
@@ -180,7 +180,7 @@ pub fn vacate(board: Board, draft: Draft, queue: [Story]) -> Draft? {
   rounds = [(survey.ways_for_ads(), max_bumps), (survey.ways_with_a_story(reflow.ranks_on), 0)]
   for may_use_fronts in [false, true] {
     for (ways, most_bumps) in rounds {
-      var search = Search {
+      var vacater = Vacater {
         board,
         draft,
         queue,
@@ -189,7 +189,7 @@ pub fn vacate(board: Board, draft: Draft, queue: [Story]) -> Draft? {
         reflow: copy reflow,
       }
 
-      if search.run(ways, most_bumps) is some(vacated) { return vacated }
+      if vacater.run(ways, most_bumps) is some(vacated) { return vacated }
     }
   }
 
