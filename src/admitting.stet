@@ -8,9 +8,10 @@ import ./dummy { AdOutcome }
 import ./edition { Edition }
 import ./locks { Locks }
 import ./packing { Piece, rects_of }
-import ./shifting { Loose, shift }
+import ./search_limits { max_tied_pages_per_ad }
+import ./shifting { Loose, effort_per_piece, shift }
 
-const effort_to_admit = 1_000_000
+const effort_to_admit = max_tied_pages_per_ad * effort_per_piece
 
 // All that goes ahead of the stories that aren't tied: the ads, and the locks with the tied parts
 // in the places that go with those.

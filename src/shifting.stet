@@ -8,8 +8,8 @@ import ./stacking { AdSize, Edge, stack }
 // The tied parts that may move, by page.
 pub type Loose = Map<Int, List<Piece>>
 
-// README.md gives the number of tries that this and admitting.stet's limit allow.
-const effort_per_piece = 10_000
+// What a try at a page costs for each of its tied parts, in the stacker's steps.
+pub const effort_per_piece = 10_000
 
 // Returns all of the pieces, with those that are `moving` shaped around the `taken` room and the
 // others. Returns none unless these ads then stack around them.

@@ -9,20 +9,12 @@ import ./board { Board, Assignment }
 import ./dummy { same_ads_run }
 import ./edition { Story }
 import ./reflow { StoryFit, Reflow }
+import ./search_limits { max_bumps, max_fronts_per_ad, max_inside_pages_per_ad, max_tries }
 import ./story_flow { Draft }
 import ./ways { Survey, Way }
 
-// README.md gives these limits. They're for each story, so that one can't use up another's.
-const max_choices = 6
-const max_bumps = 2
 const effort_per_try = 2000
 const tries_to_finish = 25  // Making a whole draft takes far longer than a try.
-
-// A larger edition has more stories to make way for, and each try takes longer.
-fn max_tries(draft: Draft) -> Int {
-  size = draft.holes.size + draft.runs().count(runs => runs)
-  (120_000 / size).clamp(80, 1000)
-}
 
 // A page for an ad, and the ads that would have to be lifted for it.
 data Choice { page: Int, bumped: List<Int> }
@@ -84,7 +76,8 @@ fn Vacater.other_choices(self, ad: Int, fit: StoryFit, is_bumping: Bool) -> List
     is_front = @board.is_section_front(page)
     if page == @origin(ad) or (is_front and not @may_use_fronts) { continue }
     edit choices = if is_front { fronts } else { inside }
-    if choices.size < max_choices and @choice(ad, page, is_bumping) is some(choice) {
+    limit = if is_front { max_fronts_per_ad } else { max_inside_pages_per_ad }
+    if choices.size < limit and @choice(ad, page, is_bumping) is some(choice) {
       choices.push(choice)
     }
   }
@@ -152,7 +145,7 @@ fn Vacater.run(edit self, ways: [Way], most_bumps: Int) -> Draft? {
   claim if result is some(draft) { same_ads_run((old @draft).ads, draft.ads) }
 
   // Each round and each way has a share of the tries, or a hopeless one could use them all.
-  limit = max_tries(@draft)
+  limit = max_tries(@draft.holes.size + @draft.runs().count(runs => runs))
   for bumps in 0..=most_bumps {
     end_of_round = limit * (bumps + 1) / (most_bumps + 1)
     for way in ways {

@@ -3,11 +3,11 @@ import ./board { Board, Assignment }
 import ./edition { Story }
 import ./reflow { start_to_keep }
 import ./routes { Route, Router }
+import ./search_limits {
+  max_larger_sets_to_clear, max_single_pages_to_clear, max_stories_to_move,
+  max_ways_per_story_to_move,
+}
 import ./story_flow { Draft, capacities_of }
-
-// README.md gives these limits.
-const max_pages = 6
-const max_stories_to_move = 24
 
 // The pages to lift the ads from, and the rank of any story that has to find new room as well.
 pub data Way { pages: List<Int>, moving: Int? = none }
@@ -29,10 +29,10 @@ pub fn Survey.new(board: Board, draft: Draft, queue: [Story], assignment: Assign
 
 pub fn Survey.story(self) -> read Story { @queue[@queue.size - 1] }
 
-// The route that the story would have if these pages had the `most` room.
-fn Survey.route_if(self, story: Story, pages: [Int], most: [Int]) -> Route? {
+// The route that the story would have if these pages had their `rooms`.
+fn Survey.route_if(self, story: Story, pages: [Int], rooms: [Int]) -> Route? {
   var capacities = capacities_of(@draft.holes)
-  for page in pages { capacities[page] = most[page] }
+  for page in pages { capacities[page] = rooms[page] }
   Router { edition: @board.edition, capacities }.best_route(story) catch _ { return none }
 }
 
@@ -40,33 +40,33 @@ fn Survey.route_if(self, story: Story, pages: [Int], most: [Int]) -> Route? {
 // more and more of those that could have the most. Each set also has the page that the story names.
 pub fn Survey.ways_for_ads(self) -> List<Way> {
   (edition, story) = (@board.edition, @story())
-  var most = List.filled_by(@assignment.size, page => {
+  var most_room = List.filled_by(@assignment.size, page => {
     @free[page] + @board.area(@assignment[page].filter(ad => @board.has_a_choice(ad)))
   })
 
   // Other stories may leave the page that it names, too.
   named = [edition.page_named_by(story)].filter_map(page => page)
-  for page in named { most[page] = edition.pages[page].body().area() }
+  for page in named { most_room[page] = edition.pages[page].body().area() }
 
   usable = List.filled_by(@assignment.size, page => page).filter(page => {
-    most[page] > @free[page]
+    most_room[page] > @free[page]
       and named.all(start => start < page)
       and story.target.allows_section(edition.pages[page])
   })
 
   var sets = List<List<Int>>()
   for page in usable.sorted_by(page => -@free[page]) {
-    if sets.size == max_pages { break }
+    if sets.size == max_single_pages_to_clear { break }
     pages = [page] + named
-    if @route_if(story, pages, most) is not none { sets.push(pages) }
+    if @route_if(story, pages, most_room) is not none { sets.push(pages) }
   }
 
   singles = sets.size
-  by_most = usable.sorted_by(page => -most[page])
-  for count in 0..=by_most.size {
-    if sets.size == singles + max_pages { break }
-    pages = by_most[..count] + named
-    if not sets.has(pages) and @route_if(story, pages, most) is not none { sets.push(pages) }
+  by_most_room = usable.sorted_by(page => -most_room[page])
+  for count in 0..=by_most_room.size {
+    if sets.size == singles + max_larger_sets_to_clear { break }
+    pages = by_most_room[..count] + named
+    if not sets.has(pages) and @route_if(story, pages, most_room) is not none { sets.push(pages) }
   }
 
   sets.map(pages => Way { pages })
@@ -76,15 +76,16 @@ pub fn Survey.ways_for_ads(self) -> List<Way> {
 fn Survey.most_to_gain(self, free: [Int]) -> List<Int> {
   most_free = free.max() else panic("an edition has a page")
   List.filled_by(@assignment.size, page => {
-    var most = 0
+    var largest = 0
     for ad in @assignment[page] {
       area = @board.edition.ads[ad].area()
-      if most < area <= most_free and @board.homes[ad].any(to => to != page and free[to] >= area) {
-        most = area
+      if largest < area <= most_free
+          and @board.homes[ad].any(to => to != page and free[to] >= area) {
+        largest = area
       }
     }
 
-    most
+    largest
   })
 }
 
@@ -99,25 +100,29 @@ fn Survey.ways_moving(self, named: Int, moving: Int) -> List<Way> {
   free[start] -= kept
 
   gains = @most_to_gain(free)
-  var most = List.filled_by(free.size, page => free[page] + gains[page])
+  with_every_gain = List.filled_by(free.size, page => free[page] + gains[page])
   gaining = List
     .filled_by(free.size, page => page)
     .filter(page => gains[page] > 0)
-    .sorted_by(page => (page != named, -most[page]))
+    .sorted_by(page => (page != named, -with_every_gain[page]))
   story = @story()
-  if @route_if(story, changed + gaining, most) is none { return [] }
+  if @route_if(story, changed + gaining, with_every_gain) is none { return [] }
 
   var ways = List<Way>(), sets: List<List<Int>> = [[]]
   sets.append(gaining.map(page => [page]))
   for pages in sets {
-    if ways.size > max_pages { break }
-    most = copy free
-    for page in pages { most[page] += gains[page] }
+    if ways.size == max_ways_per_story_to_move { break }
+    var for_last = copy free
+    for page in pages { for_last[page] += gains[page] }
     roomier = pages + copy changed
-    route = @route_if(story, roomier, most) else continue
-    most[named] -= route.lengths(story)[0]
-    most[start] += kept
-    if @route_if(@queue[moving], roomier, most) is not none { ways.push(Way { pages, moving }) }
+    route = @route_if(story, roomier, for_last) else continue
+
+    var for_moving = for_last
+    for_moving[named] -= route.lengths(story)[0]
+    for_moving[start] += kept
+    if @route_if(@queue[moving], roomier, for_moving) is not none {
+      ways.push(Way { pages, moving })
+    }
   }
 
   ways
