@@ -1,33 +1,13 @@
 #!/usr/bin/env python3
 """Runs the built program on large editions, and checks the rules from what it prints."""
-import csv
-import os
-import random
 import re
-import subprocess
 from collections import defaultdict
 
-STANDARD_SIZES = [(6, 21), (6, 10.5), (3, 21), (3, 10.5), (4, 10), (3, 7), (3, 5.25), (2, 7),
-                  (2, 5.25), (2, 3.5), (2, 2), (1, 3.5), (1, 2)]
-rng = random.Random(1)
+from editions import SIZES, classified_ad, four_sections, rng, run_program, standard_ad, write
 
 
-def write(name, header, rows):
-    with open(name, "w", newline="") as file:
-        csv.writer(file).writerows([header.split(","), *rows])
-
-
-def standard_ad(number, pages):
-    width, depth = rng.choice(STANDARD_SIZES)
-    category = rng.randrange(25)
-    place = ["", "", ""]
-    if rng.random() < 0.1:
-        place = [rng.randint(1, pages), rng.randint(1, 7 - width), 21 - depth]
-    return [number, f"firm{category}-{rng.randrange(9)}", f"kind{category}", width, depth, *place]
-
-
-def classified_ad(number):
-    return [number, "firm", "kind", rng.choice([1, 1, 2]), rng.randint(30, 150) / 100, "", "", ""]
+def standard_ads(count, pages):
+    return [standard_ad(at, rng.choice(SIZES), pages) for at in range(count)]
 
 
 def for_any_page(lengths):
@@ -40,18 +20,13 @@ def ranked_stories(count, pages):
              rng.randint(2, pages) if rng.random() < 1 / 3 else ""] for at in range(count)]
 
 
-def run_program(seconds):
-    return subprocess.run([os.environ["PROGRAM"], "sections.csv", "ads.csv", "stories.csv"],
-                          capture_output=True, encoding="utf-8", timeout=seconds)
-
-
 def check(pages, columns, depth, ads, stories, seconds=180):
     """Returns the numbers of the ads and of the stories that were placed."""
     lengths = [length for _, length, _, _ in stories]
     write("sections.csv", "section,pages,columns,depth", [["News", f"1-{pages}", columns, depth]])
     write("ads.csv", "id,advertiser,category,width,depth,page,column,top", ads)
     write("stories.csv", "slug,length,priority,page", stories)
-    run = run_program(seconds)
+    run = run_program(seconds=seconds)
     drawing, report = run.stdout.split("\nReport\n")
 
     placed, parts, firms = set(), defaultdict(list), defaultdict(set)
@@ -86,7 +61,7 @@ def check(pages, columns, depth, ads, stories, seconds=180):
 
 def check_adding_stories(pages, ad_count, story_count):
     """Adds the stories from the top down, a fifth at a time."""
-    booked = [standard_ad(at, pages) for at in range(ad_count)]
+    booked = standard_ads(ad_count, pages)
     ranked = ranked_stories(story_count, pages)
     ads_alone, ran = check(pages, 6, 21, booked, [])
     for fifths in range(1, 6):
@@ -101,10 +76,10 @@ def check_with_classifieds(news_pages, classified_pages, story_count, share_by_p
     story names a page, which for a few is in that section."""
     write("sections.csv", "section,pages,columns,depth",
           [["News", f"A1-{news_pages}", 6, 21], ["Classified", f"C1-{classified_pages}", 10, 21]])
-    ads = [[*standard_ad(at, news_pages)[:5], "News", ""] for at in range(2 * news_pages)]
+    ads = [[*ad[:5], "News", ""] for ad in standard_ads(2 * news_pages, news_pages)]
     for at in range(155 * classified_pages):
         page = f"C{1 + at % classified_pages}" if rng.random() < share_by_page else ""
-        ads.append([*classified_ad(f"c{at}")[:5], "Classified", page])
+        ads.append([*classified_ad(f"c{at}"), "Classified", page])
     write("ads.csv", "id,advertiser,category,width,depth,section,page", ads)
     pages = [f"A{rng.randint(1, news_pages)}" for _ in range(story_count - 2)] + ["C1", "C2"]
     write("stories.csv", "slug,length,priority,page",
@@ -117,14 +92,12 @@ def check_with_classifieds(news_pages, classified_pages, story_count, share_by_p
 def left_out_of_four_sections(pages, fullness, share_for_news, longest):
     """Returns the share of the stories that are left out, of an edition with three ads to a page
     that could run anywhere. The stories would take `fullness` of the room that the ads leave."""
-    sections = ["News", "Sports", "Life", "Money"]
-    write("sections.csv", "section,pages,columns,depth",
-          [[name, f"{letter}1-{pages // 4}", 6, 21] for name, letter in zip(sections, "ABCD")])
-    ads = [standard_ad(at, pages)[:5] for at in range(3 * pages)]
+    write("sections.csv", "section,pages,columns,depth", four_sections(pages))
+    ads = [ad[:5] for ad in standard_ads(3 * pages, pages)]
     write("ads.csv", "id,advertiser,category,width,depth", ads)
     room = pages * 6 * 21 - sum(width * depth for *_, width, depth in ads)
     stories = [[f"s{at}", rng.randint(4, longest), rng.randint(1, 9),
-                "News" if rng.random() < share_for_news else rng.choice(sections[1:])]
+                "News" if rng.random() < share_for_news else rng.choice(["Sports", "Life", "Money"])]
                for at in range(int(fullness * room / ((4 + longest) / 2)))]
     write("stories.csv", "slug,length,priority,section", stories)
     placed = int(re.search(r"Stories placed: (\d+)", run_program(seconds=15).stdout)[1])
@@ -133,16 +106,16 @@ def left_out_of_four_sections(pages, fullness, share_for_news, longest):
 
 
 # The most pages that a letter can have.
-ads, stories = check(999, 6, 21, [standard_ad(at, 999) for at in range(2000)],
+ads, stories = check(999, 6, 21, standard_ads(2000, 999),
                      for_any_page([rng.randint(5, 150) for _ in range(1500)]))
 assert len(ads) > 1950 and len(stories) > 700
 
 # Twice as many ads as there's room for, so the search often runs to its limit.
-ads, _ = check(24, 6, 21, [standard_ad(at, 24) for at in range(180)], for_any_page([10] * 20))
+ads, _ = check(24, 6, 21, standard_ads(180, 24), for_any_page([10] * 20))
 assert len(ads) > 60
 
 # Overbooked pages of small ads in many sizes, which are the slowest to stack.
-ads, _ = check(4, 10, 21, [classified_ad(at) for at in range(800)], [])
+ads, _ = check(4, 10, 21, [[*classified_ad(at), "", "", ""] for at in range(800)], [])
 assert len(ads) > 550
 
 # The largest page.
@@ -151,7 +124,7 @@ ads, stories = check(1, 99, 9999.99, [[0, "firm", "kind", 99, 50, "", "", ""]],
 assert (len(ads), len(stories)) == (1, 20)
 
 # So full of ads that the search reaches its limit, and then the order in which it tries the pages
-# decides which of them run.
+# decides which of them run. The seed was picked to give such an edition.
 rng.seed(15)
 check_adding_stories(12, 48, 30)
 
@@ -161,7 +134,7 @@ for _ in range(10):
 check_adding_stories(96, 240, 300)
 
 # Nearly full of ads, so that moving one for a story is a hard search.
-check(96, 6, 21, [standard_ad(at, 96) for at in range(350)], ranked_stories(300, 96), seconds=60)
+check(96, 6, 21, standard_ads(350, 96), ranked_stories(300, 96), seconds=60)
 
 # Many small ads, which few stories could find in their way.
 for share_by_page in [0, 0.5, 1]:

@@ -1,22 +1,11 @@
 #!/usr/bin/env python3
 """Sends large editions to press a few pages at a time, and checks the locks from what's printed."""
-import csv
-import os
-import random
 import re
-import subprocess
-import time
 from pathlib import Path
 
-SIZES = [(6, 21), (6, 10.5), (3, 21), (3, 10.5), (4, 10), (3, 7), (3, 5.25), (2, 7), (2, 5.25),
-         (2, 3.5), (2, 2), (1, 3.5), (1, 2)]
+from editions import classified_ad, four_sections, rng, run_program, standard_ad, write
+
 PART = re.compile(r"^  col .* in +(s\d+) +([\d.]+) in", re.M)
-rng = random.Random(1)
-
-
-def write(name, header, rows):
-    with open(name, "w", newline="") as file:
-        csv.writer(file).writerows([header.split(","), *rows])
 
 
 class Edition:
@@ -28,9 +17,7 @@ class Edition:
         """A third of the stories have to jump."""
         names = ["", *(row[0] for row in self.sections)]
         for _ in range(ads):
-            kind = rng.randrange(25)
-            self.ads.append([len(self.ads), f"firm{kind}-{rng.randrange(9)}", f"kind{kind}",
-                             *rng.choice(SIZES), rng.choice(names)])
+            self.ads.append([*standard_ad(len(self.ads)), rng.choice(names)])
         for _ in range(stories):
             self.stories.append([f"s{len(self.stories)}", rng.randint(14, 35), rng.randint(1, 9),
                                  rng.choice(names), "", rng.choice(["", "", 10])])
@@ -42,12 +29,9 @@ class Edition:
         write("stories.csv", "slug,length,priority,section,page,jump_after", self.stories)
         options = ["--from", "plan", "--lock", ",".join(locked)] if locked else []
         saved = locked and Path("plan").read_bytes()
-        started = time.monotonic()
-        run = subprocess.run([os.environ["PROGRAM"], *options, "--save", "plan", "sections.csv",
-                              "ads.csv", "stories.csv"],
-                             capture_output=True, encoding="utf-8", timeout=self.seconds)
+        run = run_program(*options, "--save", "plan", seconds=self.seconds)
         if locked:
-            self.slowest = max(self.slowest, time.monotonic() - started)
+            self.slowest = max(self.slowest, run.took)
         if run.returncode == 2:
             assert run.stdout == "" and Path("plan").read_bytes() == saved, run.stderr
             return run.stderr
@@ -129,7 +113,7 @@ def lock_unchanged(sections, ads, stories, rounds):
 def jump_into_classifieds(ads_per_page):
     """A story grows on a page of many small ads, which have to leave it one by one."""
     edition = Edition([["News", "A1-84", 6, 21], ["Classified", "C1-12", 10, 21]], seconds=30)
-    edition.ads = [[at, "firm", "", rng.choice([1, 1, 2]), rng.randint(30, 150) / 100, "Classified"]
+    edition.ads = [[*classified_ad(at, category=""), "Classified"]
                    for at in range(12 * ads_per_page)]
     edition.stories = [["s0", 6, 1, "", "C1", 3]]
     edition.run([])
@@ -148,11 +132,6 @@ def book_around_jumps(late_ads):
     edition.add(late_ads, 0)
     assert edition.run([f"A{number}" for number in range(1, 96, 2)]) is None
     print(f"{late_ads} late ads around tied parts: {edition.slowest:.1f} s")
-
-
-def four_sections(pages):
-    return [[name, f"{letter}1-{pages // 4}", 6, 21]
-            for name, letter in zip(["News", "Sports", "Life", "Money"], "ABCD")]
 
 
 for _ in range(10):
