@@ -1,6 +1,6 @@
 import random
 import ./geometry { Rect }
-import ./samples { edition_of, locked }
+import ./samples { edition_of, with_late }
 
 const four_pages = "News,A1-A4,6,20,,"
 
@@ -122,29 +122,22 @@ test "a conflict in one section doesn't blame the competitors in another" {
   expect results("News,A1,6,20,,\nArts,B1,6,20,,", ads) == "B1 A1 conflict([1])"
 }
 
-// Books more ads once these pages are locked. Ad 1 is at the foot of A2, and flood fills A1 and the
-// top 6.5 inches of A3.
-fn with_late_ads(list: Str, ads: [Str]) -> Edition {
-  (pages, ace, flood) = ("News,A1-A4,1,10,,", "1,Ace,cars,1,4,,,,", "flood,16,1,,A1,")
-  locked(edition_of(pages, [ace], [flood]), list, edition_of(pages, [ace] + ads, [flood]))
-}
-
 test "a locked page takes no more ads, and its own don't make way" {
-  expect results_of(with_late_ads("A1-A2", ["2,Bo,,1,1,,A2,,", "3,Cy,cars,1,1,,A2,1,0"]))
+  expect results_of(with_late("A1-A2", ["2,Bo,,1,1,,A2,,", "3,Cy,cars,1,1,,A2,1,0"]))
     == "A2 needs_locked_page needs_locked_page"
-  expect results_of(with_late_ads("A1-A4", ["2,Bo,,1,1,,,,", "3,Cy,,2,1,,A2,,"]))
+  expect results_of(with_late("A1-A4", ["2,Bo,,1,1,,,,", "3,Cy,,2,1,,A2,,"]))
     == "A2 needs_locked_page too_large"
-  expect results_of(with_late_ads("A1-A2,A4", ["2,Bo,,1,4,,,,"])) == "A2 no_room(certain)"
+  expect results_of(with_late("A1-A2,A4", ["2,Bo,,1,4,,,,"])) == "A2 no_room(certain)"
 }
 
 test "a locked ad keeps even a fixed competitor off the facing page" {
-  expect results_of(with_late_ads("A2", ["2,Bo,cars,1,9,,A3,1,0", "3,Cy,cars,1,1,,,,"]))
+  expect results_of(with_late("A2", ["2,Bo,cars,1,9,,A3,1,0", "3,Cy,cars,1,1,,,,"]))
     == "A2 conflict([0]) A4"
 }
 
 test "ads stack around a tied part, and one that's fixed on it is left out" {
   ads = ["2,Bo,,1,1,,A3,1,6.49", "3,Cy,,1,1,,A3,1,6.5", "4,Di,,1,2.51,,A3,,", "5,Ed,,1,2.5,,A3,,"]
-  outcomes = place_ads(with_late_ads("A1", ads))
+  outcomes = place_ads(with_late("A1", ads))
   expect outcomes[1] == :left_out(:overlaps_tied(["flood"]))
   expect outcomes[2..].map(outcome => outcome.spot()?.rect.top) == [650, none, 750]
 }

@@ -5,8 +5,8 @@ import ./dummy { Part }
 import ./edition { Name, Story, Target }
 import ./geometry { Rect }
 import ./samples {
-  contested_edition, edition_of, jumping_edition, locked, narrow_edition, partly_locked,
-  random_edition,
+  contested_edition, edition_of, jumping_edition, narrow_edition, partly_locked, random_edition,
+  with_late,
 }
 
 // Gathers the page's flag and ads, and the legs and jump lines of the stories that count.
@@ -692,23 +692,17 @@ test "a story that names only a section sends no higher story's text out of it" 
   }
 }
 
-// Adds stories once these pages are locked. Ad 1 is at the foot of A2, and flood fills A1 and the
-// top 6.5 inches of A3.
-fn with_late_stories(list: Str, stories: [Str]) -> Text {
-  (pages, ace, flood) = ("News,A1-A4,1,10,,", "1,Ace,cars,1,4,,,,", "flood,16,5,,A1,")
-  late = edition_of(pages, [ace], [flood] + stories)
-  results_of(locked(edition_of(pages, [ace], [flood]), list, late))
-}
-
 test "a story doesn't start in a locked page's free space, or jump into it" {
-  expect with_late_stories("A2", ["mayor,2,1,,A2,", "fire,5,1,,,"])
+  expect results_of(with_late("A2", stories: ["mayor,2,1,,A2,", "fire,5,1,,,"]))
     == "ad A2, flood A1 A4, mayor needs_locked_page, fire A3"
-  expect with_late_stories("A1,A4", ["fire,12,1,,A3,"]) == "ad A2, flood A1 A3, fire no_room(350)"
+  expect results_of(with_late("A1,A4", stories: ["fire,12,1,,A3,"]))
+    == "ad A2, flood A1 A3, fire no_room(350)"
 }
 
 test "a tied part doesn't make way for a higher story, though an ad still does" {
-  expect with_late_stories("A1", ["fire,5,1,,A3,"]) == "ad A2, flood A1 A3, fire no_room(350)"
-  expect with_late_stories("A1", ["fire,13,1,,A2,", "mayor,6,2,,A4,"])
+  expect results_of(with_late("A1", stories: ["fire,5,1,,A3,"]))
+    == "ad A2, flood A1 A3, fire no_room(350)"
+  expect results_of(with_late("A1", stories: ["fire,13,1,,A2,", "mayor,6,2,,A4,"]))
     == "ad A4, flood A1 A3, fire A2 A3, mayor A4"
 }
 

@@ -3,6 +3,7 @@ import server/scenarios {
   CommandResult, check_all_or_nothing, read_file, run_command, start_command, write_file,
 }
 import ./dummy { Part }
+import ./samples { ads_file, stories_file }
 import ./saved_plan { SavedAd }
 
 const sections = "section,pages,columns,depth\nNews,A1-A2,3,6\n"
@@ -117,10 +118,9 @@ const ace = "1,Ace Ford,cars,1,4,,,,"
 const flood = "flood,16,1,,A1,"
 const brief = "brief,3,2,,,"
 
-fn run_with(options: Str, ad_rows: [Str], story_rows: [Str]) -> CommandResult {
-  ad_header = "id,advertiser,category,width,depth,section,page,column,top"
-  write_file("ads.csv", "{ad_header}\n{ad_rows.join("\n")}")
-  write_file("stories.csv", "slug,length,priority,section,page,jump_after\n{story_rows.join("\n")}")
+fn run_with(options: Str, ad_rows: [Str], story_rows: [Str] = []) -> CommandResult {
+  write_file("ads.csv", ads_file(ad_rows))
+  write_file("stories.csv", stories_file(story_rows))
   run_command("{options} {all_files}")
 }
 
@@ -566,12 +566,6 @@ test "an older plan opens, and its tall ad moves out only if the page isn't lock
   })
 }
 
-fn run_standby(options: Str, ad_rows: [Str]) -> CommandResult {
-  header = "id,advertiser,category,width,depth,section,page,column,top,standby"
-  write_file("ads.csv", "{header}\n{ad_rows.join("\n")}")
-  run_command("{options} {all_files}")
-}
-
 test "standby ads are marked under their page, and don't affect the exit code" with scenarios {
   with_tool(() => {
     booked = [
@@ -580,12 +574,10 @@ test "standby ads are marked under their page, and don't affect the exit code" w
       "3,Subscribe,,1,3.5,,,,,yes",
     ]
     write_file("sections.csv", "section,pages,columns,depth\nNews,A1-A2,1,10\n")
-    write_file("stories.csv", "slug,length,priority,page\nflood,14,1,A1\n")
-    var result = run_standby("", booked)
+    var result = run_with("", booked, ["flood,14,1,,A1,"])
     expect result.exit_code == 0 and result.stdout.contains("Standby ads placed: 1 of 2\n")
 
-    write_file("stories.csv", "slug,length,priority,page\nflood,14,1,A1\ntrial,5,2,\n")
-    result = run_standby("", booked)
+    result = run_with("", booked, ["flood,14,1,,A1,", "trial,5,2,,,"])
     expect result.exit_code == 1
     expect words_of(result) == """
       Page A1 · News · 1 column × 10 in
@@ -614,8 +606,7 @@ const promotion = "1,Ace Ford,cars,1,4,,,,,yes"
 fn with_standby_plan(scene: fn()) {
   with_tool(() => {
     write_file("sections.csv", "section,pages,columns,depth\nNews,A1-A3,1,10\n")
-    write_file("stories.csv", "slug,length,priority\n")
-    expect run_standby("--save plan", [promotion]).exit_code == 0
+    expect run_with("--save plan", [promotion]).exit_code == 0
     scene()
   })
 }
@@ -628,7 +619,7 @@ test "a locked standby ad stays and keeps competitors away, and no other joins i
       "4,Bayside Toyota,cars,1,2,,A3,1,8,",
       promotion,
     ]
-    result = run_standby("--from plan --lock A2", late_ads)
+    result = run_with("--from plan --lock A2", late_ads)
     expect result.exit_code == 1
     expect words_of(result) == """
       Page A1 · News · 1 column × 10 in
@@ -650,15 +641,15 @@ test "a locked standby ad stays and keeps competitors away, and no other joins i
       """
 
     // Until its page is locked, it has no hold on its place.
-    expect run_standby("--from plan --lock A1", late_ads).exit_code == 0
+    expect run_with("--from plan --lock A1", late_ads).exit_code == 0
   })
 }
 
 test "a locked standby ad has to be booked still, though it may become ordinary" with scenarios {
   with_standby_plan(() => {
-    expect run_standby("--from plan --lock A2", [])
+    expect run_with("--from plan --lock A2", [])
       == CommandResult { exit_code: 2, stderr: "dummy: can't lock A2: ad 1 is gone\n" }
-    result = run_standby("--from plan --lock A2", ["1,Ace Ford,cars,1,4,,,,,no"])
+    result = run_with("--from plan --lock A2", ["1,Ace Ford,cars,1,4,,,,,no"])
     expect result.stdout.contains("  col 1  6-10 in  ad 1  Ace Ford, 1×4, cars\n")
     expect result.stdout.contains("Ads placed: 1 of 1\nStories placed")
   })
@@ -667,14 +658,14 @@ test "a locked standby ad has to be booked still, though it may become ordinary"
 test "cutting a tied story lets a standby ad in at once, and an ordinary one next run"
     with scenarios {
   with_plan(() => {
-    write_file("stories.csv", "slug,length,priority,page\nflood,13,1,A1\n")
+    cut = ["flood,13,1,,A1,"]
     late_ads = ["2,Pine Florist,,1,5,,A3,,,", "3,Subscribe,,1,5,,A3,,,yes"]
     in_place = "--from plan --lock A1 --save plan"
-    first = run_standby(in_place, late_ads)
+    first = run_with(in_place, late_ads, cut)
     expect first.exit_code == 1
     expect first.stdout.contains("Ads placed: 0 of 1\nStandby ads placed: 1 of 1\n")
 
-    second = run_standby(in_place, late_ads)
+    second = run_with(in_place, late_ads, cut)
     expect second.exit_code == 0
     expect second.stdout.contains("Ads placed: 1 of 1\nStandby ads placed: 0 of 1\n")
   })

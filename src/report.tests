@@ -1,5 +1,5 @@
 import ./layout { lay_out }
-import ./samples { edition_of, random_edition, standby_edition }
+import ./samples { edition_of, random_edition }
 
 fn report_on(sections: Str, ads: [Str], stories: [Str] = []) -> Text {
   edition = edition_of(sections, ads, stories)
@@ -97,7 +97,7 @@ test "standby ads are counted apart and listed last, each with its own reason" {
     "8,Hal,,1,1,Arts,,,,yes",
     "9,Ida,,1,1,,,,,yes",
   ]
-  edition = standby_edition("News,A1-A3,1,10,,\nArts,A4,1,10,,yes", ads)
+  edition = edition_of("News,A1-A3,1,10,,\nArts,A4,1,10,,yes", ads)
   expect report(edition, lay_out(edition)) == """
     Report
     Ads placed: 1 of 3

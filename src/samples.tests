@@ -7,25 +7,22 @@ import ./measures { inches }
 import ./reading
 import ./saved_plan { SavedPlan }
 
+// A row may leave off its last cell, `standby`.
+pub fn ads_file(rows: [Str]) -> Text {
+  lines = rows.map(row => if row.count(",") == 8 { "{row}," } else { "{row}" })
+  "id,advertiser,category,width,depth,section,page,column,top,standby\n{lines.join("\n")}"
+}
+
+pub fn stories_file(rows: [Str]) -> Text {
+  "slug,length,priority,section,page,jump_after\n{rows.join("\n")}"
+}
+
 // Takes rows of CSV without their headers.
 pub fn edition_of(sections: Str, ads: [Str] = [], stories: [Str] = []) -> Edition {
   Edition {
     pages: reading.read_sections("section,pages,columns,depth,flag,open\n{sections}"),
-    ads: reading.read_ads(
-      "id,advertiser,category,width,depth,section,page,column,top\n{ads.join("\n")}"
-    ),
-    stories: reading.read_stories(
-      "slug,length,priority,section,page,jump_after\n{stories.join("\n")}"
-    ),
-  }
-}
-
-// The same, for ads whose rows end with a `standby` cell.
-pub fn standby_edition(sections: Str, ads: [Str], stories: [Str] = []) -> Edition {
-  header = "id,advertiser,category,width,depth,section,page,column,top,standby"
-  Edition {
-    ..edition_of(sections, [], stories),
-    ads: reading.read_ads("{header}\n{ads.join("\n")}"),
+    ads: reading.read_ads(ads_file(ads)),
+    stories: reading.read_stories(stories_file(stories)),
   }
 }
 
@@ -33,6 +30,13 @@ pub fn standby_edition(sections: Str, ads: [Str], stories: [Str] = []) -> Editio
 pub fn locked(early: Edition, list: Str, late: Edition) -> Edition {
   labels = reading.parse_page_list(list) else panic("a test lists its pages rightly")
   locking.lock(late, SavedPlan.new(early, lay_out(early)), labels)
+}
+
+// Adds ads and stories once the listed pages are locked. Ad 1 is at the foot of A2, and flood fills
+// A1 and the top 6.5 inches of A3.
+pub fn with_late(list: Str, ads: [Str] = [], stories: [Str] = []) -> Edition {
+  (pages, ace, flood) = ("News,A1-A4,1,10,,", "1,Ace,cars,1,4,,,,", "flood,16,5,,A1,")
+  locked(edition_of(pages, [ace], [flood]), list, edition_of(pages, [ace] + ads, [flood] + stories))
 }
 
 // Lays out most of the edition's ads and stories, and locks some pages of that. The rest come late.
@@ -84,7 +88,7 @@ pub fn with_standby(take edition: Edition, prefix: Str, seed: u32) -> Edition {
     size = "{1 + rng.below(3)},{inches(depth)}"
     place = targets[rng.below(targets.size)]
     row = "{prefix}{id},firm {rng.below(5)},kind {rng.below(6)},{size},{place},,,yes"
-    ad = standby_edition(mixed_sections, [row]).ads[0]
+    ad = edition_of(mixed_sections, [row]).ads[0]
     edition.ads.insert(rng.below(edition.ads.size + 1), ad)
   }
 

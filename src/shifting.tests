@@ -5,7 +5,7 @@ import ./geometry { Rect }
 import ./layout { lay_out }
 import ./locking { Refusal, lock }
 import ./measures { inches }
-import ./samples { edition_of, locked, standby_edition }
+import ./samples { edition_of, locked }
 import ./saved_plan { SavedPlan }
 
 // The outer bounds of a story's last part.
@@ -35,7 +35,7 @@ test "once a cut is saved, the tied part moves within its page to let an ad in" 
 // Locks A1 with no ads, and books these. Gives each ad's page and top, or its problem, and then the
 // top of each story's last part.
 fn results(pages: Str, ads: [Str], stories: [Str]) -> Text {
-  edition = locked(edition_of(pages, [], stories), "A1", standby_edition(pages, ads, stories))
+  edition = locked(edition_of(pages, [], stories), "A1", edition_of(pages, ads, stories))
   dummy = lay_out(edition)
   var entries = dummy.ads.map(outcome => match outcome {
     :placed(spot) => "{edition.pages[spot.page].label}@{inches(spot.rect.top)}"

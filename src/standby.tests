@@ -6,7 +6,7 @@ import ./locking { lock }
 import ./measures { inches }
 import ./report { report }
 import ./samples {
-  contested_edition, narrow_edition, partly_locked, random_edition, standby_edition, with_standby,
+  contested_edition, edition_of, narrow_edition, partly_locked, random_edition, with_standby,
 }
 import ./saved_plan { SavedPlan }
 
@@ -21,7 +21,7 @@ fn places(edition: Edition) -> Text {
 }
 
 fn places_in(sections: Str, ads: [Str], stories: [Str] = []) -> Text {
-  places(standby_edition(sections, ads, stories))
+  places(edition_of(sections, ads, stories))
 }
 
 test "a standby ad plugs a hole of just its size, however thin" {
