@@ -1,20 +1,9 @@
 import random
 import ./geometry { Rect }
+import ./results { results, results_of }
 import ./samples { edition_of, with_late }
 
 const four_pages = "News,A1-A4,6,20,,"
-
-// Gives each ad's page, or its problem.
-fn results(sections: Str, ads: [Str]) -> Text { results_of(edition_of(sections, ads)) }
-
-fn results_of(edition: Edition) -> Text {
-  place_ads(edition)
-    .map(outcome => match outcome {
-      :placed(spot) => "{edition.pages[spot.page].label}"
-      :left_out(problem) => "{problem}"
-    })
-    .join(" ")
-}
 
 test "a fixed ad is where it was sold, and the others stack around it" {
   outcomes = place_ads(edition_of(four_pages, ["1,Ace,,3,5,,A3,,", "2,Bo,,2,4,,A3,5,16"]))
@@ -24,7 +13,7 @@ test "a fixed ad is where it was sold, and the others stack around it" {
 
 test "ads spread over the pages, and spare section fronts and open pages" {
   ads = ["1,Ace,,3,5,,,,", "2,Bo,,3,5,,,,", "3,Cy,,3,5,,,,", "4,Di,,3,5,,A4,,"]
-  expect results("News,A1-A3,6,20,,\nNews,A4,6,20,,yes", ads) == "A2 A3 A2 A4"
+  expect results("News,A1-A3,6,20,,\nNews,A4,6,20,,yes", ads) == "ad A2, ad A3, ad A2, ad A4"
 }
 
 test "an ad that could go elsewhere leaves a page to a story that names it" {
@@ -35,22 +24,23 @@ test "an ad that could go elsewhere leaves a page to a story that names it" {
 }
 
 test "a fixed ad that can't have its position is left out, and not moved" {
-  expect results(four_pages, ["1,Ace,,2,4,,A2,1,0", "2,Bo,,3,4,,A2,2,3.99"]) == "overlaps([1]) A2"
-  expect results(four_pages, ["1,Ace,,2,4,,A2,1,0", "2,Bo,,3,4,,A2,2,4"]) == "A2 A2"
+  expect results(four_pages, ["1,Ace,,2,4,,A2,1,0", "2,Bo,,3,4,,A2,2,3.99"])
+    == "ad overlaps([1]), ad A2"
+  expect results(four_pages, ["1,Ace,,2,4,,A2,1,0", "2,Bo,,3,4,,A2,2,4"]) == "ad A2, ad A2"
   position = each("6,10", "1,16.01", "1,1.99")
-  expect results("News,A1,6,20,2,", ["1,Ace,,2,4,,A1,{position}"]) == "off_page"
+  expect results("News,A1,6,20,2,", ["1,Ace,,2,4,,A1,{position}"]) == "ad off_page"
 }
 
 test "fixed competitors on one page or on facing pages are a conflict" {
   page = each("A2", "A3")
   expect results(four_pages, ["1,Ace,Cars,2,4,,A2,1,0", "2,Bo, cars,2,4,,{page},5,16"])
-    == "A2 conflict([0])"
+    == "ad A2, ad conflict([0])"
 }
 
 test "a character that can't be seen doesn't hide a competitor" {
   category = each("cars\u{200b}", "\u{feff}cars", "ca\u{ad}rs")
   expect results(four_pages, ["1,Ace,cars,1,1,,A2,,", "2,Bo,{category},1,1,,A2,,"])
-    == "A2 conflict([0])"
+    == "ad A2, ad conflict([0])"
 }
 
 test "nor does a curly apostrophe, or a dash in place of a hyphen" {
@@ -60,22 +50,22 @@ test "nor does a curly apostrophe, or a dash in place of a hyphen" {
     "3,Volt,e-bikes,1,2,,,,",
     "4,Spark,e–bikes,1,1,,,,",
   ]
-  expect results("News,A1,4,4,,", ads) == "A1 conflict([0]) A1 conflict([2])"
+  expect results("News,A1,4,4,,", ads) == "ad A1, ad conflict([0]), ad A1, ad conflict([2])"
 }
 
 test "pages that are back to back, or in different folds, don't face each other" {
   ads = ["1,Ace,cars,1,1,,A1,,", "2,Bo,cars,1,1,,A2,,", "3,Cy,cars,1,1,,B1,,"]
-  expect results("News,A1-A2,6,20,,\nArts,B1-B2,6,20,,", ads) == "A1 A2 B1"
+  expect results("News,A1-A2,6,20,,\nArts,B1-B2,6,20,,", ads) == "ad A1, ad A2, ad B1"
 }
 
 test "two sections in one fold do face each other" {
   ads = ["1,Ace,cars,1,1,,2,,", "2,Bo,cars,1,1,,3,,"]
-  expect results("News,1-2,6,20,,\nArts,3-4,6,20,,", ads) == "2 conflict([0])"
+  expect results("News,1-2,6,20,,\nArts,3-4,6,20,,", ads) == "ad 2, ad conflict([0])"
 }
 
 test "an advertiser doesn't compete with itself, and nor do ads with no category" {
   ads = ["1,Ace,cars,1,1,,A2,,", "2,ACE,cars,1,1,,A2,,", "3,Bo,,1,1,,A2,,", "4,Cy,,1,1,,A2,,"]
-  expect results(four_pages, ads) == "A2 A2 A2 A2"
+  expect results(four_pages, ads) == "ad A2, ad A2, ad A2, ad A2"
 }
 
 test "each way of not fitting has its reason" {
@@ -88,13 +78,13 @@ test "each way of not fitting has its reason" {
     "6,Ace,,1,1,,,,",
   ]
   expect results("News,A1,6,20,,\nArts,A2,8,20,,yes", ads)
-    == "no_such_page no_such_page only_open_pages too_large A1 no_room(certain)"
+    == "ad no_such_page, ad no_such_page, ad only_open_pages, ad too_large, ad A1, ad no_room(certain)"
 }
 
 test "a competitor moves along to make room, and moves another in turn" {
   sections = "News,A1,6,20,,\nNews,A2,5,20,,\nNews,A3,1,1,,yes\nArts,A4,4,20,,"
   ads = ["1,Ace,cars,4,10,,,,", "2,Bo,cars,5,5,,,,", "3,Cy,cars,6,1,,,,"]
-  expect results(sections, ads) == "A4 A2 A1"
+  expect results(sections, ads) == "ad A4, ad A2, ad A1"
 }
 
 test "many small ads clear a page for a full-page ad" {
@@ -106,7 +96,7 @@ test "many small ads clear a page for a full-page ad" {
 test "an advertiser's ads gather on one spread to free another for a competitor" {
   ads = ["1,Ace,cars,3,5,,,,", "2,Ace,cars,3,5,,,,", "3,Bo,cars,1,1,,,,"]
   expect results("News,A1,6,20,,yes\nNews,A2,6,20,,\nNews,A3,6,20,,yes\nNews,A4,6,20,,", ads)
-    == "A4 A4 A2"
+    == "ad A4, ad A4, ad A2"
 }
 
 test "more competitors than spreads is a conflict that names them all" {
@@ -119,20 +109,21 @@ test "more competitors than spreads is a conflict that names them all" {
 
 test "a conflict in one section doesn't blame the competitors in another" {
   ads = ["1,Ace,cars,1,1,,B1,,", "2,Bo,cars,1,1,News,,,", "3,Cy,cars,1,1,News,,,"]
-  expect results("News,A1,6,20,,\nArts,B1,6,20,,", ads) == "B1 A1 conflict([1])"
+  expect results("News,A1,6,20,,\nArts,B1,6,20,,", ads) == "ad B1, ad A1, ad conflict([1])"
 }
 
 test "a locked page takes no more ads, and its own don't make way" {
   expect results_of(with_late("A1-A2", ["2,Bo,,1,1,,A2,,", "3,Cy,cars,1,1,,A2,1,0"]))
-    == "A2 needs_locked_page needs_locked_page"
+    == "ad A2, ad needs_locked_page, ad needs_locked_page, flood A1 A3"
   expect results_of(with_late("A1-A4", ["2,Bo,,1,1,,,,", "3,Cy,,2,1,,A2,,"]))
-    == "A2 needs_locked_page too_large"
-  expect results_of(with_late("A1-A2,A4", ["2,Bo,,1,4,,,,"])) == "A2 no_room(certain)"
+    == "ad A2, ad needs_locked_page, ad too_large, flood A1 A3"
+  expect results_of(with_late("A1-A2,A4", ["2,Bo,,1,4,,,,"]))
+    == "ad A2, ad no_room(certain), flood A1 A3"
 }
 
 test "a locked ad keeps even a fixed competitor off the facing page" {
   expect results_of(with_late("A2", ["2,Bo,cars,1,9,,A3,1,0", "3,Cy,cars,1,1,,,,"]))
-    == "A2 conflict([0]) A4"
+    == "ad A2, ad conflict([0]), ad A4, flood A1 A3"
 }
 
 test "ads stack around a tied part, and one that's fixed on it is left out" {

@@ -4,6 +4,7 @@ import ./ad_placing { place_ads }
 import ./dummy { Part }
 import ./edition { Name, Story, Target }
 import ./geometry { Rect }
+import ./results { results, results_of }
 import ./samples {
   contested_edition, edition_of, jumping_edition, narrow_edition, partly_locked, random_edition,
   with_late,
@@ -184,30 +185,6 @@ test "a story jumps no later than it's asked to, and stays in its section" (seed
       }
     }
   }
-}
-
-// Gives the page of each ad, and then the pages of each story, or its problem.
-fn results(pages: Str, ads: [Str], stories: [Str]) -> Text {
-  results_of(edition_of(pages, ads, stories))
-}
-
-fn results_of(edition: Edition) -> Text {
-  dummy = lay_out(edition)
-  var entries = dummy.ads.map(outcome => match outcome {
-    :placed(spot) => "ad {edition.pages[spot.page].label}"
-    :left_out(problem) => "ad {problem}"
-  })
-
-  for index, story in edition.stories {
-    fate = match dummy.stories[index] {
-      :placed(parts) => parts.map(part => "{edition.pages[part.page].label}").join(" ")
-      :left_out(problem) => "{problem}"
-    }
-
-    entries.push("{story.slug.text} {fate}")
-  }
-
-  entries.join(", ")
 }
 
 const three_pages = "News,A1,6,21,2.5,yes\nNews,A2-A3,6,21,,"

@@ -2,29 +2,16 @@ import random
 import ./dummy { Dummy }
 import ./layout { lay_out }
 import ./measures { parse_length }
+import ./results { results_of }
 import ./samples {
   contested_edition, edition_of, jumping_edition, locked, narrow_edition, partly_locked,
   random_edition,
 }
 
-// Locks the listed pages, changes the stories, and lists what's on the other pages, or the refusal.
-fn results(pages: Str, ads: [Str], early: [Str], list: Str, late: [Str]) -> Text {
-  edition = locked(edition_of(pages, ads, early), list, edition_of(pages, ads, late))
-  dummy = lay_out(edition) catch e { return e.faults[0].text() }
-  var entries = List<Text>()
-  for index, story in edition.stories {
-    for part in dummy.stories[index].parts() {
-      if edition.locks.pages.has(part.page) { continue }
-      top = inches((part.from?.rect else part.legs[0]).top)
-      entries.push("{story.slug.text} {inches(part.length)} {edition.pages[part.page].label}@{top}")
-    }
-  }
-
-  for spot in dummy.ads.filter_map(outcome => outcome.spot()) {
-    entries.push("ad {edition.pages[spot.page].label}@{inches(spot.rect.top)}")
-  }
-
-  entries.join(", ")
+// Locks the listed pages, and then changes the stories.
+fn after_change(sections: Str, ads: [Str], early: [Str], list: Str, late: [Str]) -> Text {
+  edition = locked(edition_of(sections, ads, early), list, edition_of(sections, ads, late))
+  results_of(edition, [:length, :top])
 }
 
 const two_pages = "News,A1,1,10,,yes\nNews,A2,1,10,,"
@@ -32,33 +19,33 @@ const two_pages = "News,A1,1,10,,yes\nNews,A2,1,10,,"
 test "the last unlocked part takes the difference" {
   pages = "News,A1-A3,1,30,,"
   early = ["epic,80,1,,,"]
-  expect results(pages, [], early, "A1", ["epic,82,1,,,"]) == "epic 29.5 A2@0, epic 22.75 A3@0"
-  expect results(pages, [], early, "A3", ["epic,55,1,,,"]) == "epic 29.75 A1@0, epic 4.5 A2@0"
-  expect results(pages, [], early, "A2-A3", ["epic,70,1,,,"]) == "epic 19.75 A1@0"
+  expect after_change(pages, [], early, "A1", ["epic,82,1,,,"]) == "epic A1 A2:29.5@0 A3:22.75@0"
+  expect after_change(pages, [], early, "A3", ["epic,55,1,,,"]) == "epic A1:29.75@0 A2:4.5@0 A3"
+  expect after_change(pages, [], early, "A2-A3", ["epic,70,1,,,"]) == "epic A1:19.75@0 A2 A3"
 }
 
 test "a tied part gets its room before a higher story, and leaves it any that's freed" {
   early = ["flood,16,5,,A1,"]
-  expect results(two_pages, [], early, "A1", ["flood,18,5,,A1,", "fire,3,1,,,"])
-    == "flood 8.25 A2@0"
-  expect results(two_pages, [], early, "A1", ["flood,13,5,,A1,", "fire,6.5,1,,,"])
-    == "flood 3.25 A2@0, fire 6.5 A2@3.5"
+  expect after_change(two_pages, [], early, "A1", ["flood,18,5,,A1,", "fire,3,1,,,"])
+    == "flood A1 A2:8.25@0, fire no_room(150)"
+  expect after_change(two_pages, [], early, "A1", ["flood,13,5,,A1,", "fire,6.5,1,,,"])
+    == "flood A1 A2:3.25@0, fire A2:6.5@3.5"
 }
 
 test "the other tied parts on the page move for it, and a cut in one is room for another" {
   early = ["flood,8,1,,A1,4", "mayor,8,2,,A1,4"]
-  expect results(two_pages, [], early, "A1", ["flood,9.5,1,,A1,4", "mayor,8,2,,A1,4"])
-    == "flood 5.5 A2@0, mayor 4 A2@5.75"
-  expect results(two_pages, [], early, "A1", ["flood,10.5,1,,A1,4", "mayor,7,2,,A1,4"])
-    == "flood 6.5 A2@0, mayor 3 A2@6.75"
-  expect results(two_pages, [], early, "A1", ["flood,10.5,1,,A1,4", "mayor,8,2,,A1,4"])
+  expect after_change(two_pages, [], early, "A1", ["flood,9.5,1,,A1,4", "mayor,8,2,,A1,4"])
+    == "flood A1 A2:5.5@0, mayor A1 A2:4@5.75"
+  expect after_change(two_pages, [], early, "A1", ["flood,10.5,1,,A1,4", "mayor,7,2,,A1,4"])
+    == "flood A1 A2:6.5@0, mayor A1 A2:3@6.75"
+  expect after_change(two_pages, [], early, "A1", ["flood,10.5,1,,A1,4", "mayor,8,2,,A1,4"])
     == "can't lock A1: flood is now 10.5 in, but there's room for only 9.5 in of it, "
       + "with 5.5 in on A2 beside mayor"
 }
 
 test "no ad is left out for the extra length" {
   ad = each("1,Ace,,1,2,,A2,1,8", "1,Ace,,1,2,,A2,,", "1,Ace,,1,2,,,,")
-  expect results(two_pages, [ad], ["flood,16,1,,A1,"], "A1", ["flood,17.51,1,,A1,"])
+  expect after_change(two_pages, [ad], ["flood,16,1,,A1,"], "A1", ["flood,17.51,1,,A1,"])
     == "can't lock A1: flood is now 17.51 in, but there's room for only 17.5 in of it, "
       + "with 7.75 in on A2"
 }
@@ -66,41 +53,44 @@ test "no ad is left out for the extra length" {
 test "an ad that has a choice makes way for the extra length" {
   pages = "News,A1,1,10,,yes\nNews,A2,1,11,,\nNews,A3,1,4,,"
   (ads, early) = (["1,Ace,cars,1,4,,,,"], ["flood,16,1,,A1,"])
-  expect results(pages, ads, early, "A1", ["flood,16.5,1,,A1,"]) == "flood 6.75 A2@0, ad A2@7"
-  expect results(pages, ads, early, "A1", ["flood,18,1,,A1,"]) == "flood 8.25 A2@0, ad A3@0"
-  expect results(pages, ads, early, "A1", ["flood,25,1,,A1,"]).contains("room for only 20.5 in")
-  expect results(pages, ads, early, "A1,A3", ["flood,18,1,,A1,"]).contains("room for only 16.5 in")
+  expect after_change(pages, ads, early, "A1", ["flood,16.5,1,,A1,"])
+    == "ad A2@7, flood A1 A2:6.75@0"
+  expect after_change(pages, ads, early, "A1", ["flood,18,1,,A1,"]) == "ad A3@0, flood A1 A2:8.25@0"
+  expect after_change(pages, ads, early, "A1", ["flood,25,1,,A1,"])
+    .contains("room for only 20.5 in")
+  expect after_change(pages, ads, early, "A1,A3", ["flood,18,1,,A1,"])
+    .contains("room for only 16.5 in")
 }
 
 test "it may trade places with a smaller competitor" {
   pages = "News,A1,1,10,,yes\nNews,A2,1,11,,\nSports,B1,1,4,,"
   ads = ["1,Ace,cars,1,4,,,,", "2,Bo,cars,1,1,,,,"]
-  expect results(pages, ads, ["flood,16,1,,A1,"], "A1", ["flood,18,1,,A1,"])
-    == "flood 8.25 A2@0, ad B1@0, ad A2@10"
+  expect after_change(pages, ads, ["flood,16,1,,A1,"], "A1", ["flood,18,1,,A1,"])
+    == "ad B1@0, ad A2@10, flood A1 A2:8.25@0"
 }
 
 test "the ad that it trades with may take the part's old place" {
   pages = "News,A1,1,4,,yes\nNews,A2-A3,3,7,,"
   (ads, early) = (["1,Ace,,3,5,,,,", "2,Bo,,2,6,,,,"], ["flood,6,1,,A1,3"])
-  expect results(pages, ads, early, "A1", early) == "flood 3 A2@0, ad A2@2, ad A3@1"
-  expect results(pages, ads, early, "A1", ["flood,11.75,1,,A1,3"])
-    == "flood 8.75 A2@0, ad A3@2, ad A2@1"
+  expect after_change(pages, ads, early, "A1", early) == "ad A2@2, ad A3@1, flood A1 A2:3@0"
+  expect after_change(pages, ads, early, "A1", ["flood,11.75,1,,A1,3"])
+    == "ad A3@2, ad A2@1, flood A1 A2:8.75@0"
 }
 
 test "it goes on a section's front only if the inside pages aren't enough" {
   pages = "News,A1,1,10,,yes\nNews,A2,1,30,,\nNews,A3,1,4,,\nSports,B1,1,4,,"
   ads = ["1,Ace,,1,4,,,,", "2,Bo,,1,2,,,,", "3,Cy,,1,2,,A3,1,2"]
-  expect results(pages, ads, ["flood,30,1,,A1,"], "A1", ["flood,35,1,,A1,"])
-    == "flood 25.25 A2@0, ad A2@26, ad A3@0, ad A3@2"
-  expect results(pages, ads, ["flood,30,1,,A1,"], "A1", ["flood,37,1,,A1,"])
-    == "flood 27.25 A2@0, ad B1@0, ad A2@28, ad A3@2"
+  expect after_change(pages, ads, ["flood,30,1,,A1,"], "A1", ["flood,35,1,,A1,"])
+    == "ad A2@26, ad A3@0, ad A3@2, flood A1 A2:25.25@0"
+  expect after_change(pages, ads, ["flood,30,1,,A1,"], "A1", ["flood,37,1,,A1,"])
+    == "ad B1@0, ad A2@28, ad A3@2, flood A1 A2:27.25@0"
 }
 
 test "a part and an ad that's booked for the page trade sides of a fixed ad" {
   pages = "News,A1,1,10,,yes\nNews,A2,1,12,,"
   ads = ["1,Ace,,1,1,,A2,1,4", "2,Bo,,1,4,,A2,,"]
-  expect results(pages, ads, ["flood,13,1,,A1,"], "A1", ["flood,16.5,1,,A1,"])
-    == "flood 6.75 A2@5, ad A2@4, ad A2@0"
+  expect after_change(pages, ads, ["flood,13,1,,A1,"], "A1", ["flood,16.5,1,,A1,"])
+    == "ad A2@4, ad A2@0, flood A1 A2:6.75@5"
 }
 
 test "tied parts change shape to fill a page between them" {

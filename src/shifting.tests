@@ -1,10 +1,10 @@
 import random
 import ./dummy { Dummy }
-import ./edition { Ad }
+import ./edition { Ad, Edition }
 import ./geometry { Rect }
 import ./layout { lay_out }
 import ./locking { Refusal, lock }
-import ./measures { inches }
+import ./results { results_of }
 import ./samples { edition_of, locked }
 import ./saved_plan { SavedPlan }
 
@@ -32,21 +32,9 @@ test "once a cut is saved, the tied part moves within its page to let an ad in" 
   expect last_bounds(second, 0) == flood_rect
 }
 
-// Locks A1 with no ads, and books these. Gives each ad's page and top, or its problem, and then the
-// top of each story's last part.
-fn results(pages: Str, ads: [Str], stories: [Str]) -> Text {
-  edition = locked(edition_of(pages, [], stories), "A1", edition_of(pages, ads, stories))
-  dummy = lay_out(edition)
-  var entries = dummy.ads.map(outcome => match outcome {
-    :placed(spot) => "{edition.pages[spot.page].label}@{inches(spot.rect.top)}"
-    :left_out(problem) => "{problem}"
-  })
-
-  for row, story in edition.stories {
-    entries.push("{story.slug.text}@{inches(last_bounds(dummy, row).top)}")
-  }
-
-  entries.join(" ")
+// Locks A1 with no ads, and then books these.
+fn booked_late(sections: Str, ads: [Str], stories: [Str]) -> Edition {
+  locked(edition_of(sections, [], stories), "A1", edition_of(sections, ads, stories))
 }
 
 // These have the top 3.5 inches of A2, and the next 3.5.
@@ -58,44 +46,58 @@ const mayor = "mayor,6.25,2,,A1,3"
 const deep = "flood,12,1,,A1,3"
 
 test "only the part that's in the way moves, if that's enough" {
-  expect results(two_pages, ["1,Ace,,1,1,,A2,1,0,"], [flood, mayor]) == "A2@0 flood@7 mayor@3.5"
-  expect results(two_pages, ["1,Ace,,1,2,,A2,1,3,"], [flood, mayor]) == "A2@3 flood@5 mayor@8.5"
+  expect results_of(booked_late(two_pages, ["1,Ace,,1,1,,A2,1,0,"], [flood, mayor]), [:top])
+    == "ad A2@0, flood A1 A2@7, mayor A1 A2@3.5"
+  expect results_of(booked_late(two_pages, ["1,Ace,,1,2,,A2,1,3,"], [flood, mayor]), [:top])
+    == "ad A2@3, flood A1 A2@5, mayor A1 A2@8.5"
 }
 
 test "a part doesn't move for a standby ad, or for one that can run elsewhere" {
-  expect results("News,A1-A2,3,6,,", ["1,Ace,,3,2,,A2,,,"], [deep]) == "A2@4 flood@0"
-  expect results("News,A1-A2,3,6,,", ["1,Ace,,3,2,,A2,,,yes"], [deep]) == "no_free_space flood@0"
-  expect results("News,A1-A3,3,6,,", ["1,Ace,,3,2,,,,,"], [deep]) == "A3@4 flood@0"
+  expect results_of(booked_late("News,A1-A2,3,6,,", ["1,Ace,,3,2,,A2,,,"], [deep]), [:top])
+    == "ad A2@4, flood A1 A2@0"
+  expect results_of(booked_late("News,A1-A2,3,6,,", ["1,Ace,,3,2,,A2,,,yes"], [deep]), [:top])
+    == "ad no_free_space, flood A1 A2@0"
+  expect results_of(booked_late("News,A1-A3,3,6,,", ["1,Ace,,3,2,,,,,"], [deep]), [:top])
+    == "ad A3@4, flood A1 A2@0"
 }
 
 test "an ad comes in only if it costs no other its place, though another may move" {
   fixed = "1,Ace,,1,6,,A2,1,0,"
-  expect results(two_pages, [fixed, "2,Bo,,1,3,,,,,"], [flood])
-    == `overlaps_tied(["flood"]) A2@9 flood@0`
-  expect results("News,A1-A2,1,12,,\nArts,B1,1,3,,", [fixed, "2,Bo,,1,3,,,,,"], [flood])
-    == "A2@0 B1@0 flood@6"
+  expect results_of(booked_late(two_pages, [fixed, "2,Bo,,1,3,,,,,"], [flood]), [:top])
+    == `ad overlaps_tied(["flood"]), ad A2@9, flood A1 A2@0`
+  expect results_of(
+    booked_late("News,A1-A2,1,12,,\nArts,B1,1,3,,", [fixed, "2,Bo,,1,3,,,,,"], [flood]),
+    [:top],
+  ) == "ad A2@0, ad B1@0, flood A1 A2@6"
 }
 
 test "a part moves for an ad that has to leave another page to a new one" {
-  expect results("News,A1-A2,3,6,,\nArts,B1,4,2,,", ["1,Ace,,3,2,,,,,", "2,Bo,,4,1,,,,,"], [deep])
-    == "A2@4 B1@1 flood@0"
+  expect results_of(
+    booked_late("News,A1-A2,3,6,,\nArts,B1,4,2,,", ["1,Ace,,3,2,,,,,", "2,Bo,,4,1,,,,,"], [deep]),
+    [:top],
+  ) == "ad A2@4, ad B1@1, flood A1 A2@0"
 }
 
 test "the ad that's bumped moves a part on a second page only if it has nowhere else to go" {
   ads = ["1,Ace,,3,3,,A2,1,0,", "2,Bo,,3,2,,,,,"]
   stories = ["flood,8,1,,A1,3", "mayor,13,2,,A1,3"]
-  expect results("News,A1-A3,3,6,,", ads, stories) == "A2@0 A3@4 flood@3 mayor@0"
-  expect results("News,A1-A4,3,6,,", ads, stories) == "A2@0 A4@4 flood@3 mayor@0"
+  expect results_of(booked_late("News,A1-A3,3,6,,", ads, stories), [:top])
+    == "ad A2@0, ad A3@4, flood A1 A2@3, mayor A1 A3@0"
+  expect results_of(booked_late("News,A1-A4,3,6,,", ads, stories), [:top])
+    == "ad A2@0, ad A4@4, flood A1 A2@3, mayor A1 A3@0"
 }
 
 test "an ad may go above the part, if a fixed one leaves it no room below" {
   ads = ["1,Ace,,3,1,,A2,,,", "2,Bo,,1,2,,A2,2,4,"]
-  expect results("News,A1-A2,3,6,,", ads, ["flood,14.75,1,,A1,3"]) == "A2@0 A2@4 flood@1"
+  expect results_of(booked_late("News,A1-A2,3,6,,", ads, ["flood,14.75,1,,A1,3"]), [:top])
+    == "ad A2@0, ad A2@4, flood A1 A2@1"
 }
 
 test "a fixed ad that's still left out is told what's in its way now" {
-  expect results(two_pages, ["1,Ace,,1,4,,A2,1,0,", "2,Bo,,1,2,,A2,1,1,"], [flood])
-    == "A2@0 overlaps([0]) flood@4"
+  expect results_of(
+    booked_late(two_pages, ["1,Ace,,1,4,,A2,1,0,", "2,Bo,,1,2,,A2,1,1,"], [flood]),
+    [:top],
+  ) == "ad A2@0, ad overlaps([0]), flood A1 A2@4"
 }
 
 test "the ad that comes in isn't left out for the story's extra length" {
