@@ -1,5 +1,5 @@
-// Puts a layout into words that a test can compare.
-import ./dummy { Part, Spot }
+// Sums up a layout in ways that a test can compare.
+import ./dummy { Dummy, Part, Spot }
 import ./edition { Edition }
 import ./layout { lay_out }
 import ./measures { inches }
@@ -54,4 +54,18 @@ pub fn results_of(edition: Edition, details: [Detail] = []) -> Text {
 // The same, for the rows that `edition_of` takes.
 pub fn results(sections: Str, ads: [Str], stories: [Str] = [], details: [Detail] = []) -> Text {
   results_of(edition_of(sections, ads, stories), details)
+}
+
+// Gives the parts of each story that runs, by its slug.
+pub fn running_stories(edition: Edition, dummy: Dummy) -> Map<Text, List<Part>> {
+  var running = Map<Text, List<Part>>()
+  for index, story in edition.stories {
+    if dummy.stories[index] is :placed(parts) { running[story.slug.text] = parts }
+  }
+
+  running
+}
+
+pub fn same_stories_run(one: Edition, other: Edition) -> Bool {
+  running_stories(one, lay_out(one)).keys() == running_stories(other, lay_out(other)).keys()
 }

@@ -152,3 +152,13 @@ pub fn narrow_edition(seed: u32) -> Edition {
   pages = "News,A1-A3,1,12,,\nSports,B1,1,{6 + rng.below(7)},,\nSports,B2,1,12,,"
   edition_of(pages, ads.map(ad => ad[..]), stories.map(story => story[..]))
 }
+
+// The edition with just its `count` highest-ranked stories and any that are tied, in the same order
+// of rows.
+pub fn with_top_stories(edition: Edition, count: Int) -> Edition {
+  top = edition.stories.sorted_by(story => story.priority)
+  Edition {
+    ..edition,
+    stories: edition.stories.filter(story => top[..count].has(story) or edition.is_tied(story)),
+  }
+}
