@@ -43,7 +43,7 @@ test "a character that can't be seen doesn't hide a competitor" {
     == "ad A2, ad conflict([0])"
 }
 
-test "nor does a curly apostrophe, or a dash in place of a hyphen" {
+test "a curly apostrophe, or a dash in place of a hyphen, doesn't hide a competitor" {
   ads = [
     "1,Hart's,men's wear,1,4,,,,",
     "2,Cole,men’s wear,1,3,,,,",

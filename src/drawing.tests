@@ -194,17 +194,17 @@ test "each ad, story and jump line is drawn just where it's laid out, and nothin
   }
 }
 
-test "so is a standby ad" (seed: u32) {
+test "a standby ad is drawn just where it's laid out" (seed: u32) {
   expect_pictures_to_match(with_standby(random_edition(seed), "s", seed))
 }
 
-test "so is a story that has a label on each side of an ad" {
+test "a story that has a label on each side of an ad is drawn just where it's laid out" {
   expect_pictures_to_match(
     edition_of("News,A1-A2,3,6,,", ["1,Ace,,1,5,,A1,2,1"], ["flood,20,1,,A1,"])
   )
 }
 
-test "so they are in narrow columns, among slivers, and in a story with both jump lines" {
+test "narrow columns, slivers and a part with both jump lines are drawn as they're laid out" {
   ads = ["1,Ace,,1,0.01,,A1,2,3", "2,Bo,,3,0.01,,A1,1,3.01", "3,Cy,,11,1.99,,A2,2,0.01"]
   edition = edition_of("News,A1-A3,12,4,0.01,", ads, ["epic,105,1,,,", "brief,0.01,2,,,"])
   expect lay_out(edition).stories[0].parts().size == 3

@@ -16,7 +16,7 @@ test "a story that the plan runs still runs when a page is locked" {
   expect lay_out(locked(edition, "A1", edition)) == planned
 }
 
-test "so does an ad that the search would now give up on" {
+test "an ad that the plan runs still runs with locks, though the search would now give up on it" {
   sizes = "3,21 6,10.5 6,10.5 3,21 4,10 4,10 4,10 2,16 2,16 2,16 2,16 "
     + "3,10.5 ".repeat(7)
     + "3,7 3,7 2,7 2,7 2,7"
@@ -70,7 +70,7 @@ fn with_ads_freed(take edition: Edition) -> Edition {
   edition
 }
 
-test "nor does it lose a full page of ads that the stacker can't put together again" {
+test "locking doesn't lose a full page of ads that the stacker can't put together again" {
   var rng = random.new(1), ads = List<Text>()
   for column in 1..=6 {
     var top = 0
@@ -129,7 +129,7 @@ test "the plan is no way around a change to the files" {
   expect lay_out(locked(early, "A1", late)).stories != lay_out(early).stories
 }
 
-test "nor does it keep an ad where it may no longer be" {
+test "falling back on the plan doesn't keep an ad where it may no longer be" {
   (sections, ford) = ("News,A1-A3,1,10,,", "1,Ace,cars,1,6,,A2,,")
   early = edition_of(sections, [ford, "2,Bo,,1,6,,A3,,"])
   late = each(

@@ -42,7 +42,7 @@ test "an ad that's left out ends the tool with 1, after it draws the rest" with 
   })
 }
 
-test "so does a story that's left out" with scenarios {
+test "a story that's left out ends the tool with 1" with scenarios {
   with_tool(() => {
     write_file("stories.csv", stories + "tax roll,100,2\n")
     result = run_command(all_files)

@@ -34,11 +34,13 @@ test "a story that's left out wouldn't fit even in the room of those of lower ra
   expect_no_room_for_those_left_out(contested_edition(seed))
 }
 
-test "nor would one that needs many parts, or has to jump early" (seed: u32) {
+test "a left-out story of many parts, or an early jump, wouldn't fit in lower ones' room" (
+  seed: u32,
+) {
   expect_no_room_for_those_left_out(jumping_edition(seed))
 }
 
-test "nor would one that's left out of the pages that aren't locked" (seed: u32) {
+test "with locks, a story that's left out wouldn't fit in lower ones' room" (seed: u32) {
   expect_no_room_for_those_left_out(partly_locked(random_edition(seed), seed))
   expect_no_room_for_those_left_out(partly_locked(contested_edition(seed), seed))
 }
@@ -84,7 +86,7 @@ test "a top story doesn't give up the front page for one that's left out" {
     == "flood A1, tax roll no_room(27650), recipes A2"
 }
 
-test "nor does it jump for one that's left out, when a later story names a page" {
+test "a top story doesn't jump for one that's left out, when a later story names a page" {
   stories = ["flood,100,1,,,", "tax roll,900,8,,A1,", "weather,5,9,,A3,"]
   expect results("News,A1,6,21,,\nNews,A2-A3,3,21,,", [], stories)
     == "flood A1, tax roll no_room(15050), weather A3"
@@ -101,7 +103,7 @@ test "filler for News doesn't send the lead to Sports" {
     == "ad A2, flood A1, recipes no_room(0)"
 }
 
-test "nor does filler move the lead out of a section that it went to for another story" {
+test "filler doesn't move the lead out of a section that it went to for another story" {
   stories = ["flood,6,1,,,", "mayor,6,2,,A1,", "weather,6,3,,A2,", "bowling,6,9,Sports,,"]
   expect results(news_and_sports, [], stories)
     == "flood B1, mayor A1, weather A2, bowling no_room(400)"
@@ -145,7 +147,7 @@ test "adding a story below the others moves nothing, unless it brings one in" (s
   }
 }
 
-test "a story that can't run has no say in where those below it go, either" (seed: u32) {
+test "a story that can't run has no say in where those below it go" (seed: u32) {
   var rng = random.new(seed)
   for edition in [contested_edition(seed), random_edition(seed)] {
     hopeless = Story {

@@ -62,14 +62,14 @@ test "an ad that has a choice makes way for the extra length" {
     .contains("room for only 16.5 in")
 }
 
-test "it may trade places with a smaller competitor" {
+test "an ad that makes way for the extra length may trade places with a smaller competitor" {
   pages = "News,A1,1,10,,yes\nNews,A2,1,11,,\nSports,B1,1,4,,"
   ads = ["1,Ace,cars,1,4,,,,", "2,Bo,cars,1,1,,,,"]
   expect after_change(pages, ads, ["flood,16,1,,A1,"], "A1", ["flood,18,1,,A1,"])
     == "ad B1@0, ad A2@10, flood A1 A2:8.25@0"
 }
 
-test "the ad that it trades with may take the part's old place" {
+test "when ads trade pages for the extra length, one may take the tied part's old place" {
   pages = "News,A1,1,4,,yes\nNews,A2-A3,3,7,,"
   (ads, early) = (["1,Ace,,3,5,,,,", "2,Bo,,2,6,,,,"], ["flood,6,1,,A1,3"])
   expect after_change(pages, ads, early, "A1", early) == "ad A2@2, ad A3@1, flood A1 A2:3@0"
@@ -77,7 +77,7 @@ test "the ad that it trades with may take the part's old place" {
     == "ad A3@2, ad A2@1, flood A1 A2:8.75@0"
 }
 
-test "it goes on a section's front only if the inside pages aren't enough" {
+test "an ad goes on a front for the extra length only if the inside pages aren't enough" {
   pages = "News,A1,1,10,,yes\nNews,A2,1,30,,\nNews,A3,1,4,,\nSports,B1,1,4,,"
   ads = ["1,Ace,,1,4,,,,", "2,Bo,,1,2,,,,", "3,Cy,,1,2,,A3,1,2"]
   expect after_change(pages, ads, ["flood,30,1,,A1,"], "A1", ["flood,35,1,,A1,"])

@@ -22,7 +22,7 @@ test "standby ads go in row order, after even the lowest story" {
     == "ad no_free_space, ad A1#1@8, ad no_free_space, brief A1@0"
 }
 
-test "each takes the earliest page with room, with fronts last, toward its outside edge" {
+test "a standby ad takes the earliest page with room, with fronts last, toward its outside edge" {
   ads = [
     "1,Subscribe,,1,3,,,,,yes",
     "2,Food Bank,,2,2,,,,,yes",
@@ -33,7 +33,7 @@ test "each takes the earliest page with room, with fronts last, toward its outsi
     == "ad A2#1@1, ad A3#1@2, ad A3#2@0, ad A1#1@1"
 }
 
-test "being low comes before being near the outside edge" {
+test "for a standby ad, being low comes before being near the outside edge" {
   ads = ["1,Pine Florist,,2,2,,A1,2,6,", "2,Subscribe,,1,2,,,,,yes", "3,Food Bank,,2,2,,,,,yes"]
   expect results("News,A1,3,8,,", ads, ["flood,9,1,,,"], [:column, :top])
     == "ad A1#2@6, ad A1#1@6, ad A1#2@4, flood A1@0"
@@ -50,7 +50,7 @@ test "a standby ad keeps to its section, and off an open page that it doesn't na
     == "ad B1#1@2, ad A2#1@1, ad no_free_space, ad A1#1@2"
 }
 
-test "it keeps apart from ordinary competitors and earlier standby ones" {
+test "a standby ad keeps apart from ordinary competitors and earlier standby ones" {
   ads = [
     "1,Bo,cars,1,1,,,,,yes",
     "2,Cy,cars,1,1,,,,,yes",
@@ -76,7 +76,7 @@ fn first_free_rect(page: Page, taken: [Rect], ad: Ad) -> Rect? {
   none
 }
 
-// Where the ticket says that a standby ad goes, when the pages hold what `so_far` has.
+// Where README.md says that a standby ad goes, when the pages hold what `so_far` has.
 fn model_spot(edition: Edition, so_far: Dummy, ad: Ad) -> Spot? {
   for wants_front in [false, true] {
     for index, page in edition.pages {
